@@ -1,0 +1,133 @@
+// What a vehicle is charged when it joins a policy, and what's returned when it leaves.
+import time { Date }
+import server/store
+
+pub const max_cents = 10_000_000_000  // $100 million for one vehicle
+
+pub type Cents = Int where 0 <= it <= max_cents
+pub type Percent = Int where 0 <= it <= 100
+pub type Months = Int where 1 <= it <= 12
+
+// A policy's term. `starts` is its first day, and `ends` is the day after its last.
+pub data Term { starts: Date, ends: Date, months: Months } where time.days_between(starts, ends) > 0
+
+// Returns none if the term would end after the last date that can be written.
+pub fn Term.of(starts: Date, months: Months) -> Term? {
+  Term { starts, ends: try starts.plus_months(months), months }
+}
+
+pub fn Term.days(self) -> Int { time.days_between(@starts, @ends) }
+
+// Counts `day` itself, since a change takes effect at the start of its day.
+pub fn Term.days_left(self, day: Date) -> Int { time.days_between(day, @ends) }
+
+pub fn Term.has(self, day: Date) -> Bool { 0 < @days_left(day) <= @days() }
+
+// Returns `part / whole` of an amount, to the nearest cent. Half a cent rounds up.
+fn share(amount: Cents, part: Int, whole: Int) -> Cents {
+  require 0 <= part <= whole and whole > 0
+  claim result <= amount
+  claim is_nearest(result, amount * part, whole)
+
+  amount.mul_div(part, whole, :half_up) else never
+}
+
+spec fn is_nearest(cents: Int, numerator: Int, denominator: Int) -> Bool {
+  (2 * cents - 1) * denominator <= 2 * numerator < (2 * cents + 1) * denominator
+}
+
+// The claims count days by this, so that a slip in Term's methods makes their proofs fail.
+spec fn days(from: Date, to: Date) -> Int { to.day_number() - from.day_number() }
+
+// A vehicle's cover from the day that it joins to the end of the term, and what that costs.
+pub type Cover {
+  pub readonly term: Term,
+  pub readonly from: Date,
+  pub readonly full_term_cents: Cents,
+  pub readonly premium_cents: Cents,
+  pub readonly minimum_earned_cents: Cents,
+}
+  // A prorated premium never exceeds the full-term premium.
+  claim @premium_cents <= @full_term_cents
+  // The minimum can always be met from what was paid.
+  claim @minimum_earned_cents <= @premium_cents
+
+pub Cover is store.Row
+
+// Returns none if `from` isn't a day of the term.
+pub fn Cover.starting(term: Term, from: Date, annual_cents: Cents, minimum: Percent) -> Cover? {
+  claim (result is not none) == (days(term.starts, from) >= 0 and days(from, term.ends) > 0)
+  claim if result is some(cover) {
+    cover.term == term
+      and cover.from == from
+      and is_nearest(cover.full_term_cents, annual_cents * term.months, 12)
+      and is_nearest(
+        cover.premium_cents,
+        cover.full_term_cents * days(from, term.ends),
+        days(term.starts, term.ends),
+      )
+  }
+
+  // The minimum is the percentage of the premium, rounded up to a cent.
+  claim if result is some(cover) {
+    0 <= cover.minimum_earned_cents * 100 - cover.premium_cents * minimum < 100
+  }
+
+  if not term.has(from) { return none }
+  full_term_cents = share(annual_cents, term.months, 12)
+  premium_cents = share(full_term_cents, term.days_left(from), term.days())
+  minimum_earned_cents = (premium_cents * minimum).ceil_div(100)
+  Cover { term, from, full_term_cents, premium_cents, minimum_earned_cents }
+}
+
+// The early end of a vehicle's cover. `on` is its first day without cover.
+pub type Cancellation {
+  pub readonly cover: Cover,
+  pub readonly on: Date,
+  pub readonly return_cents: Int,
+  pub readonly is_minimum_applied: Bool,
+}
+  // A return is never negative, and never leaves less earned than the minimum.
+  claim @return_cents >= 0
+  claim @cover.premium_cents - @return_cents >= @cover.minimum_earned_cents
+
+pub Cancellation is store.Row
+
+pub fn Cancellation.earned_cents(self) -> Int { @cover.premium_cents - @return_cents }
+
+// Returns none if `on` isn't a day of this cover.
+pub fn Cover.cancel(self, on: Date) -> Cancellation? {
+  claim (result is not none)
+    == (days(@term.starts, on) >= 0 and days(@from, on) >= 0 and days(on, @term.ends) > 0)
+  claim if result is some(ended) { ended.cover == self and ended.on == on }
+
+  // The days left are returned in full, unless that would go below the minimum. Then exactly the
+  // minimum is kept.
+  claim if result is some(ended) {
+    unused = @full_term_cents * days(on, @term.ends)
+    if ended.is_minimum_applied {
+      @premium_cents - ended.return_cents == @minimum_earned_cents
+        and ended.return_cents * days(@term.starts, @term.ends) < unused
+    } else {
+      is_nearest(ended.return_cents, unused, days(@term.starts, @term.ends))
+    }
+  }
+
+  if not @term.has(on) or time.days_between(@from, on) < 0 { return none }
+  unearned = share(@full_term_cents, @term.days_left(on), @term.days())
+  most = @premium_cents - @minimum_earned_cents
+  Cancellation {
+    cover: self,
+    on,
+    return_cents: min(unearned, most),
+    is_minimum_applied: unearned > most,
+  }
+}
+
+// Keeping a vehicle for longer never costs less, so nobody gains by reporting a sale late.
+pub proof fn leaving_later_never_returns_more(cover: Cover, earlier: Date, later: Date) {
+  require days(earlier, later) >= 0
+  claim if cover.cancel(earlier) is some(first) and cover.cancel(later) is some(second) {
+    second.return_cents <= first.return_cents
+  }
+}

@@ -1,0 +1,70 @@
+fn day(text: Str) -> Date { Date.parse(text) else panic("not a date") }
+
+fn term(starts: Str, months: Months = 12) -> Term {
+  Term.of(day(starts), months) else panic("not a term")
+}
+
+// $3,650 a year is $10 a day in 2027.
+fn van(from: Str, minimum: Percent = 25) -> Cover {
+  Cover.starting(term("2027-01-01"), day(from), 365_000, minimum) else panic("not in the term")
+}
+
+fn returned(cover: Cover, on: Str) -> Int? { cover.cancel(day(on))?.return_cents }
+
+test "an addition pays for the days left, counting its first" {
+  expect van("2027-01-01").premium_cents == 365_000
+  expect van("2027-03-01").premium_cents == 306_000
+  expect van("2027-12-31").premium_cents == 1_000
+}
+
+test "an addition has to be in the term" {
+  outside = day(each("2026-12-31", "2028-01-01", "9999-12-31"))
+  expect Cover.starting(term("2027-01-01"), outside, 365_000, 25) is none
+}
+
+test "a leap year has more days, and costs no more" {
+  leap = term("2028-01-01")
+  expect Cover.starting(leap, day("2028-01-01"), 366_000, 0)?.premium_cents == 366_000
+  expect Cover.starting(leap, day("2028-02-29"), 366_000, 0)?.premium_cents == 307_000
+}
+
+test "a short term pays for its months, and half a cent rounds up" {
+  half = term("2027-01-01", 6)
+  expect half.ends == day("2027-07-01")
+  expect Cover.starting(half, half.starts, 100_001, 0)?.full_term_cents == 50_001
+}
+
+test "a term ends on the last day of a month that's too short" {
+  expect term("2027-01-31", 1).ends == day("2027-02-28")
+  expect term("2028-02-29").ends == day("2029-02-28")
+  expect Term.of(day("9999-06-01"), 12) is none
+}
+
+test "a vehicle that leaves soon earns the minimum" {
+  // The minimum is $765, which is 76.5 days' worth.
+  cover = van("2027-03-01")
+  expect cover.minimum_earned_cents == 76_500
+  expect returned(cover, "2027-03-01") == 229_500
+  expect returned(cover, "2027-05-16") == 229_500
+  expect returned(cover, "2027-05-17") == 229_000
+  expect returned(cover, "2027-12-31") == 1_000
+}
+
+test "a minimum can be all of the premium, or none" {
+  expect returned(van("2027-03-01", 100), "2027-03-02") == 0
+  expect returned(van("2027-03-01", 0), "2027-03-01") == 306_000
+}
+
+test "a removal has to be during the cover" {
+  expect returned(van("2027-03-01"), each("2027-02-28", "2028-01-01")) is none
+}
+
+type DayOfYear = Int where 0 <= it < 365
+
+test "swapping like for like costs nothing, apart from a minimum" (annual: Cents, n: DayOfYear) {
+  year = term("2027-01-01")
+  on = year.starts.plus_days(n) else panic("not a date")
+  leaving = Cover.starting(year, year.starts, annual, 0)?.cancel(on)
+  expect leaving is some(ended)
+    and Cover.starting(year, on, annual, 0)?.premium_cents == ended.return_cents
+}
