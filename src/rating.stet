@@ -1,0 +1,74 @@
+// A rate table, and how it rates a class of vehicle in a territory.
+import json { Json }
+import ./premium { max_cents, Cents, Percent }
+
+const code_characters = ascii_set_where(c => c is 'a'..='z' | 'A'..='Z' | '0'..='9' | '-' | '_')
+
+pub type Code = Text
+  where 1 <= it.size <= 64 and it.bytes.all(c => code_characters.has(c)),
+    "must be 1 to 64 letters, digits, hyphens or underscores"
+
+pub type BaseRate = Int where 1 <= it <= max_cents
+pub type Ratio = Decimal(4)
+pub type Factor = Ratio where 0 < it <= 1_000
+
+// What a rating depends on, apart from the table.
+pub data Risk { class: Code, territory: Code }
+
+pub type Factors =
+  | by_class(Map<Code, Factor>)
+  | by_territory(Map<Code, Factor>)
+  | by_class_and_territory(Map<Code, Map<Code, Factor>>)
+
+// `otherwise` is the factor for whatever isn't listed. Without it, such a risk isn't rated.
+pub data FactorTable { name: Code, factors: Factors, otherwise: Factor? = none }
+
+pub type FactorTables = List<FactorTable> where it.size <= 1_000, "must be at most 1,000 tables"
+
+pub data RateTable {
+  annual_base_cents: Map<Code, BaseRate>,  // by class
+  territories: List<Code>,
+  factor_tables: FactorTables,
+  minimum_earned_percent: Percent,
+}
+
+pub RateTable is Json
+
+fn FactorTable.factor(self, risk: Risk) -> Factor? {
+  listed: Factor? = match @factors {
+    :by_class(factors) => factors.get(risk.class)
+    :by_territory(factors) => factors.get(risk.territory)
+    :by_class_and_territory(factors) => factors.get(risk.class)?.get(risk.territory)
+  }
+
+  listed else @otherwise
+}
+
+// Returns the position of the first factor table that names a class or a territory which this rate
+// table doesn't have. A misspelled name would otherwise be rated by `otherwise`, unnoticed.
+pub fn RateTable.find_stray_name(self) -> Int? {
+  territories = Set.of(@territories)
+  @factor_tables.find_where(step => match step.factors {
+    :by_class(factors) => factors.any((class, _) => not @annual_base_cents.has(class))
+    :by_territory(factors) => factors.any((territory, _) => not territories.has(territory))
+    :by_class_and_territory(factors) => factors.any((class, row) => {
+      not @annual_base_cents.has(class) or row.any((territory, _) => not territories.has(territory))
+    })
+  })
+}
+
+// Why a table has no rating for a risk.
+pub type Unrated = unknown_class | unknown_territory | no_factor | premium_too_large
+
+// Multiplies the class's base rate by each table's factor in turn, rounding to a cent each time.
+pub fn RateTable.annual_cents(self, risk: Risk) -> Cents {
+  var cents: Cents = @annual_base_cents.get(risk.class) else fail Unrated.unknown_class
+  if not @territories.has(risk.territory) { fail Unrated.unknown_territory }
+  for step in @factor_tables {
+    factor = step.factor(risk) else fail Unrated.no_factor
+    product = cents.mul_div(factor.units, 10_000, :half_up) else never
+    cents = Cents.of(product) else fail Unrated.premium_too_large
+  }
+
+  cents
+}
