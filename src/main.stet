@@ -12,11 +12,13 @@ import server/saved_state
 import ./access
 import ./accounts
 import ./brokers
+import ./rate_tables
 import ./state { database }
 
 fn add_routes(edit router: http.Router<Text>) {
   accounts.add_routes(edit router)
   brokers.add_routes(edit router)
+  rate_tables.add_routes(edit router)
   router.health("/healthz", () => true)
 }
 

@@ -12,6 +12,16 @@ fn log_in(name: Str) -> TestClient {
     .with_login(anonymous().post("/login", "name={name}&password={name}+password", :form))
 }
 
+// In the city, a van's rating is `van_cents` and a truck's is $7,300. In the country they're half.
+fn rate_table(van_cents: Int = 365_000, minimum_percent: Int = 25) -> Text {
+  `{"annual_base_cents":{"van":VAN,"truck":730000},"territories":["city","rural"],`.replace(
+    "VAN",
+    "{van_cents}",
+  )
+    + `"factor_tables":[{"name":"area","factors":{"by_territory":{"rural":0.5}},"otherwise":1}],`
+    + `"minimum_earned_percent":MIN}`.replace("MIN", "{minimum_percent}")
+}
+
 test "only an admin who is logged in can add a broker" {
   with_server(() => {
     body = `{"name":"Ann & Co"}`
@@ -21,5 +31,30 @@ test "only an admin who is logged in can add a broker" {
     expect admin.post("/brokers", `{"name":""}`).status() == 400
     expect admin.post("/logout", "").status() == 204
     expect admin.post("/brokers", body).status() == 401
+  })
+}
+
+test "each rate table gets the next version, and they all survive a crash" {
+  with_server(() => {
+    admin = log_in("root")
+    expect admin.get("/rate-tables/current").status() == 404
+    expect anonymous().post("/rate-tables", rate_table()).status() == 401
+    expect admin.post("/rate-tables", rate_table(100)).int_at("version") == 1
+    expect admin.post("/rate-tables", rate_table(200)).int_at("version") == 2
+
+    kill()
+    start([])
+    expect admin.get("/rate-tables/current").int_at("rates.annual_base_cents.van") == 200
+    expect admin.get("/rate-tables/1").int_at("rates.annual_base_cents.van") == 100
+    expect admin.get("/rate-tables/3").status() == 404
+  })
+}
+
+test "a rate table with a misspelled territory isn't published" {
+  with_server(() => {
+    admin = log_in("root")
+    refused = admin.post("/rate-tables", rate_table().replace(`"rural":`, `"rurl":`))
+    expect refused.status() == 400 and refused.text_at("field") == "factor_tables[0].factors"
+    expect admin.get("/rate-tables/current").status() == 404
   })
 }

@@ -1,13 +1,19 @@
 // The stored data, and the rules that every change to it follows.
 import server/saved_state { Tx }
 import server/store
+import ./rating { RateTable }
 
 pub type Name = Text where 1 <= it.char_count() <= 200
 
 pub data Brokerage { name: Name }
 
+// `by` is the id of the member of staff who published it.
+pub data Published { rates: RateTable, at: Moment, by: Text }
+
 pub type State {
   pub brokers: store.Table<Text, Brokerage> = store.Table(),  // by id
+  pub rate_tables: store.Table<Int, Published> = store.Table(),  // by version
+  pub rate_version: Int = 0,  // The version in force, which is 0 until the first is published.
 }
 
 pub State is store.Tables
@@ -18,10 +24,21 @@ pub State is saved_state.Stored {
   keeps_members = true
 
   fn rules(before: State, after: State, edit tx: Tx) {
-    State { brokers } = after
+    State { brokers, rate_tables, rate_version } = after
 
     // A broker's keys would go on working without it.
     brokers_stay = brokers.all_changes(before.brokers, (_, _, broker) => broker is not none)
     tx.guard_rule("a broker is never removed", brokers_stay)
+
+    // A version's number stands for one table forever, so it's safe to cache ratings under it.
+    only_added = rate_tables.all_changes(before.rate_tables, (version, was, _) => {
+      was is none and before.rate_version < version <= rate_version
+    })
+
+    kept_tables = tx.keeps_rule(
+      "a published rate table is never altered or brought back",
+      only_added and before.rate_version <= rate_version,
+    )
+    proved require kept_tables
   }
 }
