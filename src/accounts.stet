@@ -1,14 +1,23 @@
 // The accounts of the insurer's staff. Nobody can sign themselves up.
-import server/http { Anyone, NoLimit, Request, Response, SignedIn }
+import json { Json }
+import server/account
+import server/http { Created, Reply, Anyone, NoLimit, Request, Response, SignedIn }
 import server/members
 import server/verbs { Verbs }
+import ./access { Admin }
 import ./state { database }
 
 pub fn add_routes(edit router: http.Router<Text>) {
   router.write("POST /logout", log_out)
+  router.read("GET /actuaries", list_actuaries)
+  router.write("DELETE /actuaries/:id", disable_actuary)
 
   // These hash a password, so they get a longer time limit.
-  router.with(members.slow, group => { group.write("POST /login", log_in) })
+  router.with(members.slow, group => {
+    group.write("POST /login", log_in)
+    group.write("POST /password", change_password)
+    group.write("POST /actuaries", add_actuary)
+  })
 }
 
 // server/members limits guesses itself.
@@ -18,4 +27,38 @@ fn log_in(_: Anyone<NoLimit>, request: Request) -> Response {
 
 fn log_out(caller: SignedIn<Text>, request: Request) -> Response {
   members.log_out(request, caller, database)
+}
+
+fn change_password(caller: SignedIn<Text>, request: Request) -> Response {
+  current = account.password_in(request, "password")
+  new = account.password_in(request, "new_password")
+  members.new_password(request, caller, current, new, database, (_, _) => http.json(200, "\{}"))
+}
+
+data NewActuary is Json { name: Text, password: Text }
+data ActuaryView is Json { id: Text, name: Text, disabled: Bool = false }
+data Actuaries is Json { actuaries: List<ActuaryView> }
+
+fn add_actuary(admin: Admin, request: Request, new: NewActuary) -> Response {
+  password = members.hash_password(new.password, database)
+  database.write(request, admin, (_, tx) => {
+    member = members.add_account(edit tx, new.name, password, database)
+    members.set_role(edit tx, member.id, access.actuary_role, members.as_staff(admin), database)
+    Created(ActuaryView { id: member.id, name: member.name }).respond()
+  })
+}
+
+fn list_actuaries(_: Admin) -> Actuaries {
+  found = database.members().list().items.filter(member => member.role == access.actuary_role)
+  Actuaries {
+    actuaries: found.map(it => ActuaryView { id: it.id, name: it.name, disabled: it.disabled }),
+  }
+}
+
+// The account is kept, since the tables that they published name it.
+fn disable_actuary(admin: Admin, request: Request, id: Str) -> Response {
+  database.write(request, admin, (_, tx) => {
+    members.disable(edit tx, id, members.as_staff(admin), database)
+    http.empty(204)
+  })
 }

@@ -1,4 +1,5 @@
 // These tests run the real server on a simulated network, disk and clock.
+import json
 import server/scenarios { TestClient, anonymous, as_user, kill, start }
 
 with scenarios
@@ -56,5 +57,37 @@ test "a rate table with a misspelled territory isn't published" {
     refused = admin.post("/rate-tables", rate_table().replace(`"rural":`, `"rurl":`))
     expect refused.status() == 400 and refused.text_at("field") == "factor_tables[0].factors"
     expect admin.get("/rate-tables/current").status() == 404
+  })
+}
+
+fn add_actuary(admin: TestClient, name: Str) -> Text {
+  body = json.object().put("name", name).put("password", "{name} password").finish()
+  admin.post("/actuaries", body).text_at("id")
+}
+
+test "an actuary can publish rates and nothing else, until they're disabled" {
+  with_server(() => {
+    admin = log_in("root")
+    id = add_actuary(admin, "ada")
+    ada = log_in("ada")
+    expect ada.post("/rate-tables", rate_table()).status() == 201
+    expect ada.get("/rate-tables/1").text_at("published_by") == id
+    expect ada.post("/brokers", `{"name":"Ada & Co"}`).status() == 403
+    expect ada.post("/actuaries", `{"name":"al","password":"al password"}`).status() == 403
+
+    expect admin.delete("/actuaries/{id}").status() == 204
+    expect ada.post("/rate-tables", rate_table()).status() == 401
+    listed = admin.get("/actuaries")
+    expect listed.int_at("actuaries.size") == 1 and listed.json_at("actuaries.0.disabled") == "true"
+  })
+}
+
+test "a new password replaces the old one" {
+  with_server(() => {
+    _ = add_actuary(log_in("root"), "ada")
+    body = `{"password":"ada password","new_password":"only ada knows"}`
+    expect log_in("ada").post("/password", body).status() == 200
+    expect anonymous().post("/login", "name=ada&password=ada+password", :form).status() == 401
+    expect anonymous().post("/login", "name=ada&password=only+ada+knows", :form).status() == 200
   })
 }
