@@ -1,6 +1,6 @@
 // These tests run the real server on a simulated network, disk and clock.
 import json
-import server/scenarios { TestClient, anonymous, as_user, kill, start }
+import server/scenarios { TestClient, anonymous, as_user, kill, start, wait }
 
 with scenarios
 
@@ -89,5 +89,35 @@ test "a new password replaces the old one" {
     expect log_in("ada").post("/password", body).status() == 200
     expect anonymous().post("/login", "name=ada&password=ada+password", :form).status() == 401
     expect anonymous().post("/login", "name=ada&password=only+ada+knows", :form).status() == 200
+  })
+}
+
+fn add_broker(admin: TestClient, name: Str) -> Text {
+  admin.post("/brokers", json.object().put("name", name).finish()).text_at("id")
+}
+
+test "a key is shown once, and can be listed and revoked" {
+  with_server(() => {
+    admin = log_in("root")
+    (ann, bo) = (add_broker(admin, "ann"), add_broker(admin, "bo"))
+    expect admin.get("/brokers").int_at("brokers.size") == 2
+    expect admin.post("/brokers/nobody/keys", `{"label":"office"}`).status() == 404
+
+    key = admin.post("/brokers/{ann}/keys", `{"label":"office"}`)
+    listed = admin.get("/brokers/{ann}/keys")
+    expect listed.text_at("keys.0.label") == "office" and not listed.contains(key.text_at("key"))
+    expect admin.delete("/brokers/{bo}/keys/{key.text_at("id")}").status() == 404
+    expect admin.delete("/brokers/{ann}/keys/{key.text_at("id")}").status() == 204
+    expect admin.get("/brokers/{ann}/keys").int_at("keys.size") == 0
+  })
+}
+
+test "an old session needs the password to create a key" {
+  with_server(() => {
+    admin = log_in("root")
+    path = "/brokers/{add_broker(admin, "ann")}/keys"
+    wait(1h)
+    expect admin.post(path, `{"label":"office"}`).status() == 403
+    expect admin.post(path, `{"label":"office","password":"root password"}`).status() == 201
   })
 }
