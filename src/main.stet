@@ -12,6 +12,7 @@ import server/saved_state
 import ./access
 import ./accounts
 import ./brokers
+import ./policies
 import ./rate_tables
 import ./state { database }
 
@@ -19,6 +20,8 @@ fn add_routes(edit router: http.Router<Text>) {
   accounts.add_routes(edit router)
   brokers.add_routes(edit router)
   rate_tables.add_routes(edit router)
+  router.with(access.for_brokers, group => { policies.add_routes(edit group) })
+
   router.health("/healthz", () => true)
 }
 

@@ -1,6 +1,6 @@
 // These tests run the real server on a simulated network, disk and clock.
 import json
-import server/scenarios { TestClient, anonymous, as_user, kill, start, wait }
+import server/scenarios { Reply, TestClient, anonymous, as_user, kill, start, wait }
 
 with scenarios
 
@@ -119,5 +119,50 @@ test "an old session needs the password to create a key" {
     wait(1h)
     expect admin.post(path, `{"label":"office"}`).status() == 403
     expect admin.post(path, `{"label":"office","password":"root password"}`).status() == 201
+  })
+}
+
+fn with_key(name: Str, created: Reply) -> TestClient {
+  as_user(name).with_header("authorization", "Bearer {created.text_at("key")}")
+}
+
+// Adds a broker, and returns its system.
+fn new_broker(admin: TestClient, name: Str) -> TestClient {
+  with_key(name, admin.post("/brokers/{add_broker(admin, name)}/keys", `{"label":"office"}`))
+}
+
+const policy = `{"number":"CA-1","starts":"2027-01-01"}`
+
+test "each broker has its own policies" {
+  with_server(() => {
+    admin = log_in("root")
+    (ann, bo) = (new_broker(admin, "ann"), new_broker(admin, "bo"))
+    expect ann.post("/policies", policy).text_at("ends") == "2028-01-01"
+    expect ann.post("/policies", policy).text_at("error") == "number_taken"
+    expect ann.post("/policies", `{"number":"CA-2","starts":"9999-12-01"}`).status() == 400
+    expect bo.get("/policies/CA-1").status() == 404
+    expect bo.get("/policies").int_at("policies.size") == 0
+
+    expect bo.post("/policies", `{"number":"CA-1","starts":"2027-02-01","term_months":6}`).status()
+      == 201
+    expect bo.get("/policies/CA-1").text_at("ends") == "2027-08-01"
+    expect ann.get("/policies").text_at("policies.0.ends") == "2028-01-01"
+  })
+}
+
+test "a key works only on a broker's routes, and only until it's revoked" {
+  with_server(() => {
+    admin = log_in("root")
+    keys = "/brokers/{add_broker(admin, "ann")}/keys"
+    (first, second) = (admin.post(keys, `{"label":"a"}`), admin.post(keys, `{"label":"b"}`))
+    ann = with_key("ann", first)
+    expect ann.post("/policies", policy).status() == 201
+    expect ann.post("/rate-tables", rate_table()).status() == 401
+    expect ann.post(keys, `{"label":"c"}`).status() == 401
+    expect admin.get("/policies").status() == 401
+
+    _ = admin.delete("{keys}/{first.text_at("id")}")
+    expect ann.get("/policies/CA-1").status() == 401
+    expect with_key("ann", second).get("/policies/CA-1").status() == 200
   })
 }

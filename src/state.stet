@@ -1,6 +1,7 @@
 // The stored data, and the rules that every change to it follows.
 import server/saved_state { Tx }
 import server/store
+import ./book { Book }
 import ./rating { RateTable }
 
 pub type Name = Text where 1 <= it.char_count() <= 200
@@ -14,6 +15,7 @@ pub type State {
   pub brokers: store.Table<Text, Brokerage> = store.Table(),  // by id
   pub rate_tables: store.Table<Int, Published> = store.Table(),  // by version
   pub rate_version: Int = 0,  // The version in force, which is 0 until the first is published.
+  pub book: Book = Book.new(),
 }
 
 pub State is store.Tables
@@ -24,7 +26,7 @@ pub State is saved_state.Stored {
   keeps_members = true
 
   fn rules(before: State, after: State, edit tx: Tx) {
-    State { brokers, rate_tables, rate_version } = after
+    State { brokers, rate_tables, rate_version, book: _ } = after
 
     // A broker's keys would go on working without it.
     brokers_stay = brokers.all_changes(before.brokers, (_, _, broker) => broker is not none)
