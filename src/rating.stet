@@ -15,6 +15,9 @@ pub type Factor = Ratio where 0 < it <= 1_000
 // What a rating depends on, apart from the table.
 pub data Risk { class: Code, territory: Code }
 
+// What one version of the rate table says about a risk.
+pub data Rating { version: Int, risk: Risk, annual_cents: Cents, minimum_earned_percent: Percent }
+
 pub type Factors =
   | by_class(Map<Code, Factor>)
   | by_territory(Map<Code, Factor>)

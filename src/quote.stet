@@ -1,0 +1,105 @@
+// A quote, which prices some changes to one policy's fleet.
+import time { Date }
+import server/store
+import ./premium { Cancellation, Cover, Term }
+import ./rating { Rating, Risk }
+
+// Small letters are refused, so that one vehicle can't be added under two spellings.
+pub type Vin = Text
+  where 1 <= it.size <= 17 and it.bytes.all(c => c is 'A'..='Z' | '0'..='9'),
+    "must be 1 to 17 capital letters or digits"
+
+pub data Addition { vin: Vin, rating: Rating, cover: Cover }
+pub data Removal { vin: Vin, risk: Risk, cancellation: Cancellation }
+
+// One vehicle's change.
+pub type Line = add(Addition) | remove(Removal)
+
+pub fn Line.vin(self) -> Str {
+  match self {
+    :add(addition) => addition.vin
+    :remove(removal) => removal.vin
+  }
+}
+
+// What the policyholder pays, which is negative for a return.
+pub fn Line.amount_cents(self) -> Int {
+  match self {
+    :add(addition) => addition.cover.premium_cents
+    :remove(removal) => -removal.cancellation.return_cents
+  }
+}
+
+// Whether this may be a vehicle's next change, if `last` was its latest on the policy. A vehicle
+// joins only once its earlier cover has ended, and a removal ends just the cover that was paid for.
+pub fn Line.may_follow(self, last: Line?) -> Bool {
+  match (last, self) {
+    (none, :add(_)) => true
+    (some(:remove(left)), :add(joined)) =>
+      time.days_between(left.cancellation.on, joined.cover.from) >= 0
+    (some(:add(joined)), :remove(left)) => left.cancellation.cover == joined.cover
+    (none | some(:remove(_)), :remove(_)) | (some(:add(_)), :add(_)) => false
+  }
+}
+
+pub type Refusal = outside_term | already_on_policy | not_on_policy | before_last_change
+
+pub type Quote {
+  pub readonly rate_version: Int,
+  pub readonly lines: List<Line> = [],
+  pub readonly total_cents: Int = 0,
+}
+  // The vehicles' amounts add up exactly to the total.
+  claim @total_cents == @lines.sum(line => line.amount_cents())
+  // Every rating comes from the quote's own version of the rate table.
+  claim every line in @lines {
+    if line is :add(addition) { addition.rating.version == @rate_version }
+  }
+
+pub Quote is store.Row
+
+pub fn Quote.new(rate_version: Int) -> Quote { Quote { rate_version } }
+
+// Prices a vehicle that joins on the day `from`. `last` is its latest change on the policy.
+pub fn Quote.add_vehicle(edit self, term: Term, last: Line?, vin: Vin, rating: Rating, from: Date) {
+  proved require rating.version == @rate_version
+  claim @rate_version == old @rate_version
+  claim if succeeds {
+    @lines.last() is some(line)
+      and @lines == old @lines + [line]
+      and line.may_follow(last)
+      and line is :add(added)
+      and added.vin == vin
+      and added.rating == rating
+      and Cover.starting(term, from, rating.annual_cents, rating.minimum_earned_percent)
+        == added.cover
+  }
+
+  if last is some(:add(_)) { fail Refusal.already_on_policy }
+  cover = Cover.starting(term, from, rating.annual_cents, rating.minimum_earned_percent)
+    else fail Refusal.outside_term
+  if last is some(:remove(left)) and time.days_between(left.cancellation.on, from) < 0 {
+    fail Refusal.before_last_change
+  }
+
+  @lines.push(:add(Addition { vin, rating, cover }))
+  @total_cents += cover.premium_cents
+}
+
+// Prices a vehicle whose first day without cover is `on`.
+pub fn Quote.remove_vehicle(edit self, last: Line?, on: Date) {
+  claim @rate_version == old @rate_version
+  claim if succeeds {
+    @lines.last() is some(line)
+      and @lines == old @lines + [line]
+      and line.may_follow(last)
+      and line is :remove(left)
+      and left.cancellation.on == on
+  }
+
+  some(:add(joined)) = last else fail Refusal.not_on_policy
+  if not joined.cover.term.has(on) { fail Refusal.outside_term }
+  cancellation = joined.cover.cancel(on) else fail Refusal.before_last_change
+  @total_cents -= cancellation.return_cents
+  @lines.push(:remove(Removal { vin: joined.vin, risk: joined.rating.risk, cancellation }))
+}
