@@ -1,18 +1,26 @@
-// The brokers' policies. The tables are private, and each method reaches only the rows of the
-// Broker that it's given, so a handler can't touch another broker's.
+// The brokers' policies and quotes. The tables are private, and each method reaches only the rows
+// of the Broker that it's given, so a handler can't touch another broker's.
 import error
 import server/store
 import ./access { Broker }
 import ./paging { Paging }
 import ./premium { Term }
+import ./quote { Line, Quote }
 import ./rating { Code }
 
 const max_policies_per_broker = 100_000
 
 pub data Policy { term: Term }
 
+// A quote as it was given to the broker.
+pub data Issued { quote: Quote, at: Moment }
+
 // Every key begins with the broker's id and the policy's number.
-pub type Book { policies: store.Table<(Text, Text), Policy> = store.Table() }
+pub type Book {
+  policies: store.Table<(Text, Text), Policy> = store.Table(),
+  quotes: store.Table<(Text, Text, Text), Issued> = store.Table(),  // by id
+  vehicles: store.Table<(Text, Text, Text), Line> = store.Table(),  // Each VIN's latest change.
+}
 
 pub Book is store.Tables { may edit }
 
@@ -41,4 +49,32 @@ pub fn Book.add_policy(edit self, broker: Broker, number: Code, term: Term) -> P
   policy = Policy { term }
   @policies.insert((broker.id, number), policy)
   policy
+}
+
+pub fn Book.last_change(self, broker: Broker, number: Str, vin: Str) -> Line? {
+  @vehicles.get((broker.id, number, vin))
+}
+
+pub fn Book.quote(self, broker: Broker, number: Str, id: Str) -> Issued {
+  error.found(@quotes.get((broker.id, number, id)))
+}
+
+pub fn Book.issue(
+  edit self,
+  broker: Broker,
+  number: Str,
+  id: Str,
+  take priced: Quote,
+  at: Moment,
+) -> Issued {
+  issued = Issued { quote: priced, at }
+  @quotes.insert((broker.id, number, id), issued)
+  issued
+}
+
+// Whether a change only added quotes, and made them under this version of the rate table.
+pub fn Book.only_adds_quotes(self, before: Book, rate_version: Int) -> Bool {
+  @quotes.all_changes(before.quotes, (_, was, now) => {
+    was is none and now is some(issued) and issued.quote.rate_version == rate_version
+  })
 }

@@ -13,6 +13,7 @@ import ./access
 import ./accounts
 import ./brokers
 import ./policies
+import ./quotes
 import ./rate_tables
 import ./state { database }
 
@@ -20,7 +21,10 @@ fn add_routes(edit router: http.Router<Text>) {
   accounts.add_routes(edit router)
   brokers.add_routes(edit router)
   rate_tables.add_routes(edit router)
-  router.with(access.for_brokers, group => { policies.add_routes(edit group) })
+  router.with(access.for_brokers, group => {
+    policies.add_routes(edit group)
+    quotes.add_routes(edit group)
+  })
 
   router.health("/healthz", () => true)
 }

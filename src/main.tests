@@ -166,3 +166,80 @@ test "a key works only on a broker's routes, and only until it's revoked" {
     expect with_key("ann", second).get("/policies/CA-1").status() == 200
   })
 }
+
+// Publishes the usual rates, and returns an admin and a broker who has the policy CA-1 for 2027.
+fn set_up() -> (TestClient, TestClient) {
+  admin = log_in("root")
+  expect admin.post("/rate-tables", rate_table()).status() == 201
+  ann = new_broker(admin, "ann")
+  expect ann.post("/policies", policy).status() == 201
+  (admin, ann)
+}
+
+fn add(vin: Str, effective: Str, class: Str = "van", territory: Str = "city") -> Text {
+  json.object()
+    .put("type", "add")
+    .put("vin", vin)
+    .put("class", class)
+    .put("territory", territory)
+    .put("effective", effective)
+    .finish()
+}
+
+fn remove(vin: Str, effective: Str) -> Text {
+  json.object().put("type", "remove").put("vin", vin).put("effective", effective).finish()
+}
+
+fn ask(broker: TestClient, changes: List<Text>) -> Reply {
+  broker.post("/policies/CA-1/quotes", `{"changes":[` + changes.join(",") + "]}")
+}
+
+test "a quote prorates each vehicle, and can be read again after a crash" {
+  with_server(() => {
+    (_, ann) = set_up()
+    quoted = ask(ann, [add("V1", "2027-03-01"), add("T1", "2027-12-02", "truck", "rural")])
+    expect quoted.status() == 201 and quoted.int_at("rate_version") == 1
+    expect quoted.json_at("lines.0")
+      == `{"type":"add","vin":"V1","class":"van","territory":"city","effective":"2027-03-01",`
+        + `"days_left":306,"full_term_cents":365000,"minimum_earned_cents":76500,`
+        + `"amount_cents":306000}`
+    expect quoted.int_at("lines.1.amount_cents") == 30_000
+    expect quoted.int_at("total_cents") == 336_000
+
+    kill()
+    start([])
+    expect ann.get("/policies/CA-1/quotes/{quoted.text_at("id")}").body == quoted.body
+  })
+}
+
+test "a refusal says which change is wrong, and why" {
+  with_server(() => {
+    (_, ann) = set_up()
+    cases = [
+      (add("V2", "2028-01-01"), 422, "outside_term"),
+      (add("V2", "2027-03-01", "tank"), 422, "unknown_class"),
+      (add("V2", "2027-03-01", "van", "moon"), 422, "unknown_territory"),
+      (add("V1", "2027-04-01"), 422, "repeated_vin"),
+      (remove("V2", "2027-04-01"), 409, "not_on_policy"),
+    ]
+
+    for (change, status, code) in cases {
+      refused = ask(ann, [add("V1", "2027-03-01"), change])
+      expect refused.status() == status and refused.text_at("error") == code
+      expect refused.text_at("field") == "changes[1]"
+    }
+
+    expect ask(ann, []).status() == 400
+    expect ask(ann, [add("v1", "2027-03-01")]).status() == 400
+    expect ask(ann, [add("V1", "2027-02-30")]).status() == 400
+  })
+}
+
+test "nothing is quoted without a policy and a rate table" {
+  with_server(() => {
+    ann = new_broker(log_in("root"), "ann")
+    expect ask(ann, [add("V1", "2027-03-01")]).status() == 404
+    _ = ann.post("/policies", policy)
+    expect ask(ann, [add("V1", "2027-03-01")]).text_at("error") == "no_rates"
+  })
+}

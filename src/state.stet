@@ -26,7 +26,7 @@ pub State is saved_state.Stored {
   keeps_members = true
 
   fn rules(before: State, after: State, edit tx: Tx) {
-    State { brokers, rate_tables, rate_version, book: _ } = after
+    State { brokers, rate_tables, rate_version, book } = after
 
     // A broker's keys would go on working without it.
     brokers_stay = brokers.all_changes(before.brokers, (_, _, broker) => broker is not none)
@@ -42,5 +42,11 @@ pub State is saved_state.Stored {
       only_added and before.rate_version <= rate_version,
     )
     proved require kept_tables
+
+    kept_quotes = tx.keeps_rule(
+      "a quote is made under the version in force, and never altered",
+      book.only_adds_quotes(before.book, rate_version),
+    )
+    proved require kept_quotes
   }
 }
