@@ -1,5 +1,5 @@
-// The brokers' policies and quotes. The tables are private, and each method reaches only the rows
-// of the Broker that it's given, so a handler can't touch another broker's.
+// The brokers' policies, quotes and endorsements. The tables are private, and each method reaches
+// only the rows of the Broker that it's given, so a handler can't touch another broker's.
 import error
 import server/store
 import ./access { Broker }
@@ -10,15 +10,26 @@ import ./rating { Code }
 
 const max_policies_per_broker = 100_000
 
-pub data Policy { term: Term }
+// This keeps a policy's history small enough to send in one response.
+const max_changes_per_policy = 100_000
 
-// A quote as it was given to the broker.
-pub data Issued { quote: Quote, at: Moment }
+// `changes` counts the lines of all its endorsements.
+pub data Policy { term: Term, endorsements: Size = 0, changes: Size = 0 }
+
+// A quote as it was given to the broker. `endorsement` is the number that it gets if it's accepted,
+// so it was priced from the fleet as all the earlier ones left it.
+pub data Issued { quote: Quote, at: Moment, endorsement: Int }
+
+// A quote that the broker accepted.
+pub data Endorsement { quote_id: Text, at: Moment }
+
+pub type Status = open | accepted | lapsed
 
 // Every key begins with the broker's id and the policy's number.
 pub type Book {
   policies: store.Table<(Text, Text), Policy> = store.Table(),
   quotes: store.Table<(Text, Text, Text), Issued> = store.Table(),  // by id
+  endorsements: store.Table<(Text, Text, Int), Endorsement> = store.Table(),  // numbered from 1
   vehicles: store.Table<(Text, Text, Text), Line> = store.Table(),  // Each VIN's latest change.
 }
 
@@ -55,6 +66,14 @@ pub fn Book.last_change(self, broker: Broker, number: Str, vin: Str) -> Line? {
   @vehicles.get((broker.id, number, vin))
 }
 
+// Lists the additions of the vehicles that haven't been removed since, in order of VIN.
+pub fn Book.fleet_page(self, broker: Broker, number: Str, wanted: Paging) -> store.Page<Line> {
+  _ = @policy(broker, number)
+  @vehicles.all().under((broker.id, number)).page(wanted.from, wanted.limit, (_, last) => {
+    if last is :add(_) { some(copy last) } else { none }
+  })
+}
+
 pub fn Book.quote(self, broker: Broker, number: Str, id: Str) -> Issued {
   error.found(@quotes.get((broker.id, number, id)))
 }
@@ -67,8 +86,55 @@ pub fn Book.issue(
   take priced: Quote,
   at: Moment,
 ) -> Issued {
-  issued = Issued { quote: priced, at }
+  issued = Issued { quote: priced, at, endorsement: @policy(broker, number).endorsements + 1 }
   @quotes.insert((broker.id, number, id), issued)
+  issued
+}
+
+// A quote lapses when the policy gets another endorsement, or new rates are published.
+pub fn Book.status(self, broker: Broker, number: Str, id: Str, rate_version: Int) -> Status {
+  issued = @quote(broker, number, id)
+  if @endorsements.get((broker.id, number, issued.endorsement)) is some(endorsement) {
+    return if endorsement.quote_id == id { :accepted } else { :lapsed }
+  }
+
+  if issued.quote.rate_version == rate_version { :open } else { :lapsed }
+}
+
+// Makes an open quote the policy's next endorsement, and changes the fleet to match.
+pub fn Book.accept(
+  edit self,
+  broker: Broker,
+  number: Str,
+  id: Str,
+  rate_version: Int,
+  at: Moment,
+) -> Issued {
+  match @status(broker, number, id, rate_version) {
+    :open => {}
+    :accepted => fail error.conflict("That quote was already accepted.", code: "already_accepted")
+    :lapsed =>
+      fail error.conflict("The policy or the rates have changed since that quote.", code: "lapsed")
+  }
+
+  issued = @quote(broker, number, id)
+  var endorsed = @policy(broker, number)
+  endorsed.endorsements += 1
+  endorsed.changes += issued.quote.lines.size
+  if endorsed.changes > max_changes_per_policy {
+    fail error.conflict("The policy has had too many changes.", code: "too_many_changes")
+  }
+
+  for line in issued.quote.lines {
+    if not line.may_follow(@last_change(broker, number, line.vin())) {
+      panic("an open quote was priced from the fleet as it stands")
+    }
+
+    @vehicles.put((broker.id, number, line.vin()), line)
+  }
+
+  @policies.put((broker.id, number), endorsed)
+  @endorsements.insert((broker.id, number, issued.endorsement), Endorsement { quote_id: id, at })
   issued
 }
 
@@ -77,4 +143,16 @@ pub fn Book.only_adds_quotes(self, before: Book, rate_version: Int) -> Bool {
   @quotes.all_changes(before.quotes, (_, was, now) => {
     was is none and now is some(issued) and issued.quote.rate_version == rate_version
   })
+}
+
+pub fn Book.keeps_endorsements(self, before: Book) -> Bool {
+  @endorsements.all_old_rows(before.endorsements, _ => false)
+}
+
+// Whether each vehicle that a change touched went on from where it stood.
+pub fn Book.keeps_vehicles_in_order(self, before: Book) -> Bool {
+  @vehicles.all_changes(
+    before.vehicles,
+    (_, was, now) => now is some(line) and line.may_follow(was),
+  )
 }

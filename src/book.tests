@@ -1,14 +1,36 @@
 // These tests break the book's rules on purpose, as state.tests does the others.
+import time { Date }
 import server/saved_state
+import ./rating { Rating, Risk }
 import ./state { State }
 
-fn issued(rate_version: Int) -> Issued { Issued { quote: Quote(rate_version), at: Moment.epoch() } }
+fn issued(rate_version: Int) -> Issued {
+  Issued { quote: Quote(rate_version), at: Moment.epoch(), endorsement: 1 }
+}
 
-// Returns whether the rules allow this edit of a book that has one quote, while version 2 of the
-// rate table is in force.
+fn endorsement(quote_id: Str) -> Endorsement { Endorsement { quote_id, at: Moment.epoch() } }
+
+// Returns the lines for a van that joins on the first day of this month, and leaves on the last
+// day of the year.
+fn joins_and_leaves(month: Int) -> (Line, Line) {
+  (some(starts), some(from), some(on)) =
+    (Date.of(2027, 1, 1), Date.of(2027, month, 1), Date.of(2027, 12, 31)) else panic("not a date")
+  term = Term.of(starts, 12) else panic("not a term")
+  risk = Risk { class: "van", territory: "city" }
+  rated = Rating { version: 1, risk, annual_cents: 365_000, minimum_earned_percent: 25 }
+  var both = Quote(1)
+  both.add_vehicle(term, none, "V1", rated, from)
+  both.remove_vehicle(both.lines[0], on)
+  (copy both.lines[0], copy both.lines[1])
+}
+
+// Returns whether the rules allow this edit of a book in which a van joined in March, while version
+// 2 of the rate table is in force.
 fn is_allowed(make_edit: fn(edit Book)) -> Bool {
   var before = State { rate_version: 2 }
   before.book.quotes.insert(("ann", "CA-1", "q1"), issued(1))
+  before.book.endorsements.insert(("ann", "CA-1", 1), endorsement("q1"))
+  before.book.vehicles.insert(("ann", "CA-1", "V1"), joins_and_leaves(3).0)
   var after = copy before, tx = saved_state.fake_tx("", Moment.epoch())
   make_edit(edit after.book)
   saved_state.run_rules(before, after, edit tx)
@@ -20,4 +42,17 @@ test "a quote is made under the version in force, and never altered" {
   expect not is_allowed(book => book.quotes.insert(("ann", "CA-1", "q2"), issued(1)))
   expect not is_allowed(book => book.quotes.put(("ann", "CA-1", "q1"), issued(2)))
   expect not is_allowed(book => book.quotes.remove(("ann", "CA-1", "q1")))
+}
+
+test "an endorsement is never altered" {
+  expect is_allowed(book => book.endorsements.insert(("ann", "CA-1", 2), endorsement("q2")))
+  expect not is_allowed(book => book.endorsements.put(("ann", "CA-1", 1), endorsement("q2")))
+  expect not is_allowed(book => book.endorsements.remove(("ann", "CA-1", 1)))
+}
+
+test "no vehicle is charged or refunded twice for the same days" {
+  expect is_allowed(book => book.vehicles.put(("ann", "CA-1", "V1"), joins_and_leaves(3).1))
+  expect not is_allowed(book => book.vehicles.put(("ann", "CA-1", "V1"), joins_and_leaves(4).0))
+  expect not is_allowed(book => book.vehicles.put(("ann", "CA-1", "V1"), joins_and_leaves(1).1))
+  expect not is_allowed(book => book.vehicles.remove(("ann", "CA-1", "V1")))
 }

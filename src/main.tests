@@ -1,5 +1,6 @@
 // These tests run the real server on a simulated network, disk and clock.
 import json
+import tasks
 import server/scenarios { Reply, TestClient, anonymous, as_user, kill, start, wait }
 
 with scenarios
@@ -241,5 +242,81 @@ test "nothing is quoted without a policy and a rate table" {
     expect ask(ann, [add("V1", "2027-03-01")]).status() == 404
     _ = ann.post("/policies", policy)
     expect ask(ann, [add("V1", "2027-03-01")]).text_at("error") == "no_rates"
+  })
+}
+
+fn path_of(quoted: Reply) -> Text { "/policies/CA-1/quotes/{quoted.text_at("id")}" }
+
+fn accept(broker: TestClient, quoted: Reply) -> Reply {
+  broker.post("{path_of(quoted)}/accept", "")
+}
+
+fn endorse(broker: TestClient, changes: List<Text>) -> Reply {
+  accepted = accept(broker, ask(broker, changes))
+  expect accepted.text_at("status") == "accepted"
+  accepted
+}
+
+test "a firm adds two vans in March, and drops a truck and one of the vans in May" {
+  with_server(() => {
+    (_, ann) = set_up()
+    expect endorse(ann, [add("T1", "2027-01-01", "truck")]).int_at("total_cents") == 730_000
+    march = endorse(ann, [add("V1", "2027-03-01"), add("V2", "2027-03-01")])
+    expect march.int_at("total_cents") == 612_000 and march.int_at("endorsement") == 2
+
+    // The van has used $610 of cover, and its minimum is $765.
+    may = endorse(ann, [remove("T1", "2027-05-01"), remove("V1", "2027-05-01")])
+    expect may.int_at("lines.0.amount_cents") == -490_000
+    expect may.json_at("lines.0.minimum_applied") == "false"
+    expect may.int_at("lines.1.amount_cents") == -229_500
+    expect may.int_at("lines.1.earned_cents") == 76_500
+    expect may.json_at("lines.1.minimum_applied") == "true"
+    expect may.int_at("total_cents") == -719_500
+
+    fleet = ann.get("/policies/CA-1/vehicles")
+    expect fleet.int_at("vehicles.size") == 1 and fleet.text_at("vehicles.0.vin") == "V2"
+    expect ask(ann, [add("V2", "2027-06-01")]).text_at("error") == "already_on_policy"
+    expect ask(ann, [remove("T1", "2027-06-01")]).text_at("error") == "not_on_policy"
+    expect ask(ann, [add("T1", "2027-04-30")]).text_at("error") == "before_last_change"
+  })
+}
+
+test "a quote is accepted once, and lapses when the policy or the rates change" {
+  with_server(() => {
+    (admin, ann) = set_up()
+    (first, second) = (ask(ann, [add("V1", "2027-03-01")]), ask(ann, [add("V1", "2027-04-01")]))
+    expect ann.get("/policies/CA-1/vehicles").int_at("vehicles.size") == 0
+    expect accept(ann, first).status() == 200
+    expect accept(ann, first).text_at("error") == "already_accepted"
+    expect accept(ann, second).text_at("error") == "lapsed"
+
+    third = ask(ann, [add("V2", "2027-04-01")])
+    expect ann.get(path_of(third)).text_at("status") == "open"
+    _ = admin.post("/rate-tables", rate_table(730_000))
+    expect accept(ann, third).text_at("error") == "lapsed"
+    statuses = [first, second, third].map(quoted => ann.get(path_of(quoted)).text_at("status"))
+    expect statuses == ["accepted", "lapsed", "lapsed"]
+    expect ann.get("/policies/CA-1").int_at("endorsements") == 1
+  })
+}
+
+test "new rates don't change what a vehicle gets back" {
+  with_server(() => {
+    (admin, ann) = set_up()
+    _ = endorse(ann, [add("V1", "2027-03-01")])
+    _ = admin.post("/rate-tables", rate_table(730_000, minimum_percent: 100))
+    swap = ask(ann, [remove("V1", "2027-12-01"), add("V2", "2027-12-01")])
+    expect swap.int_at("lines.0.amount_cents") == -31_000
+    expect swap.int_at("lines.1.amount_cents") == 62_000
+  })
+}
+
+test "when several requests accept quotes for the same van, only one does" {
+  with_server(() => {
+    (_, ann) = set_up()
+    both = [ask(ann, [add("V1", "2027-03-01")]), ask(ann, [add("V1", "2027-04-01")])]
+    statuses = simulate(only: [], () => tasks.map_index(4, i => accept(ann, both[i % 2]).status()))
+    expect statuses.sorted() == [200, 409, 409, 409]
+    expect ann.get("/policies/CA-1").int_at("endorsements") == 1
   })
 }

@@ -6,6 +6,7 @@ import server/http { Created, Reply, Request, Response }
 import server/verbs { Verbs }
 import ./access { Broker }
 import ./book { Policy }
+import ./line_view { LineView }
 import ./paging { Paging }
 import ./premium { Months, Term }
 import ./rating { Code }
@@ -15,13 +16,20 @@ pub fn add_routes(edit router: http.Router<Text>) {
   router.write("POST /policies", create)
   router.read("GET /policies", list)
   router.read("GET /policies/:number", show)
+  router.read("GET /policies/:number/vehicles", list_vehicles)
 }
 
-data PolicyView is Json { number: Text, starts: Date, ends: Date, term_months: Int }
+data PolicyView is Json {
+  number: Text,
+  starts: Date,
+  ends: Date,
+  term_months: Int,
+  endorsements: Int,
+}
 
 fn view(number: Str, policy: Policy) -> PolicyView {
   Term { starts, ends, months } = policy.term
-  PolicyView { number, starts, ends, term_months: months }
+  PolicyView { number, starts, ends, term_months: months, endorsements: policy.endorsements }
 }
 
 data NewPolicy is Json { number: Code, starts: Date, term_months: Months = 12 }
@@ -47,4 +55,13 @@ fn list(broker: Broker, request: Request, wanted: Paging) -> Policies {
 
 fn show(broker: Broker, request: Request, number: Str) -> PolicyView {
   database.read(request, state => view(number, state.book.policy(broker, number)))
+}
+
+data Fleet is Json { vehicles: List<LineView>, next: Text? }
+
+fn list_vehicles(broker: Broker, request: Request, number: Str, wanted: Paging) -> Fleet {
+  database.read(request, state => {
+    page = state.book.fleet_page(broker, number, wanted)
+    Fleet { vehicles: page.items.map(line => LineView.of(line)), next: page.next }
+  })
 }

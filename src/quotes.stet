@@ -1,9 +1,9 @@
-// The routes by which a broker gets quotes.
+// The routes by which a broker gets quotes and accepts them.
 import json { Json }
 import server/http { Created, Reply, Request, Response }
 import server/verbs { Verbs }
 import ./access { Broker }
-import ./book { Issued }
+import ./book { Issued, Status }
 import ./line_view { LineView }
 import ./pricing { Change }
 import ./state { database }
@@ -14,10 +14,13 @@ pub fn add_routes(edit router: http.Router<Text>) {
   })
 
   router.read("GET /policies/:number/quotes/:id", show)
+  router.write("POST /policies/:number/quotes/:id/accept", accept)
 }
 
 data QuoteView {
   id: Text,
+  status: Status,
+  endorsement: Int?,  // Its number, once the quote is accepted.
   quoted_at: Moment,
   rate_version: Int,
   lines: List<LineView>,
@@ -26,12 +29,14 @@ data QuoteView {
 
 QuoteView is Json
 
-fn view(id: Str, issued: Issued) -> QuoteView {
+fn view(id: Str, issued: Issued, status: Status) -> QuoteView {
   // The amounts that the broker is shown add up too.
   claim result.total_cents == result.lines.sum(line => line.amount_cents)
 
   QuoteView {
     id,
+    status,
+    endorsement: if status is :accepted { issued.endorsement } else { none },
     quoted_at: issued.at,
     rate_version: issued.quote.rate_version,
     lines: issued.quote.lines.map(line => LineView.of(line)),
@@ -47,10 +52,20 @@ fn create(broker: Broker, request: Request, number: Str, new: NewQuote) -> Respo
     id = tx.new_id()
     priced = pricing.price(state, broker, number, new.changes)
     issued = state.book.issue(broker, number, id, priced, tx.now)
-    Created(view(id, issued)).respond()
+    Created(view(id, issued, :open)).respond()
   })
 }
 
 fn show(broker: Broker, request: Request, number: Str, id: Str) -> QuoteView {
-  database.read(request, state => view(id, state.book.quote(broker, number, id)))
+  database.read(request, state => {
+    status = state.book.status(broker, number, id, state.rate_version)
+    view(id, state.book.quote(broker, number, id), status)
+  })
+}
+
+fn accept(broker: Broker, request: Request, number: Str, id: Str) -> Response {
+  database.write(request, broker.caller, (state, tx) => {
+    issued = state.book.accept(broker, number, id, state.rate_version, tx.now)
+    http.json_of(200, view(id, issued, :accepted))
+  })
 }

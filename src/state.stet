@@ -48,5 +48,12 @@ pub State is saved_state.Stored {
       book.only_adds_quotes(before.book, rate_version),
     )
     proved require kept_quotes
+
+    kept_history =
+      tx.keeps_rule("an endorsement is never altered", book.keeps_endorsements(before.book))
+    proved require kept_history
+
+    in_order = book.keeps_vehicles_in_order(before.book)
+    tx.guard_rule("no vehicle is charged or refunded twice for the same days", in_order)
   }
 }
