@@ -1,7 +1,9 @@
 // These tests run the real server on a simulated network, disk and clock.
 import json
 import tasks
-import server/scenarios { Reply, TestClient, anonymous, as_user, kill, start, wait }
+import server/scenarios {
+  Reply, TestClient, anonymous, as_user, checkpoint, day, kill, start, wait,
+}
 
 with scenarios
 
@@ -318,5 +320,49 @@ test "when several requests accept quotes for the same van, only one does" {
     statuses = simulate(only: [], () => tasks.map_index(4, i => accept(ann, both[i % 2]).status()))
     expect statuses.sorted() == [200, 409, 409, 409]
     expect ann.get("/policies/CA-1").int_at("endorsements") == 1
+  })
+}
+
+fn times_rated(since: scenarios.Checkpoint) -> Int {
+  since.log_lines().count(line => line.contains("rating a class"))
+}
+
+test "a class is rated once for each territory and version, whoever asks" {
+  with_server(() => {
+    (admin, ann) = set_up()
+    bo = new_broker(admin, "bo")
+    _ = bo.post("/policies", policy)
+    vans = [
+      add("V1", "2027-01-01"),
+      add("V2", "2027-01-01"),
+      add("V3", "2027-01-01", "van", "rural"),
+    ]
+    since = checkpoint()
+    expect ask(ann, vans).int_at("total_cents") == 912_500
+    wait(20 * day)
+    expect ask(bo, vans).int_at("total_cents") == 912_500
+    expect times_rated(since) == 2
+
+    _ = admin.post("/rate-tables", rate_table(100_000))
+    for broker in [ann, bo] { expect ask(broker, vans).int_at("total_cents") == 250_000 }
+    expect times_rated(since) == 4
+  })
+}
+
+test "a quote that races with new rates is priced wholly from the version that it names" {
+  with_server(() => {
+    (admin, ann) = set_up()
+    vans = [add("V1", "2027-01-01"), add("V2", "2027-01-01", "van", "rural")]
+    _ = ask(ann, [vans[0]])
+    replies = simulate(only: [], () => tasks.map_index(4, i => {
+      if i == 1 { admin.post("/rate-tables", rate_table(100_000)) } else { ask(ann, vans) }
+    }))
+
+    for quoted in [replies[0], replies[2], replies[3]] {
+      seen = (quoted.int_at("rate_version"), quoted.int_at("total_cents"))
+      expect seen == (1, 547_500) or seen == (2, 150_000)
+    }
+
+    expect ask(ann, vans).int_at("total_cents") == 150_000
   })
 }

@@ -4,7 +4,7 @@ import json { Json }
 import time { Date }
 import ./access { Broker }
 import ./quote { Quote, Refusal, Vin }
-import ./rating { Code, Risk, Unrated }
+import ./rating { Code, Rating, Risk, Unrated }
 import ./ratings
 import ./state { State }
 
@@ -13,7 +13,7 @@ pub data Remove { vin: Vin, effective: Date }
 pub type Change = add(Add) | remove(Remove)
 pub Change is Json { tag = :member("type") }
 
-pub fn Add.risk(self) -> Risk { Risk { class: @class, territory: @territory } }
+fn Add.risk(self) -> Risk { Risk { class: @class, territory: @territory } }
 
 fn Change.vin(self) -> Str {
   match self {
@@ -22,7 +22,19 @@ fn Change.vin(self) -> Str {
   }
 }
 
-pub fn price(state: State, broker: Broker, number: Str, changes: [Change]) -> Quote {
+// Returns what the additions need rated. A removal needs no rating.
+pub fn risks(changes: [Change]) -> List<Risk> {
+  changes.filter_map(change => if change is :add(add) { some(add.risk()) } else { none })
+}
+
+// `known` has the ratings that `ratings.look_up` found.
+pub fn price(
+  state: State,
+  broker: Broker,
+  number: Str,
+  changes: [Change],
+  known: Map<Risk, Rating>,
+) -> Quote {
   // A quote is made under the version in force, and leaves no change out.
   claim if succeeds { result.rate_version == state.rate_version }
   claim if succeeds { result.lines.size == changes.size }
@@ -46,7 +58,10 @@ pub fn price(state: State, broker: Broker, number: Str, changes: [Change]) -> Qu
     last = state.book.last_change(broker, number, change.vin())
     match change {
       :add(add) => {
-        rated = ratings.in_force(state, add.risk()) catch e { fail about_change(at, unrated(e)) }
+        rated = ratings.in_force(state, add.risk(), known) catch e {
+          fail about_change(at, unrated(e))
+        }
+
         priced.add_vehicle(term, last, add.vin, rated, add.effective) catch e {
           fail about_change(at, refused(e))
         }

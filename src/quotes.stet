@@ -6,6 +6,7 @@ import ./access { Broker }
 import ./book { Issued, Status }
 import ./line_view { LineView }
 import ./pricing { Change }
+import ./ratings
 import ./state { database }
 
 pub fn add_routes(edit router: http.Router<Text>) {
@@ -48,9 +49,10 @@ type Changes = List<Change> where 1 <= it.size <= 1_000, "must be 1 to 1,000 cha
 data NewQuote is Json { changes: Changes }
 
 fn create(broker: Broker, request: Request, number: Str, new: NewQuote) -> Response {
+  known = ratings.look_up(pricing.risks(new.changes))
   database.write(request, broker.caller, (state, tx) => {
     id = tx.new_id()
-    priced = pricing.price(state, broker, number, new.changes)
+    priced = pricing.price(state, broker, number, new.changes, known)
     issued = state.book.issue(broker, number, id, priced, tx.now)
     Created(view(id, issued, :open)).respond()
   })

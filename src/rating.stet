@@ -17,6 +17,8 @@ pub data Risk { class: Code, territory: Code }
 
 // What one version of the rate table says about a risk.
 pub data Rating { version: Int, risk: Risk, annual_cents: Cents, minimum_earned_percent: Percent }
+pub Risk is Json
+pub Rating is Json
 
 pub type Factors =
   | by_class(Map<Code, Factor>)

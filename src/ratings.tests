@@ -1,0 +1,33 @@
+import ./rating { RateTable, Unrated }
+import ./state { Published }
+
+fn van() -> Risk { Risk { class: "van", territory: "city" } }
+
+// Version 2 is in force, and rates a van at 200 cents.
+fn sample() -> State {
+  rates = RateTable {
+    annual_base_cents: Map.of_pairs([("van", 200)]),
+    territories: ["city"],
+    factor_tables: [],
+    minimum_earned_percent: 25,
+  }
+
+  var state = State { rate_version: 2 }
+  state.rate_tables.insert(2, Published { rates, at: Moment.epoch(), by: "ada" })
+  state
+}
+
+fn known(version: Int, risk: Risk) -> Map<Risk, Rating> {
+  Map.of_pairs([(copy risk, Rating { version, risk, annual_cents: 7, minimum_earned_percent: 0 })])
+}
+
+test "a known rating is reused only if it's from the version in force" {
+  expect in_force(sample(), van(), known(2, van())).annual_cents == 7
+  expect in_force(sample(), van(), known(1, van())).annual_cents == 200
+  expect in_force(sample(), van(), Map()).annual_cents == 200
+}
+
+test "a class that the new version dropped isn't rated from the old one" {
+  bus = Risk { class: "bus", territory: "city" }
+  expect in_force(sample(), bus, known(1, bus)) fails Unrated.unknown_class
+}
