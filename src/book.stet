@@ -138,6 +138,12 @@ pub fn Book.accept(
   issued
 }
 
+// Returns the policy's endorsements, oldest first.
+pub fn Book.history(self, broker: Broker, number: Str) -> List<Endorsement> {
+  _ = @policy(broker, number)
+  @endorsements.all().under((broker.id, number)).values()
+}
+
 // Whether a change only added quotes, and made them under this version of the rate table.
 pub fn Book.only_adds_quotes(self, before: Book, rate_version: Int) -> Bool {
   @quotes.all_changes(before.quotes, (_, was, now) => {

@@ -12,6 +12,7 @@ import server/saved_state
 import ./access
 import ./accounts
 import ./brokers
+import ./history
 import ./policies
 import ./quotes
 import ./rate_tables
@@ -24,6 +25,7 @@ fn add_routes(edit router: http.Router<Text>) {
   router.with(access.for_brokers, group => {
     policies.add_routes(edit group)
     quotes.add_routes(edit group)
+    history.add_routes(edit group)
   })
 
   router.health("/healthz", () => true)

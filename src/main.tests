@@ -1,4 +1,5 @@
 // These tests run the real server on a simulated network, disk and clock.
+import csv
 import json
 import tasks
 import server/scenarios {
@@ -364,5 +365,31 @@ test "a quote that races with new rates is priced wholly from the version that i
     }
 
     expect ask(ann, vans).int_at("total_cents") == 150_000
+  })
+}
+
+test "the spreadsheet has each accepted change, in order, and no other quote" {
+  with_server(() => {
+    (_, ann) = set_up()
+    expect ann.get("/policies/CA-2/endorsements.csv").status() == 404
+    expect ann.get("/policies/CA-1/endorsements.csv").body.lines().size == 1
+
+    march = endorse(ann, [add("V1", "2027-03-01"), add("007", "2027-03-01", "van", "rural")])
+    _ = ask(ann, [add("V3", "2027-04-01")])
+    wait(day)
+    may = endorse(ann, [remove("V1", "2027-05-01")])
+
+    sheet = ann.get("/policies/CA-1/endorsements.csv")
+    expect sheet.header("content-type") == "text/csv; charset=utf-8"
+    expect sheet.header("content-disposition").contains("CA-1-endorsements.csv")
+    expect sheet.bytes().starts_with("\u{feff}")
+    text = sheet.body.replace(march.text_at("id"), "Q1").replace(may.text_at("id"), "Q2")
+    expect csv.rows(text, ',').map(cells => cells.join(",")) == [
+      "endorsement,accepted_on,quote_id,rate_version,change,vin,class,territory,effective,"
+        + "days_left,full_term_premium,minimum_earned_premium,earned_premium,amount",
+      "1,2027-03-01,Q1,1,add,V1,van,city,2027-03-01,306,3650.00,765.00,,3060.00",
+      "1,2027-03-01,Q1,1,add,'007,van,rural,2027-03-01,306,1825.00,382.50,,1530.00",
+      "2,2027-03-02,Q2,1,remove,V1,van,city,2027-05-01,245,3650.00,765.00,765.00,-2295.00",
+    ]
   })
 }

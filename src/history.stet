@@ -1,0 +1,70 @@
+// A policy's endorsement history, as a spreadsheet with a row for each vehicle's change.
+import csv
+import time { Date }
+import server/http { Request, Response }
+import server/sheets
+import server/verbs { Verbs }
+import ./access { Broker }
+import ./line_view { LineView }
+import ./state { database }
+
+pub fn add_routes(edit router: http.Router<Text>) {
+  router.with(http.Options { cpu: 2s }, group => {
+    group.read("GET /policies/:number/endorsements.csv", download)
+  })
+}
+
+// People read the sheet, so its amounts are in dollars.
+type Dollars = Decimal(2)
+
+data Row {
+  endorsement: Int,
+  accepted_on: Date,
+  quote_id: Text,
+  rate_version: Int,
+  change: Text,
+  vin: Text,
+  class: Text,
+  territory: Text,
+  effective: Date,
+  days_left: Int,
+  full_term_premium: Dollars,
+  minimum_earned_premium: Dollars,
+  earned_premium: Dollars?,
+  amount: Dollars,
+}
+
+Row is csv.Csv
+
+fn download(broker: Broker, request: Request, number: Str) -> Response {
+  database.read(request, state => {
+    var sheet = csv.Writer.for_people(',')
+    sheet.write_header<Row>()
+    for endorsement in state.book.history(broker, number) {
+      issued = state.book.quote(broker, number, endorsement.quote_id)
+      for line in issued.quote.lines {
+        shown = LineView.of(line)
+        row = Row {
+          endorsement: issued.endorsement,
+          accepted_on: time.date(endorsement.at),
+          quote_id: endorsement.quote_id,
+          rate_version: issued.quote.rate_version,
+          change: shown.kind.name,
+          vin: shown.vin,
+          class: shown.class,
+          territory: shown.territory,
+          effective: shown.effective,
+          days_left: shown.days_left,
+          full_term_premium: Dollars.units(shown.full_term_cents),
+          minimum_earned_premium: Dollars.units(shown.minimum_earned_cents),
+          earned_premium: shown.earned_cents.map(cents => Dollars.units(cents)),
+          amount: Dollars.units(shown.amount_cents),
+        }
+
+        sheet.write_record(row) catch _ { panic("every Row can be written") }
+      }
+    }
+
+    sheets.download("{number}-endorsements.csv", sheet)
+  })
+}
