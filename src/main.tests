@@ -2,6 +2,10 @@
 import csv
 import json
 import tasks
+import time
+import server/access_test { Customer }
+import server/request_search
+import ./premium
 import server/scenarios {
   Reply, TestClient, anonymous, as_user, checkpoint, day, kill, start, wait,
 }
@@ -23,7 +27,9 @@ fn rate_table(van_cents: Int = 365_000, minimum_percent: Int = 25) -> Text {
     "VAN",
     "{van_cents}",
   )
-    + `"factor_tables":[{"name":"area","factors":{"by_territory":{"rural":0.5}},"otherwise":1}],`
+    + `"factor_tables":[{"name":"area","factors":{"by_territory":{"rural":0.5}},"otherwise":1},`
+    + `{"name":"use","factors":{"by_class":{"van":1,"truck":1}}},`
+    + `{"name":"theft","factors":{"by_class_and_territory":{"van":{"city":1}}},"otherwise":1}],`
     + `"minimum_earned_percent":MIN}`.replace("MIN", "{minimum_percent}")
 }
 
@@ -391,5 +397,135 @@ test "the spreadsheet has each accepted change, in order, and no other quote" {
       "1,2027-03-01,Q1,1,add,'007,van,rural,2027-03-01,306,1825.00,382.50,,1530.00",
       "2,2027-03-02,Q2,1,remove,V1,van,city,2027-05-01,245,3650.00,765.00,765.00,-2295.00",
     ]
+  })
+}
+
+// This runs many times, each with a different fault: a crash, a power loss, a full disk or a failed
+// sync, at each write and sync in turn.
+test "whatever fails, an accepted quote is kept and a retry doesn't charge twice" {
+  with_server(() => {
+    (_, ann) = set_up()
+    quoted = ask(ann, [add("V1", "2027-03-01"), add("V2", "2027-03-01")])
+    retrying = ann.with_header("idempotency-key", "k")
+    first = simulate(() => accept(retrying, quoted))
+
+    vehicles = ann.get("/policies/CA-1/vehicles").int_at("vehicles.size")
+    expect vehicles == 2 * ann.get("/policies/CA-1").int_at("endorsements")
+    if first.end is :status(200) { expect vehicles == 2 }
+
+    expect accept(retrying, quoted).status() == 200
+    expect ann.get("/policies/CA-1/endorsements.csv").body.lines().size == 3
+  })
+}
+
+test "a repeated request gets its first quote, even if its class has since been dropped" {
+  with_server(() => {
+    (admin, ann) = set_up()
+    retrying = ann.with_header("idempotency-key", "k")
+    first = ask(retrying, [add("V1", "2027-03-01")])
+    expect admin.post("/rate-tables", rate_table().replace("van", "bus")).status() == 201
+    expect ask(retrying, [add("V1", "2027-03-01")]).body == first.body
+    expect ask(ann, [add("V1", "2027-03-01")]).text_at("error") == "unknown_class"
+  })
+}
+
+// Creates one broker, with a policy that has an endorsement and an open quote. The next two tests
+// find each route by themselves.
+fn set_up_customer(name: Str) -> Customer {
+  admin = log_in("root")
+
+  // The tests publish tables of their own, which may have no vans.
+  expect admin.post("/rate-tables", rate_table()).status() == 201
+  keys = "/brokers/{add_broker(admin, name)}/keys"
+  system = with_key(name, admin.post(keys, `{"label":"office"}`))
+  spare = admin.post(keys, `{"label":"spare"}`)
+  _ = system.post("/policies", policy.replace("CA-1", name))
+
+  quotes = "/policies/{name}/quotes"
+  vin = name.upper_ascii()
+  joined = system.post(quotes, `{"changes":[` + add(vin, "2027-03-01") + "]}")
+  expect system.post("{quotes}/{joined.text_at("id")}/accept", "").status() == 200
+  expect system.post(quotes, `{"changes":[` + remove(vin, "2027-04-01") + "]}").status() == 201
+
+  Customer {
+    people: [system],
+    staff: [admin],
+    staff_only: ["/brokers/*", "/actuaries/*", "/rate-tables/*", "/password", "/logout"],
+    leavers: [
+      (
+        with_key("{name}-spare", spare),
+        admin.new_request("DELETE", "{keys}/{spare.text_at("id")}", ""),
+      ),
+    ],
+  }
+}
+
+test "each route keeps brokers apart" {
+  set_time_limit(5m)
+  access_test.run(with_server, set_up_customer)
+}
+
+// This sends generated requests, and fails if one breaks a rule, panics or gets a 500.
+test "no sequence of requests breaks a rule" (seed: request_search.Seed) {
+  set_time_limit(5m)
+  request_search.run(with_server, seed, set_up_customer)
+}
+
+type DayOfYear = Int where 0 <= it < 365
+type VanNumber = Int where 0 <= it <= 1
+type Step = join(VanNumber, DayOfYear) | leave(VanNumber, DayOfYear) | publish(premium.Percent)
+type Steps = List<Step> where it.size <= 16
+
+// A van as the model sees it. `since` is the day of its last change.
+data Van { is_on: Bool = false, since: Int = 0, daily: Int = 0, minimum: Int = 0 }
+
+fn nth_day(n: Int) -> Text {
+  "{time.date(Moment.from_seconds(1_798_761_600 + n * 86_400))}"
+}
+
+// Each version's annual rate is a whole number of cents a day, so the model just counts days.
+test "the server agrees with a model that counts days" (steps: Steps) {
+  set_time_limit(120s)
+  with_server(() => {
+    (admin, ann) = set_up()
+    var vans = [Van {}, Van {}], daily = 1_000, percent = 25, balance = 0
+    for step in steps {
+      match step {
+        :publish(minimum) => {
+          daily += 7
+          percent = minimum
+          expect admin.post("/rate-tables", rate_table(daily * 365, minimum)).status() == 201
+        }
+        :join(i, n) => {
+          change = add("V{i}", nth_day(n))
+          if vans[i].is_on or n < vans[i].since {
+            expect ask(ann, [change]).status() == 409
+            continue
+          }
+
+          charge = daily * (365 - n)
+          expect endorse(ann, [change]).int_at("total_cents") == charge
+          vans[i] = Van { is_on: true, since: n, daily, minimum: (charge * percent + 99) / 100 }
+          balance += charge
+        }
+        :leave(i, n) => {
+          change = remove("V{i}", nth_day(n))
+          van = copy vans[i]
+          if not van.is_on or n < van.since {
+            expect ask(ann, [change]).status() == 409
+            continue
+          }
+
+          refund = van.daily * (365 - van.since) - max(van.daily * (n - van.since), van.minimum)
+          expect endorse(ann, [change]).int_at("total_cents") == -refund
+          vans[i] = Van { since: n }
+          balance -= refund
+        }
+      }
+    }
+
+    rows = csv.rows(ann.get("/policies/CA-1/endorsements.csv").body, ',')
+    expect rows[1..].sum(cells => cells[13].replace(".", "").to_int() else panic("no amount"))
+      == balance
   })
 }
