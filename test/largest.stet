@@ -1,0 +1,110 @@
+// Runs the largest requests that the limits allow through the built server, on real sockets and
+// files. It's given the program's path in PROGRAM, a free port in PORT and that address in URL.
+import exec
+import json { Json }
+import settings
+import web
+
+const admin_password = "a long password"
+const classes = 40
+const territories = 25
+const changes_per_quote = 1_000
+
+fn start() -> exec.Child {
+  program = settings.program("PROGRAM") else panic("PROGRAM isn't set")
+  options = exec.Start {
+    output: :pipe,
+    error: :inherit,
+    settings: [
+      exec.EnvVar { name: "ADMIN_NAME", value: "root" },
+      exec.EnvVar { name: "ADMIN_PASSWORD", value: admin_password },
+    ],
+    overrides: exec.any_environment(),
+  }
+
+  :started(server) = exec.start(program, options) else panic("the server didn't start")
+  if Exec.stream(server, :output)?.next() is none { panic("the server didn't start") }
+  server
+}
+
+fn check(holds: Bool, what: Str) {
+  if not holds { panic("expected that {what}") }
+}
+
+fn post(client: web.Client, path: Url, body: Str, status: Int) -> json.Doc {
+  request = web.Request { method: "POST", body: :bytes("application/json", body.bytes) }
+  :response(reply) = client.send(path, request) else panic("there was no reply")
+  check(reply.status == status, "{reply.status} {reply.lossy_text().first_bytes(200)} is {status}")
+  reply.json()
+}
+
+// Nearly 2 MiB, with 1,000 factor tables. Every class is rated $3,650 a year in every territory.
+// Most of the territories are padding, and come first, so that a search through them would be slow.
+fn largest_table() -> Text {
+  var base = json.object(), ones = json.object(), names = List<Text>(), tables = List<Text>()
+  for i in 0..classes {
+    base = base.put("c{i}", 365_000)
+    ones = ones.put("c{i}", 1)
+  }
+
+  for i in reverse 0..170_000 { names.push("t{i}") }
+  factors = ones.finish()
+  for i in 0..1_000 {
+    tables.push(`{"name":"f` + "{i}" + `","factors":{"by_class":` + factors + "}}")
+  }
+
+  `{"annual_base_cents":`
+    + base.finish()
+    + `,"territories":`
+    + json.encode(names)
+    + `,"factor_tables":[`
+    + tables.join(",")
+    + `],"minimum_earned_percent":25}`
+}
+
+// Adds 1,000 vehicles, each with a class and territory of its own.
+fn largest_quote(batch: Int) -> Text {
+  changes = List.filled_by(changes_per_quote, i => {
+    json.object()
+      .put("type", "add")
+      .put("vin", "V{(batch * changes_per_quote + i).zero_pad(16)}")
+      .put("class", "c{i % classes}")
+      .put("territory", "t{i / classes % territories}")
+      .put("effective", "2027-03-01")
+      .finish()
+  })
+
+  `{"changes":[` + changes.join(",") + "]}"
+}
+
+fn main() {
+  url = settings.url("URL") else panic("URL isn't set")
+  var admin = web.Client { site: web.site(url) }, server = start()
+  login = json.object().put("name", "root").put("password", admin_password).finish()
+  admin.auth = web.bearer_from_secret(post(admin, "/login", login, 200).at("token").text(), url)
+  _ = post(admin, "/rate-tables", largest_table(), 201)
+  _ = admin.get("/rate-tables/current")
+
+  id = post(admin, "/brokers", `{"name":"Ann & Co"}`, 201).at("id").text()
+  key = post(admin, "/brokers/{id}/keys", `{"label":"office"}`, 201).at("key").text()
+  broker = web.Client { site: web.site(url), auth: web.bearer_from_secret(key, url) }
+  _ = post(broker, "/policies", `{"number":"CA-1","starts":"2027-01-01"}`, 201)
+
+  // A policy takes 100,000 changes, and no more.
+  for batch in 0..=100 {
+    quote = post(broker, "/policies/CA-1/quotes", largest_quote(batch), 201)
+    check(quote.at("total_cents").int() == 306_000 * changes_per_quote, "the total is right")
+    path: Url = "/policies/CA-1/quotes/{quote.at("id").text()}/accept"
+    _ = post(broker, path, "", if batch < 100 { 200 } else { 409 })
+  }
+
+  // The history is really on the disk.
+  _ = exec.stop(server, :kill, 0s)
+  server = start()
+  sheet = broker.request("/policies/CA-1/endorsements.csv", web.Request { max_body: 64 << 20 })
+  check(sheet.text().lines().size == 100_001, "the sheet has every change")
+  fleet = broker.get("/policies/CA-1/vehicles?limit=1000").json()
+  check(fleet.at("vehicles").items().count() == 1_000, "a page of the fleet is full")
+
+  check(exec.stop(server, :term, 10s) is :exited(0), "the server stops cleanly")
+}
