@@ -32,7 +32,7 @@ pub type FactorTables = List<FactorTable> where it.size <= 1_000, "must be at mo
 
 pub data RateTable {
   annual_base_cents: Map<Code, BaseRate>,  // by class
-  territories: List<Code>,
+  territories: Set<Code>,
   factor_tables: FactorTables,
   minimum_earned_percent: Percent,
 }
@@ -52,12 +52,12 @@ fn FactorTable.factor(self, risk: Risk) -> Factor? {
 // Returns the position of the first factor table that names a class or a territory which this rate
 // table doesn't have. A misspelled name would otherwise be rated by `otherwise`, unnoticed.
 pub fn RateTable.find_stray_name(self) -> Int? {
-  territories = Set.of(@territories)
   @factor_tables.find_where(step => match step.factors {
     :by_class(factors) => factors.any((class, _) => not @annual_base_cents.has(class))
-    :by_territory(factors) => factors.any((territory, _) => not territories.has(territory))
+    :by_territory(factors) => factors.any((territory, _) => not @territories.has(territory))
     :by_class_and_territory(factors) => factors.any((class, row) => {
-      not @annual_base_cents.has(class) or row.any((territory, _) => not territories.has(territory))
+      not @annual_base_cents.has(class)
+        or row.any((territory, _) => not @territories.has(territory))
     })
   })
 }

@@ -7,7 +7,7 @@ fn van() -> Risk { Risk { class: "van", territory: "city" } }
 fn sample() -> State {
   rates = RateTable {
     annual_base_cents: Map.of_pairs([("van", 200)]),
-    territories: ["city"],
+    territories: Set.of(["city"]),
     factor_tables: [],
     minimum_earned_percent: 25,
   }

@@ -5,7 +5,7 @@ import ./premium
 fn published(minimum_earned_percent: premium.Percent) -> Published {
   rates = RateTable {
     annual_base_cents: Map.of_pairs([("van", 365_000)]),
-    territories: ["city"],
+    territories: Set.of(["city"]),
     factor_tables: [],
     minimum_earned_percent,
   }
