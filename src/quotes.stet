@@ -1,6 +1,7 @@
 // The routes by which a broker gets quotes and accepts them.
 import json { Json }
 import server/http { Created, Reply, Request, Response }
+import server/rate
 import server/verbs { Verbs }
 import ./access { Broker }
 import ./book { Issued, Status }
@@ -48,7 +49,11 @@ fn view(id: Str, issued: Issued, status: Status) -> QuoteView {
 type Changes = List<Change> where 1 <= it.size <= 1_000, "must be 1 to 1,000 changes"
 data NewQuote is Json { changes: Changes }
 
+// Every quote is kept, so this stops one broker's runaway system from quickly filling the server.
+const daily_changes = rate.Rate { name: "quoted_changes", n: 200_000, per: 24h }
+
 fn create(broker: Broker, request: Request, number: Str, new: NewQuote) -> Response {
+  rate.enforce(daily_changes, broker.id, new.changes.size)
   known = ratings.look_up(pricing.risks(new.changes))
   database.write(request, broker.caller, (state, tx) => {
     id = tx.new_id()

@@ -98,6 +98,16 @@ fn main() {
     _ = post(broker, path, "", if batch < 100 { 200 } else { 409 })
   }
 
+  // A broker can have 200,000 changes quoted in a day, and no more.
+  for batch in 101..=200 {
+    _ = post(
+      broker,
+      "/policies/CA-1/quotes",
+      largest_quote(batch),
+      if batch < 200 { 201 } else { 429 },
+    )
+  }
+
   // The history is really on the disk.
   _ = exec.stop(server, :kill, 0s)
   server = start()
