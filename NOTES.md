@@ -25,3 +25,30 @@ SPEC.md is silent on these. Each has the answer that the service gives today.
 5. Nobody is charged twice, or refunded twice, for the same vehicle and days.
 6. A published rate table, a quote and an endorsement are never altered or lost.
 7. A broker never sees or changes another broker's policies.
+
+## Other rules
+- A change takes effect at the start of its day. So an addition pays for that day and a removal gets it
+  back, and a policy's `ends` is the first day after its term.
+- A term that would end on a day that its month lacks ends on that month's last day.
+- A rating is the class's annual base rate times each table's factor in turn, rounded to a cent after
+  each. A factor is over 0 and at most 1,000, with up to four decimal places.
+- A factor table with no entry for a vehicle, and no `otherwise`, leaves it unrated, and the quote is
+  refused. So is a vehicle whose rating passes $100 million at any step.
+- A rate table is refused if a factor table names a class or a territory that it doesn't list.
+- The full-term premium is the annual rating times the term's months over 12.
+- Half a cent rounds up. The minimum earned premium always rounds up.
+- One refused change refuses its whole quote.
+- A quote changes each vehicle at most once, so moving one to another territory takes two endorsements.
+- A vehicle's change can't be dated before its last one on that policy. A vehicle that rejoins is rated
+  afresh, and has a new minimum.
+- The fleet is listed as all its endorsements leave it, including those with dates still to come.
+- A VIN is 1 to 17 capital letters or digits. It's only compared within one policy.
+- A class, a territory and a policy number are 1 to 64 letters, digits, hyphens or underscores, and
+  their case matters. A policy number only has to be unique for its broker.
+- The spreadsheet has a row for each accepted change, oldest first. Its `accepted_on` is in UTC.
+- A broker's key works until it's revoked. Staff can't read a broker's policies, and brokers can't read
+  rate tables.
+- A rate table can take 2 MiB, with 1,000 factor tables. A broker can have 100,000 policies, and a policy
+  100,000 accepted changes.
+- A broker can ask for 200,000 changes to be quoted in any 24 hours, and then gets 429. Refused and
+  repeated requests count, and a restart clears the count.
