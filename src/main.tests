@@ -200,8 +200,8 @@ fn remove(vin: Str, effective: Str) -> Text {
   json.object().put("type", "remove").put("vin", vin).put("effective", effective).finish()
 }
 
-fn ask(broker: TestClient, changes: List<Text>) -> Reply {
-  broker.post("/policies/CA-1/quotes", `{"changes":[` + changes.join(",") + "]}")
+fn ask(broker: TestClient, changes: List<Text>, number: Str = "CA-1") -> Reply {
+  broker.post("/policies/{number}/quotes", `{"changes":[` + changes.join(",") + "]}")
 }
 
 test "a quote prorates each vehicle, and can be read again after a crash" {
@@ -254,14 +254,16 @@ test "nothing is quoted without a policy and a rate table" {
   })
 }
 
-fn path_of(quoted: Reply) -> Text { "/policies/CA-1/quotes/{quoted.text_at("id")}" }
-
-fn accept(broker: TestClient, quoted: Reply) -> Reply {
-  broker.post("{path_of(quoted)}/accept", "")
+fn path_of(quoted: Reply, number: Str = "CA-1") -> Text {
+  "/policies/{number}/quotes/{quoted.text_at("id")}"
 }
 
-fn endorse(broker: TestClient, changes: List<Text>) -> Reply {
-  accepted = accept(broker, ask(broker, changes))
+fn accept(broker: TestClient, quoted: Reply, number: Str = "CA-1") -> Reply {
+  broker.post("{path_of(quoted, number)}/accept", "")
+}
+
+fn endorse(broker: TestClient, changes: List<Text>, number: Str = "CA-1") -> Reply {
+  accepted = accept(broker, ask(broker, changes, number), number)
   expect accepted.text_at("status") == "accepted"
   accepted
 }
@@ -306,6 +308,96 @@ test "a quote is accepted once, and lapses when the policy or the rates change" 
     statuses = [first, second, third].map(quoted => ann.get(path_of(quoted)).text_at("status"))
     expect statuses == ["accepted", "lapsed", "lapsed"]
     expect ann.get("/policies/CA-1").int_at("endorsements") == 1
+  })
+}
+
+// Returns what a broker can read about one policy, apart from its quotes.
+fn pages_of(broker: TestClient, number: Str) -> List<Text> {
+  ["", "/vehicles", "/endorsements.csv"].map(page => {
+    reply = broker.get("/policies/{number}{page}")
+    expect reply.status() == 200
+    copy reply.body
+  })
+}
+
+test "an endorsement on one policy leaves the broker's other policy as it was" {
+  with_server(() => {
+    // One number begins with the other, so that a search by prefix would mix them up.
+    (_, ann) = set_up()
+    half_year = `{"number":"CA-10","starts":"2027-07-01","term_months":6}`
+    expect ann.post("/policies", half_year).status() == 201
+    _ = endorse(ann, [add("V1", "2027-03-01")])
+    waiting = ask(ann, [remove("V1", "2027-12-01")])
+    first_policy = pages_of(ann, "CA-1")
+
+    // The same van starts afresh on the second policy, under that policy's term.
+    expect ask(ann, [remove("V1", "2027-08-01")], "CA-10").text_at("error") == "not_on_policy"
+    expect ask(ann, [add("V1", "2027-03-01")], "CA-10").text_at("error") == "outside_term"
+    joined = endorse(ann, [add("V1", "2027-07-01"), add("V2", "2027-07-01")], "CA-10")
+    expect joined.int_at("endorsement") == 1 and joined.int_at("total_cents") == 365_000
+
+    // This takes the number that the first policy's open quote is waiting for.
+    left = endorse(ann, [remove("V1", "2027-10-01")], "CA-10")
+    expect left.int_at("endorsement") == 2 and left.int_at("total_cents") == -91_250
+    expect pages_of(ann, "CA-1") == first_policy
+    expect ann.get(path_of(waiting)).body == waiting.body
+
+    second_policy = pages_of(ann, "CA-10")
+    expect ann.get(path_of(waiting, "CA-10")).status() == 404
+    expect accept(ann, waiting, "CA-10").status() == 404
+    expect accept(ann, waiting).int_at("total_cents") == -31_000
+    expect pages_of(ann, "CA-10") == second_policy
+  })
+}
+
+// Follows `next` to the end of a list, and returns one field of the items on each page.
+fn read_pages(client: TestClient, path: Str, list: Str, field: Str, limit: Int) -> List<Text> {
+  var pages = List<Text>(), from = ""
+  loop {
+    page = client.get("{path}?limit={limit}&from={from.percent_encode()}")
+    items = List.filled_by(page.int_at("{list}.size"), i => page.text_at("{list}.{i}.{field}"))
+    pages.push(items.join(" "))
+    from = json.parse(page.body).at("next").opt_text() else return pages
+  }
+}
+
+test "following `next` lists each broker, policy and vehicle once" {
+  with_server(() => {
+    (admin, ann) = set_up()
+    bo = new_broker(admin, "bo")
+    _ = add_broker(admin, "cy")
+    expect read_pages(admin, "/brokers", "brokers", "name", 2) == ["ann bo", "cy"]
+
+    for (broker, number) in [(ann, "CA-3"), (ann, "CA-10"), (ann, "CA-2"), (bo, "CA-15")] {
+      expect broker.post("/policies", policy.replace("CA-1", number)).status() == 201
+    }
+
+    expect read_pages(ann, "/policies", "policies", "number", 3) == ["CA-1 CA-10 CA-2", "CA-3"]
+    expect read_pages(ann, "/policies", "policies", "number", 2) == ["CA-1 CA-10", "CA-2 CA-3"]
+
+    // Vehicles that have left take no room on a page, and don't make an empty one at the end.
+    _ = endorse(ann, ["G", "F", "E", "D", "C", "B", "A"].map(vin => add(vin, "2027-03-01")))
+    _ = endorse(ann, ["B", "D", "G"].map(vin => remove(vin, "2027-04-01")))
+    _ = endorse(ann, [add("Z", "2027-03-01")], "CA-10")
+    fleet = "/policies/CA-1/vehicles"
+    expect read_pages(ann, fleet, "vehicles", "vin", 2) == ["A C", "E F"]
+    expect read_pages(ann, fleet, "vehicles", "vin", 3) == ["A C E", "F"]
+    expect ann.get("{fleet}?limit={each(0, 1_001)}").status() == 400
+  })
+}
+
+test "a `next` from someone else's list shows nothing of it" {
+  with_server(() => {
+    (admin, ann) = set_up()
+    bo = new_broker(admin, "bo")
+    for number in ["CA-2", "CA-3"] { _ = ann.post("/policies", policy.replace("CA-1", number)) }
+    _ = bo.post("/policies", policy)
+    _ = endorse(ann, [add("V1", "2027-03-01"), add("V2", "2027-03-01")])
+    _ = endorse(bo, [add("V0", "2027-03-01")])
+    for path in ["/policies", "/policies/CA-1/vehicles"] {
+      next = ann.get("{path}?limit=1").text_at("next")
+      expect bo.get("{path}?from={next.percent_encode()}").body == bo.get(path).body
+    }
   })
 }
 
