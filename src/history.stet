@@ -5,6 +5,7 @@ import server/http { Request, Response }
 import server/sheets
 import server/verbs { Verbs }
 import ./access { Broker }
+import ./book { Endorsement, Issued }
 import ./line_view { LineView }
 import ./state { database }
 
@@ -36,6 +37,31 @@ data Row {
 
 Row is csv.Csv
 
+fn Row.of(endorsement: Endorsement, issued: Issued, shown: LineView) -> Row {
+  // The sheet has the figures that the broker was quoted, to the cent, each in its own column.
+  claim result.full_term_premium.units == shown.full_term_cents
+  claim result.minimum_earned_premium.units == shown.minimum_earned_cents
+  claim result.earned_premium?.units == shown.earned_cents
+  claim result.amount.units == shown.amount_cents
+
+  Row {
+    endorsement: issued.endorsement,
+    accepted_on: time.date(endorsement.at),
+    quote_id: endorsement.quote_id,
+    rate_version: issued.quote.rate_version,
+    change: shown.kind.name,
+    vin: shown.vin,
+    class: shown.class,
+    territory: shown.territory,
+    effective: shown.effective,
+    days_left: shown.days_left,
+    full_term_premium: Dollars.units(shown.full_term_cents),
+    minimum_earned_premium: Dollars.units(shown.minimum_earned_cents),
+    earned_premium: shown.earned_cents.map(cents => Dollars.units(cents)),
+    amount: Dollars.units(shown.amount_cents),
+  }
+}
+
 fn download(broker: Broker, request: Request, number: Str) -> Response {
   database.read(request, state => {
     var sheet = csv.Writer.for_people(',')
@@ -43,24 +69,7 @@ fn download(broker: Broker, request: Request, number: Str) -> Response {
     for endorsement in state.book.history(broker, number) {
       issued = state.book.quote(broker, number, endorsement.quote_id)
       for line in issued.quote.lines {
-        shown = LineView.of(line)
-        row = Row {
-          endorsement: issued.endorsement,
-          accepted_on: time.date(endorsement.at),
-          quote_id: endorsement.quote_id,
-          rate_version: issued.quote.rate_version,
-          change: shown.kind.name,
-          vin: shown.vin,
-          class: shown.class,
-          territory: shown.territory,
-          effective: shown.effective,
-          days_left: shown.days_left,
-          full_term_premium: Dollars.units(shown.full_term_cents),
-          minimum_earned_premium: Dollars.units(shown.minimum_earned_cents),
-          earned_premium: shown.earned_cents.map(cents => Dollars.units(cents)),
-          amount: Dollars.units(shown.amount_cents),
-        }
-
+        row = Row.of(endorsement, issued, LineView.of(line))
         sheet.write_record(row) catch _ { panic("every Row can be written") }
       }
     }

@@ -284,6 +284,12 @@ test "a firm adds two vans in March, and drops a truck and one of the vans in Ma
     expect may.json_at("lines.1.minimum_applied") == "true"
     expect may.int_at("total_cents") == -719_500
 
+    // Each of the truck's figures is different, so that none can stand in for another.
+    expect may.json_at("lines.0")
+      == `{"type":"remove","vin":"T1","class":"truck","territory":"city","effective":"2027-05-01",`
+        + `"days_left":245,"full_term_cents":730000,"minimum_earned_cents":182500,`
+        + `"earned_cents":240000,"minimum_applied":false,"amount_cents":-490000}`
+
     fleet = ann.get("/policies/CA-1/vehicles")
     expect fleet.int_at("vehicles.size") == 1 and fleet.text_at("vehicles.0.vin") == "V2"
     expect ask(ann, [add("V2", "2027-06-01")]).text_at("error") == "already_on_policy"

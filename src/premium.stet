@@ -37,7 +37,7 @@ spec fn is_nearest(cents: Int, numerator: Int, denominator: Int) -> Bool {
 }
 
 // The claims count days by this, so that a slip in Term's methods makes their proofs fail.
-spec fn days(from: Date, to: Date) -> Int { to.day_number() - from.day_number() }
+pub spec fn days(from: Date, to: Date) -> Int { to.day_number() - from.day_number() }
 
 // A vehicle's cover from the day that it joins to the end of the term, and what that costs.
 pub type Cover {

@@ -35,6 +35,11 @@ fn view(id: Str, issued: Issued, status: Status) -> QuoteView {
   // The amounts that the broker is shown add up too.
   claim result.total_cents == result.lines.sum(line => line.amount_cents)
 
+  // They're the saved quote's lines, in order, under its version.
+  claim result.rate_version == issued.quote.rate_version
+  claim result.lines.size == issued.quote.lines.size
+  claim every at, line in issued.quote.lines { result.lines[at].shows(line) }
+
   QuoteView {
     id,
     status,
