@@ -67,13 +67,58 @@ pub type Unrated = unknown_class | unknown_territory | no_factor | premium_too_l
 
 // Multiplies the class's base rate by each table's factor in turn, rounding to a cent each time.
 pub fn RateTable.annual_cents(self, risk: Risk) -> Cents {
+  claim if succeeds { @rates(risk) is some(expected) and result == expected }
+  claim if fails { @rates(risk) is none }
+
   var cents: Cents = @annual_base_cents.get(risk.class) else fail Unrated.unknown_class
   if not @territories.has(risk.territory) { fail Unrated.unknown_territory }
-  for step in @factor_tables {
+  spec base = cents
+  for at, step in @factor_tables {
+    invariant after_factors(base, @factor_tables[..at], risk) is some(so_far) and cents == so_far
+
+    proof stays_unrated(base, @factor_tables, risk, at + 1)
     factor = step.factor(risk) else fail Unrated.no_factor
     product = cents.mul_div(factor.units, 10_000, :half_up) else never
     cents = Cents.of(product) else fail Unrated.premium_too_large
   }
 
   cents
+}
+
+// The annual rating that this table gives a risk, or none if it gives none. The claims use this and
+// not the code above, so that a slip there makes their proofs fail.
+pub spec fn RateTable.rates(self, risk: Risk) -> Int? {
+  base = @annual_base_cents.get(risk.class) else return none
+  if @territories.has(risk.territory) { after_factors(base, @factor_tables, risk) } else { none }
+}
+
+spec fn after_factors(base: Int, steps: [FactorTable], risk: Risk) -> Int? {
+  last = steps.last() else return base
+  before = after_factors(base, steps[..steps.size - 1], risk) else return none
+  found: Factor? = listed_factor(last.factors, risk) else last.otherwise
+  factor = found else return none
+  cents = (before * factor.units + 5_000) / 10_000  // Half a cent rounds up.
+  if cents <= 10_000_000_000 { cents } else { none }
+}
+
+spec fn listed_factor(factors: Factors, risk: Risk) -> Factor? {
+  match factors {
+    :by_class(listed) => listed.get(risk.class)
+    :by_territory(listed) => listed.get(risk.territory)
+    :by_class_and_territory(rows) => if rows.get(risk.class) is some(listed) {
+      listed.get(risk.territory)
+    } else {
+      none
+    }
+  }
+}
+
+// A risk that the first `n` factor tables leave unrated isn't rated by the rest.
+proof fn stays_unrated(base: Int, steps: [FactorTable], risk: Risk, n: Int) {
+  require 0 <= n <= steps.size
+  claim if after_factors(base, steps[..n], risk) is none {
+    after_factors(base, steps, risk) is none
+  }
+
+  if n < steps.size { stays_unrated(base, steps[..steps.size - 1], risk, n) }
 }
