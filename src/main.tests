@@ -454,6 +454,33 @@ test "a class is rated once for each territory and version, whoever asks" {
   })
 }
 
+test "a cached rating has its own version's figures for its own class and territory" {
+  with_server(() => {
+    (admin, ann) = set_up()
+    risks = [("van", "city"), ("van", "rural"), ("truck", "city"), ("truck", "rural")]
+    changes = List.filled_by(4, i => add("V{i}", "2027-01-01", risks[i].0, risks[i].1))
+
+    // The third version changes only the minimum, and the fourth brings back the first's rates.
+    versions = [(100_000, 10), (200_000, 10), (200_000, 40), (100_000, 10)]
+    for at, (van_cents, percent) in versions {
+      _ = admin.post("/rate-tables", rate_table(van_cents, percent))
+      since = checkpoint()
+
+      // The first quote works out one rating, the second the rest, and the third none.
+      for count in [1, 4, 4] {
+        quoted = ask(ann, copy changes[..count])
+        expect quoted.int_at("rate_version") == at + 2
+        for i, cents in [van_cents, van_cents / 2, 730_000, 365_000][..count] {
+          expect quoted.int_at("lines.{i}.full_term_cents") == cents
+          expect quoted.int_at("lines.{i}.minimum_earned_cents") == cents * percent / 100
+        }
+      }
+
+      expect times_rated(since) == 4
+    }
+  })
+}
+
 test "a quote that races with new rates is priced wholly from the version that it names" {
   with_server(() => {
     (admin, ann) = set_up()

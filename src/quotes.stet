@@ -59,7 +59,7 @@ const daily_changes = rate.Rate { name: "quoted_changes", n: 200_000, per: 24h }
 
 fn create(broker: Broker, request: Request, number: Str, new: NewQuote) -> Response {
   rate.enforce(daily_changes, broker.id, new.changes.size)
-  known = ratings.look_up(pricing.risks(new.changes))
+  known = ratings.look_up(database.state(), pricing.risks(new.changes))
   database.write(request, broker.caller, (state, tx) => {
     id = tx.new_id()
     priced = pricing.price(state, broker, number, new.changes, known)
