@@ -8,3 +8,5 @@ limits src/main.stet
   may edit ($DATA or data) including $MORE_DATA
   // Any other module could put a rating in the cache that no table gave.
   only src/ratings may use cached.any_answer
+  // The claims in src/quotes say how a quote is priced, so nothing else may save one.
+  only src/quotes may use src/book.Book.issue

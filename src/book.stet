@@ -37,6 +37,19 @@ pub Book is store.Tables { may edit }
 
 pub fn Book.new() -> Book { Book {} }
 
+// Other modules' claims read the tables by these.
+pub spec fn Book.saved_policy(self, owner: Text, number: Text) -> Policy? {
+  @policies.row((owner, number))
+}
+
+pub spec fn Book.saved_vehicle(self, owner: Text, number: Text, vin: Text) -> Line? {
+  @vehicles.row((owner, number, vin))
+}
+
+pub spec fn Book.saved_quote(self, owner: Text, number: Text, id: Text) -> Issued? {
+  @quotes.row((owner, number, id))
+}
+
 // Another broker's policy gets 404, as if it didn't exist.
 pub fn Book.policy(self, broker: Broker, number: Str) -> Policy {
   error.found(@policies.get((broker.id, number)))

@@ -3,7 +3,9 @@ import error
 import json { Json }
 import time { Date }
 import ./access { Broker }
-import ./quote { Quote, Refusal, Vin }
+import ./book { Book }
+import ./premium { days, Cover, Term }
+import ./quote { Line, Quote, Refusal, Vin }
 import ./rating { Code, Rating, Risk, Unrated }
 import ./ratings
 import ./state { State }
@@ -39,6 +41,18 @@ pub fn price(
   claim if succeeds { result.rate_version == state.rate_version }
   claim if succeeds { result.lines.size == changes.size }
 
+  // Each line is priced from its own change, by the table in force.
+  claim if succeeds {
+    are_priced(result.lines, changes, state.book, broker.id, number)
+  }
+
+  claim if succeeds and ratings.are_published(known, state) {
+    are_rated_in_force(result.lines, state)
+  }
+
+  // Nothing is refused without a reason.
+  claim if are_valid(changes, state, broker.id, number) { succeeds }
+
   term = state.book.policy(broker, number).term
   if state.rate_version == 0 {
     fail error.conflict("No rate table has been published yet.", code: "no_rates")
@@ -46,6 +60,12 @@ pub fn price(
 
   var priced = Quote(state.rate_version), seen = Set<Text>()
   for at, change in changes {
+    invariant are_priced(priced.lines, changes[..at], state.book, broker.id, number)
+    invariant if ratings.are_published(known, state) { are_rated_in_force(priced.lines, state) }
+    invariant every vin in seen {
+      any earlier in 0..at { changes[earlier].posted_vin() == vin }
+    }
+
     // Each line is priced from the policy as it stands, so a second one would charge twice.
     if seen.has(change.vin()) {
       fail about_change(
@@ -96,4 +116,89 @@ fn unrated(why: Unrated) -> error.Error {
     :no_factor => error.new(422, "The class isn't rated in that territory.", code: "{why}")
     :premium_too_large => error.new(422, "The premium is too large to quote.", code: "{why}")
   }
+}
+
+// The rest of this file defines the terms that the claims use.
+
+spec fn Change.posted_vin(self) -> Text {
+  match self {
+    :add(add) => add.vin
+    :remove(remove) => remove.vin
+  }
+}
+
+// Whether a line is the price of this change. `last` is the vehicle's latest change on the policy.
+spec fn Change.is_priced_as(self, line: Line, term: Term, last: Line?) -> Bool {
+  match self {
+    :add(add) => line is :add(added)
+      and added.vin == add.vin
+      and added.rating.risk.class == add.class
+      and added.rating.risk.territory == add.territory
+      and Cover.starting(
+        term, add.effective, added.rating.annual_cents, added.rating.minimum_earned_percent,
+      ) == added.cover
+    :remove(remove) => line is :remove(left)
+      and last is some(:add(joined))
+      and left.vin == joined.vin
+      and left.risk == joined.rating.risk
+      and joined.cover.cancel(remove.effective) == left.cancellation
+  }
+}
+
+// Whether the service has to quote this change.
+spec fn Change.is_valid(self, state: State, term: Term, last: Line?) -> Bool {
+  match self {
+    :add(add) => ratings.is_rated(Risk { class: add.class, territory: add.territory }, state)
+      and is_during(term, add.effective)
+      and (last is none
+        or (last is some(:remove(left)) and days(left.cancellation.on, add.effective) >= 0))
+    :remove(remove) => last is some(:add(joined))
+      and is_during(joined.cover.term, remove.effective)
+      and days(joined.cover.from, remove.effective) >= 0
+  }
+}
+
+spec fn is_during(term: Term, day: Date) -> Bool {
+  days(term.starts, day) >= 0 and days(day, term.ends) > 0
+}
+
+// Whether each of a quote's lines is the price of the change that was posted at its place.
+pub spec fn are_priced(
+  lines: [Line],
+  changes: [Change],
+  book: Book,
+  owner: Text,
+  number: Text,
+) -> Bool {
+  book.saved_policy(owner, number) is some(policy)
+    and lines.size == changes.size
+    and every at, change in changes {
+      change.is_priced_as(
+        lines[at],
+        policy.term,
+        book.saved_vehicle(owner, number, change.posted_vin()),
+      )
+    }
+}
+
+// Whether each addition has the figures that the table in force gives its class and territory.
+pub spec fn are_rated_in_force(lines: [Line], state: State) -> Bool {
+  every line in lines {
+    if line is :add(added) {
+      added.rating.version == state.rate_version and ratings.is_published(added.rating, state)
+    }
+  }
+}
+
+// Whether the service has to quote these changes.
+pub spec fn are_valid(changes: [Change], state: State, owner: Text, number: Text) -> Bool {
+  state.rate_version != 0
+    and state.book.saved_policy(owner, number) is some(policy)
+    and every at, change in changes {
+      change.is_valid(
+        state,
+        policy.term,
+        state.book.saved_vehicle(owner, number, change.posted_vin()),
+      ) and every earlier in 0..at { changes[earlier].posted_vin() != change.posted_vin() }
+    }
 }

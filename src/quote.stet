@@ -95,6 +95,10 @@ pub fn Quote.remove_vehicle(edit self, last: Line?, on: Date) {
       and line.may_follow(last)
       and line is :remove(left)
       and left.cancellation.on == on
+      and last is some(:add(joined))
+      and left.vin == joined.vin
+      and left.risk == joined.rating.risk
+      and joined.cover.cancel(on) == left.cancellation
   }
 
   some(:add(joined)) = last else fail Refusal.not_on_policy

@@ -7,8 +7,9 @@ import ./access { Broker }
 import ./book { Issued, Status }
 import ./line_view { LineView }
 import ./pricing { Change }
+import ./rating { Rating, Risk }
 import ./ratings
-import ./state { database }
+import ./state { database, State }
 
 pub fn add_routes(edit router: http.Router<Text>) {
   router.with(http.Options { max_body: 512 << 10 }, group => {
@@ -62,10 +63,32 @@ fn create(broker: Broker, request: Request, number: Str, new: NewQuote) -> Respo
   known = ratings.look_up(database.state(), pricing.risks(new.changes))
   database.write(request, broker.caller, (state, tx) => {
     id = tx.new_id()
-    priced = pricing.price(state, broker, number, new.changes, known)
-    issued = state.book.issue(broker, number, id, priced, tx.now)
-    Created(view(id, issued, :open)).respond()
+    Created(make(edit state, broker, number, new.changes, known, id, tx.now)).respond()
   })
+}
+
+fn make(
+  edit state: State,
+  broker: Broker,
+  number: Str,
+  changes: [Change],
+  known: Map<Risk, Rating>,
+  id: Str,
+  now: Moment,
+) -> QuoteView {
+  // What was priced is what's saved, and what's saved is what the broker is shown.
+  claim if succeeds {
+    state.book.saved_quote(broker.id, number, id) is some(saved)
+      and pricing.are_priced(saved.quote.lines, changes, old state.book, broker.id, number)
+      and (not ratings.are_published(known, old state)
+        or pricing.are_rated_in_force(saved.quote.lines, old state))
+      and identical(result, view(id, saved, :open))
+  }
+
+  claim if pricing.are_valid(changes, old state, broker.id, number) { succeeds }
+
+  priced = pricing.price(state, broker, number, changes, known)
+  view(id, state.book.issue(broker, number, id, priced, now), :open)
 }
 
 fn show(broker: Broker, request: Request, number: Str, id: Str) -> QuoteView {
