@@ -6,6 +6,7 @@ limits src/main.stet
   may read $BACKUP_SENT
   // `including` lets an operator link a subfolder to another disk, which they name in MORE_DATA.
   may edit ($DATA or data) including $MORE_DATA
+  nobody may use saved_state.Tx.skip_proof
   // Any other module could put a rating in the cache that no table gave.
   only src/ratings may use cached.any_answer
   // The claims in src/quotes say how a quote is priced, so nothing else may save one.

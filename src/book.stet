@@ -157,6 +157,12 @@ pub fn Book.history(self, broker: Broker, number: Str) -> List<Endorsement> {
   @endorsements.all().under((broker.id, number)).values()
 }
 
+pub fn Book.keeps_policies(self, before: Book) -> Bool {
+  @policies.all_changes(before.policies, (_, was, now) => {
+    now is some(policy) and (was is none or was?.term == policy.term)
+  })
+}
+
 // Whether a change only added quotes, and made them under this version of the rate table.
 pub fn Book.only_adds_quotes(self, before: Book, rate_version: Int) -> Bool {
   @quotes.all_changes(before.quotes, (_, was, now) => {

@@ -30,7 +30,8 @@ pub State is saved_state.Stored {
 
     // A broker's keys would go on working without it.
     brokers_stay = brokers.all_changes(before.brokers, (_, _, broker) => broker is not none)
-    tx.guard_rule("a broker is never removed", brokers_stay)
+    kept_brokers = tx.keeps_rule("a broker is never removed", brokers_stay)
+    proved require kept_brokers
 
     // A version's number stands for one table forever, so it's safe to cache ratings under it.
     only_added = rate_tables.all_changes(before.rate_tables, (version, was, _) => {
@@ -42,6 +43,18 @@ pub State is saved_state.Stored {
       only_added and before.rate_version <= rate_version,
     )
     proved require kept_tables
+
+    kept_in_force = tx.keeps_rule(
+      "the version in force has a table",
+      rate_version == before.rate_version or rate_tables.has(rate_version),
+    )
+    proved require kept_in_force
+
+    kept_policies = tx.keeps_rule(
+      "a policy is never removed, and its term never changes",
+      book.keeps_policies(before.book),
+    )
+    proved require kept_policies
 
     kept_quotes = tx.keeps_rule(
       "a quote is made under the version in force, and never altered",

@@ -45,3 +45,7 @@ test "a published rate table is never altered or brought back" {
   expect not is_allowed(state => state.rate_tables.insert(3, published(10)))
   expect not is_allowed(state => { state.rate_version = 1 })
 }
+
+test "the version in force has a table" {
+  expect not is_allowed(state => { state.rate_version = 3 })
+}
