@@ -1,5 +1,7 @@
 // The brokers' policies, quotes and endorsements. The tables are private, and each method reaches
 // only the rows of the Broker that it's given, so a handler can't touch another broker's.
+part book_rules
+
 import error
 import server/store
 import ./access { Broker }
@@ -155,29 +157,4 @@ pub fn Book.accept(
 pub fn Book.history(self, broker: Broker, number: Str) -> List<Endorsement> {
   _ = @policy(broker, number)
   @endorsements.all().under((broker.id, number)).values()
-}
-
-pub fn Book.keeps_policies(self, before: Book) -> Bool {
-  @policies.all_changes(before.policies, (_, was, now) => {
-    now is some(policy) and (was is none or was?.term == policy.term)
-  })
-}
-
-// Whether a change only added quotes, and made them under this version of the rate table.
-pub fn Book.only_adds_quotes(self, before: Book, rate_version: Int) -> Bool {
-  @quotes.all_changes(before.quotes, (_, was, now) => {
-    was is none and now is some(issued) and issued.quote.rate_version == rate_version
-  })
-}
-
-pub fn Book.keeps_endorsements(self, before: Book) -> Bool {
-  @endorsements.all_old_rows(before.endorsements, _ => false)
-}
-
-// Whether each vehicle that a change touched went on from where it stood.
-pub fn Book.keeps_vehicles_in_order(self, before: Book) -> Bool {
-  @vehicles.all_changes(
-    before.vehicles,
-    (_, was, now) => now is some(line) and line.may_follow(was),
-  )
 }

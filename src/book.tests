@@ -5,70 +5,147 @@ import ./premium
 import ./rating { Rating, Risk }
 import ./state { State }
 
-fn issued(rate_version: Int) -> Issued {
-  Issued { quote: Quote(rate_version), at: Moment.epoch(), endorsement: 1 }
+fn day(month: Int) -> Date { Date.of(2027, month, 1) else panic("not a date") }
+
+fn term(months: premium.Months) -> Term { Term.of(day(1), months) else panic("not a term") }
+
+// Returns a quote for these vans to join on the first day of this month.
+fn joining(vins: [quote.Vin], month: Int, version: Int = 2) -> Quote {
+  risk = Risk { class: "van", territory: "city" }
+  rated = Rating { version, risk, annual_cents: 365_000, minimum_earned_percent: 25 }
+  var priced = Quote(version)
+  for vin in vins { priced.add_vehicle(term(12), none, vin, rated, day(month)) }
+  priced
+}
+
+// Returns a quote for V1 to leave in December, if it joined in this month.
+fn leaving(month: Int) -> Quote {
+  var priced = Quote(2)
+  priced.remove_vehicle(joining(["V1"], month).lines[0], day(12))
+  priced
+}
+
+fn issued(take priced: Quote, endorsement: Int = 2) -> Issued {
+  Issued { quote: priced, at: Moment.epoch(), endorsement }
 }
 
 fn endorsement(quote_id: Str) -> Endorsement { Endorsement { quote_id, at: Moment.epoch() } }
 
-fn term(months: premium.Months) -> Term {
-  Term.of(Date.of(2027, 1, 1) else panic("not a date"), months) else panic("not a term")
+// Makes all the edits that accepting one of CA-1's quotes does, with none of the checks.
+fn endorse(edit book: Book, id: Str, nth: Size = 2) {
+  book.endorsements.insert(("ann", "CA-1", nth), endorsement(id))
+  _ = book.policies.update(("ann", "CA-1"), policy => { policy.endorsements = nth })
+  saved = book.quotes.get(("ann", "CA-1", id)) else return
+  for line in saved.quote.lines { book.vehicles.put(("ann", "CA-1", line.vin()), line) }
 }
 
-// Returns the lines for a van that joins on the first day of this month, and leaves on the last
-// day of the year.
-fn joins_and_leaves(month: Int) -> (Line, Line) {
-  (some(from), some(on)) = (Date.of(2027, month, 1), Date.of(2027, 12, 31)) else panic("not a date")
-  risk = Risk { class: "van", territory: "city" }
-  rated = Rating { version: 1, risk, annual_cents: 365_000, minimum_earned_percent: 25 }
-  var both = Quote(1)
-  both.add_vehicle(term(12), none, "V1", rated, from)
-  both.remove_vehicle(both.lines[0], on)
-  (copy both.lines[0], copy both.lines[1])
+// V1 joined CA-1 in March, CA-2 is empty, and version 2 of the rate table is in force. Only the
+// quotes "add" and "remove" are fit to be CA-1's next endorsement.
+fn sample() -> State {
+  var state = State { rate_version: 2 }
+  for number in ["CA-1", "CA-2"] {
+    state.book.policies.insert(("ann", number), Policy { term: term(12) })
+  }
+
+  quotes = [
+    ("q1", issued(joining(["V1"], 3, version: 1), endorsement: 1)),
+    ("add", issued(joining(["V2", "V3"], 4))),
+    ("remove", issued(leaving(3))),
+    ("old rates", issued(joining(["V2"], 4, version: 1))),
+    ("old fleet", issued(joining(["V2"], 4), endorsement: 1)),
+    ("add again", issued(joining(["V1"], 3, version: 2))),
+    ("add twice", issued(joining(["V2", "V2"], 4))),
+    ("other cover", issued(leaving(1))),
+  ]
+
+  for (id, saved) in quotes { state.book.quotes.insert(("ann", "CA-1", id), saved) }
+  endorse(edit state.book, "q1", nth: 1)
+  state
 }
 
-// Returns whether the rules allow this edit of a book in which a van joined in March, while version
-// 2 of the rate table is in force.
-fn is_allowed(make_edit: fn(edit Book)) -> Bool {
-  var before = State { rate_version: 2 }
-  before.book.policies.insert(("ann", "CA-1"), Policy {
-    term: term(12),
-    endorsements: 1,
-    changes: 1,
-  })
-
-  before.book.policies.insert(("ann", "CA-2"), Policy { term: term(12) })
-  before.book.quotes.insert(("ann", "CA-1", "q1"), issued(1))
-  before.book.endorsements.insert(("ann", "CA-1", 1), endorsement("q1"))
-  before.book.vehicles.insert(("ann", "CA-1", "V1"), joins_and_leaves(3).0)
+// Returns the first rule that this edit of the sample breaks.
+fn broken_by(make_edit: fn(edit Book)) -> Text? {
+  before = sample()
   var after = copy before, tx = saved_state.fake_tx("", Moment.epoch())
   make_edit(edit after.book)
   saved_state.run_rules(before, after, edit tx)
-  tx.broken_rule is none
+  tx.broken_rule.map(e => "{e.text()}")
 }
 
 test "a policy is never removed, and its term never changes" {
-  expect is_allowed(book => book.policies.insert(("ann", "CA-3"), Policy { term: term(6) }))
-  expect not is_allowed(book => book.policies.put(("ann", "CA-2"), Policy { term: term(6) }))
-  expect not is_allowed(book => book.policies.remove(("ann", "CA-2")))
+  rule = "a policy is never removed, and its term never changes"
+  expect broken_by(book => book.policies.insert(("ann", "CA-3"), Policy { term: term(6) })) is none
+  expect broken_by(book => book.policies.put(("ann", "CA-2"), Policy { term: term(6) })) == rule
+  expect broken_by(book => book.policies.remove(("ann", "CA-2"))) == rule
 }
 
 test "a quote is made under the version in force, and never altered" {
-  expect is_allowed(book => book.quotes.insert(("ann", "CA-1", "q2"), issued(2)))
-  expect not is_allowed(book => book.quotes.insert(("ann", "CA-1", "q2"), issued(1)))
-  expect not is_allowed(book => book.quotes.put(("ann", "CA-1", "q1"), issued(2)))
-  expect not is_allowed(book => book.quotes.remove(("ann", "CA-1", "q1")))
+  rule = "a quote is made under the version in force, and never altered"
+  expect broken_by(book => book.quotes.insert(("ann", "CA-1", "q2"), issued(Quote(2)))) is none
+  expect broken_by(book => book.quotes.insert(("ann", "CA-1", "q2"), issued(Quote(1)))) == rule
+  expect broken_by(book => book.quotes.put(("ann", "CA-1", "q1"), issued(Quote(2)))) == rule
+  expect broken_by(book => book.quotes.remove(("ann", "CA-1", "q1"))) == rule
 }
 
 test "an endorsement is never altered" {
-  expect is_allowed(book => book.endorsements.insert(("ann", "CA-1", 2), endorsement("q2")))
-  expect not is_allowed(book => book.endorsements.put(("ann", "CA-1", 1), endorsement("q2")))
-  expect not is_allowed(book => book.endorsements.remove(("ann", "CA-1", 1)))
+  rule = "an endorsement is never altered"
+  expect broken_by(book => endorse(edit book, "add")) is none
+  expect broken_by(book => book.endorsements.put(("ann", "CA-1", 1), endorsement("add"))) == rule
+  expect broken_by(book => book.endorsements.remove(("ann", "CA-1", 1))) == rule
 }
 
 test "no vehicle is charged or refunded twice for the same days" {
-  expect is_allowed(book => book.vehicles.put(("ann", "CA-1", "V1"), joins_and_leaves(3).1))
-  expect not is_allowed(book => book.vehicles.put(("ann", "CA-1", "V1"), joins_and_leaves(4).0))
-  expect not is_allowed(book => book.vehicles.put(("ann", "CA-1", "V1"), joins_and_leaves(1).1))
-  expect not is_allowed(book => book.vehicles.remove(("ann", "CA-1", "V1")))
+  rule = "no vehicle is charged or refunded twice for the same days"
+  expect broken_by(book => endorse(edit book, "remove")) is none
+  expect broken_by(book => book.vehicles.put(("ann", "CA-1", "V1"), joining(["V1"], 4).lines[0]))
+    == rule
+  expect broken_by(book => endorse(edit book, "other cover")) == rule
+  expect broken_by(book => book.vehicles.remove(("ann", "CA-1", "V1"))) == rule
+}
+
+test "a policy's endorsements are numbered in order" {
+  rule = "a policy's endorsements are numbered in order"
+  expect broken_by(book => endorse(edit book, "add", nth: 3)) == rule
+  expect broken_by(book => book.endorsements.insert(("ann", "CA-1", 2), endorsement("add"))) == rule
+  expect broken_by(book => book.endorsements.insert(("ann", "CA-3", 1), endorsement("add"))) == rule
+  recounted = Policy { term: term(12), endorsements: each(0, 2) }
+  expect broken_by(book => book.policies.put(("ann", "CA-1"), recounted)) == rule
+}
+
+test "an endorsement is a quote that was open" {
+  id = each("old rates", "old fleet", "q1", "no such quote")
+  expect broken_by(book => endorse(edit book, id)) == "an endorsement is a quote that was open"
+}
+
+test "each line of an endorsement changes its vehicle once" {
+  rule = "each line of an endorsement changes its vehicle once"
+  expect broken_by(book => endorse(edit book, "add twice")) == rule
+  expect broken_by(book => {
+    endorse(edit book, "add")
+    book.vehicles.remove(("ann", "CA-1", "V3"))
+  }) == rule
+
+  expect broken_by(book => {
+    endorse(edit book, "add")
+    book.vehicles.put(("ann", "CA-1", "V3"), joining(["V3"], 5).lines[0])
+  }) == rule
+
+  // This charges for V1 again, and leaves its row in the fleet just as it was.
+  expect broken_by(book => {
+    unchanged = book.vehicles.get(("ann", "CA-1", "V1")) else panic("V1 has joined")
+    endorse(edit book, "add again")
+    book.vehicles.put(("ann", "CA-1", "V1"), unchanged)
+  }) == rule
+}
+
+test "the fleet changes only by an endorsement" {
+  rule = "the fleet changes only by an endorsement"
+  expect broken_by(book => book.vehicles.put(("ann", "CA-1", "V1"), leaving(3).lines[0])) == rule
+
+  // An endorsement doesn't excuse another vehicle, or the same one on another policy.
+  (number, vin) = each(("CA-1", "V4"), ("CA-2", "V2"))
+  expect broken_by(book => {
+    endorse(edit book, "add")
+    book.vehicles.put(("ann", number, vin), joining([vin], 4).lines[0])
+  }) == rule
 }

@@ -42,6 +42,30 @@ pub fn Line.may_follow(self, last: Line?) -> Bool {
   }
 }
 
+pub spec fn are_distinct(lines: [Line]) -> Bool {
+  every at, line in lines {
+    every earlier in 0..at { lines[earlier].vin() != line.vin() }
+  }
+}
+
+pub fn has_distinct_vins(lines: [Line]) -> Bool {
+  claim result == are_distinct(lines)
+
+  var seen = Set<Text>()
+  for at, line in lines {
+    invariant are_distinct(lines[..at])
+    invariant every earlier in 0..at { seen.has(lines[earlier].vin()) }
+    invariant every vin in seen {
+      any earlier in 0..at { lines[earlier].vin() == vin }
+    }
+
+    if seen.has(line.vin()) { return false }
+    seen.add(line.vin())
+  }
+
+  true
+}
+
 pub type Refusal = outside_term | already_on_policy | not_on_policy | before_last_change
 
 pub type Quote {

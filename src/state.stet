@@ -68,5 +68,17 @@ pub State is saved_state.Stored {
 
     in_order = book.keeps_vehicles_in_order(before.book)
     tx.guard_rule("no vehicle is charged or refunded twice for the same days", in_order)
+
+    is_numbered = book.numbers_endorsements(before.book)
+    tx.guard_rule("a policy's endorsements are numbered in order", is_numbered)
+
+    was_open = book.endorses_open_quotes(before.book, rate_version)
+    tx.guard_rule("an endorsement is a quote that was open", was_open)
+
+    is_applied = book.applies_endorsements(before.book)
+    tx.guard_rule("each line of an endorsement changes its vehicle once", is_applied)
+
+    is_endorsed = book.endorses_fleet_changes(before.book)
+    tx.guard_rule("the fleet changes only by an endorsement", is_endorsed)
   }
 }
