@@ -125,6 +125,25 @@ pub fn Book.accept(
   rate_version: Int,
   at: Moment,
 ) -> Issued {
+  claim if succeeds and (old self).is_valid() { @is_valid() }
+
+  // A quote is accepted just if it's still next in line, its rates are in force, and there's room.
+  claim if (old self).is_valid() {
+    succeeds
+      == ((old self).saved_quote(broker.id, number, id) is some(saved)
+        and (old self).saved_policy(broker.id, number) is some(policy)
+        and saved.endorsement == policy.endorsements + 1
+        and saved.quote.rate_version == rate_version
+        and policy.changes + saved.quote.lines.size <= 100_000)
+  }
+
+  // It's that quote which becomes the endorsement.
+  claim if succeeds {
+    (old self).saved_quote(broker.id, number, id) == result
+      and @endorsements.row((broker.id, number, result.endorsement)) is some(made)
+      and made.quote_id == id
+  }
+
   match @status(broker, number, id, rate_version) {
     :open => {}
     :accepted => fail error.conflict("That quote was already accepted.", code: "already_accepted")
@@ -140,17 +159,47 @@ pub fn Book.accept(
     fail error.conflict("The policy has had too many changes.", code: "too_many_changes")
   }
 
-  for line in issued.quote.lines {
-    if not line.may_follow(@last_change(broker, number, line.vin())) {
-      panic("an open quote was priced from the fleet as it stands")
-    }
-
-    @vehicles.put((broker.id, number, line.vin()), line)
-  }
-
+  apply(edit @vehicles, broker.id, number, issued.quote.lines)
   @policies.put((broker.id, number), endorsed)
   @endorsements.insert((broker.id, number, issued.endorsement), Endorsement { quote_id: id, at })
+  prove if (old self).is_valid() { (old self).fits(broker.id, number, issued.quote.lines) }
+  prove if (old self).is_valid() { @has_valid_endorsements() }
+  prove if (old self).is_valid() { @has_valid_fleets() }
+  prove if (old self).is_valid() { @has_valid_quotes() }
   issued
+}
+
+// Makes each line its vehicle's latest change.
+fn apply(
+  edit vehicles: store.Table<(Text, Text, Text), Line>,
+  owner: Str,
+  number: Str,
+  lines: [Line],
+) {
+  claim has_applied(vehicles, old vehicles, owner, number, lines)
+
+  for at, line in lines {
+    invariant has_applied(vehicles, old vehicles, owner, number, lines[..at])
+
+    vehicles.put((owner, number, line.vin()), line)
+  }
+}
+
+spec fn has_applied(
+  now: store.Table<(Text, Text, Text), Line>,
+  was: store.Table<(Text, Text, Text), Line>,
+  owner: Text,
+  number: Text,
+  lines: [Line],
+) -> Bool {
+  (not quote.are_distinct(lines)
+      or every line in lines { now.row((owner, number, line.vin())) == line })
+    and every o: Text, n: Text, vin: Text {
+      now.row((o, n, vin)) == was.row((o, n, vin))
+        or (o == owner
+          and n == number
+          and any line in lines { line.vin() == vin and now.row((o, n, vin)) == line })
+    }
 }
 
 // Returns the policy's endorsements, oldest first.

@@ -85,3 +85,50 @@ pub fn Book.endorses_fleet_changes(self, before: Book) -> Bool {
 inline fn Book.quote_is(self, owner: Str, number: Str, id: Str, holds: fn(Issued) -> Bool) -> Bool {
   @quotes.read((owner, number, id), issued => holds(issued)) else false
 }
+
+// What's true of the whole book after every change. The proofs of the rules above start from it.
+pub spec fn Book.is_valid(self) -> Bool {
+  @has_valid_endorsements() and @has_valid_fleets() and @has_valid_quotes()
+}
+
+pub proof fn a_new_book_is_valid() { claim Book.new().is_valid() }
+
+// A policy has just the endorsements that it counts.
+spec fn Book.has_valid_endorsements(self) -> Bool {
+  every owner: Text, number: Text, nth: Int {
+    (@endorsements.row((owner, number, nth)) is not none)
+      == (@policies.row((owner, number)) is some(policy) and 1 <= nth <= policy.endorsements)
+  }
+}
+
+// Each vehicle is kept under its own VIN, and was priced for its policy's term.
+spec fn Book.has_valid_fleets(self) -> Bool {
+  every owner: Text, number: Text, vin: Text {
+    if @vehicles.row((owner, number, vin)) is some(line) {
+      @policies.row((owner, number)) is some(policy)
+        and line.vin() == vin
+        and line.term() == policy.term
+    }
+  }
+}
+
+// No quote is waiting for a later endorsement than the next, and one that could be the next fits
+// the fleet.
+spec fn Book.has_valid_quotes(self) -> Bool {
+  every owner: Text, number: Text, id: Text {
+    if @quotes.row((owner, number, id)) is some(issued) {
+      @policies.row((owner, number)) is some(policy)
+        and 1 <= issued.endorsement <= policy.endorsements + 1
+        and (issued.endorsement <= policy.endorsements or @fits(owner, number, issued.quote.lines))
+    }
+  }
+}
+
+// Whether these lines could be this policy's next endorsement.
+pub spec fn Book.fits(self, owner: Text, number: Text, lines: [Line]) -> Bool {
+  @policies.row((owner, number)) is some(policy)
+    and quote.are_distinct(lines)
+    and every line in lines {
+      line.term() == policy.term and line.may_follow(@vehicles.row((owner, number, line.vin())))
+    }
+}

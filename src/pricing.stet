@@ -50,6 +50,11 @@ pub fn price(
     are_rated_in_force(result.lines, state)
   }
 
+  // The quote could be accepted as the policy stands, and its removals are of the posted VINs too.
+  claim if succeeds and state.book.is_valid() {
+    state.book.fits(broker.id, number, result.lines) and have_posted_vins(result.lines, changes)
+  }
+
   // Nothing is refused without a reason.
   claim if are_valid(changes, state, broker.id, number) { succeeds }
 
@@ -62,6 +67,19 @@ pub fn price(
   for at, change in changes {
     invariant are_priced(priced.lines, changes[..at], state.book, broker.id, number)
     invariant if ratings.are_published(known, state) { are_rated_in_force(priced.lines, state) }
+    invariant if state.book.is_valid() {
+      every earlier in 0..at { priced.lines[earlier].vin() == changes[earlier].posted_vin() }
+    }
+
+    invariant if state.book.is_valid() { quote.are_distinct(priced.lines) }
+    invariant if state.book.is_valid() {
+      every line in priced.lines {
+        line.term() == term
+          and line.may_follow(state.book.saved_vehicle(broker.id, number, line.vin()))
+      }
+    }
+
+    invariant every earlier in 0..at { seen.has(changes[earlier].posted_vin()) }
     invariant every vin in seen {
       any earlier in 0..at { changes[earlier].posted_vin() == vin }
     }
@@ -76,6 +94,10 @@ pub fn price(
 
     seen.add(change.vin())
     last = state.book.last_change(broker, number, change.vin())
+    prove if state.book.is_valid() and last is some(line) {
+      line.vin() == change.posted_vin() and line.term() == term
+    }
+
     match change {
       :add(add) => {
         rated = ratings.in_force(state, add.risk(), known) catch e {
@@ -179,6 +201,11 @@ pub spec fn are_priced(
         book.saved_vehicle(owner, number, change.posted_vin()),
       )
     }
+}
+
+pub spec fn have_posted_vins(lines: [Line], changes: [Change]) -> Bool {
+  lines.size == changes.size
+    and every at, change in changes { lines[at].vin() == change.posted_vin() }
 }
 
 // Whether each addition has the figures that the table in force gives its class and territory.

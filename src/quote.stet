@@ -22,6 +22,13 @@ pub fn Line.vin(self) -> Str {
   }
 }
 
+pub spec fn Line.term(self) -> Term {
+  match self {
+    :add(addition) => addition.cover.term
+    :remove(removal) => removal.cancellation.cover.term
+  }
+}
+
 // What the policyholder pays, which is negative for a return.
 pub fn Line.amount_cents(self) -> Int {
   match self {

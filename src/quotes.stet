@@ -82,6 +82,7 @@ fn make(
       and pricing.are_priced(saved.quote.lines, changes, old state.book, broker.id, number)
       and (not ratings.are_published(known, old state)
         or pricing.are_rated_in_force(saved.quote.lines, old state))
+      and (not (old state.book).is_valid() or pricing.have_posted_vins(saved.quote.lines, changes))
       and identical(result, view(id, saved, :open))
   }
 

@@ -80,5 +80,16 @@ pub State is saved_state.Stored {
 
     is_endorsed = book.endorses_fleet_changes(before.book)
     tx.guard_rule("the fleet changes only by an endorsement", is_endorsed)
+
+    // No route can break those five either. The `if` leaves out the tests that break them on
+    // purpose.
+    if not tx.skips_proof {
+      proved require if before.book.is_valid() { book.is_valid() }
+      proved require if before.book.is_valid() { in_order }
+      proved require if before.book.is_valid() { is_numbered }
+      proved require if before.book.is_valid() { was_open }
+      proved require if before.book.is_valid() { is_applied }
+      proved require if before.book.is_valid() { is_endorsed }
+    }
   }
 }
