@@ -1,7 +1,9 @@
 // A quote, which prices some changes to one policy's fleet.
+part quote_proofs
+
 import time { Date }
 import server/store
-import ./premium { Cancellation, Cover, Term }
+import ./premium { days, Cancellation, Cover, Term }
 import ./rating { Rating, Risk }
 
 // Small letters are refused, so that one vehicle can't be added under two spellings.
@@ -45,6 +47,7 @@ pub fn Line.may_follow(self, last: Line?) -> Bool {
     (some(:remove(left)), :add(joined)) =>
       time.days_between(left.cancellation.on, joined.cover.from) >= 0
     (some(:add(joined)), :remove(left)) => left.cancellation.cover == joined.cover
+      and time.days_between(joined.cover.from, left.cancellation.on) >= 0
     (none | some(:remove(_)), :remove(_)) | (some(:add(_)), :add(_)) => false
   }
 }
