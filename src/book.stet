@@ -1,6 +1,6 @@
 // The brokers' policies, quotes and endorsements. The tables are private, and each method reaches
 // only the rows of the Broker that it's given, so a handler can't touch another broker's.
-part book_rules
+part book_privacy, book_rules
 
 import error
 import server/store
@@ -58,6 +58,8 @@ pub fn Book.policy(self, broker: Broker, number: Str) -> Policy {
 }
 
 pub fn Book.policy_page(self, broker: Broker, wanted: Paging) -> store.Page<(Text, Policy)> {
+  claim every (number, policy) in result.items { @policies.row((broker.id, number)) == policy }
+
   @policies.all()
     .under(broker.id)
     .page(wanted.from, wanted.limit, ((_, number), policy) => { some((copy number, copy policy)) })
@@ -83,6 +85,15 @@ pub fn Book.last_change(self, broker: Broker, number: Str, vin: Str) -> Line? {
 
 // Lists the additions of the vehicles that haven't been removed since, in order of VIN.
 pub fn Book.fleet_page(self, broker: Broker, number: Str, wanted: Paging) -> store.Page<Line> {
+  claim succeeds == (@policies.row((broker.id, number)) is not none)
+  claim if succeeds {
+    every line in result.items {
+      line is :add(_) and any key: (Text, Text, Text) {
+        key.0 == broker.id and key.1 == number and @vehicles.row(key) == line
+      }
+    }
+  }
+
   _ = @policy(broker, number)
   @vehicles.all().under((broker.id, number)).page(wanted.from, wanted.limit, (_, last) => {
     if last is :add(_) { some(copy last) } else { none }
@@ -204,6 +215,16 @@ spec fn has_applied(
 
 // Returns the policy's endorsements, oldest first.
 pub fn Book.history(self, broker: Broker, number: Str) -> List<Endorsement> {
-  _ = @policy(broker, number)
-  @endorsements.all().under((broker.id, number)).values()
+  claim succeeds == (@policies.row((broker.id, number)) is not none)
+  claim if succeeds {
+    @policies.row((broker.id, number))?.endorsements == result.size
+      and every at, endorsement in result {
+        @endorsements.row((broker.id, number, at + 1)) == endorsement
+      }
+  }
+
+  List.filled_by(@policy(broker, number).endorsements, at => {
+    @endorsements.get((broker.id, number, at + 1))
+      else panic("endorsements are numbered with no gaps")
+  })
 }

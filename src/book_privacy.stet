@@ -1,0 +1,88 @@
+// Proves that brokers are kept apart. A handler can reach the tables only by the methods that take
+// a Broker, so give each new one a case in `Call`. Nothing calls this code.
+part of book
+
+// These are all of those methods but the two that return a page, since a proof can't tell which
+// rows a page has. They claim that each item is the broker's own.
+pub type Call =
+  | policy
+  | last_change(vin: Text)
+  | quote(id: Text)
+  | status(id: Text, rate_version: Int)
+  | history
+  | add_policy(term: Term)
+  | issue(id: Text, priced: Quote, at: Moment)
+  | accept(id: Text, rate_version: Int, at: Moment)
+
+type Outcome =
+  | policy(Policy)
+  | line(Line?)
+  | issued(Issued)
+  | status(Status)
+  | history(List<Endorsement>)
+  | refused(error.Error)
+
+fn Book.answer(edit self, broker: Broker, number: Code, call: Call) -> Outcome {
+  match call {
+    :policy => :policy(@policy(broker, number))
+    :last_change(vin) => :line(@last_change(broker, number, vin))
+    :quote(id) => :issued(@quote(broker, number, id))
+    :status(id, rate_version) => :status(@status(broker, number, id, rate_version))
+    :history => :history(@history(broker, number))
+    :add_policy(term) => :policy(@add_policy(broker, number, term))
+    :issue(id, priced, at) => :issued(@issue(broker, number, id, priced, at))
+    :accept(id, rate_version, at) => :issued(@accept(broker, number, id, rate_version, at))
+  }
+}
+
+fn Book.outcome(edit self, broker: Broker, number: Code, call: Call) -> Outcome {
+  @answer(broker, number, call) catch refusal { :refused(refusal) }
+}
+
+// Whether this broker has the same rows in both books. Everyone else's may differ in any way.
+spec fn agree_on(owner: Text, one: Book, other: Book) -> Bool {
+  one.policies.count_in(:under(owner)) == other.policies.count_in(:under(owner))
+    and every number: Text {
+      one.policies.row((owner, number)) == other.policies.row((owner, number))
+    }
+    and every number: Text, id: Text {
+      one.quotes.row((owner, number, id)) == other.quotes.row((owner, number, id))
+    }
+    and every number: Text, nth: Int {
+      one.endorsements.row((owner, number, nth)) == other.endorsements.row((owner, number, nth))
+    }
+    and every number: Text, vin: Text {
+      one.vehicles.row((owner, number, vin)) == other.vehicles.row((owner, number, vin))
+    }
+}
+
+// Other brokers' rows make no difference to an answer or a refusal, or to what the call saves.
+pub fn sees_no_other_broker(
+  edit one: Book,
+  edit other: Book,
+  broker: Broker,
+  number: Code,
+  call: Call,
+) -> ProofOnly<Bool> fails nothing {
+  proved require one.is_valid() and agree_on(broker.id, one, other)
+  claim result
+
+  first = one.outcome(broker, number, call)
+  second = other.outcome(broker, number, call)
+  prove identical(first, second) by { cases call }
+  prove agree_on(broker.id, one, other) by { cases call }
+  proof_only(identical(first, second) and agree_on(broker.id, one, other))
+}
+
+// No call adds, alters or removes a row of any other broker's.
+pub fn changes_no_other_broker(
+  edit book: Book,
+  broker: Broker,
+  number: Code,
+  call: Call,
+  someone_else: Text,
+) fails nothing {
+  claim if someone_else != broker.id { agree_on(someone_else, book, old book) }
+
+  _ = book.outcome(broker, number, call)
+}
