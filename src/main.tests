@@ -5,6 +5,7 @@ import tasks
 import time
 import server/access_test { Customer }
 import server/request_search
+import server/two_worlds
 import ./premium
 import server/scenarios {
   Reply, TestClient, anonymous, as_user, checkpoint, day, kill, start, wait,
@@ -588,6 +589,51 @@ fn set_up_customer(name: Str) -> Customer {
 test "each route keeps brokers apart" {
   set_time_limit(5m)
   access_test.run(with_server, set_up_customer)
+}
+
+// The scene runs with Ann's secrets and without them, and the others have to be sent the same
+// bytes.
+test "nobody else can tell what a broker has registered, quoted or accepted" {
+  set_time_limit(5m)
+  two_worlds.run(with_server, worlds => {
+    (admin, ann) = set_up()
+    bo = new_broker(admin, "bo")
+    for number in ["CA-1", "CA-2"] { _ = bo.post("/policies", policy.replace("CA-1", number)) }
+    _ = endorse(bo, [add("V1", "2027-03-01"), add("V2", "2027-03-01")])
+    waiting = ask(bo, [remove("V1", "2027-06-01")])
+
+    others = [bo, admin, anonymous()]
+    new_policy = policy.replace("CA-1", "CA-3")
+    trucks = [add("V1", "2027-02-01", "truck"), add("T1", "2027-02-01", "truck")]
+    _ = worlds.secretly(owner: ann, outsiders: others, () => ann.post("/policies", new_policy))
+    _ = worlds.secretly(owner: ann, outsiders: others, () => endorse(ann, trucks))
+    _ = worlds.secretly(owner: ann, outsiders: others, () => endorse(ann, [
+      remove("T1", "2027-06-01"),
+    ]))
+
+    // Bo uses the same number, VINs and cached rating.
+    expect accept(bo, waiting).int_at("endorsement") == 2
+    expect bo.get("/policies/CA-3").status() == 404
+    expect bo.post("/policies", new_policy).status() == 201
+    expect ask(bo, [remove("T1", "2027-07-01")]).text_at("error") == "not_on_policy"
+    _ = endorse(bo, [add("T1", "2027-02-01", "truck")])
+    worlds.also_get(["/policies?limit=1", "/policies?limit=3", "/policies/CA-1/vehicles?limit=1"])
+  })
+}
+
+test "two brokers who send the same idempotency key get their own quotes" {
+  with_server(() => {
+    (admin, ann) = set_up()
+    bo = new_broker(admin, "bo")
+    _ = bo.post("/policies", policy)
+    quotes = [ann, bo].map(broker => ask(broker.with_header("idempotency-key", "k"), [
+      add("V1", "2027-03-01"),
+    ]))
+    expect quotes[0].text_at("id") != quotes[1].text_at("id")
+    expect accept(bo, quotes[0]).status() == 404
+    expect accept(bo, quotes[1]).status() == 200
+    expect ann.get(path_of(quotes[0])).text_at("status") == "open"
+  })
 }
 
 // This sends generated requests, and fails if one breaks a rule, panics or gets a 500.

@@ -77,6 +77,15 @@ fn largest_quote(batch: Int) -> Text {
   `{"changes":[` + changes.join(",") + "]}"
 }
 
+// Adds a broker who has the policy CA-1, and returns its system.
+fn new_broker(admin: web.Client, url: Url, name: Str) -> web.Client {
+  id = post(admin, "/brokers", json.object().put("name", name).finish(), 201).at("id").text()
+  key = post(admin, "/brokers/{id}/keys", `{"label":"office"}`, 201).at("key").text()
+  broker = web.Client { site: web.site(url), auth: web.bearer_from_secret(key, url) }
+  _ = post(broker, "/policies", `{"number":"CA-1","starts":"2027-01-01"}`, 201)
+  broker
+}
+
 fn main() {
   url = settings.url("URL") else panic("URL isn't set")
   var admin = web.Client { site: web.site(url) }, server = start()
@@ -85,10 +94,7 @@ fn main() {
   _ = post(admin, "/rate-tables", largest_table(), 201)
   _ = admin.get("/rate-tables/current")
 
-  id = post(admin, "/brokers", `{"name":"Ann & Co"}`, 201).at("id").text()
-  key = post(admin, "/brokers/{id}/keys", `{"label":"office"}`, 201).at("key").text()
-  broker = web.Client { site: web.site(url), auth: web.bearer_from_secret(key, url) }
-  _ = post(broker, "/policies", `{"number":"CA-1","starts":"2027-01-01"}`, 201)
+  broker = new_broker(admin, url, "Ann & Co")
 
   // A policy takes 100,000 changes, and no more.
   for batch in 0..=100 {
@@ -107,6 +113,10 @@ fn main() {
       if batch < 200 { 201 } else { 429 },
     )
   }
+
+  // That leaves another broker's allowance alone.
+  other = new_broker(admin, url, "Bo & Co")
+  _ = post(other, "/policies/CA-1/quotes", largest_quote(0), 201)
 
   // The history is really on the disk.
   _ = exec.stop(server, :kill, 0s)
