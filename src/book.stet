@@ -66,6 +66,14 @@ pub fn Book.policy_page(self, broker: Broker, wanted: Paging) -> store.Page<(Tex
 }
 
 pub fn Book.add_policy(edit self, broker: Broker, number: Code, term: Term) -> Policy {
+  // A policy is refused only for a number that this broker has used, or at this broker's limit.
+  claim succeeds
+    == ((old self).saved_policy(broker.id, number) is none
+      and (old @policies).count_in(:under(broker.id)) < 100_000)
+  claim if succeeds {
+    @saved_policy(broker.id, number) == result and result.term == term
+  }
+
   if @policies.has((broker.id, number)) {
     fail error.conflict("You already have a policy with that number.", code: "number_taken")
   }
