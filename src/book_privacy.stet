@@ -69,8 +69,8 @@ pub fn sees_no_other_broker(
 
   first = one.outcome(broker, number, call)
   second = other.outcome(broker, number, call)
-  prove identical(first, second) by { cases call }
-  prove agree_on(broker.id, one, other) by { cases call }
+  prove identical(first, second)
+  prove agree_on(broker.id, one, other)
   proof_only(identical(first, second) and agree_on(broker.id, one, other))
 }
 
@@ -85,4 +85,7 @@ pub fn changes_no_other_broker(
   claim if someone_else != broker.id { agree_on(someone_else, book, old book) }
 
   _ = book.outcome(broker, number, call)
+
+  // Taking the calls one at a time keeps the search short.
+  prove if someone_else != broker.id { agree_on(someone_else, book, old book) } by { cases call }
 }

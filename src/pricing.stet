@@ -98,6 +98,9 @@ pub fn price(
       line.vin() == change.posted_vin() and line.term() == term
     }
 
+    // This keeps the search short for the claim that a valid request succeeds.
+    prove if are_valid(changes, state, broker.id, number) { change.is_valid(state, term, last) }
+
     match change {
       :add(add) => {
         rated = ratings.in_force(state, add.risk(), known) catch e {

@@ -63,7 +63,6 @@ pub fn has_distinct_vins(lines: [Line]) -> Bool {
 
   var seen = Set<Text>()
   for at, line in lines {
-    invariant are_distinct(lines[..at])
     invariant every earlier in 0..at { seen.has(lines[earlier].vin()) }
     invariant every vin in seen {
       any earlier in 0..at { lines[earlier].vin() == vin }
