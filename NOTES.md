@@ -22,8 +22,10 @@ SPEC.md is silent on these. Each has the answer that the service gives today.
    the minimum earned premium.
 3. A quote never uses a class rating from any table version but the one in force when it was quoted.
 4. The per-vehicle amounts on a quote add up exactly to its total.
-5. Nobody is charged twice, or refunded twice, for the same vehicle and days.
-6. A published rate table, a quote and an endorsement are never altered or lost.
+5. Nobody is charged twice, or refunded twice, for the same vehicle and days. A policy's fleet is just
+   what its endorsements made it.
+6. A published rate table, a quote and an endorsement are never altered or lost. A policy is never
+   removed, and its term never changes.
 7. A broker never sees or changes another broker's policies.
 
 ## Other rules

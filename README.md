@@ -76,23 +76,65 @@ of policies, vehicles and brokers take `limit`, and `from` with the last page's 
 `{"error": "outside_term", "message": "…", "field": "changes[1]"}`.
 
 ## What's proved, and what isn't
-**Proved,** given that the store reads back what it saved:
+The proofs take it that the store reads back what it saved, and say nothing of a request that panics
+or runs out of time. They begin once a request has been read, and end before its reply is written as
+JSON or CSV. The numbers are those of the rules in NOTES.md.
+
+**Proved of premiums (1, 2 and 4)**
 - An added vehicle's premium is its full-term premium prorated by the days left, to the nearest cent,
-  and never exceeds the full-term premium.
+  and never exceeds the full-term premium. Working out a term's last day is only tested.
 - A removal's return is never negative, and never leaves less earned than the minimum. It's the
   prorated premium for the days left, or else just enough less to leave exactly the minimum. Leaving
   later never returns more.
-- A quote has as many lines as changes were posted, and their amounts add up exactly to its total,
-  both as it's saved and as it's put in the reply.
-- Every rating on a quote is marked with the version that was in force when the quote was saved.
-  That a rating's figures come from the version it's marked with, whether it's worked out or
-  reused from the cache, is only tested.
-- No route alters or removes a published rate table, a quote or an endorsement.
+- Each line of a quote is priced from the change that was posted at its place. An addition has that
+  VIN, class, territory and date, and the policy's term. A removal ends, on that date, the cover that
+  this VIN has on this policy. That's the quote which is saved and put in the reply.
+- The lines' amounts add up exactly to the total, both as it's saved and in the reply.
+- Every field of a line that a broker is shown is the saved line's, and rules 1 and 2 hold of the
+  figures as they're shown. A row of the spreadsheet has its line's amounts, to the cent. Its
+  other columns, and that each line gets a row, are only tested.
+- Valid changes are always priced. The limits on a request's size and on a day's quotes come first.
 
-**Checked on every write:** a vehicle joins a policy only once its earlier cover there has ended, and
-a removal ends just the cover that was paid for.
+**Proved of ratings (3)**
+- A rating that's worked out is the class's base rate times each factor in turn, rounded as NOTES.md
+  says, with that table's minimum earned percentage.
+- Every rating on a quote is marked with the version in force when the quote was saved.
+- Its figures are that version's for its class and territory, provided that those from the cache are
+  right for the version, class and territory that they name. What's put in the cache is right in that
+  way, and loses nothing as JSON. **The proof stops at the cache:** that the library gives back only
+  what was put in, and that the handler passes that on to the pricing, are only tested.
 
-**Only tested:** the arithmetic of the factor tables; that each line is priced from the change that
-was posted; when ratings are reused and quotes lapse; the other fields of replies, and the
-spreadsheet; that brokers are kept apart and each role can do only its job; and that crashes, retries
-and simultaneous requests lose nothing and charge nothing twice.
+**Proved of every route, and also checked on every write (5 and 6)**
+- No published rate table, quote or endorsement is altered or removed. No broker or policy is removed,
+  and no policy's term changes. A new version comes with its table.
+- A policy's endorsements are numbered from 1 with no gaps. Each is one of its quotes, which was priced
+  for that place in its history, under the version that's in force when it's accepted.
+- The fleet changes only by an endorsement, and each line of one changes its vehicle exactly once.
+- A vehicle joins a policy only once its earlier cover there has ended, and a removal ends just the
+  cover that was paid for.
+
+The last three are proved for data that began empty and was changed only by these routes. Nothing
+rechecks the data that an earlier release saved, until a write touches it.
+
+**Also proved (5 and 6)**
+- If a vehicle's changes follow that last rule, no day is charged twice or refunded twice, and it never
+  gets back more than it paid. That's proved of any such list of changes. No proof reads the list back
+  from a policy's saved history.
+- A quote is accepted just if it's next in line, its rates are in force and the policy has room.
+- A policy is registered just if the broker hasn't used its number and is under the limit.
+- The history that's read for the spreadsheet has all of the policy's endorsements, in order.
+
+**Proved of brokers (7).** The routes reach policies, quotes, fleets and endorsements only through
+src/book.stet. Of its calls for a broker:
+- None adds, alters or removes anything of another broker's.
+- Other brokers' data makes no difference to an answer, a refusal or what's saved, apart from the two
+  lists that come in pages. For those, it's proved only that each item is the broker's own.
+
+This covers the calls that are listed in src/book_privacy.stet, and stops there. It's only tested that
+a key stands for the right broker, and that whole replies, with their pages, give nothing away. Timing
+isn't covered: brokers share the cache, so a quick quote can hint that someone had that class and
+territory rated before.
+
+**Also only tested:** when ratings are reused; following a list's `next`; the other fields of replies;
+that each role can do only its job; and that crashes, retries and simultaneous requests lose nothing
+and charge nothing twice.
