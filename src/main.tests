@@ -299,6 +299,17 @@ test "a firm adds two vans in March, and drops a truck and one of the vans in Ma
   })
 }
 
+test "a removal can be posted with the vehicle's class and territory, as an addition is" {
+  with_server(() => {
+    (_, ann) = set_up()
+    _ = endorse(ann, [add("T1", "2027-01-01", "truck")])
+    sold =
+      `{"type":"remove","vin":"T1","class":"truck","territory":"city","effective":"2027-05-01"}`
+    expect ask(ann, [sold]).status() == 201
+    expect endorse(ann, [sold]).int_at("total_cents") == -490_000
+  })
+}
+
 test "a quote is accepted once, and lapses when the policy or the rates change" {
   with_server(() => {
     (admin, ann) = set_up()
