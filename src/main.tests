@@ -310,6 +310,32 @@ test "a removal can be posted with the vehicle's class and territory, as an addi
   })
 }
 
+type Class = van | truck
+type Territory = city | rural
+
+test "a removal is quoted just if what it says of the vehicle is true" (
+  vehicle: (Class, Territory),
+  class: Class?,
+  territory: Territory?,
+) {
+  with_server(() => {
+    (_, ann) = set_up()
+    _ = endorse(ann, [add("V1", "2027-01-01", vehicle.0.name, vehicle.1.name)])
+    var posted = json.object().put("type", "remove").put("vin", "V1").put("effective", "2027-05-01")
+    if class is some(said) { posted = posted.put("class", said.name) }
+    if territory is some(said) { posted = posted.put("territory", said.name) }
+
+    reply = ask(ann, [posted.finish()])
+    if (class else vehicle.0, territory else vehicle.1) == vehicle {
+      expect reply.status() == 201
+      expect reply.json_at("lines") == ask(ann, [remove("V1", "2027-05-01")]).json_at("lines")
+    } else {
+      expect reply.status() == 409 and reply.text_at("error") == "vehicle_differs"
+      expect reply.text_at("field") == "changes[0]"
+    }
+  })
+}
+
 test "a quote is accepted once, and lapses when the policy or the rates change" {
   with_server(() => {
     (admin, ann) = set_up()
