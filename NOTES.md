@@ -39,6 +39,8 @@ SPEC.md is silent on these. Each has the answer that the service gives today.
 - A rate table is refused if a factor table names a class or a territory that it doesn't list.
 - The full-term premium is the annual rating times the term's months over 12.
 - Half a cent rounds up. The minimum earned premium always rounds up.
+- A removal may give the vehicle's class and territory, or leave them out. It's refused if either isn't
+  what the vehicle joined with.
 - One refused change refuses its whole quote.
 - A quote changes each vehicle at most once, so moving one to another territory takes two endorsements.
 - A vehicle's change can't be dated before its last one on that policy. A vehicle that rejoins is rated

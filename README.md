@@ -88,7 +88,8 @@ JSON or CSV. The numbers are those of the rules in NOTES.md.
   later never returns more.
 - Each line of a quote is priced from the change that was posted at its place. An addition has that
   VIN, class, territory and date, and the policy's term. A removal ends, on that date, the cover that
-  this VIN has on this policy. That's the quote which is saved and put in the reply.
+  this VIN has on this policy, and any class or territory that it gives is that cover's. That's the
+  quote which is saved and put in the reply.
 - The lines' amounts add up exactly to the total, both as it's saved and in the reply.
 - Every field of a line that a broker is shown is the saved line's, and rules 1 and 2 hold of the
   figures as they're shown. A row of the spreadsheet has its line's amounts, to the cent. Its

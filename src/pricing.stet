@@ -11,11 +11,19 @@ import ./ratings
 import ./state { State }
 
 pub data Add { vin: Vin, class: Code, territory: Code, effective: Date }
-pub data Remove { vin: Vin, effective: Date }
+
+// The policy already has the vehicle's class and territory, so a removal may leave them out.
+pub data Remove { vin: Vin, class: Code?, territory: Code?, effective: Date }
+
 pub type Change = add(Add) | remove(Remove)
 pub Change is Json { tag = :member("type") }
 
 fn Add.risk(self) -> Risk { Risk { class: @class, territory: @territory } }
+
+fn Remove.contradicts(self, risk: Risk) -> Bool {
+  (@class is some(class) and class != risk.class)
+    or (@territory is some(territory) and territory != risk.territory)
+}
 
 fn Change.vin(self) -> Str {
   match self {
@@ -111,8 +119,16 @@ pub fn price(
           fail about_change(at, refused(e))
         }
       }
-      :remove(remove) => priced.remove_vehicle(last, remove.effective) catch e {
-        fail about_change(at, refused(e))
+      :remove(remove) => {
+        // The broker may have sent the wrong VIN, and an accepted removal can't be undone.
+        if last is some(:add(joined)) and remove.contradicts(joined.rating.risk) {
+          fail about_change(
+            at,
+            error.conflict("The vehicle has another class or territory.", code: "vehicle_differs"),
+          )
+        }
+
+        priced.remove_vehicle(last, remove.effective) catch e { fail about_change(at, refused(e)) }
       }
     }
   }
@@ -152,6 +168,10 @@ spec fn Change.posted_vin(self) -> Text {
   }
 }
 
+spec fn Remove.is_true_of(self, risk: Risk) -> Bool {
+  (@class is none or @class == risk.class) and (@territory is none or @territory == risk.territory)
+}
+
 // Whether a line is the price of this change. `last` is the vehicle's latest change on the policy.
 spec fn Change.is_priced_as(self, line: Line, term: Term, last: Line?) -> Bool {
   match self {
@@ -166,6 +186,7 @@ spec fn Change.is_priced_as(self, line: Line, term: Term, last: Line?) -> Bool {
       and last is some(:add(joined))
       and left.vin == joined.vin
       and left.risk == joined.rating.risk
+      and remove.is_true_of(left.risk)
       and joined.cover.cancel(remove.effective) == left.cancellation
   }
 }
@@ -178,6 +199,7 @@ spec fn Change.is_valid(self, state: State, term: Term, last: Line?) -> Bool {
       and (last is none
         or (last is some(:remove(left)) and days(left.cancellation.on, add.effective) >= 0))
     :remove(remove) => last is some(:add(joined))
+      and remove.is_true_of(joined.rating.risk)
       and is_during(joined.cover.term, remove.effective)
       and days(joined.cover.from, remove.effective) >= 0
   }
