@@ -31,3 +31,18 @@ test "a class that the new version dropped isn't rated from the old one" {
   bus = Risk { class: "bus", territory: "city" }
   expect in_force(sample(), bus, known(1, bus)) fails Unrated.unknown_class
 }
+
+fn times_rated() -> Int { Log.record.calls.size }
+
+test "classes that the table doesn't have can't push a rating out of the cache"
+    with cached.Store = cached.MemoryStore.new(64 << 10) {
+  _ = look_up(sample(), [van()])
+  expect times_rated() == 1
+  for i in 0..1_000 {
+    _ = look_up(sample(), [Risk { class: "made-up-{i}", territory: "city" }])
+  }
+
+  before = times_rated()
+  expect look_up(sample(), [van()]).has(van())
+  expect times_rated() == before
+}
