@@ -45,8 +45,11 @@ data CacheKey is Json { version: Int, risk: Risk }
 fn answer_for(state: State, key: CacheKey) -> Rating? {
   // Nothing goes into the cache but the rating of its key's risk, from its key's version.
   proved require key.version == state.rate_version
-  claim if result is some(made) {
-    made.version == key.version and made.risk == key.risk and is_published(made, state)
+  claim if succeeds {
+    result is some(made)
+      and made.version == key.version
+      and made.risk == key.risk
+      and is_published(made, state)
   }
 
   logging.info("rating a class", [("version", "{key.version}")])
