@@ -36,6 +36,8 @@ SPEC.md is silent on these. Each has the answer that the service gives today.
   each. A factor is over 0 and at most 1,000, with up to four decimal places.
 - A factor table with no entry for a vehicle, and no `otherwise`, leaves it unrated, and the quote is
   refused. So is a vehicle whose rating passes $100 million at any step.
+- A rating is worked out again after a restart, or if it's the least recently used when the cache is
+  full. The cache takes a 32nd of the memory limit, and keeps nothing for an unrated vehicle.
 - A rate table is refused if a factor table names a class or a territory that it doesn't list.
 - The full-term premium is the annual rating times the term's months over 12.
 - Half a cent rounds up. The minimum earned premium always rounds up.

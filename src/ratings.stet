@@ -1,5 +1,6 @@
 // Finds the ratings that a quote needs, from the version of the rate table that's in force. Each is
 // worked out once for a version, and then reused.
+import error
 import json { Json }
 import logging
 import server/cached
@@ -41,42 +42,48 @@ fn work_out(state: State, risk: Risk) -> Rating {
 // The version is part of the cache's key, so publishing a new one ends all reuse of the old.
 data CacheKey is Json { version: Int, risk: Risk }
 
-// Returns none if the table in force doesn't cover this risk.
-fn answer_for(state: State, key: CacheKey) -> Rating? {
+// Fails with 422 if the table in force doesn't cover this risk. The cache doesn't keep a failure,
+// so classes that a caller makes up can't push real ratings out of it.
+fn answer_for(state: State, key: CacheKey) -> Rating {
   // Nothing goes into the cache but the rating of its key's risk, from its key's version.
   proved require key.version == state.rate_version
   claim if succeeds {
-    result is some(made)
-      and made.version == key.version
-      and made.risk == key.risk
-      and is_published(made, state)
+    result.version == key.version and result.risk == key.risk and is_published(result, state)
   }
 
   logging.info("rating a class", [("version", "{key.version}")])
-  some(work_out(state, key.risk)) catch _ { none }
+  work_out(state, key.risk) catch why { fail error.new(422, code: "{why}") }
 }
 
 // The cache keeps its answers as JSON, which loses nothing of a rating.
-pub proof fn a_rating_reads_back(answer: Rating?) {
-  claim json.try_decode<Rating?>(json.encode(answer)) == some(answer)
+pub proof fn a_rating_reads_back(answer: Rating) {
+  claim json.try_decode<Rating>(json.encode(answer)) == answer
 }
 
 // Returns the cached ratings of these risks, and works out any that are missing. Call it before the
-// change that makes the quote, since other writers would have to wait for it there. It leaves out a
-// risk that has no rating, for `in_force` to refuse.
+// change that makes the quote, since other writers would have to wait for it there. It stops at a
+// risk that has no rating, since `in_force` will refuse the whole quote for that one.
 pub fn look_up(state: State, risks: [Risk]) -> Map<Risk, Rating> {
   // Each rating is passed on as the cache gave it. A proof can't see into the library's cache, so
   // only tests show that it gives back what `answer_for` put there.
   claim if succeeds {
-    every _, found in result { cached.any_answer<CacheKey, Rating?> returned some(found) }
+    every _, found in result { cached.any_answer<CacheKey, Rating> returned found }
   }
 
   var known = Map<Risk, Rating>()
   if state.rate_version == 0 { return known }
   for risk in Set.of(risks) {
     key = CacheKey { version: state.rate_version, risk }
-    answer = cached.any_answer("class_ratings", forever, key, () => answer_for(state, key))
-    if answer is some(found) { known[risk] = found }
+    found = cached.any_answer(
+      "class_ratings",
+      forever,
+      key,
+      () => answer_for(state, key),
+    ) catch error.Error { status: 422, .. } {
+      break
+    }
+
+    known[risk] = found
   }
 
   known

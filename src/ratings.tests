@@ -46,3 +46,9 @@ test "classes that the table doesn't have can't push a rating out of the cache"
   expect look_up(sample(), [van()]).has(van())
   expect times_rated() == before
 }
+
+test "nothing is rated past the first class that the table doesn't have" {
+  made_up = List.filled_by(1_000, i => Risk { class: "made-up-{i}", territory: "city" })
+  expect look_up(sample(), [van()] + made_up).keys() == [van()]
+  expect times_rated() == 2
+}
