@@ -4,39 +4,11 @@ import exec
 import json { Json }
 import settings
 import web
+import ./support/built_server { check, log_in, new_broker, post, start }
 
-const admin_password = "a long password"
 const classes = 40
 const territories = 25
 const changes_per_quote = 1_000
-
-fn start() -> exec.Child {
-  program = settings.program("PROGRAM") else panic("PROGRAM isn't set")
-  options = exec.Start {
-    output: :pipe,
-    error: :inherit,
-    settings: [
-      exec.EnvVar { name: "ADMIN_NAME", value: "root" },
-      exec.EnvVar { name: "ADMIN_PASSWORD", value: admin_password },
-    ],
-    overrides: exec.any_environment(),
-  }
-
-  :started(server) = exec.start(program, options) else panic("the server didn't start")
-  if Exec.stream(server, :output)?.next() is none { panic("the server didn't start") }
-  server
-}
-
-fn check(holds: Bool, what: Str) {
-  if not holds { panic("expected that {what}") }
-}
-
-fn post(client: web.Client, path: Url, body: Str, status: Int) -> json.Doc {
-  request = web.Request { method: "POST", body: :bytes("application/json", body.bytes) }
-  :response(reply) = client.send(path, request) else panic("there was no reply")
-  check(reply.status == status, "{reply.status} {reply.lossy_text().first_bytes(200)} is {status}")
-  reply.json()
-}
 
 // Nearly 2 MiB, with 1,000 factor tables. Every class is rated $3,650 a year in every territory.
 // Most of the territories are padding, and come first, so that a search through them would be slow.
@@ -77,20 +49,10 @@ fn largest_quote(batch: Int) -> Text {
   `{"changes":[` + changes.join(",") + "]}"
 }
 
-// Adds a broker who has the policy CA-1, and returns its system.
-fn new_broker(admin: web.Client, url: Url, name: Str) -> web.Client {
-  id = post(admin, "/brokers", json.object().put("name", name).finish(), 201).at("id").text()
-  key = post(admin, "/brokers/{id}/keys", `{"label":"office"}`, 201).at("key").text()
-  broker = web.Client { site: web.site(url), auth: web.bearer_from_secret(key, url) }
-  _ = post(broker, "/policies", `{"number":"CA-1","starts":"2027-01-01"}`, 201)
-  broker
-}
-
 fn main() {
   url = settings.url("URL") else panic("URL isn't set")
-  var admin = web.Client { site: web.site(url) }, server = start()
-  login = json.object().put("name", "root").put("password", admin_password).finish()
-  admin.auth = web.bearer_from_secret(post(admin, "/login", login, 200).at("token").text(), url)
+  var server = start()
+  admin = log_in(url)
   _ = post(admin, "/rate-tables", largest_table(), 201)
   _ = admin.get("/rate-tables/current")
 
