@@ -27,8 +27,14 @@ pub fn check(holds: Bool, what: Str) {
   if not holds { panic("expected that {what}") }
 }
 
-pub fn post(client: web.Client, path: Url, body: Str, status: Int) -> json.Doc {
-  request = web.Request { method: "POST", body: :bytes("application/json", body.bytes) }
+pub fn post(
+  client: web.Client,
+  path: Url,
+  body: Str,
+  status: Int,
+  headers: [(Str, Str)] = [],
+) -> json.Doc {
+  request = web.Request { method: "POST", headers, body: :bytes("application/json", body.bytes) }
   :response(reply) = client.send(path, request) else panic("there was no reply")
   check(reply.status == status, "{reply.status} {reply.lossy_text().first_bytes(200)} is {status}")
   reply.json()
