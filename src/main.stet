@@ -35,6 +35,10 @@ fn sign_in(request: http.SignInRequest) -> auth.SignIn<Text> {
   members.identify_caller(request, database.members())
 }
 
+// Only a write that succeeds keeps its idempotency key, and the limits on a broker's policies and
+// quotes already bound those. The store's own limit would stop a busy broker well short of them.
+const store_options = saved_state.Options { max_idempotency_keys_per_caller: system.no_limit }
+
 fn main() {
   system.private_file_modes()  // so that this machine's other users can't read what it saves
   host = settings.host("HOST") else "127.0.0.1"
@@ -47,7 +51,7 @@ fn main() {
 
   // Check the settings first, since opening the data may upgrade it, and that can't be undone.
   http_config.validate(host)
-  with saved_state.Store = database.open() {
+  with saved_state.Store = database.open(store_options) {
     members.add_admin_from_env("ADMIN_NAME", "ADMIN_PASSWORD", database, role: access.admin_role)
     cores.each(config.core_count(port), _ => {
       http.serve(
