@@ -59,6 +59,11 @@ data NewQuote is Json { changes: Changes }
 const daily_changes = rate.Rate { name: "quoted_changes", n: 200_000, per: 24h }
 
 fn create(broker: Broker, request: Request, number: Str, new: NewQuote) -> Response {
+  // What's priced is all that this broker posted, for this policy.
+  claim before make(_, owner, policy, changes, _, _, _) {
+    owner.id == broker.id and policy == number and changes == new.changes
+  }
+
   rate.enforce(daily_changes, broker.id, new.changes.size)
   known = ratings.look_up(database.state(), pricing.risks(new.changes))
   database.write(request, broker.caller, (state, tx) => {

@@ -31,6 +31,7 @@ fn work_out(state: State, risk: Risk) -> Rating {
   claim if succeeds { result.version == state.rate_version and result.risk == risk }
   claim if succeeds { is_published(result, state) } else { not is_rated(risk, state) }
 
+  logging.info("rating a class", [("version", "{state.rate_version}")])
   state.rate_tables.read(state.rate_version, published => Rating {
     version: state.rate_version,
     risk,
@@ -51,7 +52,6 @@ fn answer_for(state: State, key: CacheKey) -> Rating {
     result.version == key.version and result.risk == key.risk and is_published(result, state)
   }
 
-  logging.info("rating a class", [("version", "{key.version}")])
   work_out(state, key.risk) catch why { fail error.new(422, code: "{why}") }
 }
 
