@@ -82,7 +82,8 @@ JSON or CSV. The numbers are those of the rules in NOTES.md.
 
 **Proved of premiums (1, 2 and 4)**
 - An added vehicle's premium is its full-term premium prorated by the days left, to the nearest cent,
-  and never exceeds the full-term premium. Working out a term's last day is only tested.
+  and never exceeds the full-term premium.
+- A term ends its number of months after it starts, as NOTES.md says.
 - A removal's return is never negative, and never leaves less earned than the minimum. It's the
   prorated premium for the days left, or else just enough less to leave exactly the minimum. Leaving
   later never returns more.

@@ -13,6 +13,16 @@ pub data Term { starts: Date, ends: Date, months: Months } where time.days_betwe
 
 // Returns none if the term would end after the last date that can be written.
 pub fn Term.of(starts: Date, months: Months) -> Term? {
+  // It ends that many months on, on the same day of the month, or the last day of a shorter month.
+  claim if result is some(term) {
+    term.starts == starts
+      and term.months == months
+      and (term.ends.year - starts.year) * 12 + term.ends.month - starts.month == months
+      and term.ends.day == min(starts.day, time.days_in_month(term.ends.year, term.ends.month))
+  }
+
+  claim if starts.year < 9999 { result is not none }
+
   Term { starts, ends: try starts.plus_months(months), months }
 }
 
