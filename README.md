@@ -93,8 +93,9 @@ JSON or CSV. The numbers are those of the rules in NOTES.md.
   quote which is saved and put in the reply.
 - The lines' amounts add up exactly to the total, both as it's saved and in the reply.
 - Every field of a line that a broker is shown is the saved line's, and rules 1 and 2 hold of the
-  figures as they're shown. A row of the spreadsheet has its line's amounts, to the cent. Its
-  other columns, and that each line gets a row, are only tested.
+  figures as they're shown. A row of the spreadsheet has the figures of the line and quote that it's
+  made from, to the cent. Its `accepted_on` and `change`, and that each line gets its own row, are only
+  tested.
 - Valid changes are always priced. The limits on a request's size and on a day's quotes come first.
 
 **Proved of ratings (3)**

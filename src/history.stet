@@ -44,6 +44,13 @@ fn Row.of(endorsement: Endorsement, issued: Issued, shown: LineView) -> Row {
   claim result.earned_premium?.units == shown.earned_cents
   claim result.amount.units == shown.amount_cents
 
+  // It says which endorsement, rates and vehicle they belong to.
+  claim result.endorsement == issued.endorsement and result.quote_id == endorsement.quote_id
+  claim result.rate_version == issued.quote.rate_version
+  claim result.vin == shown.vin and result.class == shown.class
+  claim result.territory == shown.territory
+  claim result.effective == shown.effective and result.days_left == shown.days_left
+
   Row {
     endorsement: issued.endorsement,
     accepted_on: time.date(endorsement.at),
