@@ -156,6 +156,13 @@ pub fn Book.accept(
         and policy.changes + saved.quote.lines.size <= 100_000)
   }
 
+  // Its lines are added to the count that decides whether there's room.
+  claim if succeeds {
+    (old self).saved_policy(broker.id, number) is some(was)
+      and @saved_policy(broker.id, number) is some(now)
+      and now.changes == was.changes + result.quote.lines.size
+  }
+
   // It's that quote which becomes the endorsement.
   claim if succeeds {
     (old self).saved_quote(broker.id, number, id) == result
