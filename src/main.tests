@@ -592,6 +592,15 @@ test "a repeated request gets its first quote, even if its class has since been 
   })
 }
 
+// Changes a password to what it was, so that `log_in` still works.
+fn renew_password(client: TestClient, name: Str) -> Reply {
+  password = "{name} password"
+  client.post(
+    "/password",
+    json.object().put("password", password).put("new_password", password).finish(),
+  )
+}
+
 // Creates one broker, with a policy that has an endorsement and an open quote. The next two tests
 // find each route by themselves.
 fn set_up_customer(name: Str) -> Customer {
@@ -610,9 +619,15 @@ fn set_up_customer(name: Str) -> Customer {
   expect system.post("{quotes}/{joined.text_at("id")}/accept", "").status() == 200
   expect system.post(quotes, `{"changes":[` + remove(vin, "2027-04-01") + "]}").status() == 201
 
+  // A new password ends its owner's sessions, so an actuary changes theirs and not the admin.
+  _ = add_actuary(admin, "{name}-actuary")
+  actuary = log_in("{name}-actuary")
+  renewed = renew_password(actuary, "{name}-actuary")
+  expect renewed.status() == 200
+
   Customer {
     people: [system],
-    staff: [admin],
+    staff: [admin, actuary.with_login(renewed)],
     staff_only: ["/brokers/*", "/actuaries/*", "/rate-tables/*", "/password", "/logout"],
     leavers: [
       (
@@ -654,6 +669,8 @@ test "nobody else can tell what a broker has registered, quoted or accepted" {
     expect bo.post("/policies", new_policy).status() == 201
     expect ask(bo, [remove("T1", "2027-07-01")]).text_at("error") == "not_on_policy"
     _ = endorse(bo, [add("T1", "2027-02-01", "truck")])
+    statuses = others.map(client => renew_password(client, "root").status())
+    expect statuses == [401, 200, 401]
     worlds.also_get(["/policies?limit=1", "/policies?limit=3", "/policies/CA-1/vehicles?limit=1"])
   })
 }
