@@ -6,24 +6,45 @@ SPEC.md is silent on these. Each has the answer that the service gives today.
 1. **What is the minimum earned premium?** It's a percentage, set in the rate table, of the premium
    that the vehicle was charged, and it's fixed when the vehicle joins. A flat amount could be more
    than a late joiner ever paid, and then no return could be both non-negative and leave the minimum.
-2. **Is a removal rated again?** No. It uses no class rating, and returns part of what the vehicle
-   was charged. Rating it from a newer, dearer table could return more than was paid.
+   But a late joiner's minimum is small: at 25%, a van that's held from 1 to 10 December pays for
+   just those nine days.
+2. **Is a removal rated again?** No. It returns part of what the vehicle was charged, so its figures
+   go back to the version that the vehicle joined under, though its quote names the one in force. Read
+   strictly, SPEC.md's rule on versions forbids that. But rating it from a newer, dearer table could
+   return more than was paid.
 3. **Does a quote change the policy?** Only once the broker accepts it, which makes it an
    endorsement. It lapses if the policy gets another endorsement, or new rates are published, first.
+   Time alone never makes it lapse.
 4. **How far back may a change be dated?** To any day of the term, even after the term has ended.
-   It's still rated from the version in force when it's quoted. The insurer may want a limit, since
-   a broker can backdate a removal to get a larger return.
+   It's still rated from the version in force when it's quoted. **The insurer probably wants a limit:**
+   today a broker can remove a $3,650 van from a policy that ended a year ago, as of its first day,
+   and get back all but the minimum, which at 25% is $2,737.50.
 5. **Where does a policy's starting fleet come from?** The broker adds it with a quote that takes
    effect on the term's first day, so it's rated like any other addition.
+6. **Does the minimum apply to a vehicle that comes straight back?** Yes, and a move to another
+   territory is a removal and an addition. So at 25%, a $3,650 van that moves on its second day pays
+   $4,552.50 for the year. The alternative is a change that moves a vehicle, or a credit on rejoining.
+7. **Can an accepted change be corrected?** No. A truck whose removal is booked for December can't be
+   removed in May instead. The alternative is an endorsement that reverses an earlier one.
+8. **How long is a lapsed quote kept?** Forever, and in memory. One broker who uses its whole allowance
+   adds up to 90 MB a day, and so filled a 512 MB server in under five days' worth. Every broker's
+   writes are then at risk, until `STET_MEMORY` is raised. The alternative is to delete old quotes
+   that weren't accepted, which rule 6 forbids, or to keep quotes on disk.
+9. **May a broker learn that a class and territory were rated before?** Brokers share the cache, so
+   timing can show that, though not for whom. With the largest table, 1,000 additions take 9 ms if
+   they're cached and 41 ms if not. The alternative is to keep each broker's ratings apart.
+10. **Do any codes look like dates?** Excel reads a class or a territory such as `MAR12` in the
+    spreadsheet as a date. The alternative shows a `'` before every code that has a digit.
 
 ## Rules that must always hold
 1. An added vehicle's prorated premium, in whole cents, never exceeds its full-term premium.
 2. A removal's return premium is never negative, and never leaves the vehicle's earned premium below
    the minimum earned premium.
 3. A quote never uses a class rating from any table version but the one in force when it was quoted.
+   A removal isn't rated (question 2).
 4. The per-vehicle amounts on a quote add up exactly to its total.
-5. Nobody is charged twice, or refunded twice, for the same vehicle and days. A policy's fleet is just
-   what its endorsements made it.
+5. No policy is charged twice, or refunded twice, for the same vehicle and days, apart from a minimum
+   that's kept (question 6). A policy's fleet is just what its endorsements made it.
 6. A published rate table, a quote and an endorsement are never altered or lost. A policy is never
    removed, and its term never changes.
 7. A broker never sees or changes another broker's policies.
@@ -52,9 +73,11 @@ SPEC.md is silent on these. Each has the answer that the service gives today.
 - A class, a territory and a policy number are 1 to 64 letters, digits, hyphens or underscores, and
   their case matters. A policy number only has to be unique for its broker.
 - The spreadsheet has a row for each accepted change, oldest first. Its `accepted_on` is in UTC.
-- A broker's key works until it's revoked. Staff can't read a broker's policies, and brokers can't read
-  rate tables.
+  A code that Excel would take for a number or a formula, such as `007`, has a `'` before it.
+- A broker's key works until it's revoked. Staff can't read a broker's policies, unless an admin makes
+  and uses one of its keys. Brokers can't read rate tables.
 - A rate table can take 2 MiB, with 1,000 factor tables. A broker can have 100,000 policies, and a policy
-  100,000 accepted changes.
+  100,000 accepted changes. A quote that would pass that is still given, but can't be accepted.
 - A broker can ask for 200,000 changes to be quoted in any 24 hours, and then gets 429. Refused and
-  repeated requests count, and a restart clears the count.
+  repeated requests count, unless they're malformed or get that 429. So at the limit, even a retry under
+  its idempotency key gets 429. A restart clears the count.

@@ -70,6 +70,9 @@ as_broker $url/policies/CA-1/endorsements.csv
 | | `GET /brokers/:id/keys`, `DELETE /brokers/:id/keys/:key_id` | Lists or revokes |
 | Anyone | `GET /healthz` | Says whether it's up |
 
+A change has a `type` (`add` or `remove`), `vin`, `class`, `territory` and `effective` date. A removal
+may leave out the class and the territory.
+
 JSON amounts are in cents, and the spreadsheet's are in dollars. A return is a negative amount. Lists
 of policies, vehicles and brokers take `limit`, and `from` with the last page's `next`. Send an
 `Idempotency-Key` header to retry a quote or an acceptance safely. A refusal looks like
@@ -78,7 +81,8 @@ of policies, vehicles and brokers take `limit`, and `from` with the last page's 
 ## What's proved, and what isn't
 The proofs take it that the store reads back what it saved, and say nothing of a request that panics
 or runs out of time. They begin once a request has been read, and end before its reply is written as
-JSON or CSV. The numbers are those of the rules in NOTES.md.
+JSON or CSV. That each handler calls the proved code, and sends back its answer, is only tested. The
+numbers are those of the rules in NOTES.md.
 
 **Proved of premiums (1, 2 and 4)**
 - An added vehicle's premium is its full-term premium prorated by the days left, to the nearest cent,
@@ -101,7 +105,8 @@ JSON or CSV. The numbers are those of the rules in NOTES.md.
 **Proved of ratings (3)**
 - A rating that's worked out is the class's base rate times each factor in turn, rounded as NOTES.md
   says, with that table's minimum earned percentage.
-- Every rating on a quote is marked with the version in force when the quote was saved.
+- Every addition's rating is marked with the version in force when its quote was saved. A removal isn't
+  covered, since it's priced from what the vehicle was charged under the version that it joined in.
 - Its figures are that version's for its class and territory, provided that those from the cache are
   right for the version, class and territory that they name. What's put in the cache is right in that
   way, and loses nothing as JSON. **The proof stops at the cache:** that the library gives back only
@@ -120,9 +125,10 @@ The last three are proved for data that began empty and was changed only by thes
 rechecks the data that an earlier release saved, until a write touches it.
 
 **Also proved (5 and 6)**
-- If a vehicle's changes follow that last rule, no day is charged twice or refunded twice, and it never
-  gets back more than it paid. That's proved of any such list of changes. No proof reads the list back
-  from a policy's saved history.
+- If a vehicle's changes follow that last rule, no day is covered twice or canceled twice, and it never
+  gets back more than it paid. That doesn't cap what it pays, since a vehicle that leaves and rejoins
+  can pay a minimum on top of its new premium. It's proved of any such list of changes. No proof reads
+  the list back from a policy's saved history.
 - A quote is accepted just if it's next in line, its rates are in force and the policy has room.
 - A policy is registered just if the broker hasn't used its number and is under the limit.
 - The history that's read for the spreadsheet has all of the policy's endorsements, in order.
@@ -141,3 +147,6 @@ territory rated before.
 **Also only tested:** when ratings are reused; following a list's `next`; the other fields of replies;
 that each role can do only its job; and that crashes, retries and simultaneous requests lose nothing
 and charge nothing twice.
+
+slow/busiest_day.stet makes every write that one broker is allowed in a day. The gate doesn't run it,
+and its first lines say how to.

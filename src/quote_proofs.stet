@@ -1,5 +1,6 @@
 // Proves that `Line.may_follow`, which the rules on the saved data hold each vehicle to, really
-// does stop anyone from being charged or refunded twice.
+// does stop anyone from being charged or refunded twice. That's about days and not amounts, so a
+// vehicle that leaves and rejoins may still pay a minimum on top of its new premium.
 part of quote
 
 // `history` is one vehicle's changes on one policy, oldest first.
