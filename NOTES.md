@@ -27,9 +27,9 @@ SPEC.md is silent on these. Each has the answer that the service gives today.
 7. **Can an accepted change be corrected?** No. A truck whose removal is booked for December can't be
    removed in May instead. The alternative is an endorsement that reverses an earlier one.
 8. **How long is a lapsed quote kept?** Forever, and in memory. One broker who uses its whole allowance
-   adds up to 90 MB a day, and so filled a 512 MB server in under five days' worth. Every broker's
-   writes are then at risk, until `STET_MEMORY` is raised. The alternative is to delete old quotes
-   that weren't accepted, which rule 6 forbids, or to keep quotes on disk.
+   adds about 90 MB a day, and fills a 512 MB server in five days. **Other brokers' quotes then get 507
+   too,** until `STET_MEMORY` is raised. The alternative is to delete old quotes that weren't accepted,
+   which rule 6 forbids, or to keep quotes on disk.
 9. **May a broker learn that a class and territory were rated before?** Brokers share the cache, so
    timing can show that, though not for whom. With the largest table, 1,000 additions take 9 ms if
    they're cached and 41 ms if not. The alternative is to keep each broker's ratings apart.
