@@ -8,7 +8,7 @@ import server/request_search
 import server/two_worlds
 import ./premium
 import server/scenarios {
-  Reply, TestClient, anonymous, as_user, checkpoint, day, kill, start, wait,
+  Reply, TestClient, anonymous, as_user, checkpoint, day, kill, move_clock, start, wait,
 }
 
 with scenarios
@@ -352,6 +352,110 @@ test "a quote is accepted once, and lapses when the policy or the rates change" 
     statuses = [first, second, third].map(quoted => ann.get(path_of(quoted)).text_at("status"))
     expect statuses == ["accepted", "lapsed", "lapsed"]
     expect ann.get("/policies/CA-1").int_at("endorsements") == 1
+  })
+}
+
+// Sets the server's clock to this time in UTC.
+fn set_clock(date: Str, time_of_day: Str = "09:00") {
+  wanted = time.parse("{date}T{time_of_day}:00Z") else panic("not a time")
+  move_clock(wanted - Moment.from_ms(checkpoint().at))
+}
+
+fn is_too_far_back(reply: Reply, field: Str = "changes[0]") -> Bool {
+  reply.status() == 422
+    and reply.text_at("error") == "too_far_back"
+    and reply.text_at("field") == field
+}
+
+test "premium that was earned long ago can't be taken back" {
+  with_server(() => {
+    (_, ann) = set_up()
+    set_clock("2027-01-07")
+    _ = ann.post("/policies", `{"number":"OLD","starts":"2025-01-01"}`)
+    _ = endorse(ann, [add("A", "2025-01-01")], "OLD")
+    expect is_too_far_back(ask(ann, [remove("A", "2025-01-01")], "OLD"))
+  })
+}
+
+// Returns a broker whose van A joined CA-1 on its first day.
+fn set_up_van() -> TestClient {
+  (_, ann) = set_up()
+  _ = endorse(ann, [add("A", "2027-01-01")])
+  ann
+}
+
+test "a removal may be dated 60 days back, and no more" {
+  with_server(() => {
+    ann = set_up_van()
+    set_clock("2027-07-01")
+    expect is_too_far_back(ask(ann, [remove("A", "2027-05-01")]))
+    expect endorse(ann, [remove("A", "2027-05-02")]).int_at("total_cents") == -244_000
+  })
+}
+
+test "a removal may be dated 60 days back even after the term has ended" {
+  with_server(() => {
+    ann = set_up_van()
+    set_clock("2028-02-29")
+    expect ask(ann, [remove("A", "2027-12-31")]).int_at("total_cents") == -1_000
+    set_clock("2028-03-01")
+    expect is_too_far_back(ask(ann, [remove("A", "2027-12-31")]))
+  })
+}
+
+test "a removal that's too far back keeps any other error that it has" {
+  with_server(() => {
+    ann = set_up_van()
+    _ = endorse(ann, [add("B", "2027-03-01")])
+    set_clock("2027-07-01")
+    as_truck = `{"type":"remove","vin":"A","class":"truck","effective":"2027-02-01"}`
+    expect ask(ann, [as_truck]).text_at("error") == "vehicle_differs"
+    expect ask(ann, [remove("A", "2026-12-31")]).text_at("error") == "outside_term"
+    expect ask(ann, [remove("B", "2027-02-01")]).text_at("error") == "before_last_change"
+    expect ask(ann, [remove("C", "2027-02-01")]).text_at("error") == "not_on_policy"
+    twice = [remove("A", "2027-07-01"), remove("A", "2027-02-01")]
+    expect ask(ann, twice).text_at("error") == "repeated_vin"
+
+    // Of two changes that are refused, it's the first that's named.
+    expect is_too_far_back(ask(ann, [remove("A", "2027-02-01"), remove("C", "2027-07-01")]))
+  })
+}
+
+test "an addition may be dated to any day of the term, and time alone doesn't lapse it" {
+  with_server(() => {
+    ann = set_up_van()
+    set_clock("2027-07-01")
+    quoted = ask(ann, [add("B", "2027-01-01")])
+    expect quoted.int_at("total_cents") == 365_000
+    swap = ask(ann, [add("B", "2027-01-01"), remove("A", "2027-05-01")])
+    expect is_too_far_back(swap, "changes[1]")
+
+    set_clock("2027-12-01")
+    expect ann.get(path_of(quoted)).text_at("status") == "open"
+    expect accept(ann, quoted).status() == 200
+  })
+}
+
+test "a quote lapses once its removal is over 60 days back, unless it was accepted" {
+  is_accepted = each(false, true)
+  with_server(() => {
+    ann = set_up_van()
+    set_clock("2027-06-01")
+    quoted = ask(ann, [remove("A", "2027-06-01")])
+    expect quoted.int_at("total_cents") == -214_000
+
+    set_clock("2027-07-31", "23:59")
+    expect ann.get(path_of(quoted)).text_at("status") == "open"
+    if is_accepted { expect accept(ann, quoted).status() == 200 }
+
+    set_clock("2027-08-01", "00:00")
+    expect ann.get(path_of(quoted)).text_at("status")
+      == if is_accepted { "accepted" } else { "lapsed" }
+    refused = accept(ann, quoted)
+    expect refused.status() == 409
+    expect refused.text_at("error") == if is_accepted { "already_accepted" } else { "lapsed" }
+    expect ann.get("/policies/CA-1/vehicles").int_at("vehicles.size")
+      == if is_accepted { 0 } else { 1 }
   })
 }
 
