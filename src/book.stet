@@ -3,6 +3,7 @@
 part book_privacy, book_rules
 
 import error
+import time { Date }
 import server/store
 import ./access { Broker }
 import ./paging { Paging }

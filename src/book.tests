@@ -64,9 +64,9 @@ fn sample() -> State {
 }
 
 // Returns the first rule that this edit of the sample breaks.
-fn broken_by(make_edit: fn(edit Book)) -> Text? {
+fn broken_by(make_edit: fn(edit Book), now: Moment = Moment.epoch()) -> Text? {
   before = sample()
-  var after = copy before, tx = saved_state.fake_tx("", Moment.epoch())
+  var after = copy before, tx = saved_state.fake_tx("", now)
   make_edit(edit after.book)
   saved_state.run_rules(before, after, edit tx)
   tx.broken_rule.map(e => "{e.text()}")
@@ -115,6 +115,14 @@ test "a policy's endorsements are numbered in order" {
 test "an endorsement is a quote that was open" {
   id = each("old rates", "old fleet", "q1", "no such quote")
   expect broken_by(book => endorse(edit book, id)) == "an endorsement is a quote that was open"
+}
+
+test "no removal is accepted more than 60 days after its date" {
+  rule = "no removal is accepted more than 60 days after its date"
+  too_late = time.parse("2028-01-31T00:00:00Z") else panic("not a time")
+  expect broken_by(book => endorse(edit book, "remove"), too_late - 1ms) is none
+  expect broken_by(book => endorse(edit book, "remove"), too_late) == rule
+  expect broken_by(book => endorse(edit book, "add"), too_late) is none
 }
 
 test "each line of an endorsement changes its vehicle once" {

@@ -53,6 +53,17 @@ pub fn Book.endorses_open_quotes(self, before: Book, rate_version: Int) -> Bool 
   })
 }
 
+// Whether no new endorsement removes a vehicle as of more than 60 days before `today`.
+pub fn Book.endorses_timely_removals(self, before: Book, today: Date) -> Bool {
+  @endorsements.all_changes(before.endorsements, ((owner, number, _), _, now) => {
+    now is some(endorsement) and @quote_is(owner, number, endorsement.quote_id, issued => {
+      issued.quote.lines.all(line => {
+        line is not :remove(left) or today.day_number() - left.cancellation.on.day_number() <= 60
+      })
+    })
+  })
+}
+
 // Whether each line of a new endorsement went on from where its vehicle stood, and is now that
 // vehicle's latest change.
 pub fn Book.applies_endorsements(self, before: Book) -> Bool {

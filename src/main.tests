@@ -802,7 +802,15 @@ test "no sequence of requests breaks a rule" (seed: request_search.Seed) {
 
 type DayOfYear = Int where 0 <= it < 365
 type VanNumber = Int where 0 <= it <= 1
-type Step = join(VanNumber, DayOfYear) | leave(VanNumber, DayOfYear) | publish(premium.Percent)
+type Days = Int where 0 <= it <= 120
+
+// A van leaves by a quote that the broker holds for some days before accepting it.
+type Step =
+  | join(VanNumber, DayOfYear)
+  | leave(VanNumber, DayOfYear, held: Days)
+  | publish(premium.Percent)
+  | pass(Days)
+
 type Steps = List<Step> where it.size <= 16
 
 // A van as the model sees it. `since` is the day of its last change.
@@ -816,13 +824,19 @@ fn nth_day(n: Int) -> Text {
 test "the server agrees with a model that counts days" (steps: Steps) {
   set_time_limit(120s)
   with_server(() => {
-    (admin, ann) = set_up()
+    (_, ann) = set_up()
     var vans = [Van {}, Van {}], daily = 1_000, percent = 25, balance = 0
+    var today = 59  // A scene begins on 1 March.
     for step in steps {
       match step {
+        :pass(days) => {
+          today += days
+          set_clock(nth_day(today))
+        }
         :publish(minimum) => {
           daily += 7
           percent = minimum
+          admin = log_in("root")  // An earlier session may have expired.
           expect admin.post("/rate-tables", rate_table(daily * 365, minimum)).status() == 201
         }
         :join(i, n) => {
@@ -837,7 +851,7 @@ test "the server agrees with a model that counts days" (steps: Steps) {
           vans[i] = Van { is_on: true, since: n, daily, minimum: (charge * percent + 99) / 100 }
           balance += charge
         }
-        :leave(i, n) => {
+        :leave(i, n, held) => {
           change = remove("V{i}", nth_day(n))
           van = copy vans[i]
           if not van.is_on or n < van.since {
@@ -845,8 +859,26 @@ test "the server agrees with a model that counts days" (steps: Steps) {
             continue
           }
 
+          quoted = ask(ann, [change])
+          if today - n > 60 {
+            expect is_too_far_back(quoted)
+            continue
+          }
+
+          today += held
+          set_clock(nth_day(today))
+          is_late = today - n > 60
+          expect ann.get(path_of(quoted)).text_at("status")
+            == if is_late { "lapsed" } else { "open" }
+          accepted = accept(ann, quoted)
+          if is_late {
+            expect accepted.text_at("error") == "lapsed"
+            continue
+          }
+
           refund = van.daily * (365 - van.since) - max(van.daily * (n - van.since), van.minimum)
-          expect endorse(ann, [change]).int_at("total_cents") == -refund
+          expect accepted.text_at("status") == "accepted"
+            and accepted.int_at("total_cents") == -refund
           vans[i] = Van { since: n }
           balance -= refund
         }

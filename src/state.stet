@@ -1,4 +1,5 @@
 // The stored data, and the rules that every change to it follows.
+import time
 import server/saved_state { Tx }
 import server/store
 import ./book { Book }
@@ -75,19 +76,23 @@ pub State is saved_state.Stored {
     was_open = book.endorses_open_quotes(before.book, rate_version)
     tx.guard_rule("an endorsement is a quote that was open", was_open)
 
+    is_timely = book.endorses_timely_removals(before.book, time.date(tx.now))
+    tx.guard_rule("no removal is accepted more than 60 days after its date", is_timely)
+
     is_applied = book.applies_endorsements(before.book)
     tx.guard_rule("each line of an endorsement changes its vehicle once", is_applied)
 
     is_endorsed = book.endorses_fleet_changes(before.book)
     tx.guard_rule("the fleet changes only by an endorsement", is_endorsed)
 
-    // No route can break those five either. The `if` leaves out the tests that break them on
+    // No route can break those six either. The `if` leaves out the tests that break them on
     // purpose.
     if not tx.skips_proof {
       proved require if before.book.is_valid() { book.is_valid() }
       proved require if before.book.is_valid() { in_order }
       proved require if before.book.is_valid() { is_numbered }
       proved require if before.book.is_valid() { was_open }
+      proved require if before.book.is_valid() { is_timely }
       proved require if before.book.is_valid() { is_applied }
       proved require if before.book.is_valid() { is_endorsed }
     }
