@@ -14,11 +14,8 @@ SPEC.md is silent on these. Each has the answer that the service gives today.
    return more than was paid.
 3. **Does a quote change the policy?** Only once the broker accepts it, which makes it an
    endorsement. It lapses if the policy gets another endorsement, or new rates are published, first.
-   Time alone never makes it lapse.
-4. **How far back may a change be dated?** To any day of the term, even after the term has ended.
-   It's still rated from the version in force when it's quoted. **The insurer probably wants a limit:**
-   today a broker can remove a $3,650 van from a policy that ended a year ago, as of its first day,
-   and get back all but the minimum, which at 25% is $2,737.50.
+   Time alone makes it lapse only if it has a removal.
+4. **How far back may a change be dated?** The owner has settled this, as rule 8.
 5. **Where does a policy's starting fleet come from?** The broker adds it with a quote that takes
    effect on the term's first day, so it's rated like any other addition.
 6. **Does the minimum apply to a vehicle that comes straight back?** Yes, and a move to another
@@ -48,10 +45,17 @@ SPEC.md is silent on these. Each has the answer that the service gives today.
 6. A published rate table, a quote and an endorsement are never altered or lost. A policy is never
    removed, and its term never changes.
 7. A broker never sees or changes another broker's policies.
+8. No removal is accepted that's dated more than 60 days before the day it's accepted. Those that an
+   earlier release accepted stand.
 
 ## Other rules
 - A change takes effect at the start of its day. So an addition pays for that day and a removal gets it
   back, and a policy's `ends` is the first day after its term.
+- A removal may be dated at most 60 calendar days, in UTC, before the day that it's quoted, even after
+  the term has ended. An earlier one gets 422 `too_far_back`, unless that change has another error.
+- An open quote lapses as soon as any removal on it is more than 60 days back.
+- An addition may be dated to any day of the term, even after the term has ended. It's still rated
+  from the version in force when it's quoted.
 - A term that would end on a day that its month lacks ends on that month's last day.
 - A rating is the class's annual base rate times each table's factor in turn, rounded to a cent after
   each. A factor is over 0 and at most 1,000, with up to four decimal places.

@@ -100,6 +100,7 @@ numbers are those of the rules in NOTES.md.
   figures as they're shown. A row of the spreadsheet has the figures of the line and quote that it's
   made from, to the cent. Its `accepted_on` and `change`, and that each line gets its own row, are only
   tested.
+- No removal is quoted that's dated over 60 days back.
 - Valid changes are always priced. The limits on a request's size and on a day's quotes come first.
 
 **Proved of ratings (3)**
@@ -112,7 +113,7 @@ numbers are those of the rules in NOTES.md.
   way, and loses nothing as JSON. **The proof stops at the cache:** that the library gives back only
   what was put in, and that the handler passes that on to the pricing, are only tested.
 
-**Proved of every route, and also checked on every write (5 and 6)**
+**Proved of every route, and also checked on every write (5, 6 and 8)**
 - No published rate table, quote or endorsement is altered or removed. No broker or policy is removed,
   and no policy's term changes. A new version comes with its table.
 - A policy's endorsements are numbered from 1 with no gaps. Each is one of its quotes, which was priced
@@ -120,8 +121,9 @@ numbers are those of the rules in NOTES.md.
 - The fleet changes only by an endorsement, and each line of one changes its vehicle exactly once.
 - A vehicle joins a policy only once its earlier cover there has ended, and a removal ends just the
   cover that was paid for.
+- No removal is accepted more than 60 days after its date, by the server's clock.
 
-The last three are proved for data that began empty and was changed only by these routes. Nothing
+The last four are proved for data that began empty and was changed only by these routes. Nothing
 rechecks the data that an earlier release saved, until a write touches it.
 
 **Also proved (5 and 6)**
@@ -129,7 +131,8 @@ rechecks the data that an earlier release saved, until a write touches it.
   gets back more than it paid. That doesn't cap what it pays, since a vehicle that leaves and rejoins
   can pay a minimum on top of its new premium. It's proved of any such list of changes. No proof reads
   the list back from a policy's saved history.
-- A quote is accepted just if it's next in line, its rates are in force and the policy has room.
+- A quote is accepted just if it's next in line, its rates are in force, none of its removals is over
+  60 days back and the policy has room.
 - A policy is registered just if the broker hasn't used its number and is under the limit.
 - The history that's read for the spreadsheet has all of the policy's endorsements, in order.
 

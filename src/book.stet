@@ -126,14 +126,26 @@ pub fn Book.issue(
   issued
 }
 
-// A quote lapses when the policy gets another endorsement, or new rates are published.
-pub fn Book.status(self, broker: Broker, number: Str, id: Str, rate_version: Int) -> Status {
+// A quote lapses when the policy gets another endorsement, new rates are published, or one of its
+// removals is too far back.
+pub fn Book.status(
+  self,
+  broker: Broker,
+  number: Str,
+  id: Str,
+  rate_version: Int,
+  today: Date,
+) -> Status {
   issued = @quote(broker, number, id)
   if @endorsements.get((broker.id, number, issued.endorsement)) is some(endorsement) {
     return if endorsement.quote_id == id { :accepted } else { :lapsed }
   }
 
-  if issued.quote.rate_version == rate_version { :open } else { :lapsed }
+  if issued.quote.rate_version != rate_version or issued.quote.has_late_removal(today) {
+    return :lapsed
+  }
+
+  :open
 }
 
 // Makes an open quote the policy's next endorsement, and changes the fleet to match.
@@ -147,13 +159,15 @@ pub fn Book.accept(
 ) -> Issued {
   claim if succeeds and (old self).is_valid() { @is_valid() }
 
-  // A quote is accepted just if it's still next in line, its rates are in force, and there's room.
+  // A quote is accepted just if it's still next in line, its rates are in force, its removals are
+  // at most 60 days back, and there's room.
   claim if (old self).is_valid() {
     succeeds
       == ((old self).saved_quote(broker.id, number, id) is some(saved)
         and (old self).saved_policy(broker.id, number) is some(policy)
         and saved.endorsement == policy.endorsements + 1
         and saved.quote.rate_version == rate_version
+        and quote.are_timely(saved.quote.lines, time.date(at))
         and policy.changes + saved.quote.lines.size <= 100_000)
   }
 
@@ -171,14 +185,17 @@ pub fn Book.accept(
       and made.quote_id == id
   }
 
-  match @status(broker, number, id, rate_version) {
+  issued = @quote(broker, number, id)
+  today = time.date(at)
+  match @status(broker, number, id, rate_version, today) {
     :open => {}
     :accepted => fail error.conflict("That quote was already accepted.", code: "already_accepted")
+    :lapsed if issued.quote.has_late_removal(today) =>
+      fail error.conflict("A removal on that quote is now over 60 days back.", code: "lapsed")
     :lapsed =>
       fail error.conflict("The policy or the rates have changed since that quote.", code: "lapsed")
   }
 
-  issued = @quote(broker, number, id)
   var endorsed = @policy(broker, number)
   endorsed.endorsements += 1
   endorsed.changes += issued.quote.lines.size

@@ -21,7 +21,7 @@ fn joining(vins: [quote.Vin], month: Int, version: Int = 2) -> Quote {
 // Returns a quote for V1 to leave in December, if it joined in this month.
 fn leaving(month: Int) -> Quote {
   var priced = Quote(2)
-  priced.remove_vehicle(joining(["V1"], month).lines[0], day(12))
+  priced.remove_vehicle(joining(["V1"], month).lines[0], day(12), today: day(12))
   priced
 }
 

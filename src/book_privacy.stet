@@ -8,7 +8,7 @@ pub type Call =
   | policy
   | last_change(vin: Text)
   | quote(id: Text)
-  | status(id: Text, rate_version: Int)
+  | status(id: Text, rate_version: Int, today: Date)
   | history
   | add_policy(term: Term)
   | issue(id: Text, priced: Quote, at: Moment)
@@ -27,7 +27,7 @@ fn Book.answer(edit self, broker: Broker, number: Code, call: Call) -> Outcome {
     :policy => :policy(@policy(broker, number))
     :last_change(vin) => :line(@last_change(broker, number, vin))
     :quote(id) => :issued(@quote(broker, number, id))
-    :status(id, rate_version) => :status(@status(broker, number, id, rate_version))
+    :status(id, rate_version, today) => :status(@status(broker, number, id, rate_version, today))
     :history => :history(@history(broker, number))
     :add_policy(term) => :policy(@add_policy(broker, number, term))
     :issue(id, priced, at) => :issued(@issue(broker, number, id, priced, at))

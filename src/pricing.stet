@@ -44,6 +44,7 @@ pub fn price(
   number: Str,
   changes: [Change],
   known: Map<Risk, Rating>,
+  today: Date,
 ) -> Quote {
   // A quote is made under the version in force, and leaves no change out.
   claim if succeeds { result.rate_version == state.rate_version }
@@ -63,8 +64,11 @@ pub fn price(
     state.book.fits(broker.id, number, result.lines) and have_posted_vins(result.lines, changes)
   }
 
+  // No removal reaches back more than 60 days.
+  claim if succeeds { quote.are_timely(result.lines, today) }
+
   // Nothing is refused without a reason.
-  claim if are_valid(changes, state, broker.id, number) { succeeds }
+  claim if are_valid(changes, state, broker.id, number, today) { succeeds }
 
   term = state.book.policy(broker, number).term
   if state.rate_version == 0 {
@@ -107,7 +111,9 @@ pub fn price(
     }
 
     // This keeps the search short for the claim that a valid request succeeds.
-    prove if are_valid(changes, state, broker.id, number) { change.is_valid(state, term, last) }
+    prove if are_valid(changes, state, broker.id, number, today) {
+      change.is_valid(state, term, last, today)
+    }
 
     match change {
       :add(add) => {
@@ -128,7 +134,9 @@ pub fn price(
           )
         }
 
-        priced.remove_vehicle(last, remove.effective) catch e { fail about_change(at, refused(e)) }
+        priced.remove_vehicle(last, remove.effective, today) catch e {
+          fail about_change(at, refused(e))
+        }
       }
     }
   }
@@ -147,6 +155,7 @@ fn refused(why: Refusal) -> error.Error {
     :not_on_policy => error.conflict("The vehicle isn't on the policy.", code: "{why}")
     :before_last_change =>
       error.conflict("The date is before the vehicle's last change.", code: "{why}")
+    :too_far_back => error.new(422, "A removal can be dated at most 60 days back.", code: "{why}")
   }
 }
 
@@ -192,7 +201,7 @@ spec fn Change.is_priced_as(self, line: Line, term: Term, last: Line?) -> Bool {
 }
 
 // Whether the service has to quote this change.
-spec fn Change.is_valid(self, state: State, term: Term, last: Line?) -> Bool {
+spec fn Change.is_valid(self, state: State, term: Term, last: Line?, today: Date) -> Bool {
   match self {
     :add(add) => ratings.is_rated(Risk { class: add.class, territory: add.territory }, state)
       and is_during(term, add.effective)
@@ -202,6 +211,7 @@ spec fn Change.is_valid(self, state: State, term: Term, last: Line?) -> Bool {
       and remove.is_true_of(joined.rating.risk)
       and is_during(joined.cover.term, remove.effective)
       and days(joined.cover.from, remove.effective) >= 0
+      and days(remove.effective, today) <= 60
   }
 }
 
@@ -243,7 +253,13 @@ pub spec fn are_rated_in_force(lines: [Line], state: State) -> Bool {
 }
 
 // Whether the service has to quote these changes.
-pub spec fn are_valid(changes: [Change], state: State, owner: Text, number: Text) -> Bool {
+pub spec fn are_valid(
+  changes: [Change],
+  state: State,
+  owner: Text,
+  number: Text,
+  today: Date,
+) -> Bool {
   state.rate_version != 0
     and state.book.saved_policy(owner, number) is some(policy)
     and every at, change in changes {
@@ -251,6 +267,7 @@ pub spec fn are_valid(changes: [Change], state: State, owner: Text, number: Text
         state,
         policy.term,
         state.book.saved_vehicle(owner, number, change.posted_vin()),
+        today,
       ) and every earlier in 0..at { changes[earlier].posted_vin() != change.posted_vin() }
     }
 }

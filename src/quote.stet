@@ -75,7 +75,22 @@ pub fn has_distinct_vins(lines: [Line]) -> Bool {
   true
 }
 
-pub type Refusal = outside_term | already_on_policy | not_on_policy | before_last_change
+// Whether it's too late for a vehicle to leave as of `on`, since that premium was earned long ago.
+fn is_too_far_back(on: Date, today: Date) -> Bool { time.days_between(on, today) > 60 }
+
+// Whether no removal among these is dated more than 60 days before `today`.
+pub spec fn are_timely(lines: [Line], today: Date) -> Bool {
+  every line in lines {
+    if line is :remove(left) { days(left.cancellation.on, today) <= 60 }
+  }
+}
+
+pub type Refusal =
+  | outside_term
+  | already_on_policy
+  | not_on_policy
+  | before_last_change
+  | too_far_back
 
 pub type Quote {
   pub readonly rate_version: Int,
@@ -92,6 +107,12 @@ pub type Quote {
 pub Quote is store.Row
 
 pub fn Quote.new(rate_version: Int) -> Quote { Quote { rate_version } }
+
+pub fn Quote.has_late_removal(self, today: Date) -> Bool {
+  claim result == not are_timely(@lines, today)
+
+  @lines.any(line => line is :remove(left) and is_too_far_back(left.cancellation.on, today))
+}
 
 // Prices a vehicle that joins on the day `from`. `last` is its latest change on the policy.
 pub fn Quote.add_vehicle(edit self, term: Term, last: Line?, vin: Vin, rating: Rating, from: Date) {
@@ -120,7 +141,7 @@ pub fn Quote.add_vehicle(edit self, term: Term, last: Line?, vin: Vin, rating: R
 }
 
 // Prices a vehicle whose first day without cover is `on`.
-pub fn Quote.remove_vehicle(edit self, last: Line?, on: Date) {
+pub fn Quote.remove_vehicle(edit self, last: Line?, on: Date, today: Date) {
   claim @rate_version == old @rate_version
   claim if succeeds {
     @lines.last() is some(line)
@@ -128,15 +149,23 @@ pub fn Quote.remove_vehicle(edit self, last: Line?, on: Date) {
       and line.may_follow(last)
       and line is :remove(left)
       and left.cancellation.on == on
+      and days(on, today) <= 60
       and last is some(:add(joined))
       and left.vin == joined.vin
       and left.risk == joined.rating.risk
       and joined.cover.cancel(on) == left.cancellation
   }
 
+  claim if last is some(:add(joined))
+      and joined.cover.cancel(on) is not none
+      and days(on, today) <= 60 {
+    succeeds
+  }
+
   some(:add(joined)) = last else fail Refusal.not_on_policy
   if not joined.cover.term.has(on) { fail Refusal.outside_term }
   cancellation = joined.cover.cancel(on) else fail Refusal.before_last_change
+  if is_too_far_back(on, today) { fail Refusal.too_far_back }
   @total_cents -= cancellation.return_cents
   @lines.push(:remove(Removal { vin: joined.vin, risk: joined.rating.risk, cancellation }))
 }

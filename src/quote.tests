@@ -16,14 +16,14 @@ fn join(last: Line?, from: Str) -> Line {
 
 fn leave(last: Line?, on: Str) -> Line {
   var quote = Quote(1)
-  quote.remove_vehicle(last, day(on))
+  quote.remove_vehicle(last, day(on), today: day(on))
   quote.lines[0]
 }
 
 test "a total is the charges less the returns" {
   var quote = Quote(1)
   quote.add_vehicle(year(), none, "V2", van(), day("2027-03-01"))
-  quote.remove_vehicle(join(none, "2027-01-01"), day("2027-05-01"))
+  quote.remove_vehicle(join(none, "2027-01-01"), day("2027-05-01"), today: day("2027-05-01"))
   expect quote.lines.map(line => line.amount_cents()) == [306_000, -245_000]
   expect quote.total_cents == 61_000
 }

@@ -1,5 +1,6 @@
 // The routes by which a broker gets quotes and accepts them.
 import json { Json }
+import time
 import server/http { Created, Reply, Request, Response }
 import server/rate
 import server/verbs { Verbs }
@@ -7,6 +8,7 @@ import ./access { Broker }
 import ./book { Issued, Status }
 import ./line_view { LineView }
 import ./pricing { Change }
+import ./quote
 import ./rating { Rating, Risk }
 import ./ratings
 import ./state { database, State }
@@ -88,18 +90,20 @@ fn make(
       and (not ratings.are_published(known, old state)
         or pricing.are_rated_in_force(saved.quote.lines, old state))
       and (not (old state.book).is_valid() or pricing.have_posted_vins(saved.quote.lines, changes))
+      and quote.are_timely(saved.quote.lines, time.date(now))
       and identical(result, view(id, saved, :open))
   }
 
-  claim if pricing.are_valid(changes, old state, broker.id, number) { succeeds }
+  claim if pricing.are_valid(changes, old state, broker.id, number, time.date(now)) { succeeds }
 
-  priced = pricing.price(state, broker, number, changes, known)
+  priced = pricing.price(state, broker, number, changes, known, time.date(now))
   view(id, state.book.issue(broker, number, id, priced, now), :open)
 }
 
 fn show(broker: Broker, request: Request, number: Str, id: Str) -> QuoteView {
+  today = time.date(Clock.now())
   database.read(request, state => {
-    status = state.book.status(broker, number, id, state.rate_version)
+    status = state.book.status(broker, number, id, state.rate_version, today)
     view(id, state.book.quote(broker, number, id), status)
   })
 }
