@@ -36,17 +36,19 @@ key=$(as_admin $url/brokers/$broker/keys --json '{"label": "office"}' | field ke
 ```
 
 Then, as the broker's system, add a van in March for $3,060, and see what dropping it in May returns.
-That's $2,295 and not $2,450, because the van has to earn its minimum of $765.
+That's $2,295 and not $2,450, because the van has to earn its minimum of $765. A removal can't be
+dated more than 60 days back, so the policy is for the next odd year, which always has 365 days.
 
 ```sh
 as_broker() { curl -s -H "Authorization: Bearer $key" "$@"; }
-as_broker $url/policies --json '{"number": "CA-1", "starts": "2027-01-01"}'
+year=$(( ($(date -u +%Y) + 1) | 1 ))
+as_broker $url/policies --json '{"number": "CA-1", "starts": "'$year'-01-01"}'
 quote=$(as_broker $url/policies/CA-1/quotes --json '{"changes": [
-  {"type": "add", "vin": "1FTBW3XM5HKA12345", "class": "van", "territory": "city", "effective": "2027-03-01"}
+  {"type": "add", "vin": "1FTBW3XM5HKA12345", "class": "van", "territory": "city", "effective": "'$year'-03-01"}
 ]}' | field id)
 as_broker -X POST $url/policies/CA-1/quotes/$quote/accept
 as_broker $url/policies/CA-1/quotes --json '{"changes": [
-  {"type": "remove", "vin": "1FTBW3XM5HKA12345", "effective": "2027-05-01"}
+  {"type": "remove", "vin": "1FTBW3XM5HKA12345", "effective": "'$year'-05-01"}
 ]}'
 as_broker $url/policies/CA-1/endorsements.csv
 ```
