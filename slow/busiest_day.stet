@@ -7,10 +7,7 @@ import json
 import settings
 import tasks
 import web
-import /test/support/built_server { check, log_in, new_broker, post, start }
-
-const rates = `{"annual_base_cents":{"van":365000},"territories":["city"],"factor_tables":[],`
-  + `"minimum_earned_percent":25}`
+import /test/support/built_server { check, log_in, new_broker, post, start, van_rates }
 
 fn post_with_key(broker: web.Client, path: Url, body: Str, key: Str, status: Int) -> json.Doc {
   post(broker, path, body, status, [("idempotency-key", key)])
@@ -38,7 +35,7 @@ fn main() {
   url = settings.url("URL") else panic("URL isn't set")
   var server = start()
   admin = log_in(url)
-  _ = post(admin, "/rate-tables", rates, 201)
+  _ = post(admin, "/rate-tables", van_rates, 201)
   broker = new_broker(admin, url, "Ann & Co")
 
   // With CA-1, that's 100,000 policies and 200,000 quoted changes, and there's no room for more.

@@ -6,15 +6,26 @@ import web
 
 const admin_password = "a long password"
 
-pub fn start() -> exec.Child {
+pub const van_rates =
+  `{"annual_base_cents":{"van":365000},"territories":["city"],"factor_tables":[],`
+    + `"minimum_earned_percent":25}`
+
+// `memory` is the server's limit, such as "512M". Without one, it may use the whole machine's.
+pub fn start(memory: Setting? = none) -> exec.Child {
   program = settings.program("PROGRAM") else panic("PROGRAM isn't set")
+  var variables: List<exec.EnvVar> = [
+    exec.EnvVar { name: "ADMIN_NAME", value: "root" },
+    exec.EnvVar { name: "ADMIN_PASSWORD", value: admin_password },
+  ]
+
+  if memory is some(limit) {
+    variables.push(exec.EnvVar { name: "STET_MEMORY", value: limit })
+  }
+
   options = exec.Start {
     output: :pipe,
     error: :inherit,
-    settings: [
-      exec.EnvVar { name: "ADMIN_NAME", value: "root" },
-      exec.EnvVar { name: "ADMIN_PASSWORD", value: admin_password },
-    ],
+    settings: variables,
     overrides: exec.any_environment(),
   }
 
