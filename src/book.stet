@@ -1,6 +1,6 @@
 // The brokers' policies, quotes and endorsements. The tables are private, and each method reaches
 // only the rows of the Broker that it's given, so a handler can't touch another broker's.
-part book_privacy, book_rules
+part book_privacy, book_rules, book_unaccepted
 
 import error
 import time { Date }
@@ -28,12 +28,16 @@ pub data Endorsement { quote_id: Text, at: Moment }
 
 pub type Status = open | accepted | lapsed
 
-// Every key begins with the broker's id and the policy's number.
+// Every key begins with the broker's id. In the first four tables, the policy's number is next.
 pub type Book {
   policies: store.Table<(Text, Text), Policy> = store.Table(),
   quotes: store.Table<(Text, Text, Text), Issued> = store.Table(),  // by id
   endorsements: store.Table<(Text, Text, Int), Endorsement> = store.Table(),  // numbered from 1
   vehicles: store.Table<(Text, Text, Text), Line> = store.Table(),  // Each VIN's latest change.
+
+  // How many changes each unaccepted quote has, by its id and then its policy's number.
+  unaccepted: store.Table<(Text, Text, Text), Size> = store.Table(),
+  unaccepted_totals: store.Table<Text, Int> = store.Table(),  // Each broker's sum of those.
 }
 
 pub Book is store.Tables { may edit }
@@ -121,8 +125,11 @@ pub fn Book.issue(
   take priced: Quote,
   at: Moment,
 ) -> Issued {
+  claim leaves_others_alone(broker.id, self, old self)
+
   issued = Issued { quote: priced, at, endorsement: @policy(broker, number).endorsements + 1 }
   @quotes.insert((broker.id, number, id), issued)
+  @list(broker.id, number, id, issued.quote.lines.size)
   issued
 }
 
@@ -158,6 +165,7 @@ pub fn Book.accept(
   at: Moment,
 ) -> Issued {
   claim if succeeds and (old self).is_valid() { @is_valid() }
+  claim leaves_others_alone(broker.id, self, old self)
 
   // A quote is accepted just if it's still next in line, its rates are in force, its removals are
   // at most 60 days back, and there's room.
@@ -206,6 +214,7 @@ pub fn Book.accept(
   apply(edit @vehicles, broker.id, number, issued.quote.lines)
   @policies.put((broker.id, number), endorsed)
   @endorsements.insert((broker.id, number, issued.endorsement), Endorsement { quote_id: id, at })
+  @unlist(broker.id, number, id)
   prove if (old self).is_valid() { (old self).fits(broker.id, number, issued.quote.lines) }
   prove if (old self).is_valid() { @has_valid_endorsements() }
   prove if (old self).is_valid() { @has_valid_fleets() }

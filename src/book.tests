@@ -31,9 +31,16 @@ fn issued(take priced: Quote, endorsement: Int = 2) -> Issued {
 
 fn endorsement(quote_id: Str) -> Endorsement { Endorsement { quote_id, at: Moment.epoch() } }
 
+// Makes all the edits that giving a quote on CA-1 does.
+fn give(edit book: Book, id: Str, take saved: Issued) {
+  book.list("ann", "CA-1", id, saved.quote.lines.size)
+  book.quotes.insert(("ann", "CA-1", id), saved)
+}
+
 // Makes all the edits that accepting one of CA-1's quotes does, with none of the checks.
 fn endorse(edit book: Book, id: Str, nth: Size = 2) {
   book.endorsements.insert(("ann", "CA-1", nth), endorsement(id))
+  if book.unaccepted.has(("ann", id, "CA-1")) { book.unlist("ann", "CA-1", id) }
   _ = book.policies.update(("ann", "CA-1"), policy => { policy.endorsements = nth })
   saved = book.quotes.get(("ann", "CA-1", id)) else return
   for line in saved.quote.lines { book.vehicles.put(("ann", "CA-1", line.vin()), line) }
@@ -58,7 +65,7 @@ fn sample() -> State {
     ("other cover", issued(leaving(1))),
   ]
 
-  for (id, saved) in quotes { state.book.quotes.insert(("ann", "CA-1", id), saved) }
+  for (id, saved) in quotes { give(edit state.book, id, saved) }
   endorse(edit state.book, "q1", nth: 1)
   state
 }
@@ -81,8 +88,8 @@ test "a policy is never removed, and its term never changes" {
 
 test "a quote is made under the version in force, and never altered" {
   rule = "a quote is made under the version in force, and never altered"
-  expect broken_by(book => book.quotes.insert(("ann", "CA-1", "q2"), issued(Quote(2)))) is none
-  expect broken_by(book => book.quotes.insert(("ann", "CA-1", "q2"), issued(Quote(1)))) == rule
+  expect broken_by(book => give(edit book, "q2", issued(Quote(2)))) is none
+  expect broken_by(book => give(edit book, "q2", issued(Quote(1)))) == rule
   expect broken_by(book => book.quotes.put(("ann", "CA-1", "q1"), issued(Quote(2)))) == rule
   expect broken_by(book => book.quotes.remove(("ann", "CA-1", "q1"))) == rule
 }
@@ -156,4 +163,35 @@ test "the fleet changes only by an endorsement" {
     endorse(edit book, "add")
     book.vehicles.put(("ann", number, vin), joining([vin], 4).lines[0])
   }) == rule
+}
+
+test "just the unaccepted quotes are counted" {
+  rule = "just the unaccepted quotes are counted"
+  one_van = issued(joining(["V2"], 4))
+  expect broken_by(book => book.quotes.insert(("ann", "CA-1", "q2"), one_van)) == rule
+  expect broken_by(book => book.unlist("ann", "CA-1", "add")) == rule
+  expect broken_by(book => book.unaccepted_totals.put("ann", 0)) == rule
+
+  id = each("q1", "no such quote")
+  expect broken_by(book => book.list("ann", "CA-1", id, 1)) == rule
+
+  // This one is miscounted, and the next is still counted once it's accepted.
+  expect broken_by(book => {
+    book.quotes.insert(("ann", "CA-1", "q2"), one_van)
+    book.list("ann", "CA-1", "q2", 2)
+  }) == rule
+
+  expect broken_by(book => {
+    endorse(edit book, "add")
+    book.list("ann", "CA-1", "add", 2)
+  }) == rule
+}
+
+test "the quotes that the first release saved are listed, even if a start is cut short" {
+  expected = sample().book
+  var book = Book { ..sample().book, unaccepted: store.Table(), unaccepted_totals: store.Table() }
+  book.list_saved_quotes(:before(("ann", "CA-1", each("a", "old", "z"))))
+  for batch in book.batches_to_list() { book.list_saved_quotes(batch) }
+  expect book.unaccepted.all().to_list() == expected.unaccepted.all().to_list()
+  expect book.unaccepted_total("ann") == 9 and book.batches_to_list().is_empty()
 }

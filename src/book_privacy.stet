@@ -10,6 +10,7 @@ pub type Call =
   | quote(id: Text)
   | status(id: Text, rate_version: Int, today: Date)
   | history
+  | unaccepted_changes
   | add_policy(term: Term)
   | issue(id: Text, priced: Quote, at: Moment)
   | accept(id: Text, rate_version: Int, at: Moment)
@@ -20,15 +21,19 @@ type Outcome =
   | issued(Issued)
   | status(Status)
   | history(List<Endorsement>)
+  | count(Int)
   | refused(error.Error)
 
 fn Book.answer(edit self, broker: Broker, number: Code, call: Call) -> Outcome {
+  claim leaves_others_alone(broker.id, self, old self)
+
   match call {
     :policy => :policy(@policy(broker, number))
     :last_change(vin) => :line(@last_change(broker, number, vin))
     :quote(id) => :issued(@quote(broker, number, id))
     :status(id, rate_version, today) => :status(@status(broker, number, id, rate_version, today))
     :history => :history(@history(broker, number))
+    :unaccepted_changes => :count(@unaccepted_changes(broker))
     :add_policy(term) => :policy(@add_policy(broker, number, term))
     :issue(id, priced, at) => :issued(@issue(broker, number, id, priced, at))
     :accept(id, rate_version, at) => :issued(@accept(broker, number, id, rate_version, at))
@@ -54,6 +59,16 @@ spec fn agree_on(owner: Text, one: Book, other: Book) -> Bool {
     and every number: Text, vin: Text {
       one.vehicles.row((owner, number, vin)) == other.vehicles.row((owner, number, vin))
     }
+    and every id: Text, number: Text {
+      one.unaccepted.row((owner, id, number)) == other.unaccepted.row((owner, id, number))
+    }
+    and one.unaccepted_totals.row(owner) == other.unaccepted_totals.row(owner)
+}
+
+spec fn leaves_others_alone(owner: Text, now: Book, was: Book) -> Bool {
+  every other: Text {
+    if other != owner { agree_on(other, now, was) }
+  }
 }
 
 // Other brokers' rows make no difference to an answer or a refusal, or to what the call saves.
@@ -85,7 +100,4 @@ pub fn changes_no_other_broker(
   claim if someone_else != broker.id { agree_on(someone_else, book, old book) }
 
   _ = book.outcome(broker, number, call)
-
-  // Taking the calls one at a time keeps the search short.
-  prove if someone_else != broker.id { agree_on(someone_else, book, old book) } by { cases call }
 }

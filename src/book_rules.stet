@@ -92,6 +92,31 @@ pub fn Book.endorses_fleet_changes(self, before: Book) -> Bool {
   })
 }
 
+// Whether the list has just the unaccepted quotes, among those that a change touched.
+pub fn Book.lists_unaccepted_quotes(self, before: Book) -> Bool {
+  @quotes.all_changes(
+    before.quotes,
+    ((owner, number, id), _, _) => @is_listed_rightly(owner, number, id),
+  )
+    and @unaccepted.all_changes(
+      before.unaccepted,
+      ((owner, id, number), _, _) => @is_listed_rightly(owner, number, id),
+    )
+    and @endorsements.all_changes(before.endorsements, ((owner, number, _), _, now) => {
+      now is some(endorsement) and @is_listed_rightly(owner, number, endorsement.quote_id)
+    })
+}
+
+fn Book.is_listed_rightly(self, owner: Str, number: Str, id: Str) -> Bool {
+  @unaccepted.get((owner, id, number)) == @changes_to_list(owner, number, id)
+}
+
+// Whether the totals moved by as much as the list did.
+pub fn Book.totals_unaccepted_quotes(self, before: Book) -> Bool {
+  @unaccepted.total_change(before.unaccepted, changes => changes)
+    == @unaccepted_totals.total_change(before.unaccepted_totals, total => total)
+}
+
 // Returns false if there's no such quote. A quote can be large, so this doesn't copy it.
 inline fn Book.quote_is(self, owner: Str, number: Str, id: Str, holds: fn(Issued) -> Bool) -> Bool {
   @quotes.read((owner, number, id), issued => holds(issued)) else false

@@ -8,6 +8,7 @@ import server/auth
 import server/config
 import server/http
 import server/members
+import server/rules
 import server/saved_state
 import ./access
 import ./accounts
@@ -39,6 +40,16 @@ fn sign_in(request: http.SignInRequest) -> auth.SignIn<Text> {
 // quotes already bound those. The store's own limit would stop a busy broker well short of them.
 const store_options = saved_state.Options { max_idempotency_keys_per_caller: system.no_limit }
 
+// Quotes that the first release saved count like any others, even on a server that they've filled.
+fn list_saved_quotes() {
+  for batch in database.state().book.batches_to_list() {
+    database.change(rules.no_caller(), (state, tx) => {
+      tx.allow_when_full()
+      state.book.list_saved_quotes(batch)
+    })
+  }
+}
+
 fn main() {
   system.private_file_modes()  // so that this machine's other users can't read what it saves
   host = settings.host("HOST") else "127.0.0.1"
@@ -53,6 +64,7 @@ fn main() {
   http_config.validate(host)
   with saved_state.Store = database.open(store_options) {
     members.add_admin_from_env("ADMIN_NAME", "ADMIN_PASSWORD", database, role: access.admin_role)
+    list_saved_quotes()
     cores.each(config.core_count(port), _ => {
       http.serve(
         host,

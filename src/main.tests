@@ -6,6 +6,7 @@ import time
 import server/access_test { Customer }
 import server/request_search
 import server/two_worlds
+import ./first_release
 import ./premium
 import server/scenarios {
   Reply, TestClient, anonymous, as_user, checkpoint, day, kill, move_clock, start, wait,
@@ -523,6 +524,33 @@ test "an accepted quote doesn't count toward the limit, and isn't dropped" {
     expect ann.get(paths[0]).text_at("status") == "accepted"
     expect ann.get(paths[2]).text_at("status") == "lapsed"
     expect ann.get("/policies/CA-1/endorsements.csv").body.lines().size == 1 + 1_000
+  })
+}
+
+fn either_build() -> u8 {
+  count = Env.get("OLD_QUOTES")?.to_int() else return main()
+  first_release.save(count) catch e { panic("couldn't save the old data: {e}") }
+  0
+}
+
+// Starts the server on what `first_release.save` wrote, and gives the scene that broker's system.
+fn with_old_data(count: Size, scene: fn(TestClient)) {
+  settings = ["ADMIN_NAME=root", "ADMIN_PASSWORD=root password"]
+  scenarios.run(either_build, autostart: false, settings, () => {
+    start(["OLD_QUOTES={count}"])
+    start(["OLD_QUOTES="])
+    scene(with_key("ann", log_in("root").post("/brokers/ann/keys", `{"label":"office"}`)))
+  })
+}
+
+fn old_path(nth: Int) -> Text { "/policies/CA-1/quotes/{first_release.quote_id(nth)}" }
+
+test "a quote that the first release saved can lapse with time, or be accepted" {
+  with_old_data(1, ann => {
+    expect ann.get(old_path(1)).text_at("status") == "open"
+    set_clock("2027-03-03")
+    expect ann.post("{old_path(1)}/accept", "").text_at("error") == "lapsed"
+    expect ann.post("{old_path(2)}/accept", "").int_at("endorsement") == 2
   })
 }
 

@@ -85,7 +85,11 @@ pub State is saved_state.Stored {
     is_endorsed = book.endorses_fleet_changes(before.book)
     tx.guard_rule("the fleet changes only by an endorsement", is_endorsed)
 
-    // No route can break those six either. The `if` leaves out the tests that break them on
+    is_counted =
+      book.lists_unaccepted_quotes(before.book) and book.totals_unaccepted_quotes(before.book)
+    tx.guard_rule("just the unaccepted quotes are counted", is_counted)
+
+    // No route can break those seven either. The `if` leaves out the tests that break them on
     // purpose.
     if not tx.skips_proof {
       proved require if before.book.is_valid() { book.is_valid() }
@@ -95,6 +99,7 @@ pub State is saved_state.Stored {
       proved require if before.book.is_valid() { is_timely }
       proved require if before.book.is_valid() { is_applied }
       proved require if before.book.is_valid() { is_endorsed }
+      proved require if before.book.is_valid() { is_counted }
     }
   }
 }
