@@ -71,8 +71,11 @@ fn sample() -> State {
 }
 
 // Returns the first rule that this edit of the sample breaks.
-fn broken_by(make_edit: fn(edit Book), now: Moment = Moment.epoch()) -> Text? {
-  before = sample()
+fn broken_by(
+  make_edit: fn(edit Book),
+  now: Moment = Moment.epoch(),
+  before: State = sample(),
+) -> Text? {
   var after = copy before, tx = saved_state.fake_tx("", now)
   make_edit(edit after.book)
   saved_state.run_rules(before, after, edit tx)
@@ -185,6 +188,15 @@ test "just the unaccepted quotes are counted" {
     endorse(edit book, "add")
     book.list("ann", "CA-1", "add", 2)
   }) == rule
+}
+
+test "no quote takes a broker past 200,000 unaccepted changes" {
+  (had, is_allowed) = each((199_999, true), (200_000, false), (300_000, false))
+  var before = sample()
+  before.book.unaccepted_totals.put("ann", had)
+  broken = broken_by(book => give(edit book, "q2", issued(joining(["V2"], 4))), before: before)
+  expect broken
+    == if is_allowed { none } else { "no quote takes a broker past 200,000 unaccepted changes" }
 }
 
 test "the quotes that the first release saved are listed, even if a start is cut short" {

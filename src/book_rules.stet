@@ -117,6 +117,14 @@ pub fn Book.totals_unaccepted_quotes(self, before: Book) -> Bool {
     == @unaccepted_totals.total_change(before.unaccepted_totals, total => total)
 }
 
+// Whether each broker that got a quote is left with at most 200,000 unaccepted changes. One whose
+// quotes from the first release are over that can't go further over.
+pub fn Book.limits_unaccepted_quotes(self, before: Book) -> Bool {
+  @quotes.all_changes(before.quotes, ((owner, _, _), _, now) => {
+    now is none or @unaccepted_total(owner) <= max(200_000, before.unaccepted_total(owner))
+  })
+}
+
 // Returns false if there's no such quote. A quote can be large, so this doesn't copy it.
 inline fn Book.quote_is(self, owner: Str, number: Str, id: Str, holds: fn(Issued) -> Bool) -> Bool {
   @quotes.read((owner, number, id), issued => holds(issued)) else false

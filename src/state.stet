@@ -89,7 +89,10 @@ pub State is saved_state.Stored {
       book.lists_unaccepted_quotes(before.book) and book.totals_unaccepted_quotes(before.book)
     tx.guard_rule("just the unaccepted quotes are counted", is_counted)
 
-    // No route can break those seven either. The `if` leaves out the tests that break them on
+    is_limited = book.limits_unaccepted_quotes(before.book)
+    tx.guard_rule("no quote takes a broker past 200,000 unaccepted changes", is_limited)
+
+    // No route can break those eight either. The `if` leaves out the tests that break them on
     // purpose.
     if not tx.skips_proof {
       proved require if before.book.is_valid() { book.is_valid() }
@@ -100,6 +103,7 @@ pub State is saved_state.Stored {
       proved require if before.book.is_valid() { is_applied }
       proved require if before.book.is_valid() { is_endorsed }
       proved require if before.book.is_valid() { is_counted }
+      proved require if before.book.is_valid() { is_limited }
     }
   }
 }
