@@ -23,10 +23,7 @@ SPEC.md is silent on these. Each has the answer that the service gives today.
    $4,552.50 for the year. The alternative is a change that moves a vehicle, or a credit on rejoining.
 7. **Can an accepted change be corrected?** No. A truck whose removal is booked for December can't be
    removed in May instead. The alternative is an endorsement that reverses an earlier one.
-8. **How long is a lapsed quote kept?** Forever, and in memory. One broker who uses its whole allowance
-   adds about 90 MB a day, and fills a 512 MB server in five days. **Other brokers' quotes then get 507
-   too,** until `STET_MEMORY` is raised. The alternative is to delete old quotes that weren't accepted,
-   which rule 6 forbids, or to keep quotes on disk.
+8. **How long is a lapsed quote kept?** The owner has settled this, as rules 6 and 9.
 9. **May a broker learn that a class and territory were rated before?** Brokers share the cache, so
    timing can show that, though not for whom. With the largest table, 1,000 additions take 9 ms if
    they're cached and 41 ms if not. The alternative is to keep each broker's ratings apart.
@@ -42,11 +39,16 @@ SPEC.md is silent on these. Each has the answer that the service gives today.
 4. The per-vehicle amounts on a quote add up exactly to its total.
 5. No policy is charged twice, or refunded twice, for the same vehicle and days, apart from a minimum
    that's kept (question 6). A policy's fleet is just what its endorsements made it.
-6. A published rate table, a quote and an endorsement are never altered or lost. A policy is never
-   removed, and its term never changes.
-7. A broker never sees or changes another broker's policies.
+6. A published rate table, a quote and an endorsement are never altered. None is ever lost, apart
+   from an unaccepted quote that's dropped under rule 9. A policy is never removed, and its term never
+   changes.
+7. A broker never sees or changes another broker's policies, and what it asks for never drops
+   another broker's quote.
 8. No removal is accepted that's dated more than 60 days before the day it's accepted. Those that an
    earlier release accepted stand.
+9. Each broker keeps unaccepted quotes, open or lapsed, of up to 200,000 changes in all, across its
+   policies. When a new quote takes it past that, the new one is given, and its oldest are dropped,
+   whole, until it's within the limit. No more are dropped than that takes.
 
 ## Other rules
 - A change takes effect at the start of its day. So an addition pays for that day and a removal gets it
@@ -82,6 +84,8 @@ SPEC.md is silent on these. Each has the answer that the service gives today.
   and uses one of its keys. Brokers can't read rate tables.
 - A rate table can take 2 MiB, with 1,000 factor tables. A broker can have 100,000 policies, and a policy
   100,000 accepted changes. A quote that would pass that is still given, but can't be accepted.
+- A dropped quote gets 404, as an id that never existed does. A refused request drops nothing. Nor does
+  a retry under an idempotency key, which gets its first reply even if that quote has been dropped.
 - A broker can ask for 200,000 changes to be quoted in any 24 hours, and then gets 429. Refused and
   repeated requests count, unless they're malformed or get that 429. So at the limit, even a retry under
   its idempotency key gets 429. A restart clears the count.

@@ -11,3 +11,5 @@ limits src/main.stet
   only src/ratings may use cached.any_answer
   // The claims in src/quotes say how a quote is priced, so nothing else may save one.
   only src/quotes may use src/book.Book.issue
+  // Only a broker's new quote may drop its old ones.
+  only src/quotes may use src/book.Book.drop_quote

@@ -186,6 +186,13 @@ pub fn Book.accept(
       and now.changes == was.changes + result.quote.lines.size
   }
 
+  // It no longer counts as unaccepted.
+  claim if succeeds {
+    @has_unlisted(old self, broker.id, number, id)
+  } else {
+    agree_on_unaccepted(broker.id, self, old self)
+  }
+
   // It's that quote which becomes the endorsement.
   claim if succeeds {
     (old self).saved_quote(broker.id, number, id) == result

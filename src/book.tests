@@ -94,7 +94,17 @@ test "a quote is made under the version in force, and never altered" {
   expect broken_by(book => give(edit book, "q2", issued(Quote(2)))) is none
   expect broken_by(book => give(edit book, "q2", issued(Quote(1)))) == rule
   expect broken_by(book => book.quotes.put(("ann", "CA-1", "q1"), issued(Quote(2)))) == rule
+}
+
+test "an accepted quote is never lost" {
+  rule = "an accepted quote is never lost"
   expect broken_by(book => book.quotes.remove(("ann", "CA-1", "q1"))) == rule
+
+  // This one was priced for the same endorsement, but lapsed.
+  expect broken_by(book => {
+    book.quotes.remove(("ann", "CA-1", "old fleet"))
+    book.unlist("ann", "CA-1", "old fleet")
+  }) is none
 }
 
 test "an endorsement is never altered" {
@@ -168,17 +178,17 @@ test "the fleet changes only by an endorsement" {
   }) == rule
 }
 
-test "just the unaccepted quotes are counted" {
-  rule = "just the unaccepted quotes are counted"
+test "just the unaccepted quotes are listed" {
+  rule = "just the unaccepted quotes are listed"
   one_van = issued(joining(["V2"], 4))
   expect broken_by(book => book.quotes.insert(("ann", "CA-1", "q2"), one_van)) == rule
+  expect broken_by(book => book.quotes.remove(("ann", "CA-1", "add"))) == rule
   expect broken_by(book => book.unlist("ann", "CA-1", "add")) == rule
-  expect broken_by(book => book.unaccepted_totals.put("ann", 0)) == rule
 
   id = each("q1", "no such quote")
   expect broken_by(book => book.list("ann", "CA-1", id, 1)) == rule
 
-  // This one is miscounted, and the next is still counted once it's accepted.
+  // This one is miscounted, and the next is still listed once it's accepted.
   expect broken_by(book => {
     book.quotes.insert(("ann", "CA-1", "q2"), one_van)
     book.list("ann", "CA-1", "q2", 2)
@@ -188,6 +198,12 @@ test "just the unaccepted quotes are counted" {
     endorse(edit book, "add")
     book.list("ann", "CA-1", "add", 2)
   }) == rule
+}
+
+test "the unaccepted changes add up" {
+  total = each(0, 10)
+  expect broken_by(book => book.unaccepted_totals.put("ann", total))
+    == "the unaccepted changes add up"
 }
 
 test "no quote takes a broker past 200,000 unaccepted changes" {

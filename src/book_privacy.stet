@@ -11,8 +11,10 @@ pub type Call =
   | status(id: Text, rate_version: Int, today: Date)
   | history
   | unaccepted_changes
+  | oldest_unaccepted
   | add_policy(term: Term)
   | issue(id: Text, priced: Quote, at: Moment)
+  | drop_quote(id: Text)
   | accept(id: Text, rate_version: Int, at: Moment)
 
 type Outcome =
@@ -22,6 +24,8 @@ type Outcome =
   | status(Status)
   | history(List<Endorsement>)
   | count(Int)
+  | oldest((Text, Text)?)
+  | done
   | refused(error.Error)
 
 fn Book.answer(edit self, broker: Broker, number: Code, call: Call) -> Outcome {
@@ -34,8 +38,13 @@ fn Book.answer(edit self, broker: Broker, number: Code, call: Call) -> Outcome {
     :status(id, rate_version, today) => :status(@status(broker, number, id, rate_version, today))
     :history => :history(@history(broker, number))
     :unaccepted_changes => :count(@unaccepted_changes(broker))
+    :oldest_unaccepted => :oldest(@oldest_unaccepted(broker))
     :add_policy(term) => :policy(@add_policy(broker, number, term))
     :issue(id, priced, at) => :issued(@issue(broker, number, id, priced, at))
+    :drop_quote(id) => {
+      @drop_quote(broker, number, id)
+      :done
+    }
     :accept(id, rate_version, at) => :issued(@accept(broker, number, id, rate_version, at))
   }
 }
@@ -59,13 +68,17 @@ spec fn agree_on(owner: Text, one: Book, other: Book) -> Bool {
     and every number: Text, vin: Text {
       one.vehicles.row((owner, number, vin)) == other.vehicles.row((owner, number, vin))
     }
+    and agree_on_unaccepted(owner, one, other)
+}
+
+spec fn agree_on_unaccepted(owner: Text, one: Book, other: Book) -> Bool {
+  one.unaccepted_totals.row(owner) == other.unaccepted_totals.row(owner)
     and every id: Text, number: Text {
       one.unaccepted.row((owner, id, number)) == other.unaccepted.row((owner, id, number))
     }
-    and one.unaccepted_totals.row(owner) == other.unaccepted_totals.row(owner)
 }
 
-spec fn leaves_others_alone(owner: Text, now: Book, was: Book) -> Bool {
+pub spec fn leaves_others_alone(owner: Text, now: Book, was: Book) -> Bool {
   every other: Text {
     if other != owner { agree_on(other, now, was) }
   }
@@ -82,9 +95,26 @@ pub fn sees_no_other_broker(
   proved require one.is_valid() and agree_on(broker.id, one, other)
   claim result
 
+  prove one.oldest_unaccepted(broker) == other.oldest_unaccepted(broker)
   first = one.outcome(broker, number, call)
   second = other.outcome(broker, number, call)
+
+  // Taking the calls one at a time keeps the search short.
+  prove if call is :policy | :last_change(_) | :quote(_) { identical(first, second) }
+  prove if call is :status(_, _, _) { identical(first, second) }
+  prove if call is :history { identical(first, second) }
+  prove if call is :unaccepted_changes { identical(first, second) }
+  prove if call is :oldest_unaccepted { identical(first, second) }
+  prove if call is :add_policy(_) { identical(first, second) }
+  prove if call is :issue(_, _, _) { identical(first, second) }
+  prove if call is :drop_quote(_) { identical(first, second) }
+  prove if call is :accept(_, _, _) { identical(first, second) }
   prove identical(first, second)
+  prove if call is :add_policy(_) { agree_on(broker.id, one, other) }
+  prove if call is :issue(_, _, _) { agree_on(broker.id, one, other) }
+  prove if call is :drop_quote(_) { agree_on(broker.id, one, other) }
+  prove if call is :accept(_, _, _) { agree_on_unaccepted(broker.id, one, other) }
+  prove if call is :accept(_, _, _) { agree_on(broker.id, one, other) }
   prove agree_on(broker.id, one, other)
   proof_only(identical(first, second) and agree_on(broker.id, one, other))
 }

@@ -7,10 +7,17 @@ pub fn Book.keeps_policies(self, before: Book) -> Bool {
   })
 }
 
-// Whether a change only added quotes, and made them under this version of the rate table.
-pub fn Book.only_adds_quotes(self, before: Book, rate_version: Int) -> Bool {
+// Whether a change altered no quote, and made any new one under this version of the rate table.
+pub fn Book.alters_no_quotes(self, before: Book, rate_version: Int) -> Bool {
   @quotes.all_changes(before.quotes, (_, was, now) => {
-    was is none and now is some(issued) and issued.quote.rate_version == rate_version
+    now is not some(issued) or (was is none and issued.quote.rate_version == rate_version)
+  })
+}
+
+// Whether no quote that a change removed is an endorsement.
+pub fn Book.keeps_accepted_quotes(self, before: Book) -> Bool {
+  @quotes.all_changes(before.quotes, ((owner, number, id), was, _) => {
+    was is not some(issued) or not @is_endorsement(owner, number, issued.endorsement, id)
   })
 }
 
@@ -132,7 +139,7 @@ inline fn Book.quote_is(self, owner: Str, number: Str, id: Str, holds: fn(Issued
 
 // What's true of the whole book after every change. The proofs of the rules above start from it.
 pub spec fn Book.is_valid(self) -> Bool {
-  @has_valid_endorsements() and @has_valid_fleets() and @has_valid_quotes()
+  @has_valid_endorsements() and @has_valid_fleets() and @has_valid_quotes() and @has_valid_list()
 }
 
 pub proof fn a_new_book_is_valid() { claim Book.new().is_valid() }
@@ -164,6 +171,17 @@ spec fn Book.has_valid_quotes(self) -> Bool {
       @policies.row((owner, number)) is some(policy)
         and 1 <= issued.endorsement <= policy.endorsements + 1
         and (issued.endorsement <= policy.endorsements or @fits(owner, number, issued.quote.lines))
+    }
+  }
+}
+
+// Each endorsement's quote is still saved, and isn't on the list of those that can be dropped.
+spec fn Book.has_valid_list(self) -> Bool {
+  every owner: Text, number: Text, nth: Int {
+    if @endorsements.row((owner, number, nth)) is some(endorsement) {
+      @quotes.row((owner, number, endorsement.quote_id)) is some(issued)
+        and issued.endorsement == nth
+        and @unaccepted.row((owner, endorsement.quote_id, number)) is none
     }
   }
 }

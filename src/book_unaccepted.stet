@@ -17,6 +17,45 @@ fn Book.unlist(edit self, owner: Str, number: Str, id: Str) {
   @unaccepted_totals.put(owner, @unaccepted_total(owner) - changes)
 }
 
+// Whether that quote, and no other, has come off the list and out of its broker's total.
+spec fn Book.has_unlisted(self, was: Book, owner: Text, number: Text, id: Text) -> Bool {
+  was.unaccepted.row((owner, id, number)) is some(changes)
+    and @unaccepted_totals.row(owner) is some(total)
+    and total == (was.unaccepted_totals.row(owner) else 0) - changes
+    and @unaccepted.row((owner, id, number)) is none
+    and @unaccepted.differs_only_at(was.unaccepted, (owner, id, number))
+}
+
+// Returns the id of the broker's oldest unaccepted quote, and its policy's number.
+pub fn Book.oldest_unaccepted(self, broker: Broker) -> (Text, Text)? {
+  claim if result is some((id, number)) { @is_listed(broker.id, number, id) }
+  claim every id: Text, number: Text {
+    if @is_listed(broker.id, number, id) { result is some(oldest) and oldest <= (id, number) }
+  }
+
+  [(_, id, number)] = @unaccepted.all().under(broker.id).limit(1).keys() else return none
+  (copy id, copy number)
+}
+
+pub spec fn Book.is_listed(self, owner: Text, number: Text, id: Text) -> Bool {
+  @unaccepted.row((owner, id, number)) is not none
+}
+
+// Whether the totals have moved by as much as the list has.
+pub spec fn Book.has_totals_in_step(self, was: Book) -> Bool {
+  @unaccepted.sum_change(was.unaccepted, changes => changes)
+    == @unaccepted_totals.sum_change(was.unaccepted_totals, total => total)
+}
+
+// Removes an unaccepted quote for good.
+pub fn Book.drop_quote(edit self, broker: Broker, number: Str, id: Str) {
+  claim if (old self).is_valid() { @is_valid() }
+  claim leaves_others_alone(broker.id, self, old self)
+
+  @unlist(broker.id, number, id)
+  @quotes.remove((broker.id, number, id))
+}
+
 // Returns what the list should have for this quote, which is none if it's accepted or not there.
 fn Book.changes_to_list(self, owner: Str, number: Str, id: Str) -> Size? {
   (nth, changes) = try @quotes.read((owner, number, id), issued => {

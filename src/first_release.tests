@@ -34,9 +34,16 @@ OldState is saved_state.Stored {
 }
 
 // These ids sort before any that the server makes.
-pub fn quote_id(nth: Int) -> Text { nth.zero_pad(32) }
+fn quote_id(nth: Int) -> Text { nth.zero_pad(32) }
 
-// The broker "ann" has the policy CA-1 for 2027. Its quote 0 added van V0 on the first day, and was
+// The quotes are mixed between two policies, so that the oldest isn't the first under its key.
+fn policy_of(nth: Int) -> Text {
+  if nth % 4 == 3 { "CA-0" } else { "CA-1" }
+}
+
+pub fn old_path(nth: Int) -> Text { "/policies/{policy_of(nth)}/quotes/{quote_id(nth)}" }
+
+// The broker "ann" has two policies for 2027. Its quote 0 added van V0 on the first day, and was
 // accepted. Quote 1 removes V0 as of that day, and each of the next `count` adds 1,000 vans.
 pub fn save(count: Size) {
   database = saved_state.Database<OldState>.new()
@@ -68,10 +75,15 @@ fn fill(edit state: OldState, count: Size, at: Moment) {
 
   edit saved = state.book
   saved.policies.insert(("ann", "CA-1"), Policy { term, endorsements: 1, changes: 1 })
+  saved.policies.insert(("ann", "CA-0"), Policy { term })
   saved.endorsements.insert(("ann", "CA-1", 1), Endorsement { quote_id: quote_id(0), at })
   saved.vehicles.insert(("ann", "CA-1", "V0"), joined.lines[0])
   for nth, priced in [joined, leaving] + List.filled(count, many) {
-    issued = Issued { quote: priced, at, endorsement: if nth == 0 { 1 } else { 2 } }
-    saved.quotes.insert(("ann", "CA-1", quote_id(nth)), issued)
+    endorsement = if nth == 0 or policy_of(nth) == "CA-0" { 1 } else { 2 }
+    saved.quotes.insert(("ann", policy_of(nth), quote_id(nth)), Issued {
+      quote: priced,
+      at,
+      endorsement,
+    })
   }
 }

@@ -6,7 +6,7 @@ import time
 import server/access_test { Customer }
 import server/request_search
 import server/two_worlds
-import ./first_release
+import ./first_release { old_path }
 import ./premium
 import server/scenarios {
   Reply, TestClient, anonymous, as_user, checkpoint, day, kill, move_clock, start, wait,
@@ -543,14 +543,33 @@ fn with_old_data(count: Size, scene: fn(TestClient)) {
   })
 }
 
-fn old_path(nth: Int) -> Text { "/policies/CA-1/quotes/{first_release.quote_id(nth)}" }
-
 test "a quote that the first release saved can lapse with time, or be accepted" {
   with_old_data(1, ann => {
     expect ann.get(old_path(1)).text_at("status") == "open"
     set_clock("2027-03-03")
     expect ann.post("{old_path(1)}/accept", "").text_at("error") == "lapsed"
     expect ann.post("{old_path(2)}/accept", "").int_at("endorsement") == 2
+  })
+}
+
+test "saved quotes count, and one that's accepted as new ones push it out is kept or never taken" {
+  set_time_limit(5m)
+  accepting = each(0, 2)
+
+  // With quote 1, which is the oldest, that's 199,001 changes.
+  with_old_data(199, ann => {
+    replies = tasks.map_index(3, i => {
+      if i == accepting { ann.post("{old_path(1)}/accept", "") } else { ask(ann, many_vans(1_000)) }
+    })
+
+    expect replies.count(reply => reply.status() == 201) == 2
+    is_accepted = replies[accepting].status() == 200
+    expect is_accepted or replies[accepting].status() == 404
+    expect is_dropped(ann, old_path(1)) == not is_accepted
+    expect ann.get("/policies/CA-1").int_at("endorsements") == if is_accepted { 2 } else { 1 }
+
+    expect ann.get(old_path(0)).text_at("status") == "accepted"
+    expect is_dropped(ann, old_path(2)) and ann.get(old_path(3)).status() == 200
   })
 }
 

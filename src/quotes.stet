@@ -5,7 +5,7 @@ import server/http { Created, Reply, Request, Response }
 import server/rate
 import server/verbs { Verbs }
 import ./access { Broker }
-import ./book { Issued, Status }
+import ./book { leaves_others_alone, Book, Issued, Status }
 import ./line_view { LineView }
 import ./pricing { Change }
 import ./quote
@@ -57,8 +57,9 @@ fn view(id: Str, issued: Issued, status: Status) -> QuoteView {
 type Changes = List<Change> where 1 <= it.size <= 1_000, "must be 1 to 1,000 changes"
 data NewQuote is Json { changes: Changes }
 
-// Every quote is kept, so this stops one broker's runaway system from quickly filling the server.
+// These stop one broker's runaway system from filling the server.
 const daily_changes = rate.Rate { name: "quoted_changes", n: 200_000, per: 24h }
+const max_unaccepted_changes = 200_000
 
 fn create(broker: Broker, request: Request, number: Str, new: NewQuote) -> Response {
   // What's priced is all that this broker posted, for this policy.
@@ -97,7 +98,36 @@ fn make(
   claim if pricing.are_valid(changes, old state, broker.id, number, time.date(now)) { succeeds }
 
   priced = pricing.price(state, broker, number, changes, known, time.date(now))
-  view(id, state.book.issue(broker, number, id, priced, now), :open)
+  issued = state.book.issue(broker, number, id, priced, now)
+  drop_down_to(edit state.book, broker, max_unaccepted_changes, kept: id)
+  view(id, issued, :open)
+}
+
+// Drops the broker's oldest unaccepted quotes until they have at most `limit` changes. The quote
+// `kept` and any later ones have to be within that.
+fn drop_down_to(edit book: Book, broker: Broker, limit: Int, kept: Str) {
+  claim book.unaccepted_changes(broker) <= limit
+  claim leaves_others_alone(broker.id, book, old book)
+  claim book.has_totals_in_step(old book)
+  claim every number: Text {
+    identical(
+      book.saved_quote(broker.id, number, kept),
+      (old book).saved_quote(broker.id, number, kept),
+    )
+  }
+
+  // Each one that's dropped was the oldest, and had to go.
+  claim before Book.drop_quote(now, _, number, id) {
+    now.unaccepted_changes(broker) > limit and now.oldest_unaccepted(broker) == (id, number)
+  }
+
+  while book.unaccepted_changes(broker) > limit {
+    invariant book.has_totals_in_step(old book)
+
+    (id, number) = book.oldest_unaccepted(broker) else panic("the total is of listed quotes")
+    if id >= kept { panic("the quotes to keep are within the limit") }
+    book.drop_quote(broker, number, id)
+  }
 }
 
 fn show(broker: Broker, request: Request, number: Str, id: Str) -> QuoteView {

@@ -59,7 +59,7 @@ pub State is saved_state.Stored {
 
     kept_quotes = tx.keeps_rule(
       "a quote is made under the version in force, and never altered",
-      book.only_adds_quotes(before.book, rate_version),
+      book.alters_no_quotes(before.book, rate_version),
     )
     proved require kept_quotes
 
@@ -85,14 +85,19 @@ pub State is saved_state.Stored {
     is_endorsed = book.endorses_fleet_changes(before.book)
     tx.guard_rule("the fleet changes only by an endorsement", is_endorsed)
 
-    is_counted =
-      book.lists_unaccepted_quotes(before.book) and book.totals_unaccepted_quotes(before.book)
-    tx.guard_rule("just the unaccepted quotes are counted", is_counted)
+    is_kept = book.keeps_accepted_quotes(before.book)
+    tx.guard_rule("an accepted quote is never lost", is_kept)
+
+    is_listed = book.lists_unaccepted_quotes(before.book)
+    tx.guard_rule("just the unaccepted quotes are listed", is_listed)
+
+    is_totaled = book.totals_unaccepted_quotes(before.book)
+    tx.guard_rule("the unaccepted changes add up", is_totaled)
 
     is_limited = book.limits_unaccepted_quotes(before.book)
     tx.guard_rule("no quote takes a broker past 200,000 unaccepted changes", is_limited)
 
-    // No route can break those eight either. The `if` leaves out the tests that break them on
+    // No route can break those ten either. The `if` leaves out the tests that break them on
     // purpose.
     if not tx.skips_proof {
       proved require if before.book.is_valid() { book.is_valid() }
@@ -102,7 +107,9 @@ pub State is saved_state.Stored {
       proved require if before.book.is_valid() { is_timely }
       proved require if before.book.is_valid() { is_applied }
       proved require if before.book.is_valid() { is_endorsed }
-      proved require if before.book.is_valid() { is_counted }
+      proved require if before.book.is_valid() { is_kept }
+      proved require if before.book.is_valid() { is_listed }
+      proved require if before.book.is_valid() { is_totaled }
       proved require if before.book.is_valid() { is_limited }
     }
   }
