@@ -554,22 +554,39 @@ test "a quote that the first release saved can lapse with time, or be accepted" 
 
 test "saved quotes count, and one that's accepted as new ones push it out is kept or never taken" {
   set_time_limit(5m)
-  accepting = each(0, 2)
+  delay = each(0ms, 1s)
 
   // With quote 1, which is the oldest, that's 199,001 changes.
   with_old_data(199, ann => {
     replies = tasks.map_index(3, i => {
-      if i == accepting { ann.post("{old_path(1)}/accept", "") } else { ask(ann, many_vans(1_000)) }
+      if i > 0 { return ask(ann, many_vans(1_000, "X")) }
+      wait(delay)
+      ann.post("{old_path(1)}/accept", "")
     })
 
     expect replies.count(reply => reply.status() == 201) == 2
-    is_accepted = replies[accepting].status() == 200
-    expect is_accepted or replies[accepting].status() == 404
+    is_accepted = replies[0].status() == 200
+    expect replies[0].status() == if delay == 0ms { 200 } else { 404 }
     expect is_dropped(ann, old_path(1)) == not is_accepted
     expect ann.get("/policies/CA-1").int_at("endorsements") == if is_accepted { 2 } else { 1 }
 
     expect ann.get(old_path(0)).text_at("status") == "accepted"
     expect is_dropped(ann, old_path(2)) and ann.get(old_path(3)).status() == 200
+  })
+}
+
+test "a broker that the first release left far over the limit is brought within it by its next quote" {
+  set_time_limit(5m)
+  with_old_data(235, ann => {
+    expect ask(ann, [add("V1", "2028-01-01")]).status() == 422
+    expect ann.get(old_path(1)).status() == 200
+
+    // That leaves the newest 199 of the old quotes.
+    quoted = ask(ann, many_vans(1, "X"))
+    for nth in 1..=37 { expect is_dropped(ann, old_path(nth)) }
+    expect ann.get(old_path(38)).text_at("status") == "open"
+    expect ann.get(old_path(0)).text_at("status") == "accepted"
+    expect accept(ann, quoted).status() == 200
   })
 }
 

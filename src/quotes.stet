@@ -69,10 +69,35 @@ fn create(broker: Broker, request: Request, number: Str, new: NewQuote) -> Respo
 
   rate.enforce(daily_changes, broker.id, new.changes.size)
   known = ratings.look_up(database.state(), pricing.risks(new.changes))
-  database.write(request, broker.caller, (state, tx) => {
+  response = database.write(request, broker.caller, (state, tx) => {
     id = tx.new_id()
     Created(make(edit state, broker, number, new.changes, known, id, tx.now)).respond()
   })
+
+  // The quote is saved by now, so it's given even if this fails. The next one carries on.
+  if response.status == 201 and not response.is_repeat {
+    drop_backlog(broker) catch e { Log.line("couldn't drop all of a broker's old quotes: {e}") }
+  }
+
+  response
+}
+
+// Does nothing unless the first release left this broker far over the limit. It stops in time for
+// the reply, since a request is ended after 10 s of CPU time.
+fn drop_backlog(broker: Broker) {
+  deadline = Clock.monotonic() + 8s
+  while database.state().book.unaccepted_changes(broker) > max_unaccepted_changes
+      and Clock.monotonic() < deadline {
+    database.change(broker.caller, (state, tx) => {
+      drop_down_to(edit state.book, broker, next_limit(state.book, broker), kept: tx.new_id())
+    })
+  }
+}
+
+// The first release may have saved a million quotes too many, which is more than one change to the
+// store can drop. So each change takes a broker just 4,000 nearer to the limit.
+fn next_limit(book: Book, broker: Broker) -> Int {
+  max(book.unaccepted_changes(broker) - 4_000, max_unaccepted_changes)
 }
 
 fn make(
@@ -95,11 +120,15 @@ fn make(
       and identical(result, view(id, saved, :open))
   }
 
+  // Older quotes are dropped only down to the limit.
+  claim before drop_down_to(_, owner, down_to, _) { owner.id == broker.id and down_to >= 200_000 }
+
   claim if pricing.are_valid(changes, old state, broker.id, number, time.date(now)) { succeeds }
 
   priced = pricing.price(state, broker, number, changes, known, time.date(now))
+  limit = next_limit(state.book, broker)
   issued = state.book.issue(broker, number, id, priced, now)
-  drop_down_to(edit state.book, broker, max_unaccepted_changes, kept: id)
+  drop_down_to(edit state.book, broker, limit, kept: id)
   view(id, issued, :open)
 }
 
