@@ -1,44 +1,23 @@
 # Notes
 
 ## Open questions
-SPEC.md is silent on these. Each has the answer that the service gives today.
+Each has the answer that the service gives today.
 
-1. **What is the minimum earned premium?** It's a percentage, set in the rate table, of the premium
-   that the vehicle was charged, and it's fixed when the vehicle joins. A flat amount could be more
-   than a late joiner ever paid, and then no return could be both non-negative and leave the minimum.
-   But a late joiner's minimum is small: at 25%, a van that's held from 1 to 10 December pays for
-   just those nine days.
-2. **Is a removal rated again?** No. It returns part of what the vehicle was charged, so its figures
-   go back to the version that the vehicle joined under, though its quote names the one in force. Read
-   strictly, SPEC.md's rule on versions forbids that. But rating it from a newer, dearer table could
-   return more than was paid.
-3. **Does a quote change the policy?** Only once the broker accepts it, which makes it an
-   endorsement. It lapses if the policy gets another endorsement, or new rates are published, first.
-   Time alone makes it lapse only if it has a removal.
-4. **How far back may a change be dated?** The owner has settled this, as rule 8.
-5. **Where does a policy's starting fleet come from?** The broker adds it with a quote that takes
-   effect on the term's first day, so it's rated like any other addition.
-6. **Does the minimum apply to a vehicle that comes straight back?** Yes, and a move to another
-   territory is a removal and an addition. So at 25%, a $3,650 van that moves on its second day pays
-   $4,552.50 for the year. The alternative is a change that moves a vehicle, or a credit on rejoining.
-7. **Can an accepted change be corrected?** No. A truck whose removal is booked for December can't be
-   removed in May instead. The alternative is an endorsement that reverses an earlier one.
-8. **How long is a lapsed quote kept?** The owner has settled this, as rules 6 and 9.
-9. **May a broker learn that a class and territory were rated before?** Brokers share the cache, so
-   timing can show that, though not for whom. With the largest table, 1,000 additions take 9 ms if
-   they're cached and 41 ms if not. The alternative is to keep each broker's ratings apart.
-10. **Do any codes look like dates?** Excel reads a class or a territory such as `MAR12` in the
-    spreadsheet as a date. The alternative shows a `'` before every code that has a digit.
+1. **When is a broker that the first release left over 200,000 unaccepted changes cut back?** At its
+   next quote, as rule 9 says, so an upgrade deletes nothing by itself. But a server that's already full
+   stays full until that broker gets a quote. The alternative is to drop them as the server starts.
+2. **Should all brokers together have a limit too?** There's none. One broker's unaccepted quotes take
+   up to about 55 MB, so seven brokers at their limit would still fill a 512 MB server.
 
 ## Rules that must always hold
 1. An added vehicle's prorated premium, in whole cents, never exceeds its full-term premium.
 2. A removal's return premium is never negative, and never leaves the vehicle's earned premium below
    the minimum earned premium.
 3. A quote never uses a class rating from any table version but the one in force when it was quoted.
-   A removal isn't rated (question 2).
+   A removal isn't rated.
 4. The per-vehicle amounts on a quote add up exactly to its total.
 5. No policy is charged twice, or refunded twice, for the same vehicle and days, apart from a minimum
-   that's kept (question 6). A policy's fleet is just what its endorsements made it.
+   that's kept. A policy's fleet is just what its endorsements made it.
 6. A published rate table, a quote and an endorsement are never altered. None is ever lost, apart
    from an unaccepted quote that's dropped under rule 9. A policy is never removed, and its term never
    changes.
@@ -48,14 +27,25 @@ SPEC.md is silent on these. Each has the answer that the service gives today.
    earlier release accepted stand.
 9. Each broker keeps unaccepted quotes, open or lapsed, of up to 200,000 changes in all, across its
    policies. When a new quote takes it past that, the new one is given, and its oldest are dropped,
-   whole, until it's within the limit. No more are dropped than that takes.
+   whole, until it's within the limit. No more are dropped than that takes. Quotes that the first
+   release saved count like any others.
 
 ## Other rules
+- The minimum earned premium is a percentage, set in the rate table, of the premium that the vehicle
+  was charged. It's fixed when the vehicle joins.
+- A removal returns part of what the vehicle was charged. So its figures go back to the version that
+  the vehicle joined under, though its quote names the one in force.
+- A quote changes the policy only once the broker accepts it. It lapses if the policy gets another
+  endorsement, or new rates are published, first. It also lapses as soon as any removal on it is more
+  than 60 days back. Time alone never lapses a quote that has only additions.
+- A policy's starting fleet is added by a quote that takes effect on the term's first day.
+- The minimum applies even to a vehicle that comes straight back, as one does that moves to another
+  territory. So at 25%, a $3,650 van that moves on its second day pays $4,552.50 for the year.
+- An accepted change can't be corrected.
 - A change takes effect at the start of its day. So an addition pays for that day and a removal gets it
   back, and a policy's `ends` is the first day after its term.
 - A removal may be dated at most 60 calendar days, in UTC, before the day that it's quoted, even after
   the term has ended. An earlier one gets 422 `too_far_back`, unless that change has another error.
-- An open quote lapses as soon as any removal on it is more than 60 days back.
 - An addition may be dated to any day of the term, even after the term has ended. It's still rated
   from the version in force when it's quoted.
 - A term that would end on a day that its month lacks ends on that month's last day.
@@ -65,11 +55,13 @@ SPEC.md is silent on these. Each has the answer that the service gives today.
   refused. So is a vehicle whose rating passes $100 million at any step.
 - A rating is worked out again after a restart, or if it's the least recently used when the cache is
   full. The cache takes a 32nd of the memory limit, and keeps nothing for an unrated vehicle.
+- Brokers share the cache, so timing can show that a class and territory were rated before, though not
+  for whom.
 - A rate table is refused if a factor table names a class or a territory that it doesn't list.
 - The full-term premium is the annual rating times the term's months over 12.
 - Half a cent rounds up. The minimum earned premium always rounds up.
-- A removal may give the vehicle's class and territory, or leave them out. It's refused if either isn't
-  what the vehicle joined with.
+- A removal may give the vehicle's class and territory, or leave them out. It gets 409
+  `vehicle_differs` if either isn't what the vehicle joined with.
 - One refused change refuses its whole quote.
 - A quote changes each vehicle at most once, so moving one to another territory takes two endorsements.
 - A vehicle's change can't be dated before its last one on that policy. A vehicle that rejoins is rated
@@ -79,13 +71,16 @@ SPEC.md is silent on these. Each has the answer that the service gives today.
 - A class, a territory and a policy number are 1 to 64 letters, digits, hyphens or underscores, and
   their case matters. A policy number only has to be unique for its broker.
 - The spreadsheet has a row for each accepted change, oldest first. Its `accepted_on` is in UTC.
-  A code that Excel would take for a number or a formula, such as `007`, has a `'` before it.
+  A code that Excel would take for a number or a formula, such as `007`, has a `'` before it. One
+  that it would take for a date, such as `MAR12`, doesn't.
 - A broker's key works until it's revoked. Staff can't read a broker's policies, unless an admin makes
   and uses one of its keys. Brokers can't read rate tables.
 - A rate table can take 2 MiB, with 1,000 factor tables. A broker can have 100,000 policies, and a policy
   100,000 accepted changes. A quote that would pass that is still given, but can't be accepted.
 - A dropped quote gets 404, as an id that never existed does. A refused request drops nothing. Nor does
   a retry under an idempotency key, which gets its first reply even if that quote has been dropped.
+- A quote spends at most 8 s dropping what the first release saved, which is enough for about 600,000
+  quotes. If there's more, or the server stops meanwhile, the broker's next quote carries on.
 - A broker can ask for 200,000 changes to be quoted in any 24 hours, and then gets 429. Refused and
   repeated requests count, unless they're malformed or get that 429. So at the limit, even a retry under
   its idempotency key gets 429. A restart clears the count.

@@ -53,6 +53,23 @@ as_broker $url/policies/CA-1/quotes --json '{"changes": [
 as_broker $url/policies/CA-1/endorsements.csv
 ```
 
+## Memory
+Everything is kept in memory, up to `STET_MEMORY` (such as `512M`), or else the machine's limit.
+
+- **Accepted changes** are kept forever, at roughly 400 bytes each. A 512 MB server that has nothing
+  else is full at about a million.
+- **Unaccepted quotes** take up to about 55 MB for each broker, since its oldest are dropped past
+  200,000 changes.
+- **Idempotency keys** are kept with their replies for a day.
+
+The log warns once half of the memory is used. At three quarters, a write that adds data gets 507,
+whichever broker sends it, and saves nothing. Small reads still work, but a large request, such as a
+long spreadsheet, may get 503. Nothing that was saved is lost, so restart with a higher `STET_MEMORY`.
+
+The first start on the first release's data lists its unaccepted quotes. For each million, that takes
+about 6 s and 40 MB, so raise `STET_MEMORY` first if there are that many. Take a backup too, since the
+first release can't open the data afterwards.
+
 ## Routes
 | Who | Route | What it does |
 |-|-|-|
@@ -60,7 +77,7 @@ as_broker $url/policies/CA-1/endorsements.csv
 | | `GET /policies`, `GET /policies/:number` | Lists or shows them |
 | | `GET /policies/:number/vehicles` | Lists the fleet |
 | | `POST /policies/:number/quotes` | Quotes 1 to 1,000 `changes` |
-| | `GET /policies/:number/quotes/:id` | Shows a quote, which is `open`, `accepted` or `lapsed` |
+| | `GET /policies/:number/quotes/:id` | Shows a quote, which is `open`, `accepted` or `lapsed`, or 404 if it was dropped |
 | | `POST /policies/:number/quotes/:id/accept` | Makes it the next endorsement |
 | | `GET /policies/:number/endorsements.csv` | Downloads the history |
 | Actuary or admin | `POST /rate-tables` | Publishes the next version, which is in force at once |
@@ -115,32 +132,40 @@ numbers are those of the rules in NOTES.md.
   way, and loses nothing as JSON. **The proof stops at the cache:** that the library gives back only
   what was put in, and that the handler passes that on to the pricing, are only tested.
 
-**Proved of every route, and also checked on every write (5, 6 and 8)**
-- No published rate table, quote or endorsement is altered or removed. No broker or policy is removed,
-  and no policy's term changes. A new version comes with its table.
+**Proved of every route, and also checked on every write (5, 6, 8 and 9)**
+- No published rate table or endorsement is altered or removed, and no quote is altered. No broker or
+  policy is removed, and no policy's term changes. A new version comes with its table.
+- An accepted quote is never removed.
 - A policy's endorsements are numbered from 1 with no gaps. Each is one of its quotes, which was priced
   for that place in its history, under the version that's in force when it's accepted.
 - The fleet changes only by an endorsement, and each line of one changes its vehicle exactly once.
 - A vehicle joins a policy only once its earlier cover there has ended, and a removal ends just the
   cover that was paid for.
 - No removal is accepted more than 60 days after its date, by the server's clock.
+- The list of unaccepted quotes has just those, each with its number of changes. The brokers' totals,
+  taken together, move by as much as that list does.
+- No quote takes its broker's total past 200,000, or further past it.
 
-The last four are proved for data that began empty and was changed only by these routes. Nothing
+All but the first are proved for data that began empty and was changed only by these routes. Nothing
 rechecks the data that an earlier release saved, until a write touches it.
 
-**Also proved (5 and 6)**
+**Also proved (5, 6 and 9)**
 - If a vehicle's changes follow that last rule, no day is covered twice or canceled twice, and it never
   gets back more than it paid. That doesn't cap what it pays, since a vehicle that leaves and rejoins
   can pay a minimum on top of its new premium. It's proved of any such list of changes. No proof reads
   the list back from a policy's saved history.
 - A quote is accepted just if it's next in line, its rates are in force, none of its removals is over
   60 days back and the policy has room.
+- A quote is dropped only while its broker's total is over 200,000, and only if it has the lowest id on
+  that broker's list. That it isn't the new quote is checked on every call. It's only tested that ids
+  are in the order that quotes were given, that the first release's quotes all get listed, and that a
+  broker which that release left far over the limit is brought within it.
 - A policy is registered just if the broker hasn't used its number and is under the limit.
 - The history that's read for the spreadsheet has all of the policy's endorsements, in order.
 
 **Proved of brokers (7).** The routes reach policies, quotes, fleets and endorsements only through
 src/book.stet. Of its calls for a broker:
-- None adds, alters or removes anything of another broker's.
+- None adds, alters or removes anything of another broker's, so none drops another broker's quote.
 - Other brokers' data makes no difference to an answer, a refusal or what's saved, apart from the two
   lists that come in pages. For those, it's proved only that each item is the broker's own.
 
@@ -149,9 +174,10 @@ a key stands for the right broker, and that whole replies, with their pages, giv
 isn't covered: brokers share the cache, so a quick quote can hint that someone had that class and
 territory rated before.
 
-**Also only tested:** when ratings are reused; following a list's `next`; the other fields of replies;
-that each role can do only its job; and that crashes, retries and simultaneous requests lose nothing
-and charge nothing twice.
+**Also only tested:** when ratings are reused; when a quote is shown as lapsed; that one broker's
+unaccepted quotes leave a 512 MB server room for another's; following a list's `next`; the other fields
+of replies; that each role can do only its job; and that crashes, retries and simultaneous requests
+lose nothing and charge nothing twice.
 
 slow/busiest_day.stet makes every write that one broker is allowed in a day. The gate doesn't run it,
 and its first lines say how to.

@@ -120,9 +120,6 @@ fn make(
       and identical(result, view(id, saved, :open))
   }
 
-  // Older quotes are dropped only down to the limit.
-  claim before drop_down_to(_, owner, down_to, _) { owner.id == broker.id and down_to >= 200_000 }
-
   claim if pricing.are_valid(changes, old state, broker.id, number, time.date(now)) { succeeds }
 
   priced = pricing.price(state, broker, number, changes, known, time.date(now))
@@ -135,6 +132,7 @@ fn make(
 // Drops the broker's oldest unaccepted quotes until they have at most `limit` changes. The quote
 // `kept` and any later ones have to be within that.
 fn drop_down_to(edit book: Book, broker: Broker, limit: Int, kept: Str) {
+  proved require limit >= 200_000
   claim book.unaccepted_changes(broker) <= limit
   claim leaves_others_alone(broker.id, book, old book)
   claim book.has_totals_in_step(old book)
