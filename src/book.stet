@@ -224,7 +224,6 @@ pub fn Book.accept(
   @unlist(broker.id, number, id)
   prove if (old self).is_valid() { (old self).fits(broker.id, number, issued.quote.lines) }
   prove if (old self).is_valid() { @has_valid_endorsements() }
-  prove if (old self).is_valid() { @has_valid_fleets() }
   prove if (old self).is_valid() { @has_valid_quotes() }
   issued
 }

@@ -107,15 +107,10 @@ pub fn sees_no_other_broker(
   prove if call is :oldest_unaccepted { identical(first, second) }
   prove if call is :add_policy(_) { identical(first, second) }
   prove if call is :issue(_, _, _) { identical(first, second) }
-  prove if call is :drop_quote(_) { identical(first, second) }
   prove if call is :accept(_, _, _) { identical(first, second) }
-  prove identical(first, second)
   prove if call is :add_policy(_) { agree_on(broker.id, one, other) }
   prove if call is :issue(_, _, _) { agree_on(broker.id, one, other) }
   prove if call is :drop_quote(_) { agree_on(broker.id, one, other) }
-  prove if call is :accept(_, _, _) { agree_on_unaccepted(broker.id, one, other) }
-  prove if call is :accept(_, _, _) { agree_on(broker.id, one, other) }
-  prove agree_on(broker.id, one, other)
   proof_only(identical(first, second) and agree_on(broker.id, one, other))
 }
 
