@@ -3,18 +3,19 @@
 ## Open questions
 Each has the answer that the service gives today.
 
-1. **When is a broker that the first release left over 200,000 unaccepted changes cut back?** At its
-   next quote, as rule 9 says, so an upgrade deletes nothing by itself. But a server that's already full
-   stays full until that broker gets a quote. The alternative is to drop them as the server starts.
-2. **Should all brokers together have a limit too?** There's none. One broker's unaccepted quotes take
-   up to about 55 MB, so seven brokers at their limit would still fill a 512 MB server.
+1. **Should a vehicle that moves away and straight back be rated afresh?** It is, since each move is
+   priced by itself. So two moves on one date get newer rates for the same class and territory, up to 60
+   days back, where one move would get `no_change`.
+2. **Should a move that's undone on its own date still raise the minimum?** It does, since a move never
+   lowers it. At 25%, a $3,650 van that's moved to a $7,300 class by mistake on February 1, and back on
+   that date, has a minimum of $1,747.50 and not $912.50. At 100%, it would pay $6,990 for the year.
 
 ## Rules that must always hold
 1. An added vehicle's prorated premium, in whole cents, never exceeds its full-term premium.
 2. A removal's return premium is never negative, and never leaves the vehicle's earned premium below
    the minimum earned premium.
 3. A quote never uses a class rating from any table version but the one in force when it was quoted.
-   A removal isn't rated.
+   That goes for a move as for an addition. A removal isn't rated.
 4. The per-vehicle amounts on a quote add up exactly to its total.
 5. No policy is charged twice, or refunded twice, for the same vehicle and days, apart from a minimum
    that's kept. A policy's fleet is just what its endorsements made it.
@@ -23,29 +24,42 @@ Each has the answer that the service gives today.
    changes.
 7. A broker never sees or changes another broker's policies, and what it asks for never drops
    another broker's quote.
-8. No removal is accepted that's dated more than 60 days before the day it's accepted. Those that an
-   earlier release accepted stand.
+8. No removal or move is accepted that's dated more than 60 days before the day it's accepted. Removals
+   that an earlier release accepted stand.
 9. Each broker keeps unaccepted quotes, open or lapsed, of up to 200,000 changes in all, across its
    policies. When a new quote takes it past that, the new one is given, and its oldest are dropped,
    whole, until it's within the limit. No more are dropped than that takes. Quotes that the first
    release saved count like any others.
+10. However often a vehicle moves, its amounts from joining onward, through any removal, add up to no
+    more than its highest full-term premium in that time, and no less than its minimum, which never falls.
 
 ## Other rules
 - The minimum earned premium is a percentage, set in the rate table, of the premium that the vehicle
-  was charged. It's fixed when the vehicle joins.
-- A removal returns part of what the vehicle was charged. So its figures go back to the version that
-  the vehicle joined under, though its quote names the one in force.
+  was charged. The percentage is fixed when the vehicle joins, and only a move can raise the amount.
+- A move gives a vehicle a new full-term premium from its date on, and earlier days keep theirs. Its pro
+  rata premium is the sum of each day's, from its latest joining to the term's end, over the term's
+  days, rounded once.
+- After a move, the minimum is the percentage that the vehicle joined under, of that pro rata premium,
+  unless it was higher already. The premium is the greater of the two, and the move's amount is that
+  less the premium before it. So it may be a charge, a return or zero.
+- A move is refused with the first that applies of `not_on_policy`, 409 `no_change`, an addition's errors
+  for a vehicle that can't be rated, `outside_term`, `before_last_change` and `too_far_back`. It gets
+  `no_change` if its class and territory would both stay the same, even under newer rates.
+- A class or a territory that a move leaves out is rated too, so it has to be in the table in force.
+- A removal returns the days left at the vehicle's latest full-term premium, down to its latest minimum.
+  So its figures go back to the version that the vehicle joined or last moved under, though its quote
+  names the one in force. Its earned premium covers the whole time since joining.
 - A quote changes the policy only once the broker accepts it. It lapses if the policy gets another
-  endorsement, or new rates are published, first. It also lapses as soon as any removal on it is more
-  than 60 days back. Time alone never lapses a quote that has only additions.
+  endorsement, or new rates are published, first. It also lapses as soon as any removal or move on it is
+  more than 60 days back. Time alone never lapses a quote that has only additions.
 - A policy's starting fleet is added by a quote that takes effect on the term's first day.
-- The minimum applies even to a vehicle that comes straight back, as one does that moves to another
-  territory. So at 25%, a $3,650 van that moves on its second day pays $4,552.50 for the year.
+- The minimum applies even to a vehicle that comes straight back. So at 25%, a $3,650 van that's removed
+  and added again on its second day pays $4,552.50 for the year.
 - An accepted change can't be corrected.
 - A change takes effect at the start of its day. So an addition pays for that day and a removal gets it
   back, and a policy's `ends` is the first day after its term.
-- A removal may be dated at most 60 calendar days, in UTC, before the day that it's quoted, even after
-  the term has ended. An earlier one gets 422 `too_far_back`, unless that change has another error.
+- A removal or a move may be dated at most 60 calendar days, in UTC, before the day that it's quoted, even
+  after the term has ended. An earlier one gets 422 `too_far_back`, unless that change has another error.
 - An addition may be dated to any day of the term, even after the term has ended. It's still rated
   from the version in force when it's quoted.
 - A term that would end on a day that its month lacks ends on that month's last day.
@@ -61,12 +75,13 @@ Each has the answer that the service gives today.
 - The full-term premium is the annual rating times the term's months over 12.
 - Half a cent rounds up. The minimum earned premium always rounds up.
 - A removal may give the vehicle's class and territory, or leave them out. It gets 409
-  `vehicle_differs` if either isn't what the vehicle joined with.
+  `vehicle_differs` if either isn't the vehicle's latest.
 - One refused change refuses its whole quote.
-- A quote changes each vehicle at most once, so moving one to another territory takes two endorsements.
+- A quote changes each vehicle at most once. A move counts as one change toward every limit.
 - A vehicle's change can't be dated before its last one on that policy. A vehicle that rejoins is rated
   afresh, and has a new minimum.
-- The fleet is listed as all its endorsements leave it, including those with dates still to come.
+- The fleet is listed as all its endorsements leave it, including those with dates still to come. A
+  vehicle that has moved is listed once, by its latest move's line.
 - A VIN is 1 to 17 capital letters or digits. It's only compared within one policy.
 - A class, a territory and a policy number are 1 to 64 letters, digits, hyphens or underscores, and
   their case matters. A policy number only has to be unique for its broker.
@@ -79,6 +94,9 @@ Each has the answer that the service gives today.
   100,000 accepted changes. A quote that would pass that is still given, but can't be accepted.
 - A dropped quote gets 404, as an id that never existed does. A refused request drops nothing. Nor does
   a retry under an idempotency key, which gets its first reply even if that quote has been dropped.
+- A broker that the first release left over 200,000 unaccepted changes is cut back at its next quote, so
+  an upgrade deletes nothing by itself, and a server that's already full stays full until then.
+- There's no limit on the unaccepted quotes of all brokers together.
 - A quote spends at most 8 s dropping what the first release saved, which is enough for about 600,000
   quotes. If there's more, or the server stops meanwhile, the broker's next quote carries on.
 - A broker can ask for 200,000 changes to be quoted in any 24 hours, and then gets 429. Refused and
