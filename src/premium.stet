@@ -1,4 +1,4 @@
-// What a vehicle is charged when it joins a policy, and what's returned when it leaves.
+// What a vehicle is charged when it joins a policy or moves, and what's returned when it leaves.
 import time { Date }
 import server/store
 
@@ -50,17 +50,26 @@ spec fn is_nearest(cents: Int, numerator: Int, denominator: Int) -> Bool {
 pub spec fn days(from: Date, to: Date) -> Int { to.day_number() - from.day_number() }
 
 // A vehicle's cover from the day that it joins to the end of the term, and what that costs.
+// `full_term_cents` applies from the day `from`, when the vehicle joined or last moved.
 pub type Cover {
   pub readonly term: Term,
   pub readonly from: Date,
   pub readonly full_term_cents: Cents,
   pub readonly premium_cents: Cents,
   pub readonly minimum_earned_cents: Cents,
+
+  // These are 0 until the vehicle moves. The first adds up the full-term premium of each day that
+  // it had before `from`, and the second is the highest that it had before its latest move.
+  pub readonly earlier_cent_days: Int = 0,
+  pub readonly earlier_peak_cents: Cents = 0,
 }
-  // A prorated premium never exceeds the full-term premium.
-  claim @premium_cents <= @full_term_cents
+  // A premium never exceeds the vehicle's highest full-term premium.
+  claim @premium_cents <= max(@full_term_cents, @earlier_peak_cents)
   // The minimum can always be met from what was paid.
   claim @minimum_earned_cents <= @premium_cents
+  // The earlier days are in the term, and none cost more than the peak.
+  claim @term.has(@from)
+  claim 0 <= @earlier_cent_days <= @earlier_peak_cents * time.days_between(@term.starts, @from)
 
 pub Cover is store.Row
 
@@ -70,6 +79,7 @@ pub fn Cover.starting(term: Term, from: Date, annual_cents: Cents, minimum: Perc
   claim if result is some(cover) {
     cover.term == term
       and cover.from == from
+      and cover.is_unmoved()
       and is_nearest(cover.full_term_cents, annual_cents * term.months, 12)
       and is_nearest(
         cover.premium_cents,
@@ -90,6 +100,79 @@ pub fn Cover.starting(term: Term, from: Date, annual_cents: Cents, minimum: Perc
   Cover { term, from, full_term_cents, premium_cents, minimum_earned_cents }
 }
 
+pub spec fn Cover.is_unmoved(self) -> Bool { @earlier_cent_days == 0 and @earlier_peak_cents == 0 }
+
+// The sum of each day's full-term premium, from the vehicle's joining to the end of the term.
+pub spec fn Cover.cent_days(self) -> Int {
+  @earlier_cent_days + @full_term_cents * days(@from, @term.ends)
+}
+
+// That sum over the term's days, to the nearest cent. Half a cent rounds up.
+pub spec fn Cover.pro_rata(self) -> Int {
+  (2 * @cent_days() + days(@term.starts, @term.ends)) / (2 * days(@term.starts, @term.ends))
+}
+
+fn pro_rata_cents(term: Term, from: Date, full_term_cents: Cents, earlier_cent_days: Int) -> Int {
+  cent_days = earlier_cent_days + full_term_cents * term.days_left(from)
+  cent_days.mul_div(1, term.days(), :half_up) else never
+}
+
+// Whether the minimum is above the pro rata premium, which only a move can bring about.
+pub fn Cover.is_minimum_applied(self) -> Bool {
+  claim result == (@minimum_earned_cents > @pro_rata())
+
+  @minimum_earned_cents > pro_rata_cents(@term, @from, @full_term_cents, @earlier_cent_days)
+}
+
+// Returns the cover of a vehicle that's rated `annual_cents` from the day `on`, or none if that
+// isn't a day of the term from `from` on. `minimum` is the percentage that it joined under.
+pub fn Cover.move(self, on: Date, annual_cents: Cents, minimum: Percent) -> Cover? {
+  claim (result is not none) == (days(@from, on) >= 0 and days(on, @term.ends) > 0)
+
+  // The days from `on` get the new full-term premium, and the earlier ones keep theirs.
+  claim if result is some(moved) {
+    moved.continues(self)
+      and moved.from == on
+      and is_nearest(moved.full_term_cents, annual_cents * @term.months, 12)
+      and moved.cent_days()
+        == @cent_days() + (moved.full_term_cents - @full_term_cents) * days(on, @term.ends)
+  }
+
+  // The minimum is the percentage of the pro rata premium, rounded up, unless it was higher. The
+  // premium is the greater of the two.
+  claim if result is some(moved) {
+    moved.minimum_earned_cents
+        == max(@minimum_earned_cents, (moved.pro_rata() * minimum + 99) / 100)
+      and moved.premium_cents == max(moved.pro_rata(), moved.minimum_earned_cents)
+  }
+
+  days_kept = time.days_between(@from, on)
+  if not @term.has(on) or days_kept < 0 { return none }
+  full_term_cents = share(annual_cents, @term.months, 12)
+  earlier_cent_days = @earlier_cent_days + @full_term_cents * days_kept
+  pro_rata = pro_rata_cents(@term, on, full_term_cents, earlier_cent_days)
+  minimum_earned_cents = max(@minimum_earned_cents, (pro_rata * minimum).ceil_div(100))
+  Cover {
+    term: @term,
+    from: on,
+    full_term_cents,
+    premium_cents: max(pro_rata, minimum_earned_cents),
+    minimum_earned_cents,
+    earlier_cent_days,
+    earlier_peak_cents: max(@earlier_peak_cents, @full_term_cents),
+  }
+}
+
+// Whether this takes over from the cover `was`, with its earlier days and at least its minimum.
+pub fn Cover.continues(self, was: Cover) -> Bool {
+  days_kept = time.days_between(was.from, @from)
+  @term == was.term
+    and days_kept >= 0
+    and @earlier_cent_days == was.earlier_cent_days + was.full_term_cents * days_kept
+    and @earlier_peak_cents == max(was.earlier_peak_cents, was.full_term_cents)
+    and @minimum_earned_cents >= was.minimum_earned_cents
+}
+
 // The early end of a vehicle's cover. `on` is its first day without cover.
 pub type Cancellation {
   pub readonly cover: Cover,
@@ -105,7 +188,7 @@ pub Cancellation is store.Row
 
 pub fn Cancellation.earned_cents(self) -> Int { @cover.premium_cents - @return_cents }
 
-// Returns none if `on` isn't a day of this cover.
+// Returns none if `on` isn't a day of the term from `from` on.
 pub fn Cover.cancel(self, on: Date) -> Cancellation? {
   claim (result is not none)
     == (days(@term.starts, on) >= 0 and days(@from, on) >= 0 and days(on, @term.ends) > 0)

@@ -59,6 +59,51 @@ test "a removal has to be during the cover" {
   expect returned(van("2027-03-01"), each("2027-02-28", "2028-01-01")) is none
 }
 
+fn moved(cover: Cover, on: Str, annual_cents: Cents) -> Cover {
+  cover.move(day(on), annual_cents, 25) else panic("not during the cover")
+}
+
+// Returns the premium, the minimum and whether that's applied.
+fn figures(cover: Cover) -> (Int, Int, Bool) {
+  (cover.premium_cents, cover.minimum_earned_cents, cover.is_minimum_applied())
+}
+
+test "a move reprices the days left, and a removal returns them at the new rate" {
+  rural = moved(van("2027-01-01"), "2027-02-01", 262_800)
+  expect figures(rural) == (271_480, 91_250, false)
+  expect returned(rural, "2027-07-01") == 132_480
+  expect returned(rural, "2027-02-01") == 180_230
+  expect returned(rural, "2027-01-31") is none
+}
+
+test "a move can raise the minimum, and never lowers it" {
+  truck = moved(van("2027-01-01"), "2027-02-01", 730_000)
+  expect figures(truck) == (699_000, 174_750, false)
+  expect figures(moved(truck, "2027-02-01", 365_000)) == (365_000, 174_750, false)
+}
+
+test "a minimum that one move kept counts toward the next" {
+  trailer = moved(van("2027-01-01"), "2027-01-11", 36_500)
+  expect figures(trailer) == (91_250, 91_250, true)
+  expect figures(moved(trailer, "2027-01-21", 365_000)) == (356_000, 91_250, false)
+}
+
+test "a minimum that only equals the pro rata premium isn't applied" {
+  expect figures(moved(van("2027-01-01"), "2027-01-01", 91_250)) == (91_250, 91_250, false)
+  expect figures(moved(van("2027-01-01"), "2027-01-01", 91_249)) == (91_250, 91_250, true)
+}
+
+test "a move in a short term counts the days since joining, and half a cent rounds up" {
+  april = term("2027-04-01", 1)
+  joined = Cover.starting(april, day("2027-04-11"), 36_000, 25) else panic("not in the term")
+  expect figures(moved(joined, "2027-04-16", 36_012)) == (2_001, 501, false)
+}
+
+test "a move has to be during the cover, and not before the last" {
+  rural = moved(van("2027-03-01"), "2027-04-01", 262_800)
+  expect rural.move(day(each("2027-02-28", "2027-03-31", "2028-01-01")), 365_000, 25) is none
+}
+
 type DayOfYear = Int where 0 <= it < 365
 
 test "swapping like for like costs nothing, apart from a minimum" (annual: Cents, n: DayOfYear) {
