@@ -4,18 +4,22 @@ import time { Date }
 import ./premium { days }
 import ./quote { Line }
 
-pub type Kind = add | remove
+pub type Kind = add | remove | move
 
-// `earned_cents` and `minimum_applied` are only for a removal.
+// `earned_cents` is only for a removal, and `minimum_applied` for a removal or a move. The other
+// optional fields are only for a move.
 pub data LineView {
   kind: Kind,
   vin: Text,
   class: Text,
   territory: Text,
+  previous_class: Text? = none,
+  previous_territory: Text? = none,
   effective: Date,
   days_left: Int,
   full_term_cents: Int,
   minimum_earned_cents: Int,
+  premium_cents: Int? = none,
   earned_cents: Int? = none,
   minimum_applied: Bool? = none,
   amount_cents: Int,
@@ -35,6 +39,7 @@ pub spec fn LineView.shows(self, line: Line) -> Bool {
       and @days_left == days(added.cover.from, added.cover.term.ends)
       and @full_term_cents == added.cover.full_term_cents
       and @minimum_earned_cents == added.cover.minimum_earned_cents
+      and @has_no_move_fields()
       and @earned_cents is none
       and @minimum_applied is none
       and @amount_cents == added.cover.premium_cents
@@ -48,12 +53,31 @@ pub spec fn LineView.shows(self, line: Line) -> Bool {
         and @days_left == days(ended.on, ended.cover.term.ends)
         and @full_term_cents == ended.cover.full_term_cents
         and @minimum_earned_cents == ended.cover.minimum_earned_cents
+        and @has_no_move_fields()
         and @earned_cents is some(earned)
         and earned == ended.cover.premium_cents - ended.return_cents
         and @minimum_applied == ended.is_minimum_applied
         and @amount_cents == -ended.return_cents
     }
+    :move(moved) => @kind is :move
+      and @vin == moved.vin
+      and @class == moved.rating.risk.class
+      and @territory == moved.rating.risk.territory
+      and @previous_class == moved.previous_risk.class
+      and @previous_territory == moved.previous_risk.territory
+      and @effective == moved.cover.from
+      and @days_left == days(moved.cover.from, moved.cover.term.ends)
+      and @full_term_cents == moved.cover.full_term_cents
+      and @minimum_earned_cents == moved.cover.minimum_earned_cents
+      and @premium_cents == moved.cover.premium_cents
+      and @earned_cents is none
+      and @minimum_applied == (moved.cover.minimum_earned_cents > moved.cover.pro_rata())
+      and @amount_cents == moved.cover.premium_cents - moved.previous_premium_cents
   }
+}
+
+spec fn LineView.has_no_move_fields(self) -> Bool {
+  @previous_class is none and @previous_territory is none and @premium_cents is none
 }
 
 pub fn LineView.of(line: Line) -> LineView {
@@ -66,8 +90,11 @@ pub fn LineView.of(line: Line) -> LineView {
     result.amount_cents <= 0
       and result.earned_cents is some(earned)
       and earned >= result.minimum_earned_cents
-      and earned - result.amount_cents <= result.full_term_cents
+      and earned - result.amount_cents
+        <= max(result.full_term_cents, line.cover().earlier_peak_cents)
   }
+
+  claim if result.premium_cents is some(premium) { premium >= result.minimum_earned_cents }
 
   match line {
     :add(added) => LineView {
@@ -96,6 +123,21 @@ pub fn LineView.of(line: Line) -> LineView {
         minimum_applied: ended.is_minimum_applied,
         amount_cents: line.amount_cents(),
       }
+    }
+    :move(moved) => LineView {
+      kind: :move,
+      vin: moved.vin,
+      class: moved.rating.risk.class,
+      territory: moved.rating.risk.territory,
+      previous_class: moved.previous_risk.class,
+      previous_territory: moved.previous_risk.territory,
+      effective: moved.cover.from,
+      days_left: moved.cover.term.days_left(moved.cover.from),
+      full_term_cents: moved.cover.full_term_cents,
+      minimum_earned_cents: moved.cover.minimum_earned_cents,
+      premium_cents: moved.cover.premium_cents,
+      minimum_applied: moved.cover.is_minimum_applied(),
+      amount_cents: line.amount_cents(),
     }
   }
 }

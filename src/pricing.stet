@@ -5,7 +5,7 @@ import time { Date }
 import ./access { Broker }
 import ./book { Book }
 import ./premium { days, Cover, Term }
-import ./quote { Line, Quote, Refusal, Vin }
+import ./quote { Line, Quote, Refusal, Vehicle, Vin }
 import ./rating { Code, Rating, Risk, Unrated }
 import ./ratings
 import ./state { State }
@@ -127,7 +127,7 @@ pub fn price(
       }
       :remove(remove) => {
         // The broker may have sent the wrong VIN, and an accepted removal can't be undone.
-        if last is some(:add(joined)) and remove.contradicts(joined.rating.risk) {
+        if Vehicle.after(last) is some(vehicle) and remove.contradicts(vehicle.risk) {
           fail about_change(
             at,
             error.conflict("The vehicle has another class or territory.", code: "vehicle_differs"),
@@ -192,11 +192,11 @@ spec fn Change.is_priced_as(self, line: Line, term: Term, last: Line?) -> Bool {
         term, add.effective, added.rating.annual_cents, added.rating.minimum_earned_percent,
       ) == added.cover
     :remove(remove) => line is :remove(left)
-      and last is some(:add(joined))
-      and left.vin == joined.vin
-      and left.risk == joined.rating.risk
+      and Vehicle.after(last) is some(vehicle)
+      and left.vin == vehicle.vin
+      and left.risk == vehicle.risk
       and remove.is_true_of(left.risk)
-      and joined.cover.cancel(remove.effective) == left.cancellation
+      and vehicle.cover.cancel(remove.effective) == left.cancellation
   }
 }
 
@@ -207,10 +207,10 @@ spec fn Change.is_valid(self, state: State, term: Term, last: Line?, today: Date
       and is_during(term, add.effective)
       and (last is none
         or (last is some(:remove(left)) and days(left.cancellation.on, add.effective) >= 0))
-    :remove(remove) => last is some(:add(joined))
-      and remove.is_true_of(joined.rating.risk)
-      and is_during(joined.cover.term, remove.effective)
-      and days(joined.cover.from, remove.effective) >= 0
+    :remove(remove) => Vehicle.after(last) is some(vehicle)
+      and remove.is_true_of(vehicle.risk)
+      and is_during(vehicle.cover.term, remove.effective)
+      and days(vehicle.cover.from, remove.effective) >= 0
       and days(remove.effective, today) <= 60
   }
 }

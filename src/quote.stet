@@ -3,7 +3,7 @@ part quote_proofs
 
 import time { Date }
 import server/store
-import ./premium { days, Cancellation, Cover, Term }
+import ./premium { days, Cancellation, Cents, Cover, Percent, Term }
 import ./rating { Rating, Risk }
 
 // Small letters are refused, so that one vehicle can't be added under two spellings.
@@ -11,45 +11,118 @@ pub type Vin = Text
   where 1 <= it.size <= 17 and it.bytes.all(c => c is 'A'..='Z' | '0'..='9'),
     "must be 1 to 17 capital letters or digits"
 
-pub data Addition { vin: Vin, rating: Rating, cover: Cover }
+pub type Addition { pub readonly vin: Vin, pub readonly rating: Rating, pub readonly cover: Cover }
+  // It starts afresh, so its prorated premium never exceeds its full-term premium.
+  claim @cover.earlier_cent_days == 0 and @cover.earlier_peak_cents == 0
+
+pub Addition is store.Row
+
 pub data Removal { vin: Vin, risk: Risk, cancellation: Cancellation }
 
-// One vehicle's change.
-pub type Line = add(Addition) | remove(Removal)
+// `rating` and `cover` are as the move leaves them. The rating's minimum percentage isn't used.
+pub data Move {
+  vin: Vin,
+  rating: Rating,
+  cover: Cover,
+  joined_percent: Percent,
+  previous_risk: Risk,
+  previous_premium_cents: Cents,
+}
+
+// One vehicle's change. Every line takes the room of the largest case, so a move is boxed.
+pub type Line = add(Addition) | remove(Removal) | move(Box<Move>)
+
+// A vehicle that's on a policy. `joined_percent` is the minimum percentage that it joined under.
+pub data Vehicle { vin: Vin, risk: Risk, cover: Cover, joined_percent: Percent }
+
+// Returns the vehicle as its latest change left it, or none if it isn't on the policy.
+pub fn Vehicle.after(last: Line?) -> Vehicle? {
+  claim (result is not none) == (last is some(:add(_) | :move(_)))
+  claim if result is some(vehicle) and last is some(:add(joined)) {
+    vehicle.vin == joined.vin
+      and vehicle.risk == joined.rating.risk
+      and vehicle.cover == joined.cover
+      and vehicle.joined_percent == joined.rating.minimum_earned_percent
+  }
+
+  claim if result is some(vehicle) and last is some(:move(moved)) {
+    vehicle.vin == moved.vin
+      and vehicle.risk == moved.rating.risk
+      and vehicle.cover == moved.cover
+      and vehicle.joined_percent == moved.joined_percent
+  }
+
+  match try last {
+    :add(joined) => Vehicle {
+      vin: joined.vin,
+      risk: joined.rating.risk,
+      cover: joined.cover,
+      joined_percent: joined.rating.minimum_earned_percent,
+    }
+    :move(moved) => Vehicle {
+      vin: moved.vin,
+      risk: moved.rating.risk,
+      cover: moved.cover,
+      joined_percent: moved.joined_percent,
+    }
+    :remove(_) => none
+  }
+}
 
 pub fn Line.vin(self) -> Str {
   match self {
     :add(addition) => addition.vin
     :remove(removal) => removal.vin
+    :move(move) => move.vin
   }
 }
 
-pub spec fn Line.term(self) -> Term {
+// The cover that this change begins, alters or ends.
+pub spec fn Line.cover(self) -> Cover {
   match self {
-    :add(addition) => addition.cover.term
-    :remove(removal) => removal.cancellation.cover.term
+    :add(addition) => addition.cover
+    :remove(removal) => removal.cancellation.cover
+    :move(move) => move.cover
   }
 }
+
+pub spec fn Line.term(self) -> Term { @cover().term }
 
 // What the policyholder pays, which is negative for a return.
 pub fn Line.amount_cents(self) -> Int {
   match self {
     :add(addition) => addition.cover.premium_cents
     :remove(removal) => -removal.cancellation.return_cents
+    :move(move) => move.cover.premium_cents - move.previous_premium_cents
   }
 }
 
 // Whether this may be a vehicle's next change, if `last` was its latest on the policy. A vehicle
-// joins only once its earlier cover has ended, and a removal ends just the cover that was paid for.
+// joins only once its earlier cover has ended, and a move or a removal goes on from just the cover
+// that was paid for.
 pub fn Line.may_follow(self, last: Line?) -> Bool {
-  match (last, self) {
-    (none, :add(_)) => true
-    (some(:remove(left)), :add(joined)) =>
-      time.days_between(left.cancellation.on, joined.cover.from) >= 0
-    (some(:add(joined)), :remove(left)) => left.cancellation.cover == joined.cover
-      and time.days_between(joined.cover.from, left.cancellation.on) >= 0
-    (none | some(:remove(_)), :remove(_)) | (some(:add(_)), :add(_)) => false
+  match self {
+    :add(joined) => last is none
+      or (last is some(:remove(left))
+        and time.days_between(left.cancellation.on, joined.cover.from) >= 0)
+    :remove(left) => Vehicle.after(last) is some(vehicle)
+      and left.cancellation.cover == vehicle.cover
+      and time.days_between(vehicle.cover.from, left.cancellation.on) >= 0
+    :move(moved) => Vehicle.after(last) is some(vehicle)
+      and moved.cover.continues(vehicle.cover)
+      and moved.joined_percent == vehicle.joined_percent
+      and moved.previous_risk == vehicle.risk
+      and moved.previous_premium_cents == vehicle.cover.premium_cents
   }
+}
+
+// Whether a move is the price of giving `vehicle` that move's rating from the day `on`.
+pub spec fn Move.is_price_of(self, vehicle: Vehicle, on: Date) -> Bool {
+  @vin == vehicle.vin
+    and vehicle.cover.move(on, @rating.annual_cents, vehicle.joined_percent) == @cover
+    and @joined_percent == vehicle.joined_percent
+    and @previous_risk == vehicle.risk
+    and @previous_premium_cents == vehicle.cover.premium_cents
 }
 
 pub spec fn are_distinct(lines: [Line]) -> Bool {
@@ -75,7 +148,7 @@ pub fn has_distinct_vins(lines: [Line]) -> Bool {
   true
 }
 
-// Whether it's too late for a vehicle to leave as of `on`, since that premium was earned long ago.
+// Whether it's too late to leave or move as of `on`, since that premium was earned long ago.
 fn is_too_far_back(on: Date, today: Date) -> Bool { time.days_between(on, today) > 60 }
 
 // Whether no removal among these is dated more than 60 days before `today`.
@@ -101,7 +174,11 @@ pub type Quote {
   claim @total_cents == @lines.sum(line => line.amount_cents())
   // Every rating comes from the quote's own version of the rate table.
   claim every line in @lines {
-    if line is :add(addition) { addition.rating.version == @rate_version }
+    match line {
+      :add(addition) => addition.rating.version == @rate_version
+      :move(move) => move.rating.version == @rate_version
+      :remove(_) => true
+    }
   }
 
 pub Quote is store.Row
@@ -129,7 +206,7 @@ pub fn Quote.add_vehicle(edit self, term: Term, last: Line?, vin: Vin, rating: R
         == added.cover
   }
 
-  if last is some(:add(_)) { fail Refusal.already_on_policy }
+  if last is some(:add(_) | :move(_)) { fail Refusal.already_on_policy }
   cover = Cover.starting(term, from, rating.annual_cents, rating.minimum_earned_percent)
     else fail Refusal.outside_term
   if last is some(:remove(left)) and time.days_between(left.cancellation.on, from) < 0 {
@@ -150,22 +227,54 @@ pub fn Quote.remove_vehicle(edit self, last: Line?, on: Date, today: Date) {
       and line is :remove(left)
       and left.cancellation.on == on
       and days(on, today) <= 60
-      and last is some(:add(joined))
-      and left.vin == joined.vin
-      and left.risk == joined.rating.risk
-      and joined.cover.cancel(on) == left.cancellation
+      and Vehicle.after(last) is some(vehicle)
+      and left.vin == vehicle.vin
+      and left.risk == vehicle.risk
+      and vehicle.cover.cancel(on) == left.cancellation
   }
 
-  claim if last is some(:add(joined))
-      and joined.cover.cancel(on) is not none
+  claim if Vehicle.after(last) is some(vehicle)
+      and vehicle.cover.cancel(on) is not none
       and days(on, today) <= 60 {
     succeeds
   }
 
-  some(:add(joined)) = last else fail Refusal.not_on_policy
-  if not joined.cover.term.has(on) { fail Refusal.outside_term }
-  cancellation = joined.cover.cancel(on) else fail Refusal.before_last_change
+  Vehicle { vin, risk, cover, .. } = Vehicle.after(last) else fail Refusal.not_on_policy
+  if not cover.term.has(on) { fail Refusal.outside_term }
+  cancellation = cover.cancel(on) else fail Refusal.before_last_change
   if is_too_far_back(on, today) { fail Refusal.too_far_back }
   @total_cents -= cancellation.return_cents
-  @lines.push(:remove(Removal { vin: joined.vin, risk: joined.rating.risk, cancellation }))
+  @lines.push(:remove(Removal { vin, risk, cancellation }))
+}
+
+// Prices a vehicle whose first day under a new rating is `on`.
+pub fn Quote.move_vehicle(edit self, vehicle: Vehicle, rating: Rating, on: Date, today: Date) {
+  proved require rating.version == @rate_version
+  claim @rate_version == old @rate_version
+  claim if succeeds {
+    @lines.last() is some(line)
+      and @lines == old @lines + [line]
+      and line is :move(moved)
+      and moved.rating == rating
+      and moved.is_price_of(vehicle, on)
+  }
+
+  claim succeeds
+    == (days(vehicle.cover.from, on) >= 0
+      and days(on, vehicle.cover.term.ends) > 0
+      and days(on, today) <= 60)
+
+  if not vehicle.cover.term.has(on) { fail Refusal.outside_term }
+  cover = vehicle.cover.move(on, rating.annual_cents, vehicle.joined_percent)
+    else fail Refusal.before_last_change
+  if is_too_far_back(on, today) { fail Refusal.too_far_back }
+  @total_cents += cover.premium_cents - vehicle.cover.premium_cents
+  @lines.push(:move(Box.of(Move {
+    vin: vehicle.vin,
+    rating,
+    cover,
+    joined_percent: vehicle.joined_percent,
+    previous_risk: vehicle.risk,
+    previous_premium_cents: vehicle.cover.premium_cents,
+  })))
 }

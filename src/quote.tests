@@ -20,6 +20,16 @@ fn leave(last: Line?, on: Str) -> Line {
   quote.lines[0]
 }
 
+// Moves the van to a territory where it's $7.20 a day, under rates whose minimum is 50%.
+fn move(last: Line, on: Str, today: Str = "2027-01-01") -> Line {
+  risk = Risk { class: "van", territory: "rural" }
+  rural = Rating { version: 2, risk, annual_cents: 262_800, minimum_earned_percent: 50 }
+  vehicle = Vehicle.after(last) else panic("it isn't on the policy")
+  var quote = Quote(2)
+  quote.move_vehicle(vehicle, rural, day(on), day(today))
+  quote.lines[0]
+}
+
 test "a total is the charges less the returns" {
   var quote = Quote(1)
   quote.add_vehicle(year(), none, "V2", van(), day("2027-03-01"))
@@ -52,4 +62,31 @@ test "a change can't follow one that it wasn't priced from" {
   expect march.may_follow(none) and left.may_follow(march)
   expect not april.may_follow(march) and not april.may_follow(left)
   expect not left.may_follow(none) and not left.may_follow(april) and not left.may_follow(left)
+}
+
+test "a vehicle that has moved is still on the policy, under the percentage that it joined with" {
+  moved = move(join(none, "2027-01-01"), "2027-02-01")
+  expect moved.amount_cents() == -93_520
+  expect leave(moved, "2027-02-01").amount_cents() == -180_230
+  expect leave(move(moved, "2027-02-01"), "2027-02-01").amount_cents() == -180_230
+  expect join(moved, "2027-03-01") fails Refusal.already_on_policy
+  expect leave(moved, "2027-01-31") fails Refusal.before_last_change
+}
+
+test "a move has to be in the term, in order, and at most 60 days back" {
+  joined = join(none, "2027-03-01")
+  expect move(joined, "2026-12-31", today: "2027-07-01") fails Refusal.outside_term
+  expect move(joined, "2027-02-28", today: "2027-07-01") fails Refusal.before_last_change
+  expect move(joined, "2027-05-01", today: "2027-07-01") fails Refusal.too_far_back
+  expect move(joined, "2027-05-02", today: "2027-07-01").amount_cents() == -68_320
+}
+
+test "a move follows only the change that it was priced from, and so does a removal after it" {
+  (march, april) = (join(none, "2027-03-01"), join(none, "2027-04-01"))
+  moved = move(march, "2027-05-01")
+  expect moved.may_follow(march)
+  expect not moved.may_follow(none) and not moved.may_follow(april) and not moved.may_follow(moved)
+  expect not moved.may_follow(leave(march, "2027-04-01"))
+  expect leave(moved, "2027-06-01").may_follow(moved)
+  expect not leave(march, "2027-06-01").may_follow(moved) and not april.may_follow(moved)
 }

@@ -8,8 +8,8 @@ pub proof fn no_day_is_paid_for_twice(history: [Line], day: Date) {
   require is_in_order(history)
   claim 0 <= times_paid(history, day) <= 1
 
-  // Until the vehicle's next change, it's paid for just if the latest one was an addition.
-  claim if history.last() is some(:add(joined)) and days(joined.cover.from, day) >= 0 {
+  // Until the vehicle's next change, it's paid for unless the latest one was a removal.
+  claim if Vehicle.after(history.last()) is some(vehicle) and days(vehicle.cover.from, day) >= 0 {
     times_paid(history, day) == 1
   }
 
@@ -20,12 +20,12 @@ pub proof fn no_day_is_paid_for_twice(history: [Line], day: Date) {
   if history.size > 0 { no_day_is_paid_for_twice(history[..history.size - 1], day) }
 }
 
-// However often a vehicle joins and leaves, the insurer never returns more than it was paid.
+// However often a vehicle joins, moves and leaves, the insurer never returns more than it was paid.
 pub proof fn no_vehicle_gets_back_more_than_it_paid(history: [Line]) {
   require is_in_order(history)
   claim history.sum(line => line.amount_cents()) >= 0
-  claim if history.last() is some(:add(joined)) {
-    history.sum(line => line.amount_cents()) >= joined.cover.premium_cents
+  claim if Vehicle.after(history.last()) is some(vehicle) {
+    history.sum(line => line.amount_cents()) >= vehicle.cover.premium_cents
   }
 
   if history.size > 0 {
@@ -40,10 +40,12 @@ spec fn is_in_order(history: [Line]) -> Bool {
 }
 
 // How often this day was charged for, less how often it was given back. An addition is charged from
-// its date to the end of the term, and a removal gives back from its date to the end.
+// its date to the end of the term, and a removal gives back from its date to the end. A move
+// only changes the price of days that were paid for.
 spec fn times_paid(history: [Line], day: Date) -> Int {
   history.sum(line => match line {
     :add(joined) => if days(joined.cover.from, day) >= 0 { 1 } else { 0 }
     :remove(left) => if days(left.cancellation.on, day) >= 0 { -1 } else { 0 }
+    :move(_) => 0
   })
 }
