@@ -96,12 +96,12 @@ pub fn Book.last_change(self, broker: Broker, number: Str, vin: Str) -> Line? {
   @vehicles.get((broker.id, number, vin))
 }
 
-// Lists the additions of the vehicles that haven't been removed since, in order of VIN.
+// Lists the latest addition or move of each vehicle that hasn't left since, in order of VIN.
 pub fn Book.fleet_page(self, broker: Broker, number: Str, wanted: Paging) -> store.Page<Line> {
   claim succeeds == (@policies.row((broker.id, number)) is not none)
   claim if succeeds {
     every line in result.items {
-      line is :add(_) and any key: (Text, Text, Text) {
+      line is :add(_) | :move(_) and any key: (Text, Text, Text) {
         key.0 == broker.id and key.1 == number and @vehicles.row(key) == line
       }
     }
@@ -109,7 +109,7 @@ pub fn Book.fleet_page(self, broker: Broker, number: Str, wanted: Paging) -> sto
 
   _ = @policy(broker, number)
   @vehicles.all().under((broker.id, number)).page(wanted.from, wanted.limit, (_, last) => {
-    if last is :add(_) { some(copy last) } else { none }
+    if last is :add(_) | :move(_) { some(copy last) } else { none }
   })
 }
 
@@ -134,7 +134,7 @@ pub fn Book.issue(
 }
 
 // A quote lapses when the policy gets another endorsement, new rates are published, or one of its
-// removals is too far back.
+// removals or moves is too far back.
 pub fn Book.status(
   self,
   broker: Broker,
@@ -148,7 +148,7 @@ pub fn Book.status(
     return if endorsement.quote_id == id { :accepted } else { :lapsed }
   }
 
-  if issued.quote.rate_version != rate_version or issued.quote.has_late_removal(today) {
+  if issued.quote.rate_version != rate_version or issued.quote.has_late_change(today) {
     return :lapsed
   }
 
@@ -167,8 +167,8 @@ pub fn Book.accept(
   claim if succeeds and (old self).is_valid() { @is_valid() }
   claim leaves_others_alone(broker.id, self, old self)
 
-  // A quote is accepted just if it's still next in line, its rates are in force, its removals are
-  // at most 60 days back, and there's room.
+  // A quote is accepted just if it's still next in line, its rates are in force, its removals and
+  // moves are at most 60 days back, and there's room.
   claim if (old self).is_valid() {
     succeeds
       == ((old self).saved_quote(broker.id, number, id) is some(saved)
@@ -207,6 +207,8 @@ pub fn Book.accept(
     :accepted => fail error.conflict("That quote was already accepted.", code: "already_accepted")
     :lapsed if issued.quote.has_late_removal(today) =>
       fail error.conflict("A removal on that quote is now over 60 days back.", code: "lapsed")
+    :lapsed if issued.quote.has_late_change(today) =>
+      fail error.conflict("A move on that quote is now over 60 days back.", code: "lapsed")
     :lapsed =>
       fail error.conflict("The policy or the rates have changed since that quote.", code: "lapsed")
   }

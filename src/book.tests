@@ -25,6 +25,16 @@ fn leaving(month: Int) -> Quote {
   priced
 }
 
+// Returns a quote for V1 to move in December, if it joined in this month.
+fn moving(month: Int) -> Quote {
+  risk = Risk { class: "van", territory: "rural" }
+  rated = Rating { version: 2, risk, annual_cents: 262_800, minimum_earned_percent: 25 }
+  vehicle = quote.Vehicle.after(joining(["V1"], month).lines[0]) else panic("V1 has joined")
+  var priced = Quote(2)
+  priced.move_vehicle(vehicle, rated, day(12), today: day(12))
+  priced
+}
+
 fn issued(take priced: Quote, endorsement: Int = 2) -> Issued {
   Issued { quote: priced, at: Moment.epoch(), endorsement }
 }
@@ -47,7 +57,7 @@ fn endorse(edit book: Book, id: Str, nth: Size = 2) {
 }
 
 // V1 joined CA-1 in March, CA-2 is empty, and version 2 of the rate table is in force. Only the
-// quotes "add" and "remove" are fit to be CA-1's next endorsement.
+// quotes "add", "remove" and "move" are fit to be CA-1's next endorsement.
 fn sample() -> State {
   var state = State { rate_version: 2 }
   for number in ["CA-1", "CA-2"] {
@@ -58,11 +68,13 @@ fn sample() -> State {
     ("q1", issued(joining(["V1"], 3, version: 1), endorsement: 1)),
     ("add", issued(joining(["V2", "V3"], 4))),
     ("remove", issued(leaving(3))),
+    ("move", issued(moving(3))),
     ("old rates", issued(joining(["V2"], 4, version: 1))),
     ("old fleet", issued(joining(["V2"], 4), endorsement: 1)),
     ("add again", issued(joining(["V1"], 3, version: 2))),
     ("add twice", issued(joining(["V2", "V2"], 4))),
     ("other cover", issued(leaving(1))),
+    ("move other cover", issued(moving(1))),
   ]
 
   for (id, saved) in quotes { give(edit state.book, id, saved) }
@@ -120,6 +132,8 @@ test "no vehicle is charged or refunded twice for the same days" {
   expect broken_by(book => book.vehicles.put(("ann", "CA-1", "V1"), joining(["V1"], 4).lines[0]))
     == rule
   expect broken_by(book => endorse(edit book, "other cover")) == rule
+  expect broken_by(book => endorse(edit book, "move")) is none
+  expect broken_by(book => endorse(edit book, "move other cover")) == rule
   expect broken_by(book => book.vehicles.remove(("ann", "CA-1", "V1"))) == rule
 }
 
@@ -137,11 +151,12 @@ test "an endorsement is a quote that was open" {
   expect broken_by(book => endorse(edit book, id)) == "an endorsement is a quote that was open"
 }
 
-test "no removal is accepted more than 60 days after its date" {
-  rule = "no removal is accepted more than 60 days after its date"
+test "no removal or move is accepted more than 60 days after its date" {
+  rule = "no removal or move is accepted more than 60 days after its date"
   too_late = time.parse("2028-01-31T00:00:00Z") else panic("not a time")
-  expect broken_by(book => endorse(edit book, "remove"), too_late - 1ms) is none
-  expect broken_by(book => endorse(edit book, "remove"), too_late) == rule
+  id = each("remove", "move")
+  expect broken_by(book => endorse(edit book, id), too_late - 1ms) is none
+  expect broken_by(book => endorse(edit book, id), too_late) == rule
   expect broken_by(book => endorse(edit book, "add"), too_late) is none
 }
 
@@ -201,7 +216,7 @@ test "just the unaccepted quotes are listed" {
 }
 
 test "the unaccepted changes add up" {
-  total = each(0, 10)
+  total = each(0, 12)
   expect broken_by(book => book.unaccepted_totals.put("ann", total))
     == "the unaccepted changes add up"
 }
@@ -221,5 +236,5 @@ test "the quotes that the first release saved are listed, even if a start is cut
   book.list_saved_quotes(:before(("ann", "CA-1", each("a", "old", "z"))))
   for batch in book.batches_to_list() { book.list_saved_quotes(batch) }
   expect book.unaccepted.all().to_list() == expected.unaccepted.all().to_list()
-  expect book.unaccepted_total("ann") == 9 and book.batches_to_list().is_empty()
+  expect book.unaccepted_total("ann") == 11 and book.batches_to_list().is_empty()
 }

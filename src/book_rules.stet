@@ -60,12 +60,14 @@ pub fn Book.endorses_open_quotes(self, before: Book, rate_version: Int) -> Bool 
   })
 }
 
-// Whether no new endorsement removes a vehicle as of more than 60 days before `today`.
-pub fn Book.endorses_timely_removals(self, before: Book, today: Date) -> Bool {
+// Whether no new endorsement removes or moves a vehicle as of more than 60 days before `today`.
+pub fn Book.endorses_timely_changes(self, before: Book, today: Date) -> Bool {
   @endorsements.all_changes(before.endorsements, ((owner, number, _), _, now) => {
     now is some(endorsement) and @quote_is(owner, number, endorsement.quote_id, issued => {
-      issued.quote.lines.all(line => {
-        line is not :remove(left) or today.day_number() - left.cancellation.on.day_number() <= 60
+      issued.quote.lines.all(line => match line {
+        :add(_) => true
+        :remove(left) => today.day_number() - left.cancellation.on.day_number() <= 60
+        :move(moved) => today.day_number() - moved.cover.from.day_number() <= 60
       })
     })
   })

@@ -151,10 +151,14 @@ pub fn has_distinct_vins(lines: [Line]) -> Bool {
 // Whether it's too late to leave or move as of `on`, since that premium was earned long ago.
 fn is_too_far_back(on: Date, today: Date) -> Bool { time.days_between(on, today) > 60 }
 
-// Whether no removal among these is dated more than 60 days before `today`.
+// Whether no removal or move among these is dated more than 60 days before `today`.
 pub spec fn are_timely(lines: [Line], today: Date) -> Bool {
   every line in lines {
-    if line is :remove(left) { days(left.cancellation.on, today) <= 60 }
+    match line {
+      :add(_) => true
+      :remove(left) => days(left.cancellation.on, today) <= 60
+      :move(moved) => days(moved.cover.from, today) <= 60
+    }
   }
 }
 
@@ -185,9 +189,14 @@ pub Quote is store.Row
 
 pub fn Quote.new(rate_version: Int) -> Quote { Quote { rate_version } }
 
-pub fn Quote.has_late_removal(self, today: Date) -> Bool {
+pub fn Quote.has_late_change(self, today: Date) -> Bool {
   claim result == not are_timely(@lines, today)
 
+  @has_late_removal(today)
+    or @lines.any(line => line is :move(moved) and is_too_far_back(moved.cover.from, today))
+}
+
+pub fn Quote.has_late_removal(self, today: Date) -> Bool {
   @lines.any(line => line is :remove(left) and is_too_far_back(left.cancellation.on, today))
 }
 

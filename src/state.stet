@@ -76,8 +76,8 @@ pub State is saved_state.Stored {
     was_open = book.endorses_open_quotes(before.book, rate_version)
     tx.guard_rule("an endorsement is a quote that was open", was_open)
 
-    is_timely = book.endorses_timely_removals(before.book, time.date(tx.now))
-    tx.guard_rule("no removal is accepted more than 60 days after its date", is_timely)
+    is_timely = book.endorses_timely_changes(before.book, time.date(tx.now))
+    tx.guard_rule("no removal or move is accepted more than 60 days after its date", is_timely)
 
     is_applied = book.applies_endorsements(before.book)
     tx.guard_rule("each line of an endorsement changes its vehicle once", is_applied)
