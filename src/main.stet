@@ -1,4 +1,4 @@
-// A service that quotes adding and removing fleet vehicles in the middle of a policy's term.
+// A service that quotes adding, moving and removing fleet vehicles during a policy's term.
 // NOTES.md lists the rules that must always hold, and README.md says what checks each of them.
 
 import cores

@@ -460,6 +460,200 @@ test "a quote lapses once its removal is over 60 days back, unless it was accept
   })
 }
 
+fn move(vin: Str, effective: Str, class: Str? = none, territory: Str? = none) -> Text {
+  var change = json.object().put("type", "move").put("vin", vin).put("effective", effective)
+  if class is some(name) { change = change.put("class", name) }
+  if territory is some(name) { change = change.put("territory", name) }
+  change.finish()
+}
+
+// For a year, a van is $3,650, or $2,628 in rural, and a car is $1,000, or $900 in rural.
+const depot_rates =
+  `{"annual_base_cents":{"van":365000,"truck":730000,"trailer":36500,"car":100000},`
+    + `"territories":["city","port","rural"],"factor_tables":[{"name":"area","factors":`
+    + `{"by_class_and_territory":{"van":{"rural":0.72},"car":{"rural":0.9}}},"otherwise":1}],`
+    + `"minimum_earned_percent":25}`
+
+// It's February 1, and the broker's van A joined CA-1 in the city on its first day.
+fn with_depots(scene: fn(TestClient)) {
+  with_server(() => {
+    set_clock("2027-02-01")
+    (admin, ann) = set_up()
+    expect admin.post("/rate-tables", depot_rates).status() == 201
+    _ = endorse(ann, [add("A", "2027-01-01")])
+    scene(ann)
+  })
+}
+
+fn to_rural(effective: Str = "2027-02-01") -> Text { move("A", effective, territory: "rural") }
+
+// Returns a move's amount, premium and minimum, and whether that's applied.
+fn figures(quoted: Reply) -> (Int, Int, Int, Bool) {
+  (
+    quoted.int_at("lines.0.amount_cents"),
+    quoted.int_at("lines.0.premium_cents"),
+    quoted.int_at("lines.0.minimum_earned_cents"),
+    quoted.json_at("lines.0.minimum_applied") == "true",
+  )
+}
+
+fn refusal(reply: Reply) -> Text {
+  "{reply.status()} {reply.text_at("error")} {reply.text_at("field")}"
+}
+
+test "a moved vehicle is listed by its move, even after a crash" {
+  with_depots(ann => {
+    line = `{"type":"move","vin":"A","class":"van","territory":"rural","previous_class":"van",`
+      + `"previous_territory":"city","effective":"2027-02-01","days_left":334,`
+      + `"full_term_cents":262800,"minimum_earned_cents":91250,"premium_cents":271480,`
+      + `"minimum_applied":false,"amount_cents":-93520}`
+    expect endorse(ann, [to_rural()]).json_at("lines.0") == line
+
+    if each(false, true) {
+      kill()
+      start([])
+    }
+
+    expect ann.get("/policies/CA-1/vehicles").json_at("vehicles") == "[{line}]"
+    rows = csv.rows(ann.get("/policies/CA-1/endorsements.csv").body, ',')
+    expect rows.size == 3
+    expect rows[2][4..].join(",") == "move,A,van,rural,2027-02-01,334,2628.00,912.50,,-935.20"
+  })
+}
+
+test "a removal goes on from the vehicle's latest move, and rejoining starts afresh" {
+  with_depots(ann => {
+    _ = endorse(ann, [to_rural()])
+    expect ask(ann, [remove("A", "2027-07-01")]).json_at("lines.0")
+      == `{"type":"remove","vin":"A","class":"van","territory":"rural","effective":"2027-07-01",`
+        + `"days_left":184,"full_term_cents":262800,"minimum_earned_cents":91250,`
+        + `"earned_cents":139000,"minimum_applied":false,"amount_cents":-132480}`
+
+    from_city = `{"type":"remove","vin":"A","territory":"city","effective":"2027-02-01"}`
+    expect refusal(ask(ann, [from_city])) == "409 vehicle_differs changes[0]"
+    expect refusal(ask(ann, [remove("A", "2027-01-31")])) == "409 before_last_change changes[0]"
+    expect refusal(ask(ann, [add("A", "2027-03-01")])) == "409 already_on_policy changes[0]"
+
+    left = endorse(ann, [from_city.replace("city", "rural")])
+    expect left.int_at("total_cents") == -180_230
+    expect left.json_at("lines.0.minimum_applied") == "true"
+    expect refusal(ask(ann, [to_rural()])) == "409 not_on_policy changes[0]"
+
+    _ = endorse(ann, [add("A", "2027-12-02")])
+    expect figures(ask(ann, [to_rural("2027-12-22")])) == (-2_800, 27_200, 7_500, false)
+  })
+}
+
+test "what a move leaves out stays as it is, and a dearer class raises the minimum" {
+  with_depots(ann => {
+    expect endorse(ann, [move("A", "2027-01-02", territory: "port")]).int_at("total_cents") == 0
+    truck = endorse(ann, [move("A", "2027-02-01", "truck")])
+    expect truck.text_at("lines.0.territory") == "port"
+    expect figures(truck) == (334_000, 699_000, 174_750, false)
+
+    left = ask(ann, [remove("A", "2027-03-01")])
+    expect left.int_at("total_cents") == -524_250 and left.int_at("lines.0.earned_cents") == 174_750
+  })
+}
+
+test "a move to a cheap class returns only what's over the minimum" {
+  with_depots(ann => {
+    trailer = endorse(ann, [move("A", "2027-01-11", "trailer")])
+    expect figures(trailer) == (-273_750, 91_250, 91_250, true)
+    expect ask(ann, [remove("A", "2027-01-21")]).int_at("total_cents") == 0
+    expect figures(ask(ann, [move("A", "2027-01-21", "van")])) == (264_750, 356_000, 91_250, false)
+  })
+}
+
+test "a move is rated from the version in force, and keeps the percentage that it joined under" {
+  with_depots(ann => {
+    held = ask(ann, [to_rural()])
+    new_rates = `{"annual_base_cents":{"van":100000},"territories":["city","rural"],`
+      + `"factor_tables":[{"name":"area","factors":{"by_territory":{"city":3,"rural":2.92}}}],`
+      + `"minimum_earned_percent":50}`
+    expect log_in("root").post("/rate-tables", new_rates).status() == 201
+    expect ann.get(path_of(held)).text_at("status") == "lapsed"
+    expect figures(ask(ann, [to_rural()])) == (-66_800, 298_200, 91_250, false)
+
+    for stay in [move("A", "2027-02-01", territory: "city"), move("A", "2027-02-01")] {
+      expect refusal(ask(ann, [stay])) == "409 no_change changes[0]"
+    }
+  })
+}
+
+test "a moved vehicle's premium is rounded once" {
+  with_depots(ann => {
+    expect endorse(ann, [add("C", "2027-01-01", "car")]).int_at("total_cents") == 100_000
+    quoted = ask(ann, [move("C", "2027-01-07", territory: "rural")])
+    expect figures(quoted) == (-9_836, 90_164, 25_000, false)
+  })
+}
+
+test "a move may be dated 60 days back and no more, and then its quote lapses" {
+  with_depots(ann => {
+    set_clock("2027-07-01")
+    late = ask(ann, [each(to_rural("2027-05-01"), move("A", "2027-05-01", "truck"))])
+    expect is_too_far_back(late)
+    expect late.text_at("message") == "changes[0]: A move can be dated at most 60 days back."
+    expect ask(ann, [remove("A", "2027-05-01")]).text_at("message")
+      == "changes[0]: A removal can be dated at most 60 days back."
+
+    quoted = ask(ann, [to_rural("2027-05-02")])
+    expect quoted.int_at("total_cents") == -68_320
+    set_clock("2027-07-01", "23:59")
+    expect ann.get(path_of(quoted)).text_at("status") == "open"
+    set_clock("2027-07-02", "00:00")
+    expect ann.get(path_of(quoted)).text_at("status") == "lapsed"
+    refused = accept(ann, quoted)
+    expect refused.status() == 409 and refused.text_at("error") == "lapsed"
+  })
+}
+
+test "a move mixes with other vehicles' changes, and not with its own" {
+  with_depots(ann => {
+    quoted = ask(ann, [to_rural(), add("B", "2027-03-01")])
+    expect [0, 1].map(i => quoted.int_at("lines.{i}.amount_cents")) == [-93_520, 306_000]
+    expect quoted.int_at("total_cents") == 212_480
+
+    twice = [to_rural(), remove("A", "2027-03-01")]
+    expect refusal(ask(ann, twice)) == "422 repeated_vin changes[1]"
+    expect refusal(ask(ann, [move("B", "2027-03-01", "truck")])) == "409 not_on_policy changes[0]"
+  })
+}
+
+test "a move is refused with the first error that applies" {
+  with_depots(ann => {
+    _ = endorse(ann, [add("B", "2027-03-01", "car")])
+    expect log_in("root").post("/rate-tables", depot_rates.replace("car", "bus")).status() == 201
+    set_clock("2027-07-01")
+    cases = [
+      (move("C", "2028-01-01"), "409 not_on_policy"),
+      (move("B", "2028-01-01", "car"), "409 no_change"),
+      (move("B", "2028-01-01", territory: "port"), "422 unknown_class"),
+      (move("A", "2028-01-01", territory: "moon"), "422 unknown_territory"),
+      (to_rural("2028-01-01"), "422 outside_term"),
+      (to_rural("2026-12-31"), "422 outside_term"),
+      (move("B", "2027-02-28", "van"), "409 before_last_change"),
+      (move("B", "2027-03-01", "van"), "422 too_far_back"),
+    ]
+
+    for (change, expected) in cases {
+      expect refusal(ask(ann, [add("D", "2027-07-01"), change])) == "{expected} changes[1]"
+    }
+  })
+}
+
+test "a move reuses ratings as an addition does" {
+  with_depots(ann => {
+    since = checkpoint()
+    for change in [to_rural(), to_rural(), add("B", "2027-03-01", "van", "rural")] {
+      expect ask(ann, [change]).int_at("lines.0.full_term_cents") == 262_800
+    }
+
+    expect times_rated(since) == 1
+  })
+}
+
 // Returns additions of this many vans, whose VINs begin with `prefix`.
 fn many_vans(count: Size, prefix: Str = "V") -> List<Text> {
   List.filled_by(count, i => add("{prefix}{i}", "2027-03-01"))
@@ -836,7 +1030,7 @@ fn renew_password(client: TestClient, name: Str) -> Reply {
   )
 }
 
-// Creates one broker, with a policy that has an endorsement and an open quote. The next two tests
+// Creates one broker, with a policy that has endorsements and an open quote. The next two tests
 // find each route by themselves.
 fn set_up_customer(name: Str) -> Customer {
   admin = log_in("root")
@@ -852,6 +1046,7 @@ fn set_up_customer(name: Str) -> Customer {
   vin = name.upper_ascii()
   joined = system.post(quotes, `{"changes":[` + add(vin, "2027-03-01") + "]}")
   expect system.post("{quotes}/{joined.text_at("id")}/accept", "").status() == 200
+  _ = endorse(system, [move(vin, "2027-03-01", "truck", "rural")], name)
   expect system.post(quotes, `{"changes":[` + remove(vin, "2027-04-01") + "]}").status() == 201
 
   // A new password ends its owner's sessions, so an actuary changes theirs and not the admin.

@@ -15,10 +15,19 @@ pub data Add { vin: Vin, class: Code, territory: Code, effective: Date }
 // The policy already has the vehicle's class and territory, so a removal may leave them out.
 pub data Remove { vin: Vin, class: Code?, territory: Code?, effective: Date }
 
-pub type Change = add(Add) | remove(Remove)
+// A class or a territory that's left out stays as it is.
+pub data Move { vin: Vin, class: Code?, territory: Code?, effective: Date }
+
+pub type Change = add(Add) | remove(Remove) | move(Move)
 pub Change is Json { tag = :member("type") }
 
 fn Add.risk(self) -> Risk { Risk { class: @class, territory: @territory } }
+
+// Returns the risk that the vehicle moves to, or none if that's the one that it has.
+fn Move.new_risk(self, was: Risk) -> Risk? {
+  risk = Risk { class: @class else was.class, territory: @territory else was.territory }
+  if risk == was { none } else { risk }
+}
 
 fn Remove.contradicts(self, risk: Risk) -> Bool {
   (@class is some(class) and class != risk.class)
@@ -29,12 +38,20 @@ fn Change.vin(self) -> Str {
   match self {
     :add(add) => add.vin
     :remove(remove) => remove.vin
+    :move(move) => move.vin
   }
 }
 
-// Returns what the additions need rated. A removal needs no rating.
-pub fn risks(changes: [Change]) -> List<Risk> {
-  changes.filter_map(change => if change is :add(add) { some(add.risk()) } else { none })
+// Returns what the additions and moves need rated, as the policy stands. A removal needs no rating.
+pub fn risks(book: Book, broker: Broker, number: Str, changes: [Change]) -> List<Risk> {
+  changes.filter_map(change => match change {
+    :add(add) => some(add.risk())
+    :remove(_) => none
+    :move(move) => {
+      vehicle = try Vehicle.after(book.last_change(broker, number, move.vin))
+      move.new_risk(vehicle.risk)
+    }
+  })
 }
 
 // `known` has the ratings that `ratings.look_up` found.
@@ -59,12 +76,12 @@ pub fn price(
     are_rated_in_force(result.lines, state)
   }
 
-  // The quote could be accepted as the policy stands, and its removals are of the posted VINs too.
+  // The quote could be accepted as the policy stands, and each line has the posted VIN.
   claim if succeeds and state.book.is_valid() {
     state.book.fits(broker.id, number, result.lines) and have_posted_vins(result.lines, changes)
   }
 
-  // No removal reaches back more than 60 days.
+  // No removal or move reaches back more than 60 days.
   claim if succeeds { quote.are_timely(result.lines, today) }
 
   // Nothing is refused without a reason.
@@ -138,6 +155,14 @@ pub fn price(
           fail about_change(at, refused(e))
         }
       }
+      :move(move) => {
+        vehicle = Vehicle.after(last) else fail about_change(at, refused(:not_on_policy))
+        risk = move.new_risk(vehicle.risk) else fail about_change(at, refused(:no_change))
+        rated = ratings.in_force(state, risk, known) catch e { fail about_change(at, unrated(e)) }
+        priced.move_vehicle(vehicle, rated, move.effective, today) catch e {
+          fail about_change(at, refused(e, subject: "A move"))
+        }
+      }
     }
   }
 
@@ -148,14 +173,15 @@ fn about_change(at: Int, take e: error.Error) -> error.Error {
   error.with_field(e, "changes[{at}]")
 }
 
-fn refused(why: Refusal) -> error.Error {
+fn refused(why: Refusal, subject: Literal = "A removal") -> error.Error {
   match why {
     :outside_term => error.new(422, "The date isn't in the policy's term.", code: "{why}")
     :already_on_policy => error.conflict("The vehicle is already on the policy.", code: "{why}")
     :not_on_policy => error.conflict("The vehicle isn't on the policy.", code: "{why}")
+    :no_change => error.conflict("The vehicle already has that class and territory.", code: "{why}")
     :before_last_change =>
       error.conflict("The date is before the vehicle's last change.", code: "{why}")
-    :too_far_back => error.new(422, "A removal can be dated at most 60 days back.", code: "{why}")
+    :too_far_back => error.new(422, "{subject} can be dated at most 60 days back.", code: "{why}")
   }
 }
 
@@ -174,11 +200,19 @@ spec fn Change.posted_vin(self) -> Text {
   match self {
     :add(add) => add.vin
     :remove(remove) => remove.vin
+    :move(move) => move.vin
   }
 }
 
 spec fn Remove.is_true_of(self, risk: Risk) -> Bool {
   (@class is none or @class == risk.class) and (@territory is none or @territory == risk.territory)
+}
+
+spec fn Move.destination(self, vehicle: Vehicle) -> Risk {
+  Risk {
+    class: if @class is some(class) { class } else { vehicle.risk.class },
+    territory: if @territory is some(territory) { territory } else { vehicle.risk.territory },
+  }
 }
 
 // Whether a line is the price of this change. `last` is the vehicle's latest change on the policy.
@@ -197,6 +231,11 @@ spec fn Change.is_priced_as(self, line: Line, term: Term, last: Line?) -> Bool {
       and left.risk == vehicle.risk
       and remove.is_true_of(left.risk)
       and vehicle.cover.cancel(remove.effective) == left.cancellation
+    :move(move) => line is :move(moved)
+      and Vehicle.after(last) is some(vehicle)
+      and moved.rating.risk == move.destination(vehicle)
+      and moved.rating.risk != vehicle.risk
+      and moved.is_price_of(vehicle, move.effective)
   }
 }
 
@@ -212,6 +251,12 @@ spec fn Change.is_valid(self, state: State, term: Term, last: Line?, today: Date
       and is_during(vehicle.cover.term, remove.effective)
       and days(vehicle.cover.from, remove.effective) >= 0
       and days(remove.effective, today) <= 60
+    :move(move) => Vehicle.after(last) is some(vehicle)
+      and move.destination(vehicle) != vehicle.risk
+      and ratings.is_rated(move.destination(vehicle), state)
+      and is_during(vehicle.cover.term, move.effective)
+      and days(vehicle.cover.from, move.effective) >= 0
+      and days(move.effective, today) <= 60
   }
 }
 
@@ -243,13 +288,20 @@ pub spec fn have_posted_vins(lines: [Line], changes: [Change]) -> Bool {
     and every at, change in changes { lines[at].vin() == change.posted_vin() }
 }
 
-// Whether each addition has the figures that the table in force gives its class and territory.
+// Whether each addition and move has the figures that the table in force gives its class and
+// territory.
 pub spec fn are_rated_in_force(lines: [Line], state: State) -> Bool {
   every line in lines {
-    if line is :add(added) {
-      added.rating.version == state.rate_version and ratings.is_published(added.rating, state)
+    match line {
+      :add(added) => is_in_force(added.rating, state)
+      :remove(_) => true
+      :move(moved) => is_in_force(moved.rating, state)
     }
   }
+}
+
+spec fn is_in_force(rated: Rating, state: State) -> Bool {
+  rated.version == state.rate_version and ratings.is_published(rated, state)
 }
 
 // Whether the service has to quote these changes.

@@ -166,6 +166,7 @@ pub type Refusal =
   | outside_term
   | already_on_policy
   | not_on_policy
+  | no_change
   | before_last_change
   | too_far_back
 

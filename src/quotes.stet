@@ -68,7 +68,8 @@ fn create(broker: Broker, request: Request, number: Str, new: NewQuote) -> Respo
   }
 
   rate.enforce(daily_changes, broker.id, new.changes.size)
-  known = ratings.look_up(database.state(), pricing.risks(new.changes))
+  risks = pricing.risks(database.state().book, broker, number, new.changes)
+  known = ratings.look_up(database.state(), risks)
   response = database.write(request, broker.caller, (state, tx) => {
     id = tx.new_id()
     Created(make(edit state, broker, number, new.changes, known, id, tx.now)).respond()
