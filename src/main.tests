@@ -746,6 +746,14 @@ test "a quote that the first release saved can lapse with time, or be accepted" 
   })
 }
 
+test "a vehicle that the first release saved can move" {
+  with_old_data(1, ann => {
+    expect log_in("root").post("/rate-tables", depot_rates).status() == 201
+    moved = endorse(ann, [move("V0", "2027-02-01", territory: "rural")])
+    expect figures(moved) == (-93_520, 271_480, 91_250, false)
+  })
+}
+
 test "saved quotes count, and one that's accepted as new ones push it out is kept or never taken" {
   set_time_limit(5m)
   delay = each(0ms, 1s)
@@ -892,6 +900,32 @@ test "when several requests accept quotes for the same van, only one does" {
     statuses = simulate(only: [], () => tasks.map_index(4, i => accept(ann, both[i % 2]).status()))
     expect statuses.sorted() == [200, 409, 409, 409]
     expect ann.get("/policies/CA-1").int_at("endorsements") == 1
+  })
+}
+
+test "when several requests accept a van's moves and its removal, only one does" {
+  with_depots(ann => {
+    changes = [to_rural(), move("A", "2027-02-01", "truck"), remove("A", "2027-02-01")]
+    quotes = changes.map(change => ask(ann, [change]))
+    statuses = simulate(only: [], () => tasks.map_index(3, i => accept(ann, quotes[i]).status()))
+    expect statuses.sorted() == [200, 409, 409]
+    expect ann.get("/policies/CA-1").int_at("endorsements") == 2
+  })
+}
+
+// The vehicle is read once to find its rating, and again to price it.
+test "a move that races with an endorsement is priced wholly from before it, or after" {
+  with_depots(ann => {
+    truck = ask(ann, [move("A", "2027-02-01", "truck")])
+    replies = simulate(only: [], () => tasks.map_index(3, i => {
+      if i == 1 { accept(ann, truck) } else { ask(ann, [to_rural()]) }
+    }))
+
+    for quoted in [replies[0], replies[2]] {
+      status = ann.get(path_of(quoted)).text_at("status")
+      seen = "{quoted.text_at("lines.0.class")} {quoted.int_at("total_cents")} {status}"
+      expect seen == "van -93520 lapsed" or seen == "truck 0 open"
+    }
   })
 }
 
@@ -1091,6 +1125,7 @@ test "nobody else can tell what a broker has registered, quoted or accepted" {
     _ = worlds.secretly(owner: ann, outsiders: others, () => endorse(ann, trucks))
     _ = worlds.secretly(owner: ann, outsiders: others, () => endorse(ann, [
       remove("T1", "2027-06-01"),
+      move("V1", "2027-06-01", territory: "rural"),
     ]))
 
     // Bo uses the same number, VINs and cached rating.
@@ -1099,6 +1134,7 @@ test "nobody else can tell what a broker has registered, quoted or accepted" {
     expect bo.post("/policies", new_policy).status() == 201
     expect ask(bo, [remove("T1", "2027-07-01")]).text_at("error") == "not_on_policy"
     _ = endorse(bo, [add("T1", "2027-02-01", "truck")])
+    _ = endorse(bo, [move("T1", "2027-06-01", territory: "rural")])
     statuses = others.map(client => renew_password(client, "root").status())
     expect statuses == [401, 200, 401]
     worlds.also_get(["/policies?limit=1", "/policies?limit=3", "/policies/CA-1/vehicles?limit=1"])
@@ -1130,17 +1166,38 @@ type DayOfYear = Int where 0 <= it < 365
 type VanNumber = Int where 0 <= it <= 1
 type Days = Int where 0 <= it <= 120
 
-// A van leaves by a quote that the broker holds for some days before accepting it.
+// A van leaves or moves by a quote that the broker holds for some days before accepting it. It
+// moves to the class truck, or back.
 type Step =
   | join(VanNumber, DayOfYear)
   | leave(VanNumber, DayOfYear, held: Days)
+  | move(VanNumber, DayOfYear, held: Days)
   | publish(premium.Percent)
   | pass(Days)
 
 type Steps = List<Step> where it.size <= 16
 
-// A van as the model sees it. `since` is the day of its last change.
-data Van { is_on: Bool = false, since: Int = 0, daily: Int = 0, minimum: Int = 0 }
+// A van as the model sees it. `since` is the day of its last change, and `days` has the price of
+// each day from its joining to the end of the year.
+data Van {
+  is_on: Bool = false,
+  is_truck: Bool = false,
+  since: Int = 0,
+  days: List<Int> = [],
+  percent: Int = 0,
+  minimum: Int = 0,
+  paid: Int = 0,
+}
+
+// Gives the days from the nth on a new price, and returns what that costs.
+fn Van.reprice(edit self, n: Int, daily: Int) -> Int {
+  @days = @days[..@days.size - (365 - n)] + List.filled(365 - n, daily)
+  @since = n
+  @minimum = max(@minimum, (@days.sum() * @percent + 99) / 100)
+  was = @paid
+  @paid = max(@days.sum(), @minimum)
+  @paid - was
+}
 
 fn nth_day(n: Int) -> Text {
   "{time.date(Moment.from_seconds(1_798_761_600 + n * 86_400))}"
@@ -1174,12 +1231,25 @@ test "the server agrees with a model that counts days" (steps: Steps) {
 
           charge = daily * (365 - n)
           expect endorse(ann, [change]).int_at("total_cents") == charge
-          vans[i] = Van { is_on: true, since: n, daily, minimum: (charge * percent + 99) / 100 }
+          vans[i] = Van {
+            is_on: true,
+            since: n,
+            days: List.filled(365 - n, daily),
+            percent,
+            minimum: (charge * percent + 99) / 100,
+            paid: charge,
+          }
+
           balance += charge
         }
-        :leave(i, n, held) => {
-          change = remove("V{i}", nth_day(n))
+        :leave(i, n, held) | :move(i, n, held) => {
           van = copy vans[i]
+          change = if step is :move(_, _, _) {
+            move("V{i}", nth_day(n), if van.is_truck { "van" } else { "truck" })
+          } else {
+            remove("V{i}", nth_day(n))
+          }
+
           if not van.is_on or n < van.since {
             expect ask(ann, [change]).status() == 409
             continue
@@ -1202,11 +1272,18 @@ test "the server agrees with a model that counts days" (steps: Steps) {
             continue
           }
 
-          refund = van.daily * (365 - van.since) - max(van.daily * (n - van.since), van.minimum)
+          var amount = 0
+          if step is :move(_, _, _) {
+            vans[i].is_truck = not van.is_truck
+            amount = vans[i].reprice(n, if van.is_truck { daily } else { 2_000 })
+          } else {
+            amount = max(van.days[..van.days.size - (365 - n)].sum(), van.minimum) - van.paid
+            vans[i] = Van { since: n }
+          }
+
           expect accepted.text_at("status") == "accepted"
-            and accepted.int_at("total_cents") == -refund
-          vans[i] = Van { since: n }
-          balance -= refund
+            and accepted.int_at("total_cents") == amount
+          balance += amount
         }
       }
     }

@@ -113,3 +113,28 @@ test "swapping like for like costs nothing, apart from a minimum" (annual: Cents
   expect leaving is some(ended)
     and Cover.starting(year, on, annual, 0)?.premium_cents == ended.return_cents
 }
+
+// Each stop is an annual rating, and how many days pass before the vehicle next moves or leaves.
+type Stay = Int where 0 <= it <= 40
+type Stops = List<(Cents, Stay)> where 1 <= it.size <= 8
+
+test "moves agree with a list of each day's premium" (stops: Stops, first: Stay, percent: Percent) {
+  year = term("2028-01-01")
+  var on = year.starts.plus_days(first) else panic("not a date")
+  var cover = Cover.starting(year, on, stops[0].0, percent) else panic("not in the term")
+  var each_day = List<Int>(), minimum = 0
+  for at, (annual, stay) in stops {
+    if at > 0 {
+      cover = cover.move(on, annual, percent) else panic("not during the cover")
+    }
+
+    pro_rata = (each_day.sum() + annual * (366 - first - each_day.size) + 183) / 366
+    minimum = max(minimum, (pro_rata * percent + 99) / 100)
+    expect figures(cover) == (max(pro_rata, minimum), minimum, minimum > pro_rata)
+    each_day.grow_by(stay, annual)
+    on = on.plus_days(stay) else panic("not a date")
+  }
+
+  earned = cover.cancel(on)?.earned_cents() else panic("not during the cover")
+  expect earned >= minimum and stops.any(((annual, _)) => earned <= annual)
+}
