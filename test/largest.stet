@@ -49,6 +49,34 @@ fn largest_quote(batch: Int) -> Text {
   `{"changes":[` + changes.join(",") + "]}"
 }
 
+// Adds or moves the same 1,000 vehicles, to territories that no other round has had rated. It's
+// dated far ahead, so that a move is never too far back.
+fn fleet_quote(kind: Str, round: Int) -> Text {
+  changes = List.filled_by(changes_per_quote, i => {
+    json.object()
+      .put("type", kind)
+      .put("vin", "V{i.zero_pad(16)}")
+      .put("class", "c{(i + round) % classes}")
+      .put("territory", "t{(round + 1) * territories + i / classes}")
+      .put("effective", "2999-03-01")
+      .finish()
+  })
+
+  `{"changes":[` + changes.join(",") + "]}"
+}
+
+// Moves fill a policy's 100,000 changes as additions do.
+fn fill_with_moves(broker: web.Client) {
+  _ = post(broker, "/policies", `{"number":"CA-2","starts":"2999-01-01"}`, 201)
+  for round in 0..=100 {
+    (kind, cents) = if round == 0 { ("add", 306_000) } else { ("move", 0) }
+    quote = post(broker, "/policies/CA-2/quotes", fleet_quote(kind, round), 201)
+    check(quote.at("total_cents").int() == cents * changes_per_quote, "the total is right")
+    path: Url = "/policies/CA-2/quotes/{quote.at("id").text()}/accept"
+    _ = post(broker, path, "", if round < 100 { 200 } else { 409 })
+  }
+}
+
 fn main() {
   url = settings.url("URL") else panic("URL isn't set")
   var server = start()
@@ -79,14 +107,18 @@ fn main() {
   // That leaves another broker's allowance alone.
   other = new_broker(admin, url, "Bo & Co")
   _ = post(other, "/policies/CA-1/quotes", largest_quote(0), 201)
+  fill_with_moves(other)
 
   // The history is really on the disk.
   _ = exec.stop(server, :kill, 0s)
   server = start()
-  sheet = broker.request("/policies/CA-1/endorsements.csv", web.Request { max_body: 64 << 20 })
-  check(sheet.text().lines().size == 100_001, "the sheet has every change")
-  fleet = broker.get("/policies/CA-1/vehicles?limit=1000").json()
-  check(fleet.at("vehicles").items().count() == 1_000, "a page of the fleet is full")
+  for (client, number) in [(broker, "CA-1"), (other, "CA-2")] {
+    path: Url = "/policies/{number}/endorsements.csv"
+    sheet = client.request(path, web.Request { max_body: 64 << 20 })
+    check(sheet.text().lines().size == 100_001, "the sheet has every change")
+    fleet = client.get("/policies/{number}/vehicles?limit=1000").json()
+    check(fleet.at("vehicles").items().count() == 1_000, "a page of the fleet is full")
+  }
 
   check(exec.stop(server, :term, 10s) is :exited(0), "the server stops cleanly")
 }
