@@ -107,14 +107,31 @@ pub spec fn Cover.cent_days(self) -> Int {
   @earlier_cent_days + @full_term_cents * days(@from, @term.ends)
 }
 
-// That sum over the term's days, to the nearest cent. Half a cent rounds up.
-pub spec fn Cover.pro_rata(self) -> Int {
-  (2 * @cent_days() + days(@term.starts, @term.ends)) / (2 * days(@term.starts, @term.ends))
+// That sum over the term's days, to the nearest cent.
+pub spec fn Cover.pro_rata(self) -> Int { rounded(@cent_days(), days(@term.starts, @term.ends)) }
+
+// Half a cent rounds up.
+spec fn rounded(numerator: Int, denominator: Int) -> Int {
+  (2 * numerator + denominator) / (2 * denominator)
 }
 
 fn pro_rata_cents(term: Term, from: Date, full_term_cents: Cents, earlier_cent_days: Int) -> Int {
+  require term.has(from) and 0 <= earlier_cent_days <= max_cents * term.days()
+  claim never panics
+  claim result == rounded(
+    earlier_cent_days + full_term_cents * days(from, term.ends),
+    days(term.starts, term.ends),
+  )
+
   cent_days = earlier_cent_days + full_term_cents * term.days_left(from)
   cent_days.mul_div(1, term.days(), :half_up) else never
+}
+
+// Days that each cost at most `peak` for the whole term cost at most that together.
+proof fn stays_within(peak: Int, earlier_cent_days: Int, full_term: Int, past: Int, left: Int) {
+  require past >= 0 and left > 0 and 0 <= full_term <= peak
+  require 0 <= earlier_cent_days <= peak * past
+  claim 0 <= rounded(earlier_cent_days + full_term * left, past + left) <= peak
 }
 
 // Whether the minimum is above the pro rata premium, which only a move can bring about.
@@ -127,6 +144,7 @@ pub fn Cover.is_minimum_applied(self) -> Bool {
 // Returns the cover of a vehicle that's rated `annual_cents` from the day `on`, or none if that
 // isn't a day of the term from `from` on. `minimum` is the percentage that it joined under.
 pub fn Cover.move(self, on: Date, annual_cents: Cents, minimum: Percent) -> Cover? {
+  claim never panics
   claim (result is not none) == (days(@from, on) >= 0 and days(on, @term.ends) > 0)
 
   // The days from `on` get the new full-term premium, and the earlier ones keep theirs.
@@ -150,8 +168,16 @@ pub fn Cover.move(self, on: Date, annual_cents: Cents, minimum: Percent) -> Cove
   if not @term.has(on) or days_kept < 0 { return none }
   full_term_cents = share(annual_cents, @term.months, 12)
   earlier_cent_days = @earlier_cent_days + @full_term_cents * days_kept
+  earlier_peak_cents = max(@earlier_peak_cents, @full_term_cents)
+  spec past = days(@term.starts, on)
+  spec peak = max(earlier_peak_cents, full_term_cents)
+  prove earlier_cent_days <= earlier_peak_cents * past
+  proof stays_within(peak, earlier_cent_days, full_term_cents, past, days(on, @term.ends))
+
   pro_rata = pro_rata_cents(@term, on, full_term_cents, earlier_cent_days)
+  prove 0 <= pro_rata <= peak
   minimum_earned_cents = max(@minimum_earned_cents, (pro_rata * minimum).ceil_div(100))
+  prove minimum_earned_cents <= peak
   Cover {
     term: @term,
     from: on,
@@ -159,7 +185,7 @@ pub fn Cover.move(self, on: Date, annual_cents: Cents, minimum: Percent) -> Cove
     premium_cents: max(pro_rata, minimum_earned_cents),
     minimum_earned_cents,
     earlier_cent_days,
-    earlier_peak_cents: max(@earlier_peak_cents, @full_term_cents),
+    earlier_peak_cents,
   }
 }
 
