@@ -164,6 +164,11 @@ pub fn price(
         }
       }
     }
+
+    // This keeps the search short for the invariant that the lines' VINs differ.
+    prove if state.book.is_valid() {
+      every earlier in 0..at { priced.lines[earlier].vin() != priced.lines[at].vin() }
+    }
   }
 
   priced

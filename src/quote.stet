@@ -136,6 +136,7 @@ pub fn has_distinct_vins(lines: [Line]) -> Bool {
 
   var seen = Set<Text>()
   for at, line in lines {
+    // `seen` has just the earlier lines' VINs.
     invariant every earlier in 0..at { seen.has(lines[earlier].vin()) }
     invariant every vin in seen {
       any earlier in 0..at { lines[earlier].vin() == vin }
