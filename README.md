@@ -1,9 +1,9 @@
 # Fleet vehicle swap quotes
 
-An HTTP service that quotes adding and removing fleet vehicles in the middle of a policy's term. It
-rates each added vehicle from the rate table in force, prorates by the days left, and keeps a minimum
-earned premium from a vehicle that leaves soon after joining. A quote that the broker accepts becomes
-an endorsement, and a policy's endorsements can be downloaded as a spreadsheet.
+An HTTP service that quotes adding, moving and removing fleet vehicles in the middle of a policy's term.
+It rates each added or moved vehicle from the rate table in force, prorates by the days left, and keeps a
+minimum earned premium from a vehicle that leaves soon after joining. A quote that the broker accepts
+becomes an endorsement, and a policy's endorsements can be downloaded as a spreadsheet.
 
 ## Running it
 Build it with `stet build`, and start it with the first admin's name and password:
@@ -36,8 +36,9 @@ key=$(as_admin $url/brokers/$broker/keys --json '{"label": "office"}' | field ke
 ```
 
 Then, as the broker's system, add a van in March for $3,060, and see what dropping it in May returns.
-That's $2,295 and not $2,450, because the van has to earn its minimum of $765. A removal can't be
-dated more than 60 days back, so the policy is for the next odd year, which always has 365 days.
+That's $2,295 and not $2,450, because the van has to earn its minimum of $765. Then keep it, and
+move it to the rural territory in May instead, which returns $686. A removal or a move can't be dated
+more than 60 days back, so the policy is for the next odd year, which always has 365 days.
 
 ```sh
 as_broker() { curl -s -H "Authorization: Bearer $key" "$@"; }
@@ -50,16 +51,20 @@ as_broker -X POST $url/policies/CA-1/quotes/$quote/accept
 as_broker $url/policies/CA-1/quotes --json '{"changes": [
   {"type": "remove", "vin": "1FTBW3XM5HKA12345", "effective": "'$year'-05-01"}
 ]}'
+quote=$(as_broker $url/policies/CA-1/quotes --json '{"changes": [
+  {"type": "move", "vin": "1FTBW3XM5HKA12345", "territory": "rural", "effective": "'$year'-05-01"}
+]}' | field id)
+as_broker -X POST $url/policies/CA-1/quotes/$quote/accept
 as_broker $url/policies/CA-1/endorsements.csv
 ```
 
 ## Memory
 Everything is kept in memory, up to `STET_MEMORY` (such as `512M`), or else the machine's limit.
 
-- **Accepted changes** are kept forever, at roughly 400 bytes each. A 512 MB server that has nothing
-  else is full at about a million.
-- **Unaccepted quotes** take up to about 55 MB for each broker, since its oldest are dropped past
-  200,000 changes.
+- **Accepted changes** are kept forever, at roughly 430 bytes each, or 700 for a move. A 512 MB server
+  that has nothing else is full at about 900,000, or 550,000 moves.
+- **Unaccepted quotes** take up to about 60 MB for each broker, or twice that if they're all moves, since
+  its oldest are dropped past 200,000 changes.
 - **Idempotency keys** are kept with their replies for a day.
 
 The log warns once half of the memory is used. At three quarters, a write that adds data gets 507,
@@ -69,6 +74,9 @@ long spreadsheet, may get 503. Nothing that was saved is lost, so restart with a
 The first start on the first release's data lists its unaccepted quotes. For each million, that takes
 about 6 s and 40 MB, so raise `STET_MEMORY` first if there are that many. Take a backup too, since the
 first release can't open the data afterwards.
+
+Take one before upgrading from any release that had no moves. Its data opens as it is, and takes about 8%
+more memory, but that release can't open what this one saves.
 
 ## Routes
 | Who | Route | What it does |
@@ -89,8 +97,13 @@ first release can't open the data afterwards.
 | | `GET /brokers/:id/keys`, `DELETE /brokers/:id/keys/:key_id` | Lists or revokes |
 | Anyone | `GET /healthz` | Says whether it's up |
 
-A change has a `type` (`add` or `remove`), `vin`, `class`, `territory` and `effective` date. A removal
-may leave out the class and the territory.
+A change has a `type` (`add`, `move` or `remove`), `vin`, `class`, `territory` and `effective` date. A
+removal may leave out the class and the territory. A move gives a new class, a new territory or both, and
+one that it leaves out stays as it is.
+
+A move's line has an addition's fields, as they are after the move. It also has `previous_class`,
+`previous_territory`, `premium_cents` (the vehicle's premium after the move) and `minimum_applied` (whether
+the minimum is above the pro rata premium). In the spreadsheet it's one row, with no `earned_premium`.
 
 JSON amounts are in cents, and the spreadsheet's are in dollars. A return is a negative amount. Lists
 of policies, vehicles and brokers take `limit`, and `from` with the last page's `next`. Send an
@@ -103,30 +116,37 @@ or runs out of time. They begin once a request has been read, and end before its
 JSON or CSV. That each handler calls the proved code, and sends back its answer, is only tested. The
 numbers are those of the rules in NOTES.md.
 
-**Proved of premiums (1, 2 and 4)**
+**Proved of premiums (1, 2, 4 and 10)**
 - An added vehicle's premium is its full-term premium prorated by the days left, to the nearest cent,
   and never exceeds the full-term premium.
 - A term ends its number of months after it starts, as NOTES.md says.
 - A removal's return is never negative, and never leaves less earned than the minimum. It's the
-  prorated premium for the days left, or else just enough less to leave exactly the minimum. Leaving
-  later never returns more.
+  latest full-term premium prorated by the days left, or else just enough less to leave exactly the
+  minimum. Leaving later never returns more.
+- A move's premium, minimum and amount are as NOTES.md says. Its pro rata premium comes from the sum of
+  each day's full-term premium since joining, and its minimum from the percentage that it joined under.
+- However often a vehicle moves, its amounts from joining onward, through any removal, add up to no more
+  than its highest full-term premium in that time, and no less than its minimum, which never falls. This,
+  that sum and that percentage are proved of any list of changes that go on from one another, as the
+  rules below require. No proof reads the list back from a policy's saved history.
 - Each line of a quote is priced from the change that was posted at its place. An addition has that
   VIN, class, territory and date, and the policy's term. A removal ends, on that date, the cover that
-  this VIN has on this policy, and any class or territory that it gives is that cover's. That's the
-  quote which is saved and put in the reply.
+  this VIN has on this policy, and any class or territory that it gives is that vehicle's latest. A
+  move reprices that cover from its date, with the class and territory that it gives or leaves as they
+  are, and never keeps both the same. That's the quote which is saved and put in the reply.
 - The lines' amounts add up exactly to the total, both as it's saved and in the reply.
 - Every field of a line that a broker is shown is the saved line's, and rules 1 and 2 hold of the
   figures as they're shown. A row of the spreadsheet has the figures of the line and quote that it's
   made from, to the cent. Its `accepted_on` and `change`, and that each line gets its own row, are only
   tested.
-- No removal is quoted that's dated over 60 days back.
+- No removal or move is quoted that's dated over 60 days back.
 - Valid changes are always priced. The limits on a request's size and on a day's quotes come first.
 
 **Proved of ratings (3)**
 - A rating that's worked out is the class's base rate times each factor in turn, rounded as NOTES.md
   says, with that table's minimum earned percentage.
-- Every addition's rating is marked with the version in force when its quote was saved. A removal isn't
-  covered, since it's priced from what the vehicle was charged under the version that it joined in.
+- Every addition's or move's rating is marked with the version in force when its quote was saved. A
+  removal isn't covered, since it's priced from what the vehicle was charged when it joined or last moved.
 - Its figures are that version's for its class and territory, provided that those from the cache are
   right for the version, class and territory that they name. What's put in the cache is right in that
   way, and loses nothing as JSON. **The proof stops at the cache:** that the library gives back only
@@ -140,8 +160,8 @@ numbers are those of the rules in NOTES.md.
   for that place in its history, under the version that's in force when it's accepted.
 - The fleet changes only by an endorsement, and each line of one changes its vehicle exactly once.
 - A vehicle joins a policy only once its earlier cover there has ended, and a removal ends just the
-  cover that was paid for.
-- No removal is accepted more than 60 days after its date, by the server's clock.
+  cover that was paid for. A move goes on from just that cover, and never lowers its minimum.
+- No removal or move is accepted more than 60 days after its date, by the server's clock.
 - The list of unaccepted quotes has just those, each with its number of changes. The brokers' totals,
   taken together, move by as much as that list does.
 - No quote takes its broker's total past 200,000, or further past it.
@@ -150,12 +170,12 @@ All but the first are proved for data that began empty and was changed only by t
 rechecks the data that an earlier release saved, until a write touches it.
 
 **Also proved (5, 6 and 9)**
-- If a vehicle's changes follow that last rule, no day is covered twice or canceled twice, and it never
-  gets back more than it paid. That doesn't cap what it pays, since a vehicle that leaves and rejoins
-  can pay a minimum on top of its new premium. It's proved of any such list of changes. No proof reads
-  the list back from a policy's saved history.
-- A quote is accepted just if it's next in line, its rates are in force, none of its removals is over
-  60 days back and the policy has room.
+- If a vehicle's changes follow the rule on joining, moving and leaving, no day is covered twice or
+  canceled twice, and it never gets back more than it paid. That doesn't cap what it pays, since a
+  vehicle that leaves and rejoins can pay a minimum on top of its new premium. It's proved of any such
+  list of changes. No proof reads the list back from a policy's saved history.
+- A quote is accepted just if it's next in line, its rates are in force, none of its removals or moves
+  is over 60 days back and the policy has room.
 - A quote is dropped only while its broker's total is over 200,000, and only if it has the lowest id on
   that broker's list. That it isn't the new quote is checked on every call. It's only tested that ids
   are in the order that quotes were given, that the first release's quotes all get listed, and that a
@@ -174,10 +194,11 @@ a key stands for the right broker, and that whole replies, with their pages, giv
 isn't covered: brokers share the cache, so a quick quote can hint that someone had that class and
 territory rated before.
 
-**Also only tested:** when ratings are reused; when a quote is shown as lapsed; that one broker's
-unaccepted quotes leave a 512 MB server room for another's; following a list's `next`; the other fields
-of replies; that each role can do only its job; and that crashes, retries and simultaneous requests
-lose nothing and charge nothing twice.
+**Also only tested:** when ratings are reused; which error a refused change gets; when a quote is shown
+as lapsed; that the fleet's list leaves no vehicle out; that one broker's unaccepted quotes leave a 512
+MB server room for another's; following a list's `next`; the other fields of replies; that each role can
+do only its job; and that crashes, retries and simultaneous requests lose nothing and charge nothing
+twice.
 
 slow/busiest_day.stet makes every write that one broker is allowed in a day. The gate doesn't run it,
 and its first lines say how to.

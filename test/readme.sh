@@ -19,3 +19,5 @@ bash -e example.sh | tee replies
 grep -q '"status":"accepted".*"total_cents":306000}' replies
 grep -q '"earned_cents":76500,"minimum_applied":true,"amount_cents":-229500}' replies
 grep -q ',306,3650.00,765.00,,3060.00' replies
+grep -q '"premium_cents":237400,"minimum_applied":false,"amount_cents":-68600}' replies
+grep -q '"move",.*,"245","2628.00","765.00","","-686.00"' replies
