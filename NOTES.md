@@ -3,12 +3,15 @@
 ## Open questions
 Each has the answer that the service gives today.
 
-1. **Should a vehicle that moves away and straight back be rated afresh?** It is, since each move is
-   priced by itself. So two moves on one date get newer rates for the same class and territory, up to 60
-   days back, where one move would get `no_change`.
-2. **Should a move that's undone on its own date still raise the minimum?** It does, since a move never
-   lowers it. At 25%, a $3,650 van that's moved to a $7,300 class by mistake on February 1, and back on
-   that date, has a minimum of $1,747.50 and not $912.50. At 100%, it would pay $6,990 for the year.
+1. **What's the minimum when the flat amount is more than the vehicle is charged?** It's the whole
+   premium, so a removal returns nothing. The addition's charge can't change, and a higher minimum would
+   break rules 2 and 10. With a flat $250, a $365 trailer that joins on October 1 pays $92, and its
+   minimum is $92.
+2. **Should that vehicle's next move charge the rest of the flat amount?** It does, since the flat amount
+   applies after each move, and a premium is never below its minimum. So moving that trailer costs $158,
+   even to a territory with the same rate, though removing it would cost nothing. Only rule 10 holds it
+   back: a $200 trailer would be brought up to $200. Stopping at the pro rata premium instead would make
+   both moves free.
 
 ## Rules that must always hold
 1. An added vehicle's prorated premium, in whole cents, never exceeds its full-term premium.
@@ -32,16 +35,26 @@ Each has the answer that the service gives today.
    release saved count like any others.
 10. However often a vehicle moves, its amounts from joining onward, through any removal, add up to no
     more than its highest full-term premium in that time, and no less than its minimum, which never falls.
+11. A vehicle keeps the flat amount that it joined under, whatever is published later.
+12. A vehicle that joined with no flat amount has a minimum from its percentage alone, even after a move.
+    That includes every vehicle that was saved before tables had one.
 
 ## Other rules
-- The minimum earned premium is a percentage, set in the rate table, of the premium that the vehicle
-  was charged. The percentage is fixed when the vehicle joins, and only a move can raise the amount.
+- The minimum earned premium is a percentage of the premium that the vehicle was charged, or a flat
+  amount, whichever is greater, but never more than that premium. Both are set in the rate table, and are
+  fixed when the vehicle joins. Only a move can raise the minimum.
+- The flat amount is for each vehicle, and isn't scaled by the term's length or the days left. It doesn't
+  change what an addition is charged.
 - A move gives a vehicle a new full-term premium from its date on, and earlier days keep theirs. Its pro
   rata premium is the sum of each day's, from its latest joining to the term's end, over the term's
   days, rounded once.
-- After a move, the minimum is the percentage that the vehicle joined under, of that pro rata premium,
-  unless it was higher already. The premium is the greater of the two, and the move's amount is that
-  less the premium before it. So it may be a charge, a return or zero.
+- After a move, the minimum is the greatest of what it was, the vehicle's percentage of that pro rata
+  premium, and its flat amount. The flat amount counts up to the vehicle's highest full-term premium since
+  joining, including the new one.
+- After a move, the premium is the greater of the pro rata premium and the minimum. The move's amount is
+  that less the premium before it, so it may be a charge, a return or zero.
+- Each move is priced by itself. So a vehicle that moves away and straight back is rated afresh, and a
+  move that's undone on its own date still raises the minimum.
 - A move is refused with the first that applies of `not_on_policy`, 409 `no_change`, an addition's errors
   for a vehicle that can't be rated, `outside_term`, `before_last_change` and `too_far_back`. It gets
   `no_change` if its class and territory would both stay the same, even under newer rates.
@@ -79,7 +92,7 @@ Each has the answer that the service gives today.
 - One refused change refuses its whole quote.
 - A quote changes each vehicle at most once. A move counts as one change toward every limit.
 - A vehicle's change can't be dated before its last one on that policy. A vehicle that rejoins is rated
-  afresh, and has a new minimum.
+  afresh, and has a new minimum, from the percentage and the flat amount that are then in force.
 - The fleet is listed as all its endorsements leave it, including those with dates still to come. A
   vehicle that has moved is listed once, by its latest move's line.
 - A VIN is 1 to 17 capital letters or digits. It's only compared within one policy.
