@@ -72,6 +72,39 @@ test "a rate table with a misspelled territory isn't published" {
   })
 }
 
+// Adds a flat amount, which is any JSON, to a rate table.
+fn with_flat(rates: Str, flat: Str) -> Text {
+  `{"minimum_earned_flat_cents":` + flat + "," + rates[1..]
+}
+
+test "a rate table is shown with its flat amount, which is 0 if it was left out" {
+  with_server(() => {
+    admin = log_in("root")
+    expect admin.post("/rate-tables", rate_table()).status() == 201
+    for flat in ["25000", "0", "10000000000"] {
+      expect admin.post("/rate-tables", with_flat(rate_table(), flat)).status() == 201
+    }
+
+    kill()
+    start([])
+    for at, flat in [0, 25_000, 0, 10_000_000_000] {
+      expect admin.get("/rate-tables/{at + 1}").int_at("rates.minimum_earned_flat_cents") == flat
+    }
+  })
+}
+
+test "a rate table with a bad flat amount isn't published" {
+  with_server(() => {
+    admin = log_in("root")
+    expect admin.post("/rate-tables", rate_table()).status() == 201
+    for flat in ["-1", "12.5", "10000000001", `"250"`, "99999999999999999999", "1e999", "null"] {
+      refused = admin.post("/rate-tables", with_flat(rate_table(), flat))
+      expect refused.status() == 400 and refused.text_at("field") == "minimum_earned_flat_cents"
+      expect admin.get("/rate-tables/current").int_at("version") == 1
+    }
+  })
+}
+
 fn add_actuary(admin: TestClient, name: Str) -> Text {
   body = json.object().put("name", name).put("password", "{name} password").finish()
   admin.post("/actuaries", body).text_at("id")

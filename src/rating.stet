@@ -16,7 +16,14 @@ pub type Factor = Ratio where 0 < it <= 1_000
 pub data Risk { class: Code, territory: Code }
 
 // What one version of the rate table says about a risk.
-pub data Rating { version: Int, risk: Risk, annual_cents: Cents, minimum_earned_percent: Percent }
+pub data Rating {
+  version: Int,
+  risk: Risk,
+  annual_cents: Cents,
+  minimum_earned_percent: Percent,
+  minimum_earned_flat_cents: Cents = 0,
+}
+
 pub Risk is Json
 pub Rating is Json
 
@@ -35,6 +42,7 @@ pub data RateTable {
   territories: Set<Code>,
   factor_tables: FactorTables,
   minimum_earned_percent: Percent,
+  minimum_earned_flat_cents: Cents = 0,
 }
 
 pub RateTable is Json

@@ -14,6 +14,7 @@ pub spec fn is_published(rating: Rating, state: State) -> Bool {
     and published.rates.rates(rating.risk) is some(annual_cents)
     and rating.annual_cents == annual_cents
     and rating.minimum_earned_percent == published.rates.minimum_earned_percent
+    and rating.minimum_earned_flat_cents == published.rates.minimum_earned_flat_cents
 }
 
 pub spec fn are_published(known: Map<Risk, Rating>, state: State) -> Bool {
@@ -37,6 +38,7 @@ fn work_out(state: State, risk: Risk) -> Rating {
     risk,
     annual_cents: published.rates.annual_cents(risk),
     minimum_earned_percent: published.rates.minimum_earned_percent,
+    minimum_earned_flat_cents: published.rates.minimum_earned_flat_cents,
   }) else panic("the version in force has a table")
 }
 

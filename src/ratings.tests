@@ -10,6 +10,7 @@ fn sample() -> State {
     territories: Set.of(["city"]),
     factor_tables: [],
     minimum_earned_percent: 25,
+    minimum_earned_flat_cents: 60,
   }
 
   var state = State { rate_version: 2 }
@@ -33,6 +34,15 @@ test "a class that the new version dropped isn't rated from the old one" {
 }
 
 fn times_rated() -> Int { Log.record.calls.size }
+
+test "a rating has its table's flat amount, even from the cache"
+    with cached.Store = cached.MemoryStore.new(64 << 10) {
+  for _ in 0..2 {
+    expect look_up(sample(), [van()]).get(van())?.minimum_earned_flat_cents == 60
+  }
+
+  expect times_rated() == 1
+}
 
 test "classes that the table doesn't have can't push a rating out of the cache"
     with cached.Store = cached.MemoryStore.new(64 << 10) {
