@@ -687,6 +687,119 @@ test "a move reuses ratings as an addition does" {
   })
 }
 
+// For a year, a trailer is $365, a van $3,650 and a truck $7,300, wherever it's kept.
+const trailer_rates = `{"annual_base_cents":{"trailer":36500,"van":365000,"truck":730000},`
+  + `"territories":["city","rural"],"factor_tables":[],"minimum_earned_percent":25}`
+
+fn publish_flat(cents: Int) {
+  expect log_in("root").post("/rate-tables", with_flat(trailer_rates, "{cents}")).status() == 201
+}
+
+// It's January 1, the minimum is 25% or $250, and the broker's policy CA-1 is empty.
+fn with_flat_minimum(scene: fn(TestClient)) {
+  with_server(() => {
+    set_clock("2027-01-01")
+    (_, ann) = set_up()
+    publish_flat(25_000)
+    scene(ann)
+  })
+}
+
+// Returns an addition's amount and minimum.
+fn charged(quoted: Reply, at: Int = 0) -> (Int, Int) {
+  (quoted.int_at("lines.{at}.amount_cents"), quoted.int_at("lines.{at}.minimum_earned_cents"))
+}
+
+// Returns a removal's amount, what's earned, and whether the minimum is applied.
+fn settled(quoted: Reply) -> (Int, Int, Bool) {
+  (
+    quoted.int_at("lines.0.amount_cents"),
+    quoted.int_at("lines.0.earned_cents"),
+    quoted.json_at("lines.0.minimum_applied") == "true",
+  )
+}
+
+test "a trailer that soon leaves earns the flat amount, even after a crash" {
+  with_flat_minimum(ann => {
+    line = `{"type":"add","vin":"T","class":"trailer","territory":"city","effective":"2027-01-01",`
+      + `"days_left":365,"full_term_cents":36500,"minimum_earned_cents":25000,"amount_cents":36500}`
+    expect endorse(ann, [add("T", "2027-01-01", "trailer")]).json_at("lines.0") == line
+
+    if each(false, true) {
+      kill()
+      start([])
+    }
+
+    expect ann.get("/policies/CA-1/vehicles").json_at("vehicles") == "[{line}]"
+    rows = csv.rows(ann.get("/policies/CA-1/endorsements.csv").body, ',')
+    expect rows[1][4..].join(",") == "add,T,trailer,city,2027-01-01,365,365.00,250.00,,365.00"
+    expect settled(ask(ann, [remove("T", "2027-02-01")])) == (-11_500, 25_000, true)
+    expect settled(ask(ann, [remove("T", "2027-10-01")])) == (-9_200, 27_300, false)
+  })
+}
+
+test "the flat amount is for each vehicle, and isn't scaled by the days left" {
+  with_flat_minimum(ann => {
+    vans = endorse(ann, [add("A", "2027-01-01"), add("B", "2027-10-01")])
+    expect charged(vans, 0) == (365_000, 91_250) and charged(vans, 1) == (92_000, 25_000)
+    expect vans.int_at("total_cents") == 457_000
+    expect settled(ask(ann, [remove("B", "2027-10-11")])) == (-67_000, 25_000, true)
+  })
+}
+
+test "the flat amount isn't scaled by the term's length" {
+  with_flat_minimum(ann => {
+    _ = ann.post("/policies", `{"number":"CA-2","starts":"2027-01-01","term_months":6}`)
+    expect charged(ask(ann, [add("A", "2027-05-01")], "CA-2")) == (61_506, 25_000)
+  })
+}
+
+test "a move can raise the minimum past the flat amount, or be held to it" {
+  with_flat_minimum(ann => {
+    _ = endorse(ann, [add("B", "2027-10-01")])
+    expect figures(ask(ann, [move("B", "2027-10-11", "truck")])) == (82_000, 174_000, 43_500, false)
+    expect figures(ask(ann, [move("B", "2027-10-11", "trailer")]))
+      == (-67_000, 25_000, 25_000, true)
+  })
+}
+
+test "a vehicle keeps its flat amount until it leaves, and rejoins under the new one" {
+  with_flat_minimum(ann => {
+    _ = endorse(ann, [add("T", "2027-01-01", "trailer")])
+    publish_flat(30_000)
+    expect charged(ask(ann, [add("U", "2027-01-01", "trailer")])) == (36_500, 30_000)
+    expect figures(ask(ann, [move("T", "2027-02-01", territory: "rural")]))
+      == (0, 36_500, 25_000, false)
+    expect endorse(ann, [remove("T", "2027-02-01")]).int_at("total_cents") == -11_500
+    expect charged(ask(ann, [add("T", "2027-02-01", "trailer")])) == (33_400, 30_000)
+  })
+}
+
+test "a vehicle that joined with no flat amount doesn't get one by moving" {
+  with_flat_minimum(ann => {
+    expect log_in("root").post("/rate-tables", trailer_rates).status() == 201
+    _ = endorse(ann, [add("T", "2027-01-01", "trailer")])
+    publish_flat(25_000)
+    expect figures(endorse(ann, [move("T", "2027-02-01", territory: "rural")]))
+      == (0, 36_500, 9_125, false)
+    expect settled(ask(ann, [remove("T", "2027-02-01")])) == (-27_375, 9_125, true)
+  })
+}
+
+test "a flat amount that's above a vehicle's premium is kept for its moves, and never charged to leave" {
+  with_flat_minimum(ann => {
+    expect charged(endorse(ann, [add("T", "2027-10-01", "trailer")])) == (9_200, 9_200)
+    expect settled(ask(ann, [remove("T", "2027-10-11")])) == (0, 9_200, true)
+
+    publish_flat(each(0, 30_000))
+    kill()
+    start([])
+    expect figures(ask(ann, [move("T", "2027-10-11", "van")])) == (73_800, 83_000, 25_000, false)
+    expect figures(ask(ann, [move("T", "2027-10-11", territory: "rural")]))
+      == (15_800, 25_000, 25_000, true)
+  })
+}
+
 // Returns additions of this many vans, whose VINs begin with `prefix`.
 fn many_vans(count: Size, prefix: Str = "V") -> List<Text> {
   List.filled_by(count, i => add("{prefix}{i}", "2027-03-01"))

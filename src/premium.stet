@@ -73,8 +73,11 @@ pub type Cover {
 
 pub Cover is store.Row
 
+// How a rate table sets the minimum earned premium, as in "25% or $250, whichever is greater".
+pub data Minimum { percent: Percent, flat_cents: Cents }
+
 // Returns none if `from` isn't a day of the term.
-pub fn Cover.starting(term: Term, from: Date, annual_cents: Cents, minimum: Percent) -> Cover? {
+pub fn Cover.starting(term: Term, from: Date, annual_cents: Cents, minimum: Minimum) -> Cover? {
   claim (result is not none) == (days(term.starts, from) >= 0 and days(from, term.ends) > 0)
   claim if result is some(cover) {
     cover.term == term
@@ -88,15 +91,23 @@ pub fn Cover.starting(term: Term, from: Date, annual_cents: Cents, minimum: Perc
       )
   }
 
-  // The minimum is the percentage of the premium, rounded up to a cent.
+  // The minimum is the percentage of the premium, rounded up to a cent, or the flat amount if
+  // that's greater. It stops at the premium, since no more than that can be kept.
   claim if result is some(cover) {
-    0 <= cover.minimum_earned_cents * 100 - cover.premium_cents * minimum < 100
+    greater = max((cover.premium_cents * minimum.percent + 99) / 100, minimum.flat_cents)
+    cover.minimum_earned_cents == min(greater, cover.premium_cents)
+  }
+
+  // With no flat amount, it's just the percentage.
+  claim if result is some(cover) and minimum.flat_cents == 0 {
+    0 <= cover.minimum_earned_cents * 100 - cover.premium_cents * minimum.percent < 100
   }
 
   if not term.has(from) { return none }
   full_term_cents = share(annual_cents, term.months, 12)
   premium_cents = share(full_term_cents, term.days_left(from), term.days())
-  minimum_earned_cents = (premium_cents * minimum).ceil_div(100)
+  by_percent = (premium_cents * minimum.percent).ceil_div(100)
+  minimum_earned_cents = max(by_percent, min(minimum.flat_cents, premium_cents))
   Cover { term, from, full_term_cents, premium_cents, minimum_earned_cents }
 }
 
@@ -142,8 +153,8 @@ pub fn Cover.is_minimum_applied(self) -> Bool {
 }
 
 // Returns the cover of a vehicle that's rated `annual_cents` from the day `on`, or none if that
-// isn't a day of the term from `from` on. `minimum` is the percentage that it joined under.
-pub fn Cover.move(self, on: Date, annual_cents: Cents, minimum: Percent) -> Cover? {
+// isn't a day of the term from `from` on. `minimum` is the one that it joined under.
+pub fn Cover.move(self, on: Date, annual_cents: Cents, minimum: Minimum) -> Cover? {
   claim never panics
   claim (result is not none) == (days(@from, on) >= 0 and days(on, @term.ends) > 0)
 
@@ -156,12 +167,20 @@ pub fn Cover.move(self, on: Date, annual_cents: Cents, minimum: Percent) -> Cove
         == @cent_days() + (moved.full_term_cents - @full_term_cents) * days(on, @term.ends)
   }
 
-  // The minimum is the percentage of the pro rata premium, rounded up, unless it was higher. The
-  // premium is the greater of the two.
+  // The minimum is the percentage of the pro rata premium, rounded up, or the flat amount if that's
+  // greater, unless it was higher. It stops at the highest full-term premium, since a vehicle never
+  // pays more than that. The premium is the greater of the minimum and the pro rata premium.
   claim if result is some(moved) {
-    moved.minimum_earned_cents
-        == max(@minimum_earned_cents, (moved.pro_rata() * minimum + 99) / 100)
+    greater = max((moved.pro_rata() * minimum.percent + 99) / 100, minimum.flat_cents)
+    highest = max(moved.full_term_cents, moved.earlier_peak_cents)
+    moved.minimum_earned_cents == max(@minimum_earned_cents, min(greater, highest))
       and moved.premium_cents == max(moved.pro_rata(), moved.minimum_earned_cents)
+  }
+
+  // With no flat amount, only the percentage can raise it.
+  claim if result is some(moved) and minimum.flat_cents == 0 {
+    moved.minimum_earned_cents
+      == max(@minimum_earned_cents, (moved.pro_rata() * minimum.percent + 99) / 100)
   }
 
   days_kept = time.days_between(@from, on)
@@ -170,13 +189,14 @@ pub fn Cover.move(self, on: Date, annual_cents: Cents, minimum: Percent) -> Cove
   earlier_cent_days = @earlier_cent_days + @full_term_cents * days_kept
   earlier_peak_cents = max(@earlier_peak_cents, @full_term_cents)
   spec past = days(@term.starts, on)
-  spec peak = max(earlier_peak_cents, full_term_cents)
+  peak = max(earlier_peak_cents, full_term_cents)
   prove earlier_cent_days <= earlier_peak_cents * past
   proof stays_within(peak, earlier_cent_days, full_term_cents, past, days(on, @term.ends))
 
   pro_rata = pro_rata_cents(@term, on, full_term_cents, earlier_cent_days)
   prove 0 <= pro_rata <= peak
-  minimum_earned_cents = max(@minimum_earned_cents, (pro_rata * minimum).ceil_div(100))
+  by_percent = (pro_rata * minimum.percent).ceil_div(100)
+  minimum_earned_cents = max(@minimum_earned_cents, max(by_percent, min(minimum.flat_cents, peak)))
   prove minimum_earned_cents <= peak
   Cover {
     term: @term,

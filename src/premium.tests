@@ -4,9 +4,12 @@ fn term(starts: Str, months: Months = 12) -> Term {
   Term.of(day(starts), months) else panic("not a term")
 }
 
+fn just(percent: Percent) -> Minimum { Minimum { percent, flat_cents: 0 } }
+
 // $3,650 a year is $10 a day in 2027.
 fn van(from: Str, minimum: Percent = 25) -> Cover {
-  Cover.starting(term("2027-01-01"), day(from), 365_000, minimum) else panic("not in the term")
+  Cover.starting(term("2027-01-01"), day(from), 365_000, just(minimum))
+    else panic("not in the term")
 }
 
 fn returned(cover: Cover, on: Str) -> Int? { cover.cancel(day(on))?.return_cents }
@@ -19,19 +22,19 @@ test "an addition pays for the days left, counting its first" {
 
 test "an addition has to be in the term" {
   outside = day(each("2026-12-31", "2028-01-01", "9999-12-31"))
-  expect Cover.starting(term("2027-01-01"), outside, 365_000, 25) is none
+  expect Cover.starting(term("2027-01-01"), outside, 365_000, just(25)) is none
 }
 
 test "a leap year has more days, and costs no more" {
   leap = term("2028-01-01")
-  expect Cover.starting(leap, day("2028-01-01"), 366_000, 0)?.premium_cents == 366_000
-  expect Cover.starting(leap, day("2028-02-29"), 366_000, 0)?.premium_cents == 307_000
+  expect Cover.starting(leap, day("2028-01-01"), 366_000, just(0))?.premium_cents == 366_000
+  expect Cover.starting(leap, day("2028-02-29"), 366_000, just(0))?.premium_cents == 307_000
 }
 
 test "a short term pays for its months, and half a cent rounds up" {
   half = term("2027-01-01", 6)
   expect half.ends == day("2027-07-01")
-  expect Cover.starting(half, half.starts, 100_001, 0)?.full_term_cents == 50_001
+  expect Cover.starting(half, half.starts, 100_001, just(0))?.full_term_cents == 50_001
 }
 
 test "a term ends on the last day of a month that's too short" {
@@ -59,8 +62,8 @@ test "a removal has to be during the cover" {
   expect returned(van("2027-03-01"), each("2027-02-28", "2028-01-01")) is none
 }
 
-fn moved(cover: Cover, on: Str, annual_cents: Cents) -> Cover {
-  cover.move(day(on), annual_cents, 25) else panic("not during the cover")
+fn moved(cover: Cover, on: Str, annual_cents: Cents, minimum: Minimum = just(25)) -> Cover {
+  cover.move(day(on), annual_cents, minimum) else panic("not during the cover")
 }
 
 // Returns the premium, the minimum and whether that's applied.
@@ -95,13 +98,47 @@ test "a minimum that only equals the pro rata premium isn't applied" {
 
 test "a move in a short term counts the days since joining, and half a cent rounds up" {
   april = term("2027-04-01", 1)
-  joined = Cover.starting(april, day("2027-04-11"), 36_000, 25) else panic("not in the term")
+  joined = Cover.starting(april, day("2027-04-11"), 36_000, just(25)) else panic("not in the term")
   expect figures(moved(joined, "2027-04-16", 36_012)) == (2_001, 501, false)
 }
 
 test "a move has to be during the cover, and not before the last" {
   rural = moved(van("2027-03-01"), "2027-04-01", 262_800)
-  expect rural.move(day(each("2027-02-28", "2027-03-31", "2028-01-01")), 365_000, 25) is none
+  expect rural.move(day(each("2027-02-28", "2027-03-31", "2028-01-01")), 365_000, just(25)) is none
+}
+
+const or_250 = Minimum { percent: 25, flat_cents: 25_000 }
+
+fn joined_under_250(from: Str, annual_cents: Cents) -> Cover {
+  Cover.starting(term("2027-01-01"), day(from), annual_cents, or_250) else panic("not in the term")
+}
+
+test "a minimum is the greater of the percentage and the flat amount" {
+  expect figures(joined_under_250("2027-01-01", 99_996)) == (99_996, 25_000, false)
+  expect figures(joined_under_250("2027-01-01", 100_000)) == (100_000, 25_000, false)
+  expect figures(joined_under_250("2027-01-01", 100_001)) == (100_001, 25_001, false)
+}
+
+test "a vehicle that's charged less than the flat amount earns all of it, and no more" {
+  expect returned(joined_under_250("2027-01-01", 25_001), "2027-01-01") == 1
+  for annual in [25_000, 24_999, 1, 0] {
+    cover = joined_under_250("2027-01-01", annual)
+    expect figures(cover) == (annual, annual, false)
+    expect returned(cover, "2027-01-01") == 0
+  }
+}
+
+test "a move raises a minimum to the flat amount, but not past the highest full-term premium" {
+  trailer = joined_under_250("2027-10-01", 36_500)
+  expect figures(trailer) == (9_200, 9_200, false)
+  expect figures(moved(trailer, "2027-10-11", 365_000, or_250)) == (83_000, 25_000, false)
+  expect figures(moved(trailer, "2027-10-11", 36_500, or_250)) == (25_000, 25_000, true)
+  expect figures(moved(trailer, "2027-10-11", 7_300, or_250)) == (25_000, 25_000, true)
+
+  cart = moved(joined_under_250("2027-10-01", 7_300), "2027-10-11", 20_000, or_250)
+  expect figures(cart) == (20_000, 20_000, true)
+  expect figures(moved(cart, "2027-10-21", 7_300, or_250)) == (20_000, 20_000, true)
+  expect figures(moved(cart, "2027-10-21", 36_500, or_250)) == (25_000, 25_000, true)
 }
 
 type DayOfYear = Int where 0 <= it < 365
@@ -109,9 +146,9 @@ type DayOfYear = Int where 0 <= it < 365
 test "swapping like for like costs nothing, apart from a minimum" (annual: Cents, n: DayOfYear) {
   year = term("2027-01-01")
   on = year.starts.plus_days(n) else panic("not a date")
-  leaving = Cover.starting(year, year.starts, annual, 0)?.cancel(on)
+  leaving = Cover.starting(year, year.starts, annual, just(0))?.cancel(on)
   expect leaving is some(ended)
-    and Cover.starting(year, on, annual, 0)?.premium_cents == ended.return_cents
+    and Cover.starting(year, on, annual, just(0))?.premium_cents == ended.return_cents
 }
 
 // Each stop is an annual rating, and how many days pass before the vehicle next moves or leaves.
@@ -121,11 +158,11 @@ type Stops = List<(Cents, Stay)> where 1 <= it.size <= 8
 test "moves agree with a list of each day's premium" (stops: Stops, first: Stay, percent: Percent) {
   year = term("2028-01-01")
   var on = year.starts.plus_days(first) else panic("not a date")
-  var cover = Cover.starting(year, on, stops[0].0, percent) else panic("not in the term")
+  var cover = Cover.starting(year, on, stops[0].0, just(percent)) else panic("not in the term")
   var each_day = List<Int>(), minimum = 0
   for at, (annual, stay) in stops {
     if at > 0 {
-      cover = cover.move(on, annual, percent) else panic("not during the cover")
+      cover = cover.move(on, annual, just(percent)) else panic("not during the cover")
     }
 
     pro_rata = (each_day.sum() + annual * (366 - first - each_day.size) + 183) / 366

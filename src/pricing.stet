@@ -227,9 +227,8 @@ spec fn Change.is_priced_as(self, line: Line, term: Term, last: Line?) -> Bool {
       and added.vin == add.vin
       and added.rating.risk.class == add.class
       and added.rating.risk.territory == add.territory
-      and Cover.starting(
-        term, add.effective, added.rating.annual_cents, added.rating.minimum_earned_percent,
-      ) == added.cover
+      and Cover.starting(term, add.effective, added.rating.annual_cents, added.rating.minimum())
+        == added.cover
     :remove(remove) => line is :remove(left)
       and Vehicle.after(last) is some(vehicle)
       and left.vin == vehicle.vin

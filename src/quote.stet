@@ -3,7 +3,7 @@ part quote_proofs
 
 import time { Date }
 import server/store
-import ./premium { days, Cancellation, Cents, Cover, Percent, Term }
+import ./premium { days, Cancellation, Cents, Cover, Minimum, Percent, Term }
 import ./rating { Rating, Risk }
 
 // Small letters are refused, so that one vehicle can't be added under two spellings.
@@ -19,21 +19,29 @@ pub Addition is store.Row
 
 pub data Removal { vin: Vin, risk: Risk, cancellation: Cancellation }
 
-// `rating` and `cover` are as the move leaves them. The rating's minimum percentage isn't used.
+// `rating` and `cover` are as the move leaves them. The rating's minimum isn't used, since the
+// vehicle keeps the one that it joined under.
 pub data Move {
   vin: Vin,
   rating: Rating,
   cover: Cover,
   joined_percent: Percent,
+  joined_flat_cents: Cents = 0,
   previous_risk: Risk,
   previous_premium_cents: Cents,
+}
+
+pub fn Move.joined_under(self) -> Minimum {
+  claim result.percent == @joined_percent and result.flat_cents == @joined_flat_cents
+
+  Minimum { percent: @joined_percent, flat_cents: @joined_flat_cents }
 }
 
 // One vehicle's change. Every line takes the room of the largest case, so a move is boxed.
 pub type Line = add(Addition) | remove(Removal) | move(Box<Move>)
 
-// A vehicle that's on a policy. `joined_percent` is the minimum percentage that it joined under.
-pub data Vehicle { vin: Vin, risk: Risk, cover: Cover, joined_percent: Percent }
+// A vehicle that's on a policy.
+pub data Vehicle { vin: Vin, risk: Risk, cover: Cover, joined_under: Minimum }
 
 // Returns the vehicle as its latest change left it, or none if it isn't on the policy.
 pub fn Vehicle.after(last: Line?) -> Vehicle? {
@@ -42,14 +50,14 @@ pub fn Vehicle.after(last: Line?) -> Vehicle? {
     vehicle.vin == joined.vin
       and vehicle.risk == joined.rating.risk
       and vehicle.cover == joined.cover
-      and vehicle.joined_percent == joined.rating.minimum_earned_percent
+      and vehicle.joined_under == joined.rating.minimum()
   }
 
   claim if result is some(vehicle) and last is some(:move(moved)) {
     vehicle.vin == moved.vin
       and vehicle.risk == moved.rating.risk
       and vehicle.cover == moved.cover
-      and vehicle.joined_percent == moved.joined_percent
+      and vehicle.joined_under == moved.joined_under()
   }
 
   match try last {
@@ -57,13 +65,13 @@ pub fn Vehicle.after(last: Line?) -> Vehicle? {
       vin: joined.vin,
       risk: joined.rating.risk,
       cover: joined.cover,
-      joined_percent: joined.rating.minimum_earned_percent,
+      joined_under: joined.rating.minimum(),
     }
     :move(moved) => Vehicle {
       vin: moved.vin,
       risk: moved.rating.risk,
       cover: moved.cover,
-      joined_percent: moved.joined_percent,
+      joined_under: moved.joined_under(),
     }
     :remove(_) => none
   }
@@ -110,7 +118,7 @@ pub fn Line.may_follow(self, last: Line?) -> Bool {
       and time.days_between(vehicle.cover.from, left.cancellation.on) >= 0
     :move(moved) => Vehicle.after(last) is some(vehicle)
       and moved.cover.continues(vehicle.cover)
-      and moved.joined_percent == vehicle.joined_percent
+      and moved.joined_under() == vehicle.joined_under
       and moved.previous_risk == vehicle.risk
       and moved.previous_premium_cents == vehicle.cover.premium_cents
   }
@@ -119,8 +127,8 @@ pub fn Line.may_follow(self, last: Line?) -> Bool {
 // Whether a move is the price of giving `vehicle` that move's rating from the day `on`.
 pub spec fn Move.is_price_of(self, vehicle: Vehicle, on: Date) -> Bool {
   @vin == vehicle.vin
-    and vehicle.cover.move(on, @rating.annual_cents, vehicle.joined_percent) == @cover
-    and @joined_percent == vehicle.joined_percent
+    and vehicle.cover.move(on, @rating.annual_cents, vehicle.joined_under) == @cover
+    and @joined_under() == vehicle.joined_under
     and @previous_risk == vehicle.risk
     and @previous_premium_cents == vehicle.cover.premium_cents
 }
@@ -213,13 +221,12 @@ pub fn Quote.add_vehicle(edit self, term: Term, last: Line?, vin: Vin, rating: R
       and line is :add(added)
       and added.vin == vin
       and added.rating == rating
-      and Cover.starting(term, from, rating.annual_cents, rating.minimum_earned_percent)
-        == added.cover
+      and Cover.starting(term, from, rating.annual_cents, rating.minimum()) == added.cover
   }
 
   if last is some(:add(_) | :move(_)) { fail Refusal.already_on_policy }
-  cover = Cover.starting(term, from, rating.annual_cents, rating.minimum_earned_percent)
-    else fail Refusal.outside_term
+  cover =
+    Cover.starting(term, from, rating.annual_cents, rating.minimum()) else fail Refusal.outside_term
   if last is some(:remove(left)) and time.days_between(left.cancellation.on, from) < 0 {
     fail Refusal.before_last_change
   }
@@ -276,7 +283,7 @@ pub fn Quote.move_vehicle(edit self, vehicle: Vehicle, rating: Rating, on: Date,
       and days(on, today) <= 60)
 
   if not vehicle.cover.term.has(on) { fail Refusal.outside_term }
-  cover = vehicle.cover.move(on, rating.annual_cents, vehicle.joined_percent)
+  cover = vehicle.cover.move(on, rating.annual_cents, vehicle.joined_under)
     else fail Refusal.before_last_change
   if is_too_far_back(on, today) { fail Refusal.too_far_back }
   @total_cents += cover.premium_cents - vehicle.cover.premium_cents
@@ -284,7 +291,8 @@ pub fn Quote.move_vehicle(edit self, vehicle: Vehicle, rating: Rating, on: Date,
     vin: vehicle.vin,
     rating,
     cover,
-    joined_percent: vehicle.joined_percent,
+    joined_percent: vehicle.joined_under.percent,
+    joined_flat_cents: vehicle.joined_under.flat_cents,
     previous_risk: vehicle.risk,
     previous_premium_cents: vehicle.cover.premium_cents,
   })))

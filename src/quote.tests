@@ -3,14 +3,20 @@ fn day(text: Str) -> Date { Date.parse(text) else panic("not a date") }
 fn year() -> Term { Term.of(day("2027-01-01"), 12) else panic("not a term") }
 
 // $10 a day.
-fn van() -> Rating {
+fn van(minimum_earned_flat_cents: Cents = 0) -> Rating {
   risk = Risk { class: "van", territory: "city" }
-  Rating { version: 1, risk, annual_cents: 365_000, minimum_earned_percent: 25 }
+  Rating {
+    version: 1,
+    risk,
+    annual_cents: 365_000,
+    minimum_earned_percent: 25,
+    minimum_earned_flat_cents,
+  }
 }
 
-fn join(last: Line?, from: Str) -> Line {
+fn join(last: Line?, from: Str, flat_cents: Cents = 0) -> Line {
   var quote = Quote(1)
-  quote.add_vehicle(year(), last, "V1", van(), day(from))
+  quote.add_vehicle(year(), last, "V1", van(flat_cents), day(from))
   quote.lines[0]
 }
 
@@ -20,10 +26,17 @@ fn leave(last: Line?, on: Str) -> Line {
   quote.lines[0]
 }
 
-// Moves the van to a territory where it's $7.20 a day, under rates whose minimum is 50%.
+// Moves the van to a territory where it's $7.20 a day, under rates whose minimum is 50% or $2,000.
 fn move(last: Line, on: Str, today: Str = "2027-01-01") -> Line {
   risk = Risk { class: "van", territory: "rural" }
-  rural = Rating { version: 2, risk, annual_cents: 262_800, minimum_earned_percent: 50 }
+  rural = Rating {
+    version: 2,
+    risk,
+    annual_cents: 262_800,
+    minimum_earned_percent: 50,
+    minimum_earned_flat_cents: 200_000,
+  }
+
   vehicle = Vehicle.after(last) else panic("it isn't on the policy")
   var quote = Quote(2)
   quote.move_vehicle(vehicle, rural, day(on), day(today))
@@ -71,6 +84,16 @@ test "a vehicle that has moved is still on the policy, under the percentage that
   expect leave(move(moved, "2027-02-01"), "2027-02-01").amount_cents() == -180_230
   expect join(moved, "2027-03-01") fails Refusal.already_on_policy
   expect leave(moved, "2027-01-31") fails Refusal.before_last_change
+}
+
+test "a vehicle keeps the flat amount that it joined under, however often it moves" {
+  // It's charged $920, so its minimum reaches the flat amount only once it moves.
+  moved = move(join(none, "2027-10-01", flat_cents: 100_000), "2027-10-11")
+  expect moved.amount_cents() == 8_000
+  expect move(moved, "2027-10-21").amount_cents() == 0
+
+  // The covers are the same, and only the flat amounts differ.
+  expect not moved.may_follow(join(none, "2027-10-01", flat_cents: 100_001))
 }
 
 test "a move has to be in the term, in order, and at most 60 days back" {

@@ -71,7 +71,7 @@ pub proof fn the_latest_cover_sums_up(stay: [Line]) {
   }
 
   claim if Vehicle.after(stay.last()) is some(vehicle) {
-    stay[0] is :add(joined) and vehicle.joined_percent == joined.rating.minimum_earned_percent
+    stay[0] is :add(joined) and vehicle.joined_under == joined.rating.minimum()
   }
 
   if stay.size > 1 { the_latest_cover_sums_up(stay[..stay.size - 1]) }

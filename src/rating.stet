@@ -1,6 +1,6 @@
 // A rate table, and how it rates a class of vehicle in a territory.
 import json { Json }
-import ./premium { max_cents, Cents, Percent }
+import ./premium { max_cents, Cents, Minimum, Percent }
 
 const code_characters = ascii_set_where(c => c is 'a'..='z' | 'A'..='Z' | '0'..='9' | '-' | '_')
 
@@ -26,6 +26,13 @@ pub data Rating {
 
 pub Risk is Json
 pub Rating is Json
+
+pub fn Rating.minimum(self) -> Minimum {
+  claim result.percent == @minimum_earned_percent
+  claim result.flat_cents == @minimum_earned_flat_cents
+
+  Minimum { percent: @minimum_earned_percent, flat_cents: @minimum_earned_flat_cents }
+}
 
 pub type Factors =
   | by_class(Map<Code, Factor>)
