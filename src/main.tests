@@ -900,6 +900,16 @@ test "a vehicle that the first release saved can move" {
   })
 }
 
+test "a table and a vehicle that were saved earlier have no flat amount" {
+  with_old_data(1, ann => {
+    publish_flat(100_000)
+    expect log_in("root").get("/rate-tables/1").int_at("rates.minimum_earned_flat_cents") == 0
+    expect figures(endorse(ann, [move("V0", "2027-02-01", territory: "rural")]))
+      == (0, 365_000, 91_250, false)
+    expect settled(ask(ann, [remove("V0", "2027-02-01")])) == (-273_750, 91_250, true)
+  })
+}
+
 test "saved quotes count, and one that's accepted as new ones push it out is kept or never taken" {
   set_time_limit(5m)
   delay = each(0ms, 1s)
@@ -1216,7 +1226,7 @@ fn set_up_customer(name: Str) -> Customer {
   admin = log_in("root")
 
   // The tests publish tables of their own, which may have no vans.
-  expect admin.post("/rate-tables", rate_table()).status() == 201
+  expect admin.post("/rate-tables", with_flat(rate_table(), "25000")).status() == 201
   keys = "/brokers/{add_broker(admin, name)}/keys"
   system = with_key(name, admin.post(keys, `{"label":"office"}`))
   spare = admin.post(keys, `{"label":"spare"}`)
@@ -1311,6 +1321,7 @@ test "no sequence of requests breaks a rule" (seed: request_search.Seed) {
 type DayOfYear = Int where 0 <= it < 365
 type VanNumber = Int where 0 <= it <= 1
 type Days = Int where 0 <= it <= 120
+type Flat = Int where 0 <= it <= 800_000  // That's past the dearest full-term premium.
 
 // A van leaves or moves by a quote that the broker holds for some days before accepting it. It
 // moves to the class truck, or back.
@@ -1318,19 +1329,21 @@ type Step =
   | join(VanNumber, DayOfYear)
   | leave(VanNumber, DayOfYear, held: Days)
   | move(VanNumber, DayOfYear, held: Days)
-  | publish(premium.Percent)
+  | publish(premium.Percent, Flat?)
   | pass(Days)
 
 type Steps = List<Step> where it.size <= 16
 
 // A van as the model sees it. `since` is the day of its last change, and `days` has the price of
-// each day from its joining to the end of the year.
+// each day from its joining to the end of the year. `dearest` is its highest price for a day.
 data Van {
   is_on: Bool = false,
   is_truck: Bool = false,
   since: Int = 0,
   days: List<Int> = [],
+  dearest: Int = 0,
   percent: Int = 0,
+  flat: Int = 0,
   minimum: Int = 0,
   paid: Int = 0,
 }
@@ -1339,7 +1352,9 @@ data Van {
 fn Van.reprice(edit self, n: Int, daily: Int) -> Int {
   @days = @days[..@days.size - (365 - n)] + List.filled(365 - n, daily)
   @since = n
+  @dearest = max(@dearest, daily)
   @minimum = max(@minimum, (@days.sum() * @percent + 99) / 100)
+  if @minimum < @flat { @minimum = min(@flat, @dearest * 365) }
   was = @paid
   @paid = max(@days.sum(), @minimum)
   @paid - was
@@ -1354,7 +1369,7 @@ test "the server agrees with a model that counts days" (steps: Steps) {
   set_time_limit(120s)
   with_server(() => {
     (_, ann) = set_up()
-    var vans = [Van {}, Van {}], daily = 1_000, percent = 25, balance = 0
+    var vans = [Van {}, Van {}], daily = 1_000, percent = 25, flat = 0, balance = 0
     var today = 59  // A scene begins on 1 March.
     for step in steps {
       match step {
@@ -1362,11 +1377,14 @@ test "the server agrees with a model that counts days" (steps: Steps) {
           today += days
           set_clock(nth_day(today))
         }
-        :publish(minimum) => {
+        :publish(minimum, amount) => {
           daily += 7
           percent = minimum
+          flat = amount else 0
+          var rates = rate_table(daily * 365, minimum)
+          if amount is some(cents) { rates = with_flat(rates, "{cents}") }
           admin = log_in("root")  // An earlier session may have expired.
-          expect admin.post("/rate-tables", rate_table(daily * 365, minimum)).status() == 201
+          expect admin.post("/rate-tables", rates).status() == 201
         }
         :join(i, n) => {
           change = add("V{i}", nth_day(n))
@@ -1381,8 +1399,10 @@ test "the server agrees with a model that counts days" (steps: Steps) {
             is_on: true,
             since: n,
             days: List.filled(365 - n, daily),
+            dearest: daily,
             percent,
-            minimum: (charge * percent + 99) / 100,
+            flat,
+            minimum: min(max((charge * percent + 99) / 100, flat), charge),
             paid: charge,
           }
 

@@ -155,18 +155,26 @@ test "swapping like for like costs nothing, apart from a minimum" (annual: Cents
 type Stay = Int where 0 <= it <= 40
 type Stops = List<(Cents, Stay)> where 1 <= it.size <= 8
 
-test "moves agree with a list of each day's premium" (stops: Stops, first: Stay, percent: Percent) {
+test "moves agree with a list of each day's premium" (
+  stops: Stops,
+  first: Stay,
+  percent: Percent,
+  some_flat: Cents,
+) {
+  flat_cents = each(0, some_flat)
+  joined_under = Minimum { percent, flat_cents }
   year = term("2028-01-01")
   var on = year.starts.plus_days(first) else panic("not a date")
-  var cover = Cover.starting(year, on, stops[0].0, just(percent)) else panic("not in the term")
+  var cover = Cover.starting(year, on, stops[0].0, joined_under) else panic("not in the term")
   var each_day = List<Int>(), minimum = 0
   for at, (annual, stay) in stops {
     if at > 0 {
-      cover = cover.move(on, annual, just(percent)) else panic("not during the cover")
+      cover = cover.move(on, annual, joined_under) else panic("not during the cover")
     }
 
     pro_rata = (each_day.sum() + annual * (366 - first - each_day.size) + 183) / 366
-    minimum = max(minimum, (pro_rata * percent + 99) / 100)
+    most = if at == 0 { pro_rata } else { stops[..at + 1].map(stop => stop.0).max() else never }
+    minimum = max(minimum, min(max((pro_rata * percent + 99) / 100, flat_cents), most))
     expect figures(cover) == (max(pro_rata, minimum), minimum, minimum > pro_rata)
     each_day.grow_by(stay, annual)
     on = on.plus_days(stay) else panic("not a date")

@@ -31,7 +31,7 @@ fn largest_table() -> Text {
     + json.encode(names)
     + `,"factor_tables":[`
     + tables.join(",")
-    + `],"minimum_earned_percent":25}`
+    + `],"minimum_earned_percent":25,"minimum_earned_flat_cents":100000}`
 }
 
 // Adds 1,000 vehicles, each with a class and territory of its own.
@@ -72,6 +72,8 @@ fn fill_with_moves(broker: web.Client) {
     (kind, cents) = if round == 0 { ("add", 306_000) } else { ("move", 0) }
     quote = post(broker, "/policies/CA-2/quotes", fleet_quote(kind, round), 201)
     check(quote.at("total_cents").int() == cents * changes_per_quote, "the total is right")
+    minimum = quote.at("lines").item(0).at("minimum_earned_cents").int()
+    check(minimum == 100_000, "the minimum is the flat amount")
     path: Url = "/policies/CA-2/quotes/{quote.at("id").text()}/accept"
     _ = post(broker, path, "", if round < 100 { 200 } else { 409 })
   }
