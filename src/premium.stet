@@ -183,6 +183,12 @@ pub fn Cover.move(self, on: Date, annual_cents: Cents, minimum: Minimum) -> Cove
       == max(@minimum_earned_cents, (moved.pro_rata() * minimum.percent + 99) / 100)
   }
 
+  // Beyond the pro rata premium and the minimum that it had, a vehicle is never made to pay more
+  // than the flat amount.
+  claim if result is some(moved) {
+    moved.premium_cents <= max(max(moved.pro_rata(), @minimum_earned_cents), minimum.flat_cents)
+  }
+
   days_kept = time.days_between(@from, on)
   if not @term.has(on) or days_kept < 0 { return none }
   full_term_cents = share(annual_cents, @term.months, 12)

@@ -46,6 +46,23 @@ pub proof fn a_stay_costs_between_its_minimum_and_its_peak(stay: [Line]) {
   the_latest_cover_sums_up(stay)
 }
 
+// However soon a vehicle leaves, and wherever it moves first, the insurer keeps the flat amount
+// that it joined under, or all that it was first charged if that's less.
+pub proof fn a_stay_pays_for_its_paperwork(stay: [Line], joined: Addition) {
+  require is_one_stay(stay) and stay[0] == :add(joined)
+  require joined.cover == Cover.starting(
+    joined.cover.term,
+    joined.cover.from,
+    joined.rating.annual_cents,
+    joined.rating.minimum(),
+  )
+
+  claim stay.sum(line => line.amount_cents())
+    >= min(joined.rating.minimum_earned_flat_cents, joined.cover.premium_cents)
+
+  a_stay_costs_between_its_minimum_and_its_peak(stay)
+}
+
 // No change lowers the minimum, up to and including a removal.
 pub proof fn the_minimum_never_falls(stay: [Line], at: Int) {
   require is_one_stay(stay) and 0 < at < stay.size
