@@ -165,7 +165,12 @@ pub fn price(
       }
     }
 
-    // This keeps the search short for the invariant that the lines' VINs differ.
+    // These keep the search short for the invariant that the lines' VINs differ.
+    prove if state.book.is_valid() { priced.lines[at].vin() == change.posted_vin() }
+    prove if state.book.is_valid() {
+      every earlier in 0..at { priced.lines[earlier].vin() != change.posted_vin() }
+    }
+
     prove if state.book.is_valid() {
       every earlier in 0..at { priced.lines[earlier].vin() != priced.lines[at].vin() }
     }
