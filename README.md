@@ -29,11 +29,18 @@ as_admin $url/rate-tables --json '{
     {"name": "weight", "factors": {"by_class": {"truck": 1.2}}, "otherwise": 1},
     {"name": "theft", "factors": {"by_class_and_territory": {"truck": {"city": 1.1}}}, "otherwise": 1}
   ],
-  "minimum_earned_percent": 25
+  "minimum_earned_percent": 25,
+  "minimum_earned_flat_cents": 25000
 }'
 broker=$(as_admin $url/brokers --json '{"name": "Ann & Co"}' | field id)
 key=$(as_admin $url/brokers/$broker/keys --json '{"label": "office"}' | field key)
 ```
+
+That table's minimum earned premium is "25% or $250, whichever is greater". `minimum_earned_flat_cents` is
+a whole number from 0 to 10,000,000,000, and 0 if it's left out. To change it, publish a new table. That
+affects only the vehicles that join afterwards, since each keeps the amount that it joined under. A vehicle
+that's charged less than the flat amount has its whole premium as its minimum, and a move can then charge
+it the rest (see the open questions in NOTES.md).
 
 Then, as the broker's system, add a van in March for $3,060, and see what dropping it in May returns.
 That's $2,295 and not $2,450, because the van has to earn its minimum of $765. Then keep it, and
@@ -75,8 +82,9 @@ The first start on the first release's data lists its unaccepted quotes. For eac
 about 6 s and 40 MB, so raise `STET_MEMORY` first if there are that many. Take a backup too, since the
 first release can't open the data afterwards.
 
-Take one before upgrading from any release that had no moves. Its data opens as it is, and takes about 8%
-more memory, but that release can't open what this one saves.
+Take one before upgrading from any release that had no flat amount. Its data opens as it is, but that
+release can't open what this one saves. The data takes about 3% more memory, or 11% if that release had no
+moves.
 
 ## Routes
 | Who | Route | What it does |
@@ -116,19 +124,25 @@ or runs out of time. They begin once a request has been read, and end before its
 JSON or CSV. That each handler calls the proved code, and sends back its answer, is only tested. The
 numbers are those of the rules in NOTES.md.
 
-**Proved of premiums (1, 2, 4 and 10)**
+**Proved of premiums (1, 2, 4, 10, 11 and 12)**
 - An added vehicle's premium is its full-term premium prorated by the days left, to the nearest cent,
   and never exceeds the full-term premium.
+- An added vehicle's minimum is the greater of its percentage and its flat amount, but no more than its
+  premium.
 - A term ends its number of months after it starts, as NOTES.md says.
 - A removal's return is never negative, and never leaves less earned than the minimum. It's the
   latest full-term premium prorated by the days left, or else just enough less to leave exactly the
   minimum. Leaving later never returns more.
 - A move's premium, minimum and amount are as NOTES.md says. Its pro rata premium comes from the sum of
-  each day's full-term premium since joining, and its minimum from the percentage that it joined under.
+  each day's full-term premium since joining, and its minimum from the percentage and the flat amount that
+  it joined under. The flat amount never raises a premium above that amount.
+- With no flat amount, a minimum comes from the percentage alone, on joining and after a move. That a
+  table or a vehicle that an earlier release saved has none is only tested.
 - However often a vehicle moves, its amounts from joining onward, through any removal, add up to no more
-  than its highest full-term premium in that time, and no less than its minimum, which never falls. This,
-  that sum and that percentage are proved of any list of changes that go on from one another, as the
-  rules below require. No proof reads the list back from a policy's saved history.
+  than its highest full-term premium in that time, and no less than its minimum, which never falls. So they
+  come to at least its flat amount, or all that it was first charged if that's less. This, that sum, and
+  that it keeps its percentage and flat amount are proved of any list of changes that go on from one
+  another, as the rules below require. No proof reads the list back from a policy's saved history.
 - Each line of a quote is priced from the change that was posted at its place. An addition has that
   VIN, class, territory and date, and the policy's term. A removal ends, on that date, the cover that
   this VIN has on this policy, and any class or territory that it gives is that vehicle's latest. A
@@ -144,7 +158,7 @@ numbers are those of the rules in NOTES.md.
 
 **Proved of ratings (3)**
 - A rating that's worked out is the class's base rate times each factor in turn, rounded as NOTES.md
-  says, with that table's minimum earned percentage.
+  says, with that table's minimum earned percentage and flat amount.
 - Every addition's or move's rating is marked with the version in force when its quote was saved. A
   removal isn't covered, since it's priced from what the vehicle was charged when it joined or last moved.
 - Its figures are that version's for its class and territory, provided that those from the cache are
@@ -152,7 +166,7 @@ numbers are those of the rules in NOTES.md.
   way, and loses nothing as JSON. **The proof stops at the cache:** that the library gives back only
   what was put in, and that the handler passes that on to the pricing, are only tested.
 
-**Proved of every route, and also checked on every write (5, 6, 8 and 9)**
+**Proved of every route, and also checked on every write (5, 6, 8, 9 and 11)**
 - No published rate table or endorsement is altered or removed, and no quote is altered. No broker or
   policy is removed, and no policy's term changes. A new version comes with its table.
 - An accepted quote is never removed.
@@ -160,7 +174,8 @@ numbers are those of the rules in NOTES.md.
   for that place in its history, under the version that's in force when it's accepted.
 - The fleet changes only by an endorsement, and each line of one changes its vehicle exactly once.
 - A vehicle joins a policy only once its earlier cover there has ended, and a removal ends just the
-  cover that was paid for. A move goes on from just that cover, and never lowers its minimum.
+  cover that was paid for. A move goes on from just that cover, never lowers its minimum, and keeps the
+  percentage and the flat amount that the vehicle joined under.
 - No removal or move is accepted more than 60 days after its date, by the server's clock.
 - The list of unaccepted quotes has just those, each with its number of changes. The brokers' totals,
   taken together, move by as much as that list does.
