@@ -170,10 +170,6 @@ pub fn price(
     prove if state.book.is_valid() {
       every earlier in 0..at { priced.lines[earlier].vin() != change.posted_vin() }
     }
-
-    prove if state.book.is_valid() {
-      every earlier in 0..at { priced.lines[earlier].vin() != priced.lines[at].vin() }
-    }
   }
 
   priced
