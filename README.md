@@ -121,50 +121,60 @@ of policies, vehicles and brokers take `limit`, and `from` with the last page's 
 ## What's proved, and what isn't
 The proofs take it that the store reads back what it saved, and say nothing of a request that panics
 or runs out of time. They begin once a request has been read, and end before its reply is written as
-JSON or CSV. That each handler calls the proved code, and sends back its answer, is only tested. The
-numbers are those of the rules in NOTES.md.
+JSON or CSV. That each handler calls the proved code, and sends back its answer, is only tested.
 
-**Proved of premiums (1, 2, 4, 10, 11 and 12)**
+The proofs about saved data are for data that began empty and was changed only by these routes. Nothing
+rechecks what an earlier release saved, until a write touches it. It's only tested that tables and
+vehicles from before the flat amount have none.
+
+The numbers below are those of the rules in NOTES.md.
+
+**Proved of premiums (1, 2, 4, 8 and 12)**
 - An added vehicle's premium is its full-term premium prorated by the days left, to the nearest cent,
   and never exceeds the full-term premium.
 - An added vehicle's minimum is the greater of its percentage and its flat amount, but no more than its
   premium.
 - A term ends its number of months after it starts, as NOTES.md says.
-- A removal's return is never negative, and never leaves less earned than the minimum. It's the
-  latest full-term premium prorated by the days left, or else just enough less to leave exactly the
-  minimum. Leaving later never returns more.
-- A move's premium, minimum and amount are as NOTES.md says. Its pro rata premium comes from the sum of
-  each day's full-term premium since joining, and its minimum from the percentage and the flat amount that
-  it joined under. The flat amount never raises a premium above that amount.
-- With no flat amount, a minimum comes from the percentage alone, on joining and after a move. That a
-  table or a vehicle that an earlier release saved has none is only tested.
-- However often a vehicle moves, its amounts from joining onward, through any removal, add up to no more
-  than its highest full-term premium in that time, and no less than its minimum, which never falls. So they
-  come to at least its flat amount, or all that it was first charged if that's less. This, that sum, and
-  that it keeps its percentage and flat amount are proved of any list of changes that go on from one
-  another, as the rules below require. No proof reads the list back from a policy's saved history.
-- Each line of a quote is priced from the change that was posted at its place. An addition has that
-  VIN, class, territory and date, and the policy's term. A removal ends, on that date, the cover that
-  this VIN has on this policy, and any class or territory that it gives is that vehicle's latest. A
-  move reprices that cover from its date, with the class and territory that it gives or leaves as they
-  are, and never keeps both the same. That's the quote which is saved and put in the reply.
+- A removal returns the latest full-term premium prorated by the days left, cut back if need be to
+  leave exactly the minimum. The return is never negative, and leaving later never returns more.
+- A move's premium, minimum and amount are as NOTES.md says, by the percentage and the flat amount that
+  the vehicle joined under. A move can charge more because of the flat amount, but only enough to bring
+  the premium up to that amount.
+- With no flat amount, a minimum comes from the percentage alone, on joining and after a move.
+- Each line of a quote prices the change that was posted at its place, with that VIN and date, on that
+  policy. An addition or a move has the class and territory that were posted, and a move keeps one that's
+  left out. That's the quote which is saved and put in the reply.
+- No move is quoted that keeps both the class and the territory, and no removal that gives a class or a
+  territory other than the vehicle's latest.
 - The lines' amounts add up exactly to the total, both as it's saved and in the reply.
 - Every field of a line that a broker is shown is the saved line's, and rules 1 and 2 hold of the
   figures as they're shown. A row of the spreadsheet has the figures of the line and quote that it's
   made from, to the cent. Its `accepted_on` and `change`, and that each line gets its own row, are only
   tested.
 - No removal or move is quoted that's dated over 60 days back.
-- Valid changes are always priced. The limits on a request's size and on a day's quotes come first.
+- Valid changes are always priced, unless the request is too large, the broker is over its daily limit
+  or the server is full.
+
+**Proved of a vehicle's changes taken together (5, 10 and 11)**
+- No day is covered twice or canceled twice, and a vehicle never gets back more than it paid.
+- However often it moves, the days before each move keep their rate, its minimum never falls, and it
+  keeps the percentage and the flat amount that it joined under.
+- From joining to leaving, it pays no more than its highest full-term premium in that time. One that
+  rejoins starts afresh, so it can pay more than that over the term.
+- From joining to leaving, it pays at least its minimum. That's at least its flat amount, or its first
+  charge if that's less.
+
+These are proved of any series of changes that follows the rule on joining, moving and leaving, below.
+Each write is held to that rule, but no proof reads the whole series back from a policy's saved history.
 
 **Proved of ratings (3)**
 - A rating that's worked out is the class's base rate times each factor in turn, rounded as NOTES.md
   says, with that table's minimum earned percentage and flat amount.
 - Every addition's or move's rating is marked with the version in force when its quote was saved. A
   removal isn't covered, since it's priced from what the vehicle was charged when it joined or last moved.
-- Its figures are that version's for its class and territory, provided that those from the cache are
-  right for the version, class and territory that they name. What's put in the cache is right in that
-  way, and loses nothing as JSON. **The proof stops at the cache:** that the library gives back only
-  what was put in, and that the handler passes that on to the pricing, are only tested.
+- Only right ratings go into the cache, and if right ones come out, a quote has that version's figures
+  for each class and territory. **The proof stops at the cache:** that it gives back only what was put
+  in, and that the handler passes that on to the pricing, are only tested.
 
 **Proved of every route, and also checked on every write (5, 6, 8, 9 and 11)**
 - No published rate table or endorsement is altered or removed, and no quote is altered. No broker or
@@ -173,27 +183,20 @@ numbers are those of the rules in NOTES.md.
 - A policy's endorsements are numbered from 1 with no gaps. Each is one of its quotes, which was priced
   for that place in its history, under the version that's in force when it's accepted.
 - The fleet changes only by an endorsement, and each line of one changes its vehicle exactly once.
-- A vehicle joins a policy only once its earlier cover there has ended, and a removal ends just the
-  cover that was paid for. A move goes on from just that cover, never lowers its minimum, and keeps the
-  percentage and the flat amount that the vehicle joined under.
+- The rule on joining, moving and leaving: a vehicle joins a policy only once its earlier cover there has
+  ended, and a removal ends just the cover that was paid for. A move goes on from just that cover, never
+  lowers its minimum, and keeps the percentage and the flat amount that the vehicle joined under.
 - No removal or move is accepted more than 60 days after its date, by the server's clock.
-- The list of unaccepted quotes has just those, each with its number of changes. The brokers' totals,
-  taken together, move by as much as that list does.
-- No quote takes its broker's total past 200,000, or further past it.
+- No quote takes its broker's count of unaccepted changes past 200,000, or further past it.
+- Those counts, added up over all brokers, rise and fall by just the changes on unaccepted quotes. No
+  claim says that of each broker's count by itself.
 
-All but the first are proved for data that began empty and was changed only by these routes. Nothing
-rechecks the data that an earlier release saved, until a write touches it.
-
-**Also proved (5, 6 and 9)**
-- If a vehicle's changes follow the rule on joining, moving and leaving, no day is covered twice or
-  canceled twice, and it never gets back more than it paid. That doesn't cap what it pays, since a
-  vehicle that leaves and rejoins can pay a minimum on top of its new premium. It's proved of any such
-  list of changes. No proof reads the list back from a policy's saved history.
+**Also proved (6 and 9)**
 - A quote is accepted just if it's next in line, its rates are in force, none of its removals or moves
   is over 60 days back and the policy has room.
-- A quote is dropped only while its broker's total is over 200,000, and only if it has the lowest id on
-  that broker's list. That it isn't the new quote is checked on every call. It's only tested that ids
-  are in the order that quotes were given, that the first release's quotes all get listed, and that a
+- A quote is dropped only while its broker's count is over 200,000, and only if it's that broker's
+  unaccepted quote with the lowest id. That it isn't the new quote is checked on every call. It's only
+  tested that the lowest id is the oldest, that the first release's quotes all get counted, and that a
   broker which that release left far over the limit is brought within it.
 - A policy is registered just if the broker hasn't used its number and is under the limit.
 - The history that's read for the spreadsheet has all of the policy's endorsements, in order.
