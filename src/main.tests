@@ -800,6 +800,33 @@ test "a flat amount that's above a vehicle's premium is kept for its moves, and 
   })
 }
 
+// As `with_flat_minimum`, but a vehicle is rated the same in city and town, and half that in rural.
+fn with_towns(scene: fn(TestClient)) {
+  with_flat_minimum(ann => {
+    rates = trailer_rates
+      .replace(`"rural"`, `"town","rural"`)
+      .replace("[]", `[{"name":"area","factors":{"by_territory":{"rural":0.5}},"otherwise":1}]`)
+    expect log_in("root").post("/rate-tables", with_flat(rates, "25000")).status() == 201
+    scene(ann)
+  })
+}
+
+test "a late joiner pays for a move only if its rate goes up" {
+  with_towns(ann => {
+    joined = endorse(ann, [add("A", "2027-12-22"), add("T", "2027-10-01", "trailer")])
+    expect charged(joined, 0) == (10_000, 10_000) and charged(joined, 1) == (9_200, 9_200)
+    cases = [
+      (move("A", "2027-12-27", territory: "rural"), (0, 10_000, 10_000, true)),
+      (move("A", "2027-12-27", territory: "town"), (0, 10_000, 10_000, false)),
+      (move("A", "2027-12-27", "truck"), (5_000, 15_000, 15_000, false)),
+      (move("T", "2027-10-11", territory: "town"), (0, 9_200, 9_200, false)),
+      (move("T", "2027-10-11", "van"), (73_800, 83_000, 25_000, false)),
+    ]
+
+    for (change, expected) in cases { expect figures(ask(ann, [change])) == expected }
+  })
+}
+
 // Returns additions of this many vans, whose VINs begin with `prefix`.
 fn many_vans(count: Size, prefix: Str = "V") -> List<Text> {
   List.filled_by(count, i => add("{prefix}{i}", "2027-03-01"))
