@@ -183,10 +183,15 @@ pub fn Cover.move(self, on: Date, annual_cents: Cents, minimum: Minimum) -> Cove
       == max(@minimum_earned_cents, (moved.pro_rata() * minimum.percent + 99) / 100)
   }
 
-  // Beyond the pro rata premium and the minimum that it had, a vehicle is never made to pay more
-  // than the flat amount.
+  // A move never makes a vehicle pay more than its days come to, or the minimum that it already
+  // had.
   claim if result is some(moved) {
-    moved.premium_cents <= max(max(moved.pro_rata(), @minimum_earned_cents), minimum.flat_cents)
+    moved.premium_cents <= max(moved.pro_rata(), @minimum_earned_cents)
+  }
+
+  // So one that has paid for its days is never charged to move to a rate that's no higher.
+  claim if result is some(moved) and @premium_cents >= @pro_rata() {
+    if moved.full_term_cents <= @full_term_cents { moved.premium_cents <= @premium_cents }
   }
 
   days_kept = time.days_between(@from, on)
