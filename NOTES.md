@@ -1,17 +1,12 @@
 # Notes
 
-## Open questions
-Each has the answer that the service gives today.
+## Open question
+It has the answer that the service gives today.
 
 1. **What's the minimum when the flat amount is more than the vehicle is charged?** It's the whole
    premium, so a removal returns nothing. The addition's charge can't change, and a higher minimum would
    break rules 2 and 10. With a flat $250, a $365 trailer that joins on October 1 pays $92, and its
    minimum is $92.
-2. **Should that vehicle's next move charge the rest of the flat amount?** It does, since the flat amount
-   applies after each move, and a premium is never below its minimum. So moving that trailer costs $158,
-   even to a territory with the same rate, though removing it would cost nothing. Only rule 10 holds it
-   back: a $200 trailer would be brought up to $200. Stopping at the pro rata premium instead would make
-   both moves free.
 
 ## Rules that must always hold
 1. An added vehicle's prorated premium, in whole cents, never exceeds its full-term premium.
@@ -49,8 +44,7 @@ Each has the answer that the service gives today.
   rata premium is the sum of each day's, from its latest joining to the term's end, over the term's
   days, rounded once.
 - After a move, the minimum is the greatest of what it was, the vehicle's percentage of that pro rata
-  premium, and its flat amount. The flat amount counts up to the vehicle's highest full-term premium since
-  joining, including the new one.
+  premium, and its flat amount. The flat amount counts only up to that pro rata premium, as on joining.
 - After a move, the premium is the greater of the pro rata premium and the minimum. The move's amount is
   that less the premium before it, so it may be a charge, a return or zero.
 - Each move is priced by itself. So a vehicle that moves away and straight back is rated afresh, and a

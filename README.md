@@ -39,8 +39,8 @@ key=$(as_admin $url/brokers/$broker/keys --json '{"label": "office"}' | field ke
 That table's minimum earned premium is "25% or $250, whichever is greater". `minimum_earned_flat_cents` is
 a whole number from 0 to 10,000,000,000, and 0 if it's left out. To change it, publish a new table. That
 affects only the vehicles that join afterwards, since each keeps the amount that it joined under. A vehicle
-that's charged less than the flat amount has its whole premium as its minimum, and a move can then charge
-it the rest (see the open questions in NOTES.md).
+that's charged less than the flat amount has its whole premium as its minimum (see the open question in
+NOTES.md).
 
 Then, as the broker's system, add a van in March for $3,060, and see what dropping it in May returns.
 That's $2,295 and not $2,450, because the van has to earn its minimum of $765. Then keep it, and
@@ -138,8 +138,8 @@ The numbers below are those of the rules in NOTES.md.
 - A removal returns the latest full-term premium prorated by the days left, cut back if need be to
   leave exactly the minimum. The return is never negative, and leaving later never returns more.
 - A move's premium, minimum and amount are as NOTES.md says, by the percentage and the flat amount that
-  the vehicle joined under. A move can charge more because of the flat amount, but only enough to bring
-  the premium up to that amount.
+  the vehicle joined under. It never brings the premium above both the pro rata premium and the minimum
+  that it goes on from.
 - With no flat amount, a minimum comes from the percentage alone, on joining and after a move.
 - Each line of a quote prices the change that was posted at its place, with that VIN and date, on that
   policy. An addition or a move has the class and territory that were posted, and a move keeps one that's

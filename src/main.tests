@@ -796,7 +796,7 @@ test "a flat amount that's above a vehicle's premium is kept for its moves, and 
     start([])
     expect figures(ask(ann, [move("T", "2027-10-11", "van")])) == (73_800, 83_000, 25_000, false)
     expect figures(ask(ann, [move("T", "2027-10-11", territory: "rural")]))
-      == (15_800, 25_000, 25_000, true)
+      == (0, 9_200, 9_200, false)
   })
 }
 
@@ -1362,13 +1362,12 @@ type Step =
 type Steps = List<Step> where it.size <= 16
 
 // A van as the model sees it. `since` is the day of its last change, and `days` has the price of
-// each day from its joining to the end of the year. `dearest` is its highest price for a day.
+// each day from its joining to the end of the year.
 data Van {
   is_on: Bool = false,
   is_truck: Bool = false,
   since: Int = 0,
   days: List<Int> = [],
-  dearest: Int = 0,
   percent: Int = 0,
   flat: Int = 0,
   minimum: Int = 0,
@@ -1379,9 +1378,8 @@ data Van {
 fn Van.reprice(edit self, n: Int, daily: Int) -> Int {
   @days = @days[..@days.size - (365 - n)] + List.filled(365 - n, daily)
   @since = n
-  @dearest = max(@dearest, daily)
   @minimum = max(@minimum, (@days.sum() * @percent + 99) / 100)
-  if @minimum < @flat { @minimum = min(@flat, @dearest * 365) }
+  @minimum = max(@minimum, min(@flat, @days.sum()))
   was = @paid
   @paid = max(@days.sum(), @minimum)
   @paid - was
@@ -1426,7 +1424,6 @@ test "the server agrees with a model that counts days" (steps: Steps) {
             is_on: true,
             since: n,
             days: List.filled(365 - n, daily),
-            dearest: daily,
             percent,
             flat,
             minimum: min(max((charge * percent + 99) / 100, flat), charge),

@@ -76,6 +76,11 @@ pub Cover is store.Row
 // How a rate table sets the minimum earned premium, as in "25% or $250, whichever is greater".
 pub data Minimum { percent: Percent, flat_cents: Cents }
 
+// Returns how much of a pro rata premium has to be earned.
+fn Minimum.share_of(self, pro_rata: Cents) -> Cents {
+  max((pro_rata * @percent).ceil_div(100), min(@flat_cents, pro_rata))
+}
+
 // Returns none if `from` isn't a day of the term.
 pub fn Cover.starting(term: Term, from: Date, annual_cents: Cents, minimum: Minimum) -> Cover? {
   claim (result is not none) == (days(term.starts, from) >= 0 and days(from, term.ends) > 0)
@@ -106,8 +111,7 @@ pub fn Cover.starting(term: Term, from: Date, annual_cents: Cents, minimum: Mini
   if not term.has(from) { return none }
   full_term_cents = share(annual_cents, term.months, 12)
   premium_cents = share(full_term_cents, term.days_left(from), term.days())
-  by_percent = (premium_cents * minimum.percent).ceil_div(100)
-  minimum_earned_cents = max(by_percent, min(minimum.flat_cents, premium_cents))
+  minimum_earned_cents = minimum.share_of(premium_cents)
   Cover { term, from, full_term_cents, premium_cents, minimum_earned_cents }
 }
 
@@ -168,12 +172,11 @@ pub fn Cover.move(self, on: Date, annual_cents: Cents, minimum: Minimum) -> Cove
   }
 
   // The minimum is the percentage of the pro rata premium, rounded up, or the flat amount if that's
-  // greater, unless it was higher. It stops at the highest full-term premium, since a vehicle never
-  // pays more than that. The premium is the greater of the minimum and the pro rata premium.
+  // greater, unless it was higher. As on joining, it stops at the pro rata premium. The premium is
+  // the greater of the minimum and the pro rata premium.
   claim if result is some(moved) {
     greater = max((moved.pro_rata() * minimum.percent + 99) / 100, minimum.flat_cents)
-    highest = max(moved.full_term_cents, moved.earlier_peak_cents)
-    moved.minimum_earned_cents == max(@minimum_earned_cents, min(greater, highest))
+    moved.minimum_earned_cents == max(@minimum_earned_cents, min(greater, moved.pro_rata()))
       and moved.premium_cents == max(moved.pro_rata(), moved.minimum_earned_cents)
   }
 
@@ -200,14 +203,13 @@ pub fn Cover.move(self, on: Date, annual_cents: Cents, minimum: Minimum) -> Cove
   earlier_cent_days = @earlier_cent_days + @full_term_cents * days_kept
   earlier_peak_cents = max(@earlier_peak_cents, @full_term_cents)
   spec past = days(@term.starts, on)
-  peak = max(earlier_peak_cents, full_term_cents)
+  spec peak = max(earlier_peak_cents, full_term_cents)
   prove earlier_cent_days <= earlier_peak_cents * past
   proof stays_within(peak, earlier_cent_days, full_term_cents, past, days(on, @term.ends))
 
   pro_rata = pro_rata_cents(@term, on, full_term_cents, earlier_cent_days)
   prove 0 <= pro_rata <= peak
-  by_percent = (pro_rata * minimum.percent).ceil_div(100)
-  minimum_earned_cents = max(@minimum_earned_cents, max(by_percent, min(minimum.flat_cents, peak)))
+  minimum_earned_cents = max(@minimum_earned_cents, minimum.share_of(pro_rata))
   prove minimum_earned_cents <= peak
   Cover {
     term: @term,

@@ -128,17 +128,17 @@ test "a vehicle that's charged less than the flat amount earns all of it, and no
   }
 }
 
-test "a move raises a minimum to the flat amount, but not past the highest full-term premium" {
+test "a move raises a minimum to the flat amount, but not past the pro rata premium" {
   trailer = joined_under_250("2027-10-01", 36_500)
   expect figures(trailer) == (9_200, 9_200, false)
   expect figures(moved(trailer, "2027-10-11", 365_000, or_250)) == (83_000, 25_000, false)
-  expect figures(moved(trailer, "2027-10-11", 36_500, or_250)) == (25_000, 25_000, true)
-  expect figures(moved(trailer, "2027-10-11", 7_300, or_250)) == (25_000, 25_000, true)
+  expect figures(moved(trailer, "2027-10-11", 36_500, or_250)) == (9_200, 9_200, false)
+  expect figures(moved(trailer, "2027-10-11", 7_300, or_250)) == (9_200, 9_200, true)
 
   cart = moved(joined_under_250("2027-10-01", 7_300), "2027-10-11", 20_000, or_250)
-  expect figures(cart) == (20_000, 20_000, true)
-  expect figures(moved(cart, "2027-10-21", 7_300, or_250)) == (20_000, 20_000, true)
-  expect figures(moved(cart, "2027-10-21", 36_500, or_250)) == (25_000, 25_000, true)
+  expect figures(cart) == (4_693, 4_693, false)
+  expect figures(moved(cart, "2027-10-21", 7_300, or_250)) == (4_693, 4_693, true)
+  expect figures(moved(cart, "2027-10-21", 36_500, or_250)) == (7_948, 7_948, false)
 }
 
 type DayOfYear = Int where 0 <= it < 365
@@ -173,8 +173,7 @@ test "moves agree with a list of each day's premium" (
     }
 
     pro_rata = (each_day.sum() + annual * (366 - first - each_day.size) + 183) / 366
-    most = if at == 0 { pro_rata } else { stops[..at + 1].map(stop => stop.0).max() else never }
-    minimum = max(minimum, min(max((pro_rata * percent + 99) / 100, flat_cents), most))
+    minimum = max(minimum, min(max((pro_rata * percent + 99) / 100, flat_cents), pro_rata))
     expect figures(cover) == (max(pro_rata, minimum), minimum, minimum > pro_rata)
     each_day.grow_by(stay, annual)
     on = on.plus_days(stay) else panic("not a date")

@@ -26,13 +26,13 @@ fn leave(last: Line?, on: Str) -> Line {
   quote.lines[0]
 }
 
-// Moves the van to a territory where it's $7.20 a day, under rates whose minimum is 50% or $2,000.
-fn move(last: Line, on: Str, today: Str = "2027-01-01") -> Line {
+// Moves the van to another territory, under rates whose minimum is 50% or $2,000.
+fn move(last: Line, on: Str, today: Str = "2027-01-01", daily_cents: Cents = 720) -> Line {
   risk = Risk { class: "van", territory: "rural" }
   rural = Rating {
     version: 2,
     risk,
-    annual_cents: 262_800,
+    annual_cents: daily_cents * 365,
     minimum_earned_percent: 50,
     minimum_earned_flat_cents: 200_000,
   }
@@ -87,10 +87,12 @@ test "a vehicle that has moved is still on the policy, under the percentage that
 }
 
 test "a vehicle keeps the flat amount that it joined under, however often it moves" {
-  // It's charged $920, so its minimum reaches the flat amount only once it moves.
-  moved = move(join(none, "2027-10-01", flat_cents: 100_000), "2027-10-11")
-  expect moved.amount_cents() == 8_000
-  expect move(moved, "2027-10-21").amount_cents() == 0
+  // It's charged $920, so its minimum reaches the flat amount only once it moves somewhere dearer.
+  joined = join(none, "2027-10-01", flat_cents: 100_000)
+  expect move(joined, "2027-10-11").amount_cents() == 0
+  moved = move(joined, "2027-10-11", daily_cents: 2_000)
+  expect moved.amount_cents() == 82_000
+  expect move(moved, "2027-10-21").amount_cents() == -74_000
 
   // The covers are the same, and only the flat amounts differ.
   expect not moved.may_follow(join(none, "2027-10-01", flat_cents: 100_001))
