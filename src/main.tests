@@ -178,6 +178,52 @@ fn new_broker(admin: TestClient, name: Str) -> TestClient {
 
 const policy = `{"number":"CA-1","starts":"2027-01-01"}`
 
+fn restart_with_admin(name: Str) {
+  start(["ADMIN_NAME={name}", "ADMIN_PASSWORD={name} password"])
+}
+
+fn try_login(name: Str) -> Reply {
+  anonymous().post("/login", "name={name}&password={name}+password", :form)
+}
+
+fn is_admin(client: TestClient) -> Bool {
+  client.post("/brokers", `{"name":"Bo & Co"}`).status() == 201
+}
+
+test "a new admin shuts out the old one for good, and nobody else" {
+  with_server(() => {
+    root = log_in("root")
+    _ = add_actuary(root, "ada")
+    (ada, ann) = (log_in("ada"), new_broker(root, "ann"))
+    for name in ["second", "root"] {
+      restart_with_admin(name)
+      expect root.get("/brokers").status() == 401
+      expect try_login("root").status() == 403
+      expect is_admin(log_in("second"))
+      expect ada.post("/rate-tables", rate_table()).status() == 201
+      expect ann.get("/policies").status() == 200
+    }
+  })
+}
+
+test "a start that adds nobody leaves the admin as they were" {
+  with_server(() => {
+    root = log_in("root")
+    _ = add_actuary(root, "ada")
+    starts = [
+      ("second", "short"),
+      ("", "second password"),
+      ("root", "another password"),
+      ("ada", "ada password"),
+    ]
+
+    for (name, password) in starts {
+      start(["ADMIN_NAME={name}", "ADMIN_PASSWORD={password}"])
+      expect is_admin(root) and is_admin(log_in("root")) and not is_admin(log_in("ada"))
+    }
+  })
+}
+
 test "each broker has its own policies" {
   with_server(() => {
     admin = log_in("root")
