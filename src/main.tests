@@ -224,6 +224,57 @@ test "a start that adds nobody leaves the admin as they were" {
   })
 }
 
+type AdminName = root | second | third | fourth
+type AdminStart = with_admin(AdminName) | with_short_password(AdminName) | with_nobody
+type AdminStarts = List<AdminStart> where it.size <= 8
+
+test "whatever the starts and crashes, the admin is just whoever was added last" (
+  starts: AdminStarts,
+) {
+  with_server(() => {
+    var added: List<(AdminName, TestClient)> = [(:root, log_in("root"))]
+    for how in starts {
+      match how {
+        :with_admin(admin) => restart_with_admin(admin.name)
+        :with_short_password(admin) => start(["ADMIN_NAME={admin.name}", "ADMIN_PASSWORD=short"])
+        :with_nobody => start(["ADMIN_NAME="])
+      }
+
+      kill()
+      start(["ADMIN_NAME="])
+      if how is :with_admin(admin) and not added.any(((known, _)) => known == admin) {
+        added.push((admin, log_in(admin.name)))
+      }
+
+      for at, (admin, session) in added {
+        is_latest = at == added.size - 1
+        expect is_admin(session) == is_latest
+        expect try_login(admin.name).status() == if is_latest { 200 } else { 403 }
+      }
+    }
+  })
+}
+
+test "whatever fails as an admin is replaced, just one of the two is the admin" {
+  with_server(() => {
+    root = log_in("root")
+    simulate(() => restart_with_admin("second"))
+    start(["ADMIN_NAME="])
+    is_replaced = try_login("second").status() == 200
+    expect is_admin(root) == not is_replaced
+    expect try_login("root").status() == if is_replaced { 403 } else { 200 }
+  })
+}
+
+test "the admin can't disable themselves" {
+  with_server(() => {
+    root = log_in("root")
+    expect root.post("/rate-tables", rate_table()).status() == 201
+    id = root.get("/rate-tables/1").text_at("published_by")
+    expect root.delete("/actuaries/{id}").status() == 403 and is_admin(root)
+  })
+}
+
 test "each broker has its own policies" {
   with_server(() => {
     admin = log_in("root")
