@@ -33,6 +33,7 @@ It has the answer that the service gives today.
 11. A vehicle keeps the flat amount that it joined under, whatever is published later.
 12. A vehicle that joined with no flat amount has a minimum from its percentage alone, even after a move.
     That includes every vehicle that was saved before tables had one.
+13. A replaced admin can't log in, and one admin always remains.
 
 ## Other rules
 - The minimum earned premium is a percentage of the premium that the vehicle was charged, or a flat

@@ -65,6 +65,21 @@ as_broker -X POST $url/policies/CA-1/quotes/$quote/accept
 as_broker $url/policies/CA-1/endorsements.csv
 ```
 
+## Replacing an admin
+Restart with an `ADMIN_NAME` that has never been used here, and its `ADMIN_PASSWORD`. That adds the new admin,
+disables every earlier one and ends their sessions, all in one write. Their names can't be used again.
+
+A start that adds nobody changes nothing, so **check that the new admin can log in.** Nobody is added if
+the name is missing or taken, or the password is too short. **A new `ADMIN_PASSWORD` alone does nothing:**
+an admin changes their password by `POST /password`. If an earlier release left several admins, they all
+stay until a start adds a new one.
+
+Actuaries and brokers' keys go on working, including any that the old admin made and kept. So afterwards:
+- List each broker's keys, and revoke every one that the old admin could have seen. Give the broker a new
+  key first.
+- List the actuaries, and disable any that you don't know. Have the others change a password that the old
+  admin set.
+
 ## Memory
 Everything is kept in memory, up to `STET_MEMORY` (such as `512M`), or else the machine's limit.
 
@@ -215,7 +230,7 @@ territory rated before.
 **Also only tested:** when ratings are reused; which error a refused change gets; when a quote is shown
 as lapsed; that the fleet's list leaves no vehicle out; that one broker's unaccepted quotes leave a 512
 MB server room for another's; following a list's `next`; the other fields of replies; that each role can
-do only its job; and that crashes, retries and simultaneous requests lose nothing and charge nothing
+do only its job; that a new admin replaces the earlier ones (13); and that crashes, retries and simultaneous requests lose nothing and charge nothing
 twice.
 
 slow/busiest_day.stet makes every write that one broker is allowed in a day. The gate doesn't run it,

@@ -13,3 +13,5 @@ limits src/main.stet
   only src/quotes may use src/book.Book.issue
   // Only a broker's new quote may drop its old ones.
   only src/quotes may use src/book.Book.drop_quote
+  // It skips the check of the caller's rank, which only replacing an admin needs.
+  only src/accounts may use members.allowed_by_app

@@ -20,6 +20,24 @@ pub fn add_routes(edit router: http.Router<Text>) {
   })
 }
 
+// Adds the admin whom the environment names, if they're new. The earlier admins are disabled in the
+// same change, so no crash can leave both or neither.
+pub fn replace_admin_from_env() {
+  members.add_admin_from_env_with(
+    "ADMIN_NAME",
+    "ADMIN_PASSWORD",
+    database,
+    role: access.admin_role,
+    (draft, added) => {
+      for member in draft.tx.members.list().items {
+        if member.role == access.admin_role and member.id != added.id and not member.disabled {
+          members.disable(edit draft.tx, member.id, members.allowed_by_app(), database)
+        }
+      }
+    },
+  )
+}
+
 // server/members limits guesses itself.
 fn log_in(_: Anyone<NoLimit>, request: Request) -> Response {
   members.log_in_by_name(request, database)

@@ -1,5 +1,6 @@
 // Saves data as the first release did, which kept every quote and no list of the unaccepted ones.
 import time { Date }
+import server/members
 import server/rules
 import server/saved_state { Tx }
 import server/store
@@ -49,6 +50,14 @@ pub fn save(count: Size) {
   database = saved_state.Database<OldState>.new()
   with saved_state.Store = database.open() {
     database.change(rules.no_caller(), (state, tx) => fill(edit state, count, tx.now))
+  }
+}
+
+// Adds the admin whom the environment names, beside any earlier ones.
+pub fn add_admin() {
+  database = saved_state.Database<OldState>.new()
+  with saved_state.Store = database.open() {
+    members.add_admin_from_env("ADMIN_NAME", "ADMIN_PASSWORD", database, role: 2)
   }
 }
 

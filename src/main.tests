@@ -992,6 +992,11 @@ test "an accepted quote doesn't count toward the limit, and isn't dropped" {
 }
 
 fn either_build() -> u8 {
+  if Env.get("OLD_ADMIN") == "yes" {
+    first_release.add_admin() catch e { panic("couldn't add the old admin: {e}") }
+    return 0
+  }
+
   count = Env.get("OLD_QUOTES")?.to_int() else return main()
   first_release.save(count) catch e { panic("couldn't save the old data: {e}") }
   0
@@ -1004,6 +1009,20 @@ fn with_old_data(count: Size, scene: fn(TestClient)) {
     start(["OLD_QUOTES={count}"])
     start(["OLD_QUOTES="])
     scene(with_key("ann", log_in("root").post("/brokers/ann/keys", `{"label":"office"}`)))
+  })
+}
+
+test "admins whom an earlier release left side by side stay until a new one replaces them all" {
+  scenarios.run(either_build, autostart: false, () => {
+    earlier = ["root", "second"]
+    for name in earlier {
+      start(["OLD_ADMIN=yes", "ADMIN_NAME={name}", "ADMIN_PASSWORD={name} password"])
+    }
+
+    start(["OLD_ADMIN="])
+    expect earlier.all(name => is_admin(log_in(name)))
+    restart_with_admin("third")
+    expect earlier.all(name => try_login(name).status() == 403) and is_admin(log_in("third"))
   })
 }
 
