@@ -924,6 +924,76 @@ test "a late joiner pays for a move only if its rate goes up" {
   })
 }
 
+// Returns the class, territory, full-term premium and minimum on a quote's first line.
+fn shown(quoted: Reply) -> (Text, Text, Int, Int) {
+  (
+    quoted.text_at("lines.0.class"),
+    quoted.text_at("lines.0.territory"),
+    quoted.int_at("lines.0.full_term_cents"),
+    quoted.int_at("lines.0.minimum_earned_cents"),
+  )
+}
+
+// Returns the amount of each row of CA-1's spreadsheet, in cents.
+fn sheet_amounts(broker: TestClient) -> List<Int> {
+  rows = csv.rows(broker.get("/policies/CA-1/endorsements.csv").body, ',')
+  rows[1..].map(cells => cells[13].replace(".", "").to_int() else panic("no amount"))
+}
+
+test "a van can be sold before a move that was booked for it" {
+  with_towns(ann => {
+    _ = endorse(ann, [add("A", "2027-01-01")])
+    booked = endorse(ann, [move("A", "2027-12-01", territory: "town")])
+    expect refusal(ask(ann, [to_rural("2027-02-01")])) == "409 before_last_change changes[0]"
+
+    from_town = `{"type":"remove","vin":"A","territory":"town","effective":"2027-02-01"}`
+    expect refusal(ask(ann, [from_town])) == "409 vehicle_differs changes[0]"
+    sale = each(from_town.replace("town", "city"), remove("A", "2027-02-01"))
+    expect settled(endorse(ann, [sale])) == (-273_750, 91_250, true)
+
+    expect ann.get("/policies/CA-1/vehicles").int_at("vehicles.size") == 0
+    expect sheet_amounts(ann) == [365_000, 0, -273_750]
+    expect ann.get(path_of(booked)).body == booked.body
+    expect endorse(ann, [add("A", "2027-02-01")]).int_at("total_cents") == 334_000
+  })
+}
+
+test "a removal keeps just the moves that are dated before it, even after a crash" {
+  with_towns(ann => {
+    _ = endorse(ann, [add("A", "2027-01-01")])
+    moves = [
+      to_rural("2027-03-01"),
+      move("A", "2027-07-01", "truck", "city"),
+      move("A", "2027-12-01", "trailer"),
+    ]
+
+    expect moves.map(change => endorse(ann, [change]).int_at("total_cents"))
+      == [-153_000, 276_000, -58_900]
+
+    kill()
+    start([])
+    cases = [
+      ("2027-06-01", (-324_100, 105_000, false), ("van", "rural", 182_500, 91_250)),
+      ("2027-07-01", (-309_100, 120_000, false), ("van", "rural", 182_500, 91_250)),
+      ("2027-07-02", (-307_100, 122_000, false), ("truck", "city", 730_000, 122_000)),
+    ]
+
+    for (date, amounts, vehicle) in cases {
+      left = ask(ann, [remove("A", date)])
+      expect settled(left) == amounts and shown(left) == vehicle
+    }
+  })
+}
+
+test "a removal takes back what an undone move returned, and can't be before the joining" {
+  with_towns(ann => {
+    expect endorse(ann, [add("A", "2027-03-01")]).int_at("total_cents") == 306_000
+    expect endorse(ann, [to_rural("2027-12-01")]).int_at("total_cents") == -15_500
+    expect settled(ask(ann, [remove("A", "2027-11-30")])) == (-16_500, 274_000, false)
+    expect refusal(ask(ann, [remove("A", "2027-02-28")])) == "409 before_last_change changes[0]"
+  })
+}
+
 // Returns additions of this many vans, whose VINs begin with `prefix`.
 fn many_vans(count: Size, prefix: Str = "V") -> List<Text> {
   List.filled_by(count, i => add("{prefix}{i}", "2027-03-01"))
