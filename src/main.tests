@@ -1669,3 +1669,50 @@ test "the server agrees with a model that counts days" (steps: Steps) {
       == balance
   })
 }
+
+type Annual = Int where 1 <= it <= 1_000_000
+type Gap = Int where 0 <= it <= 3
+
+// Each move has an annual rating, and comes some months of 30 days after the change before it.
+type Moves = List<(Annual, Gap)> where it.size <= 4
+
+// Publishes a table in which a van has this rating in every territory from t0 to t9.
+fn publish_van(annual: Int) {
+  rates = json
+    .object()
+    .object("annual_base_cents", json.object().put("van", annual))
+    .put("territories", List.filled_by(10, i => "t{i}"))
+    .put("factor_tables", List<Text>())
+    .put("minimum_earned_percent", 25)
+    .put("minimum_earned_flat_cents", 25_000)
+  expect log_in("root").post("/rate-tables", rates.finish()).status() == 201
+}
+
+// A gets every move, and its twin B gets just those that end up covering a day.
+test "a move that covers no day makes no difference to what a vehicle earns" (
+  first: Annual,
+  moves: Moves,
+  sold: DayOfYear,
+) {
+  set_time_limit(120s)
+  with_flat_minimum(ann => {
+    publish_van(first)
+    joined = endorse(ann, ["A", "B"].map(vin => add(vin, nth_day(0), "van", "t0")))
+    var (paid, joined_minimum) = charged(joined)
+    var on = 0
+    for at, (annual, gap) in moves {
+      on += 30 * gap
+      publish_van(annual)
+      vins: List<Text> = if on < sold { ["A", "B"] } else { ["A"] }
+      moved = endorse(ann, vins.map(vin => move(vin, nth_day(on), territory: "t{at + 1}")))
+      paid += moved.int_at("lines.0.amount_cents")
+    }
+
+    twin = ask(ann, [remove("B", nth_day(sold))])
+    left = endorse(ann, [remove("A", nth_day(sold))])
+    (_, twin_earned, is_applied) = settled(twin)
+    earned = min(twin_earned, paid)
+    expect shown(left) == shown(twin) and settled(left) == (earned - paid, earned, is_applied)
+    expect earned >= joined_minimum and twin_earned - earned <= 1
+  })
+}
