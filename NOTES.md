@@ -30,10 +30,14 @@ It has the answer that the service gives today.
    release saved count like any others.
 10. However often a vehicle moves, its amounts from joining onward, through any removal, add up to no
     more than its highest full-term premium in that time, and no less than its minimum, which never falls.
+    This leaves out the moves that no longer count, so only their part of a minimum can fall away.
 11. A vehicle keeps the flat amount that it joined under, whatever is published later.
 12. A vehicle that joined with no flat amount has a minimum from its percentage alone, even after a move.
     That includes every vehicle that was saved before tables had one.
 13. A replaced admin can't log in, and one admin always remains.
+14. A move that ends up covering no day adds nothing to a minimum. README.md has the one exception, which is
+    for moves that an earlier release saved.
+15. A removal never charges, and a vehicle always earns the minimum that it joined with.
 
 ## Other rules
 - The minimum earned premium is a percentage of the premium that the vehicle was charged, or a flat
@@ -54,9 +58,14 @@ It has the answer that the service gives today.
   for a vehicle that can't be rated, `outside_term`, `before_last_change` and `too_far_back`. It gets
   `no_change` if its class and territory would both stay the same, even under newer rates.
 - A class or a territory that a move leaves out is rated too, so it has to be in the table in force.
-- A removal returns the days left at the vehicle's latest full-term premium, down to its latest minimum.
-  So its figures go back to the version that the vehicle joined or last moved under, though its quote
-  names the one in force. Its earned premium covers the whole time since joining.
+- A removal is checked and priced as if the vehicle's moves dated on or after it had never been accepted.
+  Those no longer count, though their endorsements and rows stay. Its line shows the vehicle as it would
+  then be.
+- That vehicle earns its premium less the days left at its full-term premium, or its minimum if that's more.
+  So its figures go back to the version that it joined or last moved under, though its quote names the one
+  in force.
+- A removal returns all that the vehicle has paid since joining, less what it earns. If rounding would make
+  that negative, it returns nothing, and what was paid is earned.
 - A quote changes the policy only once the broker accepts it. It lapses if the policy gets another
   endorsement, or new rates are published, first. It also lapses as soon as any removal or move on it is
   more than 60 days back. Time alone never lapses a quote that has only additions.
@@ -83,11 +92,12 @@ It has the answer that the service gives today.
 - The full-term premium is the annual rating times the term's months over 12.
 - Half a cent rounds up. The minimum earned premium always rounds up.
 - A removal may give the vehicle's class and territory, or leave them out. It gets 409
-  `vehicle_differs` if either isn't the vehicle's latest.
+  `vehicle_differs` if either isn't the one that its line would show.
 - One refused change refuses its whole quote.
 - A quote changes each vehicle at most once. A move counts as one change toward every limit.
-- A vehicle's change can't be dated before its last one on that policy. A vehicle that rejoins is rated
-  afresh, and has a new minimum, from the percentage and the flat amount that are then in force.
+- A move or an addition can't be dated before the vehicle's last change on that policy, nor a removal before
+  its joining. Those get `before_last_change`.
+- A vehicle that rejoins is rated afresh, and has a new minimum, from the percentage and the flat amount that are then in force.
 - The fleet is listed as all its endorsements leave it, including those with dates still to come. A
   vehicle that has moved is listed once, by its latest move's line.
 - A VIN is 1 to 17 capital letters or digits. It's only compared within one policy.

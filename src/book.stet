@@ -1,14 +1,14 @@
 // The brokers' policies, quotes and endorsements. The tables are private, and each method reaches
 // only the rows of the Broker that it's given, so a handler can't touch another broker's.
-part book_privacy, book_rules, book_unaccepted
+part book_privacy, book_rules, book_stints, book_unaccepted
 
 import error
 import time { Date }
 import server/store
 import ./access { Broker }
 import ./paging { Paging }
-import ./premium { Term }
-import ./quote { Line, Quote }
+import ./premium { days, Term }
+import ./quote { Line, Quote, Stint, Vehicle }
 import ./rating { Code }
 
 const max_policies_per_broker = 100_000
@@ -28,12 +28,13 @@ pub data Endorsement { quote_id: Text, at: Moment }
 
 pub type Status = open | accepted | lapsed
 
-// Every key begins with the broker's id. In the first four tables, the policy's number is next.
+// Every key begins with the broker's id. In the first five tables, the policy's number is next.
 pub type Book {
   policies: store.Table<(Text, Text), Policy> = store.Table(),
   quotes: store.Table<(Text, Text, Text), Issued> = store.Table(),  // by id
   endorsements: store.Table<(Text, Text, Int), Endorsement> = store.Table(),  // numbered from 1
   vehicles: store.Table<(Text, Text, Text), Line> = store.Table(),  // Each VIN's latest change.
+  stints: Stints = store.Table(),
 
   // How many changes each unaccepted quote has, by its id and then its policy's number.
   unaccepted: store.Table<(Text, Text, Text), Size> = store.Table(),
@@ -220,6 +221,7 @@ pub fn Book.accept(
     fail error.conflict("The policy has had too many changes.", code: "too_many_changes")
   }
 
+  save_stints(edit @stints, @vehicles, broker.id, number, issued.quote.lines)
   apply(edit @vehicles, broker.id, number, issued.quote.lines)
   @policies.put((broker.id, number), endorsed)
   @endorsements.insert((broker.id, number, issued.endorsement), Endorsement { quote_id: id, at })

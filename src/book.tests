@@ -20,8 +20,9 @@ fn joining(vins: [quote.Vin], month: Int, version: Int = 2) -> Quote {
 
 // Returns a quote for V1 to leave in December, if it joined in this month.
 fn leaving(month: Int) -> Quote {
+  vehicle = quote.Vehicle.after(joining(["V1"], month).lines[0]) else panic("V1 has joined")
   var priced = Quote(2)
-  priced.remove_vehicle(joining(["V1"], month).lines[0], day(12), today: day(12))
+  priced.remove_vehicle(vehicle, vehicle, day(12), today: day(12))
   priced
 }
 
@@ -53,6 +54,7 @@ fn endorse(edit book: Book, id: Str, nth: Size = 2) {
   if book.unaccepted.has(("ann", id, "CA-1")) { book.unlist("ann", "CA-1", id) }
   _ = book.policies.update(("ann", "CA-1"), policy => { policy.endorsements = nth })
   saved = book.quotes.get(("ann", "CA-1", id)) else return
+  save_stints(edit book.stints, book.vehicles, "ann", "CA-1", saved.quote.lines)
   for line in saved.quote.lines { book.vehicles.put(("ann", "CA-1", line.vin()), line) }
 }
 
@@ -135,6 +137,24 @@ test "no vehicle is charged or refunded twice for the same days" {
   expect broken_by(book => endorse(edit book, "move")) is none
   expect broken_by(book => endorse(edit book, "move other cover")) == rule
   expect broken_by(book => book.vehicles.remove(("ann", "CA-1", "V1"))) == rule
+}
+
+test "what a vehicle was before a move is saved as it was" {
+  rule = "what a vehicle was before a move is saved as it was"
+  (_, right) = moving(3).lines[0].ended_stint(joining(["V1"], 3).lines[0]) else panic("it moved")
+  (_, wrong) = moving(1).lines[0].ended_stint(joining(["V1"], 1).lines[0]) else panic("it moved")
+  expect broken_by(book => book.stints.put(("ann", "CA-1", "V1", 1), right)) == rule
+  for (nth, stint) in [(1, wrong), (2, right)] {
+    expect broken_by(book => {
+      endorse(edit book, "move")
+      book.stints.put(("ann", "CA-1", "V1", nth), stint)
+    }) == rule
+  }
+
+  expect broken_by(book => {
+    endorse(edit book, "move")
+    book.stints.remove(("ann", "CA-1", "V1", 1))
+  }) == rule
 }
 
 test "a policy's endorsements are numbered in order" {

@@ -7,6 +7,7 @@ part of book
 pub type Call =
   | policy
   | last_change(vin: Text)
+  | basis(last: Line?, on: Date)
   | quote(id: Text)
   | status(id: Text, rate_version: Int, today: Date)
   | history
@@ -20,6 +21,7 @@ pub type Call =
 type Outcome =
   | policy(Policy)
   | line(Line?)
+  | vehicle(Vehicle?)
   | issued(Issued)
   | status(Status)
   | history(List<Endorsement>)
@@ -34,6 +36,7 @@ fn Book.answer(edit self, broker: Broker, number: Code, call: Call) -> Outcome {
   match call {
     :policy => :policy(@policy(broker, number))
     :last_change(vin) => :line(@last_change(broker, number, vin))
+    :basis(last, on) => :vehicle(@basis(broker, number, last, on))
     :quote(id) => :issued(@quote(broker, number, id))
     :status(id, rate_version, today) => :status(@status(broker, number, id, rate_version, today))
     :history => :history(@history(broker, number))
@@ -67,6 +70,9 @@ spec fn agree_on(owner: Text, one: Book, other: Book) -> Bool {
     }
     and every number: Text, vin: Text {
       one.vehicles.row((owner, number, vin)) == other.vehicles.row((owner, number, vin))
+    }
+    and every number: Text, vin: Text, nth: Int {
+      one.stints.row((owner, number, vin, nth)) == other.stints.row((owner, number, vin, nth))
     }
     and agree_on_unaccepted(owner, one, other)
 }

@@ -27,10 +27,28 @@ pub fn Book.keeps_endorsements(self, before: Book) -> Bool {
 
 // Whether each vehicle that a change touched went on from where it stood.
 pub fn Book.keeps_vehicles_in_order(self, before: Book) -> Bool {
-  @vehicles.all_changes(
-    before.vehicles,
-    (_, was, now) => now is some(line) and line.may_follow(was),
-  )
+  @vehicles.all_changes(before.vehicles, ((owner, number, _), was, now) => {
+    now is some(line) and before.lets_follow(owner, number, was, line)
+  })
+}
+
+fn Book.lets_follow(self, owner: Str, number: Str, last: Line?, line: Line) -> Bool {
+  line.may_follow(last, find_basis(@stints, owner, number, last, line.effective()))
+}
+
+// Whether a change saved just the stints that its moves ended.
+pub fn Book.saves_ended_stints(self, before: Book) -> Bool {
+  are_ended = @stints.all_changes(before.stints, ((owner, number, vin, nth), _, now) => {
+    @vehicles.get((owner, number, vin)) is some(line)
+      and line.ended_stint(before.vehicles.get((owner, number, vin))) is some(ended)
+      and nth == ended.0
+      and now == ended.1
+  })
+
+  are_ended and @vehicles.all_changes(before.vehicles, ((owner, number, vin), was, now) => {
+    now?.ended_stint(was) is not some((nth, stint))
+      or @stints.get((owner, number, vin, nth)) == stint
+  })
 }
 
 // Whether each policy counts its endorsements, which are numbered from 1 with no gaps.
@@ -79,7 +97,7 @@ pub fn Book.applies_endorsements(self, before: Book) -> Bool {
   @endorsements.all_changes(before.endorsements, ((owner, number, _), _, now) => {
     now is some(endorsement) and @quote_is(owner, number, endorsement.quote_id, issued => {
       quote.has_distinct_vins(issued.quote.lines) and issued.quote.lines.all(line => {
-        line.may_follow(before.vehicles.get((owner, number, line.vin())))
+        before.lets_follow(owner, number, before.vehicles.get((owner, number, line.vin())), line)
           and @vehicles.get((owner, number, line.vin())) == line
       })
     })
@@ -193,6 +211,11 @@ pub spec fn Book.fits(self, owner: Text, number: Text, lines: [Line]) -> Bool {
   @policies.row((owner, number)) is some(policy)
     and quote.are_distinct(lines)
     and every line in lines {
-      line.term() == policy.term and line.may_follow(@vehicles.row((owner, number, line.vin())))
+      line.term() == policy.term and @may_be_next(owner, number, line)
     }
+}
+
+pub spec fn Book.may_be_next(self, owner: Text, number: Text, line: Line) -> Bool {
+  last = @vehicles.row((owner, number, line.vin()))
+  line.may_follow(last, basis_in(@stints, owner, number, last, line.effective()))
 }

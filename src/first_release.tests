@@ -79,7 +79,8 @@ fn fill(edit state: OldState, count: Size, at: Moment) {
   van = Rating { version: 1, risk, annual_cents: 365_000, minimum_earned_percent: 25 }
   var joined = Quote(1), leaving = Quote(1), many = Quote(1)
   joined.add_vehicle(term, none, "V0", van, starts)
-  leaving.remove_vehicle(joined.lines[0], starts, today: starts)
+  vehicle = quote.Vehicle.after(joined.lines[0]) else panic("V0 has joined")
+  leaving.remove_vehicle(vehicle, vehicle, starts, today: starts)
   for i in 0..1_000 { many.add_vehicle(term, none, "W{i}", van, starts) }
 
   edit saved = state.book

@@ -55,7 +55,7 @@ pub spec fn LineView.shows(self, line: Line) -> Bool {
         and @minimum_earned_cents == ended.cover.minimum_earned_cents
         and @has_no_move_fields()
         and @earned_cents is some(earned)
-        and earned == ended.cover.premium_cents - ended.return_cents
+        and earned == ended.cover.premium_cents + ended.undone_cents - ended.return_cents
         and @minimum_applied == ended.is_minimum_applied
         and @amount_cents == -ended.return_cents
     }
@@ -90,7 +90,8 @@ pub fn LineView.of(line: Line) -> LineView {
     result.amount_cents <= 0
       and result.earned_cents is some(earned)
       and earned >= result.minimum_earned_cents
-      and earned - result.amount_cents
+      and line is :remove(left)
+      and earned - result.amount_cents - left.cancellation.undone_cents
         <= max(result.full_term_cents, line.cover().earlier_peak_cents)
   }
 

@@ -659,9 +659,9 @@ test "a removal goes on from the vehicle's latest move, and rejoining starts afr
         + `"days_left":184,"full_term_cents":262800,"minimum_earned_cents":91250,`
         + `"earned_cents":139000,"minimum_applied":false,"amount_cents":-132480}`
 
-    from_city = `{"type":"remove","vin":"A","territory":"city","effective":"2027-02-01"}`
+    from_city = `{"type":"remove","vin":"A","territory":"city","effective":"2027-02-02"}`
     expect refusal(ask(ann, [from_city])) == "409 vehicle_differs changes[0]"
-    expect refusal(ask(ann, [remove("A", "2027-01-31")])) == "409 before_last_change changes[0]"
+    expect settled(ask(ann, [remove("A", "2027-01-31")])) == (-180_230, 91_250, true)
     expect refusal(ask(ann, [add("A", "2027-03-01")])) == "409 already_on_policy changes[0]"
 
     left = endorse(ann, [from_city.replace("city", "rural")])
@@ -991,6 +991,17 @@ test "a removal takes back what an undone move returned, and can't be before the
     expect endorse(ann, [to_rural("2027-12-01")]).int_at("total_cents") == -15_500
     expect settled(ask(ann, [remove("A", "2027-11-30")])) == (-16_500, 274_000, false)
     expect refusal(ask(ann, [remove("A", "2027-02-28")])) == "409 before_last_change changes[0]"
+  })
+}
+
+test "a removal doesn't charge the cent that rounding leaves short" {
+  with_flat_minimum(ann => {
+    publish_van(100_000)
+    expect endorse(ann, [add("A", "2027-01-20", "van", "t0")]).int_at("total_cents") == 94_795
+    expect settled(ask(ann, [remove("A", "2027-11-01")])) == (-16_712, 78_083, false)
+    publish_van(1)
+    expect endorse(ann, [move("A", "2027-11-01", territory: "t1")]).int_at("total_cents") == -16_713
+    expect settled(endorse(ann, [remove("A", "2027-11-01")])) == (0, 78_082, false)
   })
 }
 
@@ -1547,27 +1558,36 @@ type Step =
 
 type Steps = List<Step> where it.size <= 16
 
-// A van as the model sees it. `since` is the day of its last change, and `days` has the price of
-// each day from its joining to the end of the year.
+// A van as the model sees it. `since` is the day that it last joined or left, and `prices` has the
+// day and the daily price of its joining and of each move since.
 data Van {
-  is_on: Bool = false,
   is_truck: Bool = false,
   since: Int = 0,
-  days: List<Int> = [],
+  prices: List<(Int, Int)> = [],
   percent: Int = 0,
   flat: Int = 0,
-  minimum: Int = 0,
   paid: Int = 0,
+}
+
+// Returns the price of each day of the year and the minimum, as if the van had no move dated on or
+// after the day `sold`.
+fn Van.replay(self, sold: Int = 365) -> (List<Int>, Int) {
+  var days = List.filled(365, 0), minimum = 0
+  for at, (n, daily) in @prices {
+    if at > 0 and n >= sold { continue }
+    days = days[..n] + List.filled(365 - n, daily)
+    minimum = max(minimum, min(max((days.sum() * @percent + 99) / 100, @flat), days.sum()))
+  }
+
+  (days, minimum)
 }
 
 // Gives the days from the nth on a new price, and returns what that costs.
 fn Van.reprice(edit self, n: Int, daily: Int) -> Int {
-  @days = @days[..@days.size - (365 - n)] + List.filled(365 - n, daily)
-  @since = n
-  @minimum = max(@minimum, (@days.sum() * @percent + 99) / 100)
-  @minimum = max(@minimum, min(@flat, @days.sum()))
+  @prices.push((n, daily))
+  (days, minimum) = @replay()
   was = @paid
-  @paid = max(@days.sum(), @minimum)
+  @paid = max(days.sum(), minimum)
   @paid - was
 }
 
@@ -1599,23 +1619,14 @@ test "the server agrees with a model that counts days" (steps: Steps) {
         }
         :join(i, n) => {
           change = add("V{i}", nth_day(n))
-          if vans[i].is_on or n < vans[i].since {
+          if not vans[i].prices.is_empty() or n < vans[i].since {
             expect ask(ann, [change]).status() == 409
             continue
           }
 
-          charge = daily * (365 - n)
+          vans[i] = Van { since: n, percent, flat }
+          charge = vans[i].reprice(n, daily)
           expect endorse(ann, [change]).int_at("total_cents") == charge
-          vans[i] = Van {
-            is_on: true,
-            since: n,
-            days: List.filled(365 - n, daily),
-            percent,
-            flat,
-            minimum: min(max((charge * percent + 99) / 100, flat), charge),
-            paid: charge,
-          }
-
           balance += charge
         }
         :leave(i, n, held) | :move(i, n, held) => {
@@ -1626,7 +1637,8 @@ test "the server agrees with a model that counts days" (steps: Steps) {
             remove("V{i}", nth_day(n))
           }
 
-          if not van.is_on or n < van.since {
+          earliest = if step is :move(_, _, _) { van.prices.last() } else { van.prices.first() }
+          if earliest is not some((first_day, _)) or n < first_day {
             expect ask(ann, [change]).status() == 409
             continue
           }
@@ -1653,7 +1665,8 @@ test "the server agrees with a model that counts days" (steps: Steps) {
             vans[i].is_truck = not van.is_truck
             amount = vans[i].reprice(n, if van.is_truck { daily } else { 2_000 })
           } else {
-            amount = max(van.days[..van.days.size - (365 - n)].sum(), van.minimum) - van.paid
+            (days, minimum) = van.replay(sold: n)
+            amount = max(days[..n].sum(), minimum) - van.paid
             vans[i] = Van { since: n }
           }
 
@@ -1664,9 +1677,7 @@ test "the server agrees with a model that counts days" (steps: Steps) {
       }
     }
 
-    rows = csv.rows(ann.get("/policies/CA-1/endorsements.csv").body, ',')
-    expect rows[1..].sum(cells => cells[13].replace(".", "").to_int() else panic("no amount"))
-      == balance
+    expect sheet_amounts(ann).sum() == balance
   })
 }
 

@@ -232,26 +232,60 @@ pub fn Cover.continues(self, was: Cover) -> Bool {
     and @minimum_earned_cents >= was.minimum_earned_cents
 }
 
+type SignedCents = Int where -max_cents <= it <= max_cents
+
 // The early end of a vehicle's cover. `on` is its first day without cover.
 pub type Cancellation {
   pub readonly cover: Cover,
   pub readonly on: Date,
   pub readonly return_cents: Int,
   pub readonly is_minimum_applied: Bool,
+
+  // The sum of the amounts of any moves that came after `cover`, and that this undoes.
+  pub readonly undone_cents: SignedCents = 0,
 }
   // A return is never negative, and never leaves less earned than the minimum.
   claim @return_cents >= 0
-  claim @cover.premium_cents - @return_cents >= @cover.minimum_earned_cents
+  claim @cover.premium_cents + @undone_cents - @return_cents >= @cover.minimum_earned_cents
+  // Nothing that an undone move charged is kept.
+  claim @return_cents >= @undone_cents
 
 pub Cancellation is store.Row
 
-pub fn Cancellation.earned_cents(self) -> Int { @cover.premium_cents - @return_cents }
+// All that the vehicle has paid since joining.
+pub fn Cancellation.paid_cents(self) -> Int { @cover.premium_cents + @undone_cents }
+
+pub fn Cancellation.earned_cents(self) -> Int { @paid_cents() - @return_cents }
+
+// Returns this cancellation for a vehicle whose later moves have brought its payments to `paid`.
+pub fn Cancellation.settled(self, paid: Cents) -> Cancellation {
+  require paid >= @cover.minimum_earned_cents
+  claim result.settles(self, paid)
+
+  Cancellation {
+    ..self,
+    return_cents: max(paid - @earned_cents(), 0),  // Rounding can leave it a cent short.
+    undone_cents: paid - @cover.premium_cents,
+  }
+}
+
+// Whether this earns what `as_if` does, or all that was paid if that's less, and returns the rest.
+pub spec fn Cancellation.settles(self, as_if: Cancellation, paid: Int) -> Bool {
+  @cover == as_if.cover
+    and @on == as_if.on
+    and @is_minimum_applied == as_if.is_minimum_applied
+    and @cover.premium_cents + @undone_cents == paid
+    and paid - @return_cents
+      == min(as_if.cover.premium_cents + as_if.undone_cents - as_if.return_cents, paid)
+}
 
 // Returns none if `on` isn't a day of the term from `from` on.
 pub fn Cover.cancel(self, on: Date) -> Cancellation? {
   claim (result is not none)
     == (days(@term.starts, on) >= 0 and days(@from, on) >= 0 and days(on, @term.ends) > 0)
-  claim if result is some(ended) { ended.cover == self and ended.on == on }
+  claim if result is some(ended) {
+    ended.cover == self and ended.on == on and ended.undone_cents == 0
+  }
 
   // The days left are returned in full, unless that would go below the minimum. Then exactly the
   // minimum is kept.

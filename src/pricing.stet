@@ -34,6 +34,14 @@ fn Remove.contradicts(self, risk: Risk) -> Bool {
     or (@territory is some(territory) and territory != risk.territory)
 }
 
+fn Change.effective(self) -> Date {
+  match self {
+    :add(add) => add.effective
+    :remove(remove) => remove.effective
+    :move(move) => move.effective
+  }
+}
+
 fn Change.vin(self) -> Str {
   match self {
     :add(add) => add.vin
@@ -103,8 +111,7 @@ pub fn price(
     invariant if state.book.is_valid() { quote.are_distinct(priced.lines) }
     invariant if state.book.is_valid() {
       every line in priced.lines {
-        line.term() == term
-          and line.may_follow(state.book.saved_vehicle(broker.id, number, line.vin()))
+        line.term() == term and state.book.may_be_next(broker.id, number, line)
       }
     }
 
@@ -123,13 +130,14 @@ pub fn price(
 
     seen.add(change.vin())
     last = state.book.last_change(broker, number, change.vin())
+    basis = state.book.basis(broker, number, last, change.effective())
     prove if state.book.is_valid() and last is some(line) {
       line.vin() == change.posted_vin() and line.term() == term
     }
 
     // This keeps the search short for the claim that a valid request succeeds.
     prove if are_valid(changes, state, broker.id, number, today) {
-      change.is_valid(state, term, last, today)
+      change.is_valid(state, term, last, basis, today)
     }
 
     match change {
@@ -143,15 +151,18 @@ pub fn price(
         }
       }
       :remove(remove) => {
+        (some(vehicle), some(kept)) =
+          (Vehicle.after(last), basis) else fail about_change(at, refused(:not_on_policy))
+
         // The broker may have sent the wrong VIN, and an accepted removal can't be undone.
-        if Vehicle.after(last) is some(vehicle) and remove.contradicts(vehicle.risk) {
+        if remove.contradicts(kept.risk) {
           fail about_change(
             at,
             error.conflict("The vehicle has another class or territory.", code: "vehicle_differs"),
           )
         }
 
-        priced.remove_vehicle(last, remove.effective, today) catch e {
+        priced.remove_vehicle(vehicle, kept, remove.effective, today) catch e {
           fail about_change(at, refused(e))
         }
       }
@@ -210,6 +221,14 @@ spec fn Change.posted_vin(self) -> Text {
   }
 }
 
+spec fn Change.posted_date(self) -> Date {
+  match self {
+    :add(add) => add.effective
+    :remove(remove) => remove.effective
+    :move(move) => move.effective
+  }
+}
+
 spec fn Remove.is_true_of(self, risk: Risk) -> Bool {
   (@class is none or @class == risk.class) and (@territory is none or @territory == risk.territory)
 }
@@ -221,8 +240,9 @@ spec fn Move.destination(self, vehicle: Vehicle) -> Risk {
   }
 }
 
-// Whether a line is the price of this change. `last` is the vehicle's latest change on the policy.
-spec fn Change.is_priced_as(self, line: Line, term: Term, last: Line?) -> Bool {
+// Whether a line is the price of this change. `last` is the vehicle's latest change on the policy,
+// and `basis` is the vehicle without its moves from this change's date on.
+spec fn Change.is_priced_as(self, line: Line, term: Term, last: Line?, basis: Vehicle?) -> Bool {
   match self {
     :add(add) => line is :add(added)
       and added.vin == add.vin
@@ -232,10 +252,9 @@ spec fn Change.is_priced_as(self, line: Line, term: Term, last: Line?) -> Bool {
         == added.cover
     :remove(remove) => line is :remove(left)
       and Vehicle.after(last) is some(vehicle)
-      and left.vin == vehicle.vin
-      and left.risk == vehicle.risk
+      and basis is some(kept)
       and remove.is_true_of(left.risk)
-      and vehicle.cover.cancel(remove.effective) == left.cancellation
+      and left.is_price_of(vehicle, kept, remove.effective)
     :move(move) => line is :move(moved)
       and Vehicle.after(last) is some(vehicle)
       and moved.rating.risk == move.destination(vehicle)
@@ -245,16 +264,23 @@ spec fn Change.is_priced_as(self, line: Line, term: Term, last: Line?) -> Bool {
 }
 
 // Whether the service has to quote this change.
-spec fn Change.is_valid(self, state: State, term: Term, last: Line?, today: Date) -> Bool {
+spec fn Change.is_valid(
+  self,
+  state: State,
+  term: Term,
+  last: Line?,
+  basis: Vehicle?,
+  today: Date,
+) -> Bool {
   match self {
     :add(add) => ratings.is_rated(Risk { class: add.class, territory: add.territory }, state)
       and is_during(term, add.effective)
       and (last is none
         or (last is some(:remove(left)) and days(left.cancellation.on, add.effective) >= 0))
-    :remove(remove) => Vehicle.after(last) is some(vehicle)
-      and remove.is_true_of(vehicle.risk)
-      and is_during(vehicle.cover.term, remove.effective)
-      and days(vehicle.cover.from, remove.effective) >= 0
+    :remove(remove) => basis is some(kept)
+      and remove.is_true_of(kept.risk)
+      and is_during(kept.cover.term, remove.effective)
+      and days(kept.cover.from, remove.effective) >= 0
       and days(remove.effective, today) <= 60
     :move(move) => Vehicle.after(last) is some(vehicle)
       and move.destination(vehicle) != vehicle.risk
@@ -280,11 +306,9 @@ pub spec fn are_priced(
   book.saved_policy(owner, number) is some(policy)
     and lines.size == changes.size
     and every at, change in changes {
-      change.is_priced_as(
-        lines[at],
-        policy.term,
-        book.saved_vehicle(owner, number, change.posted_vin()),
-      )
+      last = book.saved_vehicle(owner, number, change.posted_vin())
+      basis = book.saved_basis(owner, number, last, change.posted_date())
+      change.is_priced_as(lines[at], policy.term, last, basis)
     }
 }
 
@@ -320,11 +344,9 @@ pub spec fn are_valid(
   state.rate_version != 0
     and state.book.saved_policy(owner, number) is some(policy)
     and every at, change in changes {
-      change.is_valid(
-        state,
-        policy.term,
-        state.book.saved_vehicle(owner, number, change.posted_vin()),
-        today,
-      ) and every earlier in 0..at { changes[earlier].posted_vin() != change.posted_vin() }
+      last = state.book.saved_vehicle(owner, number, change.posted_vin())
+      basis = state.book.saved_basis(owner, number, last, change.posted_date())
+      change.is_valid(state, policy.term, last, basis, today)
+        and every earlier in 0..at { changes[earlier].posted_vin() != change.posted_vin() }
     }
 }

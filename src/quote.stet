@@ -29,6 +29,10 @@ pub data Move {
   joined_flat_cents: Cents = 0,
   previous_risk: Risk,
   previous_premium_cents: Cents,
+
+  // Its place among the vehicle's moves that can be undone, from 1. It's 0 if an earlier release
+  // priced it, since those kept nothing to go back to.
+  nth: Size = 0,
 }
 
 pub fn Move.joined_under(self) -> Minimum {
@@ -41,7 +45,21 @@ pub fn Move.joined_under(self) -> Minimum {
 pub type Line = add(Addition) | remove(Removal) | move(Box<Move>)
 
 // A vehicle that's on a policy.
-pub data Vehicle { vin: Vin, risk: Risk, cover: Cover, joined_under: Minimum }
+pub data Vehicle { vin: Vin, risk: Risk, cover: Cover, joined_under: Minimum, undoable_moves: Size }
+
+// What a vehicle was until one of its moves.
+pub data Stint { risk: Risk, cover: Cover }
+
+pub fn Vehicle.has_move_to_undo(self, on: Date) -> Bool {
+  @undoable_moves > 0 and time.days_between(on, @cover.from) >= 0
+}
+
+// Undoes the latest move, which ended this stint.
+pub fn Vehicle.back_in(self, stint: Stint) -> Vehicle {
+  require @undoable_moves > 0
+
+  Vehicle { ..self, risk: stint.risk, cover: stint.cover, undoable_moves: @undoable_moves - 1 }
+}
 
 // Returns the vehicle as its latest change left it, or none if it isn't on the policy.
 pub fn Vehicle.after(last: Line?) -> Vehicle? {
@@ -51,6 +69,7 @@ pub fn Vehicle.after(last: Line?) -> Vehicle? {
       and vehicle.risk == joined.rating.risk
       and vehicle.cover == joined.cover
       and vehicle.joined_under == joined.rating.minimum()
+      and vehicle.undoable_moves == 0
   }
 
   claim if result is some(vehicle) and last is some(:move(moved)) {
@@ -58,6 +77,7 @@ pub fn Vehicle.after(last: Line?) -> Vehicle? {
       and vehicle.risk == moved.rating.risk
       and vehicle.cover == moved.cover
       and vehicle.joined_under == moved.joined_under()
+      and vehicle.undoable_moves == moved.nth
   }
 
   match try last {
@@ -66,12 +86,14 @@ pub fn Vehicle.after(last: Line?) -> Vehicle? {
       risk: joined.rating.risk,
       cover: joined.cover,
       joined_under: joined.rating.minimum(),
+      undoable_moves: 0,
     }
     :move(moved) => Vehicle {
       vin: moved.vin,
       risk: moved.rating.risk,
       cover: moved.cover,
       joined_under: moved.joined_under(),
+      undoable_moves: moved.nth,
     }
     :remove(_) => none
   }
@@ -82,6 +104,14 @@ pub fn Line.vin(self) -> Str {
     :add(addition) => addition.vin
     :remove(removal) => removal.vin
     :move(move) => move.vin
+  }
+}
+
+pub fn Line.effective(self) -> Date {
+  match self {
+    :add(addition) => addition.cover.from
+    :remove(removal) => removal.cancellation.on
+    :move(move) => move.cover.from
   }
 }
 
@@ -105,23 +135,41 @@ pub fn Line.amount_cents(self) -> Int {
   }
 }
 
-// Whether this may be a vehicle's next change, if `last` was its latest on the policy. A vehicle
-// joins only once its earlier cover has ended, and a move or a removal goes on from just the cover
-// that was paid for.
-pub fn Line.may_follow(self, last: Line?) -> Bool {
+// Whether this may be a vehicle's next change, if `last` was its latest on the policy, and `basis`
+// is the vehicle without its moves from this one's date on. A vehicle joins only once its earlier
+// cover has ended, and a move or a removal goes on from just what was paid for.
+pub fn Line.may_follow(self, last: Line?, basis: Vehicle?) -> Bool {
   match self {
     :add(joined) => last is none
       or (last is some(:remove(left))
         and time.days_between(left.cancellation.on, joined.cover.from) >= 0)
     :remove(left) => Vehicle.after(last) is some(vehicle)
-      and left.cancellation.cover == vehicle.cover
-      and time.days_between(vehicle.cover.from, left.cancellation.on) >= 0
+      and basis is some(kept)
+      and left.cancellation.cover == kept.cover
+      and left.cancellation.paid_cents() == vehicle.cover.premium_cents
+      and time.days_between(kept.cover.from, left.cancellation.on) >= 0
     :move(moved) => Vehicle.after(last) is some(vehicle)
       and moved.cover.continues(vehicle.cover)
       and moved.joined_under() == vehicle.joined_under
       and moved.previous_risk == vehicle.risk
       and moved.previous_premium_cents == vehicle.cover.premium_cents
+      and (moved.nth - 1 == vehicle.undoable_moves or moved.nth == vehicle.undoable_moves == 0)
   }
+}
+
+// If this move ends the stint that `last` began, returns the move's number and that stint.
+pub fn Line.ended_stint(self, last: Line?) -> (Size, Stint)? {
+  :move(moved) = self else return none
+  Vehicle { risk, cover, undoable_moves, .. } = try Vehicle.after(last)
+  if moved.nth > undoable_moves { (moved.nth, Stint { risk, cover }) } else { none }
+}
+
+// Whether a removal is the price of ending `basis` on the day `on`, after all that `vehicle` paid.
+pub spec fn Removal.is_price_of(self, vehicle: Vehicle, basis: Vehicle, on: Date) -> Bool {
+  @vin == vehicle.vin
+    and @risk == basis.risk
+    and basis.cover.cancel(on) is some(as_if)
+    and @cancellation.settles(as_if, vehicle.cover.premium_cents)
 }
 
 // Whether a move is the price of giving `vehicle` that move's rating from the day `on`.
@@ -131,6 +179,7 @@ pub spec fn Move.is_price_of(self, vehicle: Vehicle, on: Date) -> Bool {
     and @joined_under() == vehicle.joined_under
     and @previous_risk == vehicle.risk
     and @previous_premium_cents == vehicle.cover.premium_cents
+    and @nth == vehicle.undoable_moves + 1
 }
 
 pub spec fn are_distinct(lines: [Line]) -> Bool {
@@ -217,7 +266,7 @@ pub fn Quote.add_vehicle(edit self, term: Term, last: Line?, vin: Vin, rating: R
   claim if succeeds {
     @lines.last() is some(line)
       and @lines == old @lines + [line]
-      and line.may_follow(last)
+      and line.may_follow(last, none)
       and line is :add(added)
       and added.vin == vin
       and added.rating == rating
@@ -235,34 +284,25 @@ pub fn Quote.add_vehicle(edit self, term: Term, last: Line?, vin: Vin, rating: R
   @total_cents += cover.premium_cents
 }
 
-// Prices a vehicle whose first day without cover is `on`.
-pub fn Quote.remove_vehicle(edit self, last: Line?, on: Date, today: Date) {
+// Prices a vehicle whose first day without cover is `on`. `basis` is the vehicle without its moves
+// from that day on.
+pub fn Quote.remove_vehicle(edit self, vehicle: Vehicle, basis: Vehicle, on: Date, today: Date) {
   claim @rate_version == old @rate_version
   claim if succeeds {
     @lines.last() is some(line)
       and @lines == old @lines + [line]
-      and line.may_follow(last)
       and line is :remove(left)
-      and left.cancellation.on == on
-      and days(on, today) <= 60
-      and Vehicle.after(last) is some(vehicle)
-      and left.vin == vehicle.vin
-      and left.risk == vehicle.risk
-      and vehicle.cover.cancel(on) == left.cancellation
+      and left.is_price_of(vehicle, basis, on)
   }
 
-  claim if Vehicle.after(last) is some(vehicle)
-      and vehicle.cover.cancel(on) is not none
-      and days(on, today) <= 60 {
-    succeeds
-  }
+  claim succeeds == (basis.cover.cancel(on) is not none and days(on, today) <= 60)
 
-  Vehicle { vin, risk, cover, .. } = Vehicle.after(last) else fail Refusal.not_on_policy
-  if not cover.term.has(on) { fail Refusal.outside_term }
-  cancellation = cover.cancel(on) else fail Refusal.before_last_change
+  if not basis.cover.term.has(on) { fail Refusal.outside_term }
+  as_if = basis.cover.cancel(on) else fail Refusal.before_last_change
   if is_too_far_back(on, today) { fail Refusal.too_far_back }
+  cancellation = as_if.settled(vehicle.cover.premium_cents)
   @total_cents -= cancellation.return_cents
-  @lines.push(:remove(Removal { vin, risk, cancellation }))
+  @lines.push(:remove(Removal { vin: vehicle.vin, risk: basis.risk, cancellation }))
 }
 
 // Prices a vehicle whose first day under a new rating is `on`.
@@ -295,5 +335,6 @@ pub fn Quote.move_vehicle(edit self, vehicle: Vehicle, rating: Rating, on: Date,
     joined_flat_cents: vehicle.joined_under.flat_cents,
     previous_risk: vehicle.risk,
     previous_premium_cents: vehicle.cover.premium_cents,
+    nth: vehicle.undoable_moves + 1,
   })))
 }

@@ -20,10 +20,17 @@ fn join(last: Line?, from: Str, flat_cents: Cents = 0) -> Line {
   quote.lines[0]
 }
 
-fn leave(last: Line?, on: Str) -> Line {
+fn van_after(last: Line) -> Vehicle { Vehicle.after(last) else panic("it isn't on the policy") }
+
+// `kept` is the change to go back to, if this undoes any moves.
+fn leave(last: Line, on: Str, kept: Line? = none) -> Line {
   var quote = Quote(1)
-  quote.remove_vehicle(last, day(on), today: day(on))
+  quote.remove_vehicle(van_after(last), van_after(kept else last), day(on), today: day(on))
   quote.lines[0]
+}
+
+fn Line.is_after(self, last: Line?, kept: Line? = none) -> Bool {
+  @may_follow(last, Vehicle.after(kept else last))
 }
 
 // Moves the van to another territory, under rates whose minimum is 50% or $2,000.
@@ -37,16 +44,16 @@ fn move(last: Line, on: Str, today: Str = "2027-01-01", daily_cents: Cents = 720
     minimum_earned_flat_cents: 200_000,
   }
 
-  vehicle = Vehicle.after(last) else panic("it isn't on the policy")
   var quote = Quote(2)
-  quote.move_vehicle(vehicle, rural, day(on), day(today))
+  quote.move_vehicle(van_after(last), rural, day(on), day(today))
   quote.lines[0]
 }
 
 test "a total is the charges less the returns" {
   var quote = Quote(1)
   quote.add_vehicle(year(), none, "V2", van(), day("2027-03-01"))
-  quote.remove_vehicle(join(none, "2027-01-01"), day("2027-05-01"), today: day("2027-05-01"))
+  sold = van_after(join(none, "2027-01-01"))
+  quote.remove_vehicle(sold, sold, day("2027-05-01"), today: day("2027-05-01"))
   expect quote.lines.map(line => line.amount_cents()) == [306_000, -245_000]
   expect quote.total_cents == 61_000
 }
@@ -54,8 +61,7 @@ test "a total is the charges less the returns" {
 test "a vehicle can't join twice, or leave twice" {
   joined = join(none, "2027-03-01")
   expect join(joined, "2027-04-01") fails Refusal.already_on_policy
-  expect leave(none, "2027-04-01") fails Refusal.not_on_policy
-  expect leave(leave(joined, "2027-04-01"), "2027-05-01") fails Refusal.not_on_policy
+  expect Vehicle.after(none) is none and Vehicle.after(leave(joined, "2027-04-01")) is none
 }
 
 test "a vehicle's changes go in order, within the term" {
@@ -72,18 +78,19 @@ test "a vehicle's changes go in order, within the term" {
 test "a change can't follow one that it wasn't priced from" {
   (march, april) = (join(none, "2027-03-01"), join(none, "2027-04-01"))
   left = leave(march, "2027-06-01")
-  expect march.may_follow(none) and left.may_follow(march)
-  expect not april.may_follow(march) and not april.may_follow(left)
-  expect not left.may_follow(none) and not left.may_follow(april) and not left.may_follow(left)
+  expect march.is_after(none) and left.is_after(march)
+  expect not april.is_after(march) and not april.is_after(left)
+  expect not left.is_after(none) and not left.is_after(april) and not left.is_after(left)
 }
 
 test "a vehicle that has moved is still on the policy, under the percentage that it joined with" {
-  moved = move(join(none, "2027-01-01"), "2027-02-01")
+  joined = join(none, "2027-01-01")
+  moved = move(joined, "2027-02-01")
   expect moved.amount_cents() == -93_520
-  expect leave(moved, "2027-02-01").amount_cents() == -180_230
-  expect leave(move(moved, "2027-02-01"), "2027-02-01").amount_cents() == -180_230
+  expect leave(moved, "2027-02-02").amount_cents() == -180_230
+  expect leave(move(moved, "2027-02-02"), "2027-02-03").amount_cents() == -180_230
   expect join(moved, "2027-03-01") fails Refusal.already_on_policy
-  expect leave(moved, "2027-01-31") fails Refusal.before_last_change
+  expect leave(moved, "2027-01-31", kept: joined).amount_cents() == -180_230
 }
 
 test "a vehicle keeps the flat amount that it joined under, however often it moves" {
@@ -95,7 +102,7 @@ test "a vehicle keeps the flat amount that it joined under, however often it mov
   expect move(moved, "2027-10-21").amount_cents() == -74_000
 
   // The covers are the same, and only the flat amounts differ.
-  expect not moved.may_follow(join(none, "2027-10-01", flat_cents: 100_001))
+  expect not moved.is_after(join(none, "2027-10-01", flat_cents: 100_001))
 }
 
 test "a move has to be in the term, in order, and at most 60 days back" {
@@ -109,9 +116,18 @@ test "a move has to be in the term, in order, and at most 60 days back" {
 test "a move follows only the change that it was priced from, and so does a removal after it" {
   (march, april) = (join(none, "2027-03-01"), join(none, "2027-04-01"))
   moved = move(march, "2027-05-01")
-  expect moved.may_follow(march)
-  expect not moved.may_follow(none) and not moved.may_follow(april) and not moved.may_follow(moved)
-  expect not moved.may_follow(leave(march, "2027-04-01"))
-  expect leave(moved, "2027-06-01").may_follow(moved)
-  expect not leave(march, "2027-06-01").may_follow(moved) and not april.may_follow(moved)
+  expect moved.is_after(march)
+  expect not moved.is_after(none) and not moved.is_after(april) and not moved.is_after(moved)
+  expect not moved.is_after(leave(march, "2027-04-01"))
+  expect leave(moved, "2027-06-01").is_after(moved)
+  expect not leave(march, "2027-06-01").is_after(moved) and not april.is_after(moved)
+}
+
+test "a removal that undoes a move follows just that move, and ends the cover before it" {
+  joined = join(none, "2027-03-01")
+  (moved, dearer) = (move(joined, "2027-05-01"), move(joined, "2027-05-01", daily_cents: 2_000))
+  left = leave(moved, "2027-04-01", kept: joined)
+  expect left.is_after(moved, kept: joined)
+  expect not left.is_after(moved) and not left.is_after(joined)
+  expect not left.is_after(dearer, kept: joined)
 }

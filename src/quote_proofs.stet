@@ -157,7 +157,20 @@ spec fn is_one_stay(stay: [Line]) -> Bool {
   last = stay.last() else return false
   earlier = stay[..stay.size - 1]
   if earlier.size == 0 { return last is :add(_) }
-  is_one_stay(earlier) and last is not :add(_) and last.may_follow(earlier.last())
+  is_one_stay(earlier) and last is not :add(_) and follows(last, earlier)
+}
+
+spec fn follows(line: Line, earlier: [Line]) -> Bool {
+  line.may_follow(earlier.last(), Vehicle.after(without_moves(earlier, line.effective()).last()))
+}
+
+// The history as if its moves dated `on` or later had never been accepted.
+spec fn without_moves(history: [Line], on: Date) -> [Line] {
+  if history.last() is some(:move(moved)) and moved.nth > 0 and days(on, moved.cover.from) >= 0 {
+    return without_moves(history[..history.size - 1], on)
+  }
+
+  history
 }
 
 spec fn highest_full_term(stay: [Line]) -> Int {
@@ -168,7 +181,7 @@ spec fn highest_full_term(stay: [Line]) -> Int {
 spec fn is_in_order(history: [Line]) -> Bool {
   last = history.last() else return true
   earlier = history[..history.size - 1]
-  is_in_order(earlier) and last.may_follow(earlier.last())
+  is_in_order(earlier) and follows(last, earlier)
 }
 
 // How often this day was charged for, less how often it was given back. An addition is charged from

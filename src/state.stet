@@ -70,6 +70,9 @@ pub State is saved_state.Stored {
     in_order = book.keeps_vehicles_in_order(before.book)
     tx.guard_rule("no vehicle is charged or refunded twice for the same days", in_order)
 
+    has_stints = book.saves_ended_stints(before.book)
+    tx.guard_rule("what a vehicle was before a move is saved as it was", has_stints)
+
     is_numbered = book.numbers_endorsements(before.book)
     tx.guard_rule("a policy's endorsements are numbered in order", is_numbered)
 
@@ -97,11 +100,12 @@ pub State is saved_state.Stored {
     is_limited = book.limits_unaccepted_quotes(before.book)
     tx.guard_rule("no quote takes a broker past 200,000 unaccepted changes", is_limited)
 
-    // No route can break those ten either. The `if` leaves out the tests that break them on
+    // No route can break those eleven either. The `if` leaves out the tests that break them on
     // purpose.
     if not tx.skips_proof {
       proved require if before.book.is_valid() { book.is_valid() }
       proved require if before.book.is_valid() { in_order }
+      proved require if before.book.is_valid() { has_stints }
       proved require if before.book.is_valid() { is_numbered }
       proved require if before.book.is_valid() { was_open }
       proved require if before.book.is_valid() { is_timely }
