@@ -1005,6 +1005,52 @@ test "a removal doesn't charge the cent that rounding leaves short" {
   })
 }
 
+test "a mistaken move costs nothing once it's corrected or undone as of its own date" {
+  with_towns(ann => {
+    _ = endorse(ann, [add("T", "2027-01-01", "trailer")])
+    expect endorse(ann, [move("T", "2027-01-01", "truck")]).int_at("total_cents") == 693_500
+    expect settled(ask(ann, [remove("T", "2027-01-01")])) == (-705_000, 25_000, true)
+    expect figures(ask(ann, [move("T", "2027-01-02", "trailer")]))
+      == (-547_500, 182_500, 182_500, true)
+
+    back = endorse(ann, [move("T", "2027-01-01", "trailer")])
+    expect figures(back) == (-693_500, 36_500, 25_000, false)
+    expect back.text_at("lines.0.previous_class") == "truck"
+    expect sheet_amounts(ann) == [36_500, 693_500, -693_500]
+  })
+}
+
+test "each move of one date replaces the one before it" {
+  with_towns(ann => {
+    _ = endorse(ann, [add("T", "2027-01-01", "trailer")])
+    cases = [
+      ("truck", (581_400, 617_900, 154_475, false)),
+      ("van", (-306_000, 311_900, 77_975, false)),
+      ("trailer", (-275_400, 36_500, 25_000, false)),
+    ]
+
+    for (class, expected) in cases {
+      expect figures(endorse(ann, [move("T", "2027-03-01", class)])) == expected
+    }
+  })
+}
+
+test "a move that replaces another is rated afresh, and changes what that one left" {
+  with_towns(ann => {
+    _ = endorse(ann, [add("T", "2027-01-01", "trailer")])
+    _ = endorse(ann, [move("T", "2027-01-01", "truck", "rural")])
+    expect refusal(ask(ann, [move("T", "2027-01-01", "truck")])) == "409 no_change changes[0]"
+    van = ask(ann, [move("T", "2027-01-01", "van")])
+    expect shown(van) == ("van", "rural", 182_500, 45_625)
+    expect van.text_at("lines.0.previous_territory") == "rural"
+
+    expect log_in("root").post("/rate-tables", trailer_rates.replace("36500,", "73000,")).status()
+      == 201
+    expect figures(ask(ann, [move("T", "2027-01-01", "trailer", "city")]))
+      == (-292_000, 73_000, 25_000, false)
+  })
+}
+
 // Returns additions of this many vans, whose VINs begin with `prefix`.
 fn many_vans(count: Size, prefix: Str = "V") -> List<Text> {
   List.filled_by(count, i => add("{prefix}{i}", "2027-03-01"))
