@@ -1728,9 +1728,10 @@ test "the server agrees with a model that counts days" (steps: Steps) {
 }
 
 type Annual = Int where 1 <= it <= 1_000_000
-type Gap = Int where 0 <= it <= 3
+type Gap = Int where 0 <= it <= 1
+type Quarter = Int where 0 <= it <= 4
 
-// Each move has an annual rating, and comes some months of 30 days after the change before it.
+// Each move has an annual rating, and is dated as the change before it is, or 90 days later.
 type Moves = List<(Annual, Gap)> where it.size <= 4
 
 // Publishes a table in which a van has this rating in every territory from t0 to t9.
@@ -1749,20 +1750,28 @@ fn publish_van(annual: Int) {
 test "a move that covers no day makes no difference to what a vehicle earns" (
   first: Annual,
   moves: Moves,
-  sold: DayOfYear,
+  sale: (Quarter, Gap),
 ) {
   set_time_limit(120s)
+  sold = 90 * sale.0 + sale.1  // So it's often the day of a move, or the next.
   with_flat_minimum(ann => {
     publish_van(first)
     joined = endorse(ann, ["A", "B"].map(vin => add(vin, nth_day(0), "van", "t0")))
     var (paid, joined_minimum) = charged(joined)
     var on = 0
     for at, (annual, gap) in moves {
-      on += 30 * gap
+      on += 90 * gap
       publish_van(annual)
-      vins: List<Text> = if on < sold { ["A", "B"] } else { ["A"] }
+      is_replaced = moves.get(at + 1) is some((_, 0))
+      vins: List<Text> = if on < sold and not is_replaced { ["A", "B"] } else { ["A"] }
       moved = endorse(ann, vins.map(vin => move(vin, nth_day(on), territory: "t{at + 1}")))
       paid += moved.int_at("lines.0.amount_cents")
+      expect moved.int_at("lines.0.premium_cents") == paid
+      if vins.size == 2 {
+        for field in ["premium_cents", "minimum_earned_cents"] {
+          expect moved.int_at("lines.0.{field}") == moved.int_at("lines.1.{field}")
+        }
+      }
     }
 
     twin = ask(ann, [remove("B", nth_day(sold))])
