@@ -52,8 +52,10 @@ It has the answer that the service gives today.
   premium, and its flat amount. The flat amount counts only up to that pro rata premium, as on joining.
 - After a move, the premium is the greater of the pro rata premium and the minimum. The move's amount is
   that less the premium before it, so it may be a charge, a return or zero.
-- Each move is priced by itself. So a vehicle that moves away and straight back is rated afresh, and a
-  move that's undone on its own date still raises the minimum.
+- A move that's dated the same day as the vehicle's latest move replaces it, so its minimum and premium are
+  as if no earlier move had that date. Its amount, `no_change`, what it leaves out, and its previous class and
+  territory still go by the latest move. The replaced move no longer counts, though its endorsement and row stay.
+- Every move is rated afresh, even one that takes a vehicle straight back.
 - A move is refused with the first that applies of `not_on_policy`, 409 `no_change`, an addition's errors
   for a vehicle that can't be rated, `outside_term`, `before_last_change` and `too_far_back`. It gets
   `no_change` if its class and territory would both stay the same, even under newer rates.
@@ -72,7 +74,7 @@ It has the answer that the service gives today.
 - A policy's starting fleet is added by a quote that takes effect on the term's first day.
 - The minimum applies even to a vehicle that comes straight back. So at 25%, a $3,650 van that's removed
   and added again on its second day pays $4,552.50 for the year.
-- An accepted change can't be corrected.
+- An accepted addition or removal can't be corrected.
 - A change takes effect at the start of its day. So an addition pays for that day and a removal gets it
   back, and a policy's `ends` is the first day after its term.
 - A removal or a move may be dated at most 60 calendar days, in UTC, before the day that it's quoted, even

@@ -32,7 +32,7 @@ fn moving(month: Int) -> Quote {
   rated = Rating { version: 2, risk, annual_cents: 262_800, minimum_earned_percent: 25 }
   vehicle = quote.Vehicle.after(joining(["V1"], month).lines[0]) else panic("V1 has joined")
   var priced = Quote(2)
-  priced.move_vehicle(vehicle, rated, day(12), today: day(12))
+  priced.move_vehicle(vehicle, vehicle, rated, day(12), today: day(12))
   priced
 }
 

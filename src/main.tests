@@ -1616,11 +1616,12 @@ data Van {
 }
 
 // Returns the price of each day of the year and the minimum, as if the van had no move dated on or
-// after the day `sold`.
+// after the day `sold`, or on the same day as a later one.
 fn Van.replay(self, sold: Int = 365) -> (List<Int>, Int) {
   var days = List.filled(365, 0), minimum = 0
   for at, (n, daily) in @prices {
-    if at > 0 and n >= sold { continue }
+    is_replaced = @prices[at + 1..].any(((later, _)) => later == n)
+    if at > 0 and (n >= sold or is_replaced) { continue }
     days = days[..n] + List.filled(365 - n, daily)
     minimum = max(minimum, min(max((days.sum() * @percent + 99) / 100, @flat), days.sum()))
   }

@@ -82,7 +82,7 @@ test "a move reprices the days left, and a removal returns them at the new rate"
 test "a move can raise the minimum, and never lowers it" {
   truck = moved(van("2027-01-01"), "2027-02-01", 730_000)
   expect figures(truck) == (699_000, 174_750, false)
-  expect figures(moved(truck, "2027-02-01", 365_000)) == (365_000, 174_750, false)
+  expect figures(moved(truck, "2027-02-02", 365_000)) == (366_000, 174_750, false)
 }
 
 test "a minimum that one move kept counts toward the next" {

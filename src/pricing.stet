@@ -167,10 +167,11 @@ pub fn price(
         }
       }
       :move(move) => {
-        vehicle = Vehicle.after(last) else fail about_change(at, refused(:not_on_policy))
+        (some(vehicle), some(kept)) =
+          (Vehicle.after(last), basis) else fail about_change(at, refused(:not_on_policy))
         risk = move.new_risk(vehicle.risk) else fail about_change(at, refused(:no_change))
         rated = ratings.in_force(state, risk, known) catch e { fail about_change(at, unrated(e)) }
-        priced.move_vehicle(vehicle, rated, move.effective, today) catch e {
+        priced.move_vehicle(vehicle, kept, rated, move.effective, today) catch e {
           fail about_change(at, refused(e, subject: "A move"))
         }
       }
@@ -259,7 +260,8 @@ spec fn Change.is_priced_as(self, line: Line, term: Term, last: Line?, basis: Ve
       and Vehicle.after(last) is some(vehicle)
       and moved.rating.risk == move.destination(vehicle)
       and moved.rating.risk != vehicle.risk
-      and moved.is_price_of(vehicle, move.effective)
+      and basis is some(kept)
+      and moved.is_price_of(vehicle, kept, move.effective)
   }
 }
 

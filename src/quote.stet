@@ -149,15 +149,18 @@ pub fn Line.may_follow(self, last: Line?, basis: Vehicle?) -> Bool {
       and left.cancellation.paid_cents() == vehicle.cover.premium_cents
       and time.days_between(kept.cover.from, left.cancellation.on) >= 0
     :move(moved) => Vehicle.after(last) is some(vehicle)
-      and moved.cover.continues(vehicle.cover)
+      and basis is some(kept)
+      and moved.cover.continues(kept.cover)
+      and time.days_between(vehicle.cover.from, moved.cover.from) >= 0
       and moved.joined_under() == vehicle.joined_under
       and moved.previous_risk == vehicle.risk
       and moved.previous_premium_cents == vehicle.cover.premium_cents
-      and (moved.nth - 1 == vehicle.undoable_moves or moved.nth == vehicle.undoable_moves == 0)
+      and (moved.nth - 1 == kept.undoable_moves or moved.nth == vehicle.undoable_moves == 0)
   }
 }
 
-// If this move ends the stint that `last` began, returns the move's number and that stint.
+// If this move ends the stint that `last` began, returns the move's number and that stint. One that
+// replaces `last` ends none.
 pub fn Line.ended_stint(self, last: Line?) -> (Size, Stint)? {
   :move(moved) = self else return none
   Vehicle { risk, cover, undoable_moves, .. } = try Vehicle.after(last)
@@ -172,14 +175,16 @@ pub spec fn Removal.is_price_of(self, vehicle: Vehicle, basis: Vehicle, on: Date
     and @cancellation.settles(as_if, vehicle.cover.premium_cents)
 }
 
-// Whether a move is the price of giving `vehicle` that move's rating from the day `on`.
-pub spec fn Move.is_price_of(self, vehicle: Vehicle, on: Date) -> Bool {
+// Whether a move is the price of giving `basis` that move's rating from the day `on`, after all
+// that `vehicle` paid.
+pub spec fn Move.is_price_of(self, vehicle: Vehicle, basis: Vehicle, on: Date) -> Bool {
   @vin == vehicle.vin
-    and vehicle.cover.move(on, @rating.annual_cents, vehicle.joined_under) == @cover
+    and days(vehicle.cover.from, on) >= 0
+    and basis.cover.move(on, @rating.annual_cents, vehicle.joined_under) == @cover
     and @joined_under() == vehicle.joined_under
     and @previous_risk == vehicle.risk
     and @previous_premium_cents == vehicle.cover.premium_cents
-    and @nth == vehicle.undoable_moves + 1
+    and @nth == basis.undoable_moves + 1
 }
 
 pub spec fn are_distinct(lines: [Line]) -> Bool {
@@ -305,8 +310,16 @@ pub fn Quote.remove_vehicle(edit self, vehicle: Vehicle, basis: Vehicle, on: Dat
   @lines.push(:remove(Removal { vin: vehicle.vin, risk: basis.risk, cancellation }))
 }
 
-// Prices a vehicle whose first day under a new rating is `on`.
-pub fn Quote.move_vehicle(edit self, vehicle: Vehicle, rating: Rating, on: Date, today: Date) {
+// Prices a vehicle whose first day under a new rating is `on`. `basis` is the vehicle without any
+// move of that day, which this one replaces.
+pub fn Quote.move_vehicle(
+  edit self,
+  vehicle: Vehicle,
+  basis: Vehicle,
+  rating: Rating,
+  on: Date,
+  today: Date,
+) {
   proved require rating.version == @rate_version
   claim @rate_version == old @rate_version
   claim if succeeds {
@@ -314,7 +327,7 @@ pub fn Quote.move_vehicle(edit self, vehicle: Vehicle, rating: Rating, on: Date,
       and @lines == old @lines + [line]
       and line is :move(moved)
       and moved.rating == rating
-      and moved.is_price_of(vehicle, on)
+      and moved.is_price_of(vehicle, basis, on)
   }
 
   claim succeeds
@@ -323,9 +336,10 @@ pub fn Quote.move_vehicle(edit self, vehicle: Vehicle, rating: Rating, on: Date,
       and days(on, today) <= 60)
 
   if not vehicle.cover.term.has(on) { fail Refusal.outside_term }
-  cover = vehicle.cover.move(on, rating.annual_cents, vehicle.joined_under)
-    else fail Refusal.before_last_change
+  if time.days_between(vehicle.cover.from, on) < 0 { fail Refusal.before_last_change }
   if is_too_far_back(on, today) { fail Refusal.too_far_back }
+  cover = basis.cover.move(on, rating.annual_cents, vehicle.joined_under)
+    else panic("an earlier cover has every day that a later one has")
   @total_cents += cover.premium_cents - vehicle.cover.premium_cents
   @lines.push(:move(Box.of(Move {
     vin: vehicle.vin,
@@ -335,6 +349,6 @@ pub fn Quote.move_vehicle(edit self, vehicle: Vehicle, rating: Rating, on: Date,
     joined_flat_cents: vehicle.joined_under.flat_cents,
     previous_risk: vehicle.risk,
     previous_premium_cents: vehicle.cover.premium_cents,
-    nth: vehicle.undoable_moves + 1,
+    nth: basis.undoable_moves + 1,
   })))
 }

@@ -34,7 +34,13 @@ fn Line.is_after(self, last: Line?, kept: Line? = none) -> Bool {
 }
 
 // Moves the van to another territory, under rates whose minimum is 50% or $2,000.
-fn move(last: Line, on: Str, today: Str = "2027-01-01", daily_cents: Cents = 720) -> Line {
+fn move(
+  last: Line,
+  on: Str,
+  today: Str = "2027-01-01",
+  daily_cents: Cents = 720,
+  kept: Line? = none,
+) -> Line {
   risk = Risk { class: "van", territory: "rural" }
   rural = Rating {
     version: 2,
@@ -45,7 +51,7 @@ fn move(last: Line, on: Str, today: Str = "2027-01-01", daily_cents: Cents = 720
   }
 
   var quote = Quote(2)
-  quote.move_vehicle(van_after(last), rural, day(on), day(today))
+  quote.move_vehicle(van_after(last), van_after(kept else last), rural, day(on), day(today))
   quote.lines[0]
 }
 
@@ -130,4 +136,14 @@ test "a removal that undoes a move follows just that move, and ends the cover be
   expect left.is_after(moved, kept: joined)
   expect not left.is_after(moved) and not left.is_after(joined)
   expect not left.is_after(dearer, kept: joined)
+}
+
+test "a move that replaces another follows just that one, and goes on from the cover before it" {
+  joined = join(none, "2027-03-01")
+  dearer = move(joined, "2027-05-01", daily_cents: 2_000)
+  corrected = move(dearer, "2027-05-01", kept: joined)
+  expect corrected.is_after(dearer, kept: joined) and corrected.ended_stint(dearer) is none
+  expect not corrected.is_after(dearer) and not corrected.is_after(joined)
+  expect not move(dearer, "2027-05-01").is_after(dearer, kept: joined)
+  expect move(dearer, "2027-04-30", kept: joined) fails Refusal.before_last_change
 }
