@@ -6,6 +6,7 @@ import time
 import server/access_test { Customer }
 import server/request_search
 import server/two_worlds
+import ./earlier_moves
 import ./first_release { old_path }
 import ./premium
 import server/scenarios {
@@ -1051,6 +1052,22 @@ test "a move that replaces another is rated afresh, and changes what that one le
   })
 }
 
+test "a vehicle that rejoins has none of its earlier moves to go back to" {
+  with_towns(ann => {
+    _ = endorse(ann, [add("A", "2027-01-01", "truck")])
+    _ = endorse(ann, [to_rural("2027-06-01")])
+    _ = endorse(ann, [move("A", "2027-09-01", "trailer")])
+    _ = endorse(ann, [remove("A", "2027-02-01")])
+    _ = endorse(ann, [add("A", "2027-03-01")])
+    expect refusal(ask(ann, [remove("A", "2027-02-28")])) == "409 before_last_change changes[0]"
+
+    _ = endorse(ann, [move("A", "2027-07-01", territory: "town")])
+    left = endorse(ann, [remove("A", "2027-06-01")])
+    expect settled(left) == (-214_000, 92_000, false)
+    expect shown(left) == ("van", "city", 365_000, 76_500)
+  })
+}
+
 // Returns additions of this many vans, whose VINs begin with `prefix`.
 fn many_vans(count: Size, prefix: Str = "V") -> List<Text> {
   List.filled_by(count, i => add("{prefix}{i}", "2027-03-01"))
@@ -1124,18 +1141,54 @@ fn either_build() -> u8 {
     return 0
   }
 
+  if Env.get("OLD_MOVES") == "yes" {
+    earlier_moves.save() catch e { panic("couldn't save the old moves: {e}") }
+    return 0
+  }
+
   count = Env.get("OLD_QUOTES")?.to_int() else return main()
   first_release.save(count) catch e { panic("couldn't save the old data: {e}") }
   0
 }
 
-// Starts the server on what `first_release.save` wrote, and gives the scene that broker's system.
-fn with_old_data(count: Size, scene: fn(TestClient)) {
+// Starts the server on what `either_build` saved with this variable, and gives the scene the system
+// of the broker in that data.
+fn with_saved(variable: Str, value: Str, scene: fn(TestClient)) {
   settings = ["ADMIN_NAME=root", "ADMIN_PASSWORD=root password"]
   scenarios.run(either_build, autostart: false, settings, () => {
-    start(["OLD_QUOTES={count}"])
-    start(["OLD_QUOTES="])
+    start(["{variable}={value}"])
+    start(["{variable}="])
     scene(with_key("ann", log_in("root").post("/brokers/ann/keys", `{"label":"office"}`)))
+  })
+}
+
+fn with_old_data(count: Size, scene: fn(TestClient)) { with_saved("OLD_QUOTES", "{count}", scene) }
+
+test "a quote that an earlier release priced keeps its figures, and can still be accepted" {
+  with_saved("OLD_MOVES", "yes", ann => {
+    quotes = "/policies/CA-1/quotes"
+    expect figures(ann.get("{quotes}/moved")) == (15_000, 25_000, 25_000, true)
+    if each(false, true) {
+      expect figures(ann.post("{quotes}/move/accept", "")) == (0, 25_000, 25_000, true)
+    } else {
+      expect settled(ann.post("{quotes}/remove/accept", "")) == (0, 25_000, true)
+    }
+
+    expect sheet_amounts(ann) == [10_000, 15_000, 0]
+  })
+}
+
+test "a move that an earlier release priced can't be undone, and one after it can" {
+  with_saved("OLD_MOVES", "yes", ann => {
+    expect refusal(ask(ann, [remove("A", "2027-12-26")])) == "409 before_last_change changes[0]"
+    expect figures(endorse(ann, [move("A", "2027-12-27", "truck")]))
+      == (80_000, 105_000, 26_250, false)
+    expect figures(ask(ann, [move("A", "2027-12-27", "van")])) == (-80_000, 25_000, 25_000, true)
+
+    expect refusal(ask(ann, [remove("A", "2027-12-26")])) == "409 before_last_change changes[0]"
+    left = endorse(ann, [remove("A", "2027-12-27")])
+    expect settled(left) == (-80_000, 25_000, true)
+    expect shown(left) == ("van", "town", 365_000, 25_000)
   })
 }
 
