@@ -62,9 +62,9 @@ OldState is saved_state.Stored {
   fn rules(_before: OldState, _after: OldState, edit _tx: Tx) {}
 }
 
-// On the broker "ann"'s policy CA-1, van A joined for $100 on 22 December 2027, and was charged $150
-// more to move to town on the 27th. Two quotes as of that day are open: "move" takes it back to the
-// city, and "remove" removes it. A van is $3,650 a year, and the minimum is 25% or $250.
+// On the broker "ann"'s policy CA-1, van A joined for $100 on 22 December 2027, and was charged
+// $150 more to move to town on the 27th. Two quotes as of that day are open: "move" takes it back
+// to the city, and "remove" removes it. A van is $3,650 a year, and the minimum is 25% or $250.
 pub fn save() {
   database = saved_state.Database<OldState>.new()
   with saved_state.Store = database.open() {

@@ -3,6 +3,7 @@
 import exec
 import json { Json }
 import settings
+import time { Date }
 import web
 import ./support/built_server { check, log_in, new_broker, post, start }
 
@@ -51,21 +52,22 @@ fn largest_quote(batch: Int) -> Text {
 
 // Adds or moves the same 1,000 vehicles, to territories that no other round has had rated. It's
 // dated far ahead, so that a move is never too far back.
-fn fleet_quote(kind: Str, round: Int) -> Text {
+fn fleet_quote(kind: Str, round: Int, days_later: Int = 0) -> Text {
+  on = Date.of(2999, 3, 1)?.plus_days(days_later) else panic("not a date")
   changes = List.filled_by(changes_per_quote, i => {
     json.object()
       .put("type", kind)
       .put("vin", "V{i.zero_pad(16)}")
       .put("class", "c{(i + round) % classes}")
       .put("territory", "t{(round + 1) * territories + i / classes}")
-      .put("effective", "2999-03-01")
+      .put("effective", "{on}")
       .finish()
   })
 
   `{"changes":[` + changes.join(",") + "]}"
 }
 
-// Moves fill a policy's 100,000 changes as additions do.
+// Moves fill a policy's 100,000 changes as additions do. Each of these replaces the one before it.
 fn fill_with_moves(broker: web.Client) {
   _ = post(broker, "/policies", `{"number":"CA-2","starts":"2999-01-01"}`, 201)
   for round in 0..=100 {
@@ -76,6 +78,22 @@ fn fill_with_moves(broker: web.Client) {
     check(minimum == 100_000, "the minimum is the flat amount")
     path: Url = "/policies/CA-2/quotes/{quote.at("id").text()}/accept"
     _ = post(broker, path, "", if round < 100 { 200 } else { 409 })
+  }
+}
+
+// One removal undoes as many moves as a policy has room for.
+fn undo_moves(broker: web.Client) {
+  _ = post(broker, "/policies", `{"number":"CA-2","starts":"2999-01-01"}`, 201)
+  for round in 0..100 {
+    (changes, cents) = match round {
+      0 => (fleet_quote("add", 0), 306_000)
+      99 => (fleet_quote("remove", 0), -206_000)
+      else => (fleet_quote("move", round, days_later: round), 0)
+    }
+
+    quote = post(broker, "/policies/CA-2/quotes", changes, 201)
+    check(quote.at("total_cents").int() == cents * changes_per_quote, "the total is right")
+    _ = post(broker, "/policies/CA-2/quotes/{quote.at("id").text()}/accept", "", 200)
   }
 }
 
@@ -110,6 +128,7 @@ fn main() {
   other = new_broker(admin, url, "Bo & Co")
   _ = post(other, "/policies/CA-1/quotes", largest_quote(0), 201)
   fill_with_moves(other)
+  undo_moves(new_broker(admin, url, "Cy & Co"))
 
   // The history is really on the disk.
   _ = exec.stop(server, :kill, 0s)
