@@ -201,6 +201,17 @@ pub fn Book.accept(
       and made.quote_id == id
   }
 
+  // Each of its vehicles goes on from where it stood, and the stints that its moves end are saved.
+  claim if succeeds and (old self).is_valid() {
+    @has_gone_on_from(old self)
+      and (old self).fits(broker.id, number, result.quote.lines)
+      and every line in result.quote.lines {
+        @vehicles.row((broker.id, number, line.vin())) == line
+      }
+  }
+
+  claim if succeeds and quote.are_distinct(result.quote.lines) { @has_stints_since(old self) }
+
   issued = @quote(broker, number, id)
   today = time.date(at)
   match @status(broker, number, id, rate_version, today) {
@@ -228,6 +239,14 @@ pub fn Book.accept(
   @unlist(broker.id, number, id)
   prove if (old self).is_valid() { (old self).fits(broker.id, number, issued.quote.lines) }
   prove if (old self).is_valid() { @has_valid_endorsements() }
+  prove every o: Text, n: Text, vehicle: Vehicle, on: Date {
+    if (o, n) != (broker.id, number) {
+      rewound(@stints, o, n, vehicle, on) == rewound(old @stints, o, n, vehicle, on)
+    }
+  } by {
+    rewinds_alike(@stints, old @stints, o, n, vehicle, on)
+  }
+
   prove if (old self).is_valid() { @has_valid_quotes() }
   issued
 }

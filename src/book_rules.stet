@@ -33,11 +33,17 @@ pub fn Book.keeps_vehicles_in_order(self, before: Book) -> Bool {
 }
 
 fn Book.lets_follow(self, owner: Str, number: Str, last: Line?, line: Line) -> Bool {
+  claim if last == @vehicles.row((owner, number, line.vin())) {
+    result == @may_be_next(owner, number, line)
+  }
+
   line.may_follow(last, find_basis(@stints, owner, number, last, line.effective()))
 }
 
 // Whether a change saved just the stints that its moves ended.
 pub fn Book.saves_ended_stints(self, before: Book) -> Bool {
+  claim if @has_stints_since(before) { result }
+
   are_ended = @stints.all_changes(before.stints, ((owner, number, vin, nth), _, now) => {
     @vehicles.get((owner, number, vin)) is some(line)
       and line.ended_stint(before.vehicles.get((owner, number, vin))) is some(ended)
@@ -159,7 +165,11 @@ inline fn Book.quote_is(self, owner: Str, number: Str, id: Str, holds: fn(Issued
 
 // What's true of the whole book after every change. The proofs of the rules above start from it.
 pub spec fn Book.is_valid(self) -> Bool {
-  @has_valid_endorsements() and @has_valid_fleets() and @has_valid_quotes() and @has_valid_list()
+  @has_valid_endorsements()
+    and @has_valid_fleets()
+    and @has_valid_stints()
+    and @has_valid_quotes()
+    and @has_valid_list()
 }
 
 pub proof fn a_new_book_is_valid() { claim Book.new().is_valid() }
@@ -179,6 +189,15 @@ spec fn Book.has_valid_fleets(self) -> Bool {
       @policies.row((owner, number)) is some(policy)
         and line.vin() == vin
         and line.term() == policy.term
+    }
+  }
+}
+
+// So was each stint.
+spec fn Book.has_valid_stints(self) -> Bool {
+  every owner: Text, number: Text, vin: Text, nth: Int {
+    if @stints.row((owner, number, vin, nth)) is some(stint) {
+      @policies.row((owner, number)) is some(policy) and stint.cover.term == policy.term
     }
   }
 }
@@ -218,4 +237,13 @@ pub spec fn Book.fits(self, owner: Text, number: Text, lines: [Line]) -> Bool {
 pub spec fn Book.may_be_next(self, owner: Text, number: Text, line: Line) -> Bool {
   last = @vehicles.row((owner, number, line.vin()))
   line.may_follow(last, basis_in(@stints, owner, number, last, line.effective()))
+}
+
+// Whether each vehicle is as it was, or has had one change that could be its next.
+spec fn Book.has_gone_on_from(self, was: Book) -> Bool {
+  every owner: Text, number: Text, vin: Text {
+    now = @vehicles.row((owner, number, vin))
+    now == was.vehicles.row((owner, number, vin))
+      or (now is some(line) and line.vin() == vin and was.may_be_next(owner, number, line))
+  }
 }

@@ -15,6 +15,9 @@ pub fn Book.basis(self, broker: Broker, number: Str, last: Line?, on: Date) -> V
 fn find_basis(stints: Stints, owner: Str, number: Str, last: Line?, on: Date) -> Vehicle? {
   claim result == basis_in(stints, owner, number, last, on)
 
+  // Nothing is priced from a move that would cover no day, unless an earlier release priced it.
+  claim if result is some(kept) { kept.undoable_moves == 0 or days(kept.cover.from, on) > 0 }
+
   var vehicle = try Vehicle.after(last)
   while vehicle.has_move_to_undo(on) {
     invariant rewound(stints, owner, number, vehicle, on)
@@ -38,11 +41,48 @@ spec fn basis_in(stints: Stints, owner: Text, number: Text, last: Line?, on: Dat
 }
 
 spec fn rewound(stints: Stints, owner: Text, number: Text, vehicle: Vehicle, on: Date) -> Vehicle {
+  claim if have_term(stints, owner, number, vehicle.cover.term) {
+    result.cover.term == vehicle.cover.term
+  }
+
   decreases vehicle.undoable_moves
 
   if vehicle.undoable_moves == 0 or days(vehicle.cover.from, on) > 0 { return vehicle }
   stint = stints.row((owner, number, vehicle.vin, vehicle.undoable_moves)) else return vehicle
   rewound(stints, owner, number, vehicle.back_in(stint), on)
+}
+
+spec fn have_term(stints: Stints, owner: Text, number: Text, term: Term) -> Bool {
+  every vin: Text, nth: Int {
+    if stints.row((owner, number, vin, nth)) is some(stint) { stint.cover.term == term }
+  }
+}
+
+spec fn agree_on_stints(owner: Text, number: Text, one: Stints, other: Stints) -> Bool {
+  every vin: Text, nth: Int {
+    one.row((owner, number, vin, nth)) == other.row((owner, number, vin, nth))
+  }
+}
+
+// A basis depends on no other policy's stints.
+proof fn rewinds_alike(
+  one: Stints,
+  other: Stints,
+  owner: Text,
+  number: Text,
+  vehicle: Vehicle,
+  on: Date,
+) {
+  claim if agree_on_stints(owner, number, one, other) {
+    rewound(one, owner, number, vehicle, on) == rewound(other, owner, number, vehicle, on)
+  }
+
+  decreases vehicle.undoable_moves
+
+  if vehicle.undoable_moves > 0
+      and one.row((owner, number, vehicle.vin, vehicle.undoable_moves)) is some(stint) {
+    rewinds_alike(one, other, owner, number, vehicle.back_in(stint), on)
+  }
 }
 
 // Saves the stints that these lines end. `vehicles` is the fleet before them.
@@ -53,9 +93,50 @@ fn save_stints(
   number: Str,
   lines: [Line],
 ) {
-  for line in lines {
+  claim has_saved(stints, old stints, vehicles, owner, number, lines)
+
+  for at, line in lines {
+    invariant has_saved(stints, old stints, vehicles, owner, number, lines[..at])
+
     if line.ended_stint(vehicles.get((owner, number, line.vin()))) is some((nth, stint)) {
       stints.put((owner, number, line.vin(), nth), stint)
+    }
+  }
+}
+
+spec fn has_saved(
+  now: Stints,
+  was: Stints,
+  vehicles: store.Table<(Text, Text, Text), Line>,
+  owner: Text,
+  number: Text,
+  lines: [Line],
+) -> Bool {
+  (not quote.are_distinct(lines) or every line in lines {
+    if line.ended_stint(vehicles.row((owner, number, line.vin()))) is some((nth, stint)) {
+      now.row((owner, number, line.vin(), nth)) == stint
+    }
+  })
+    and every o: Text, n: Text, vin: Text, nth: Int {
+      now.row((o, n, vin, nth)) == was.row((o, n, vin, nth))
+        or (o == owner and n == number and any line in lines {
+          line.vin() == vin
+            and line.ended_stint(vehicles.row((o, n, vin))) is some(ended)
+            and nth == ended.0
+            and now.row((o, n, vin, nth)) == ended.1
+        })
+    }
+}
+
+// Whether the stints are as they were, apart from those that the vehicles' new lines have ended.
+spec fn Book.has_stints_since(self, was: Book) -> Bool {
+  every owner: Text, number: Text, vin: Text, nth: Int {
+    last = was.vehicles.row((owner, number, vin))
+    saved = @stints.row((owner, number, vin, nth))
+    if @vehicles.row((owner, number, vin))?.ended_stint(last) is some((at, stint)) and at == nth {
+      saved == stint
+    } else {
+      saved == was.stints.row((owner, number, vin, nth))
     }
   }
 }

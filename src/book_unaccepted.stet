@@ -47,6 +47,16 @@ pub spec fn Book.has_totals_in_step(self, was: Book) -> Bool {
     == @unaccepted_totals.sum_change(was.unaccepted_totals, total => total)
 }
 
+// Whether the only edits to the quotes and the list have been to take some quotes out of both.
+pub spec fn Book.has_only_dropped(self, was: Book) -> Bool {
+  every owner: Text, number: Text, id: Text {
+    (saved, listed) = (@quotes.row((owner, number, id)), @unaccepted.row((owner, id, number)))
+    (saved is none and listed is none)
+      or (identical(saved, was.quotes.row((owner, number, id)))
+        and listed == was.unaccepted.row((owner, id, number)))
+  }
+}
+
 // Removes an unaccepted quote for good.
 pub fn Book.drop_quote(edit self, broker: Broker, number: Str, id: Str) {
   claim if (old self).is_valid() { @is_valid() }

@@ -310,10 +310,17 @@ pub fn Cover.cancel(self, on: Date) -> Cancellation? {
   }
 }
 
-// Keeping a vehicle for longer never costs less, so nobody gains by reporting a sale late.
-pub proof fn leaving_later_never_returns_more(cover: Cover, earlier: Date, later: Date) {
-  require days(earlier, later) >= 0
+// Keeping a vehicle under one cover for longer never costs less, so nobody gains by reporting a
+// sale late.
+pub proof fn leaving_later_never_returns_more(
+  cover: Cover,
+  paid: Cents,
+  earlier: Date,
+  later: Date,
+) {
+  require days(earlier, later) >= 0 and paid >= cover.minimum_earned_cents
   claim if cover.cancel(earlier) is some(first) and cover.cancel(later) is some(second) {
     second.return_cents <= first.return_cents
+      and second.settled(paid).return_cents <= first.settled(paid).return_cents
   }
 }

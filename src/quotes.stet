@@ -137,6 +137,7 @@ fn drop_down_to(edit book: Book, broker: Broker, limit: Int, kept: Str) {
   claim book.unaccepted_changes(broker) <= limit
   claim leaves_others_alone(broker.id, book, old book)
   claim book.has_totals_in_step(old book)
+  claim book.has_only_dropped(old book)
   claim every number: Text {
     identical(
       book.saved_quote(broker.id, number, kept),
@@ -150,7 +151,7 @@ fn drop_down_to(edit book: Book, broker: Broker, limit: Int, kept: Str) {
   }
 
   while book.unaccepted_changes(broker) > limit {
-    invariant book.has_totals_in_step(old book)
+    invariant book.has_totals_in_step(old book) and book.has_only_dropped(old book)
 
     (id, number) = book.oldest_unaccepted(broker) else panic("the total is of listed quotes")
     if id >= kept { panic("the quotes to keep are within the limit") }
