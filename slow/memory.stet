@@ -40,8 +40,12 @@ fn bytes_each<E>(fill: fn(web.Client, Url) -> Int fails E) -> Int {
   room_bytes.ceil_div(count)
 }
 
+fn policy(number: Str) -> Text {
+  json.object().put("number", number).put("starts", "2999-01-01").finish()
+}
+
 // `size` is the number of changes on each quote, and `letters` the length of each code.
-data Quotes { kind: Text, is_accepted: Bool, size: Size, letters: Size, is_keyed: Bool = false }
+data Quotes { kind: Text, is_accepted: Bool, letters: Size, size: Size = 1, is_keyed: Bool = false }
 
 fn Quotes.code(self, name: Str) -> Text { name.pad_end(@letters, '_') }
 
@@ -67,8 +71,7 @@ fn Quotes.post_all(self, broker: web.Client) -> Int {
   var count = 0, vins = List<Text>(), rng = random.new(1)
   for nth in 0..2_000 / @size {
     number = @code("P{nth}")
-    policy = json.object().put("number", number).put("starts", "2999-01-01").finish()
-    _ = try_post(broker, "/policies", policy) else return count
+    _ = try_post(broker, "/policies", policy(number)) else return count
     for round in 0..100 {
       kind = if round == 0 { "add" } else { @kind[..] }
       if kind == "add" {
@@ -104,9 +107,31 @@ fn Quotes.bytes_per_change(self) -> Int {
   })
 }
 
+// The store keeps a small quote in less room than a large one, so this tries several sizes.
+fn Quotes.most_bytes_per_change(self) -> Int {
+  [1, 5, 520].map(size => Quotes { ..self, size }.bytes_per_change()).max() else never
+}
+
 // What keys add to a quote and its acceptance.
-fn Quotes.key_bytes_per_change(self) -> Int {
-  Quotes { ..self, is_keyed: true }.bytes_per_change() - @bytes_per_change()
+fn Quotes.key_bytes(self) -> Int {
+  (Quotes { ..self, is_keyed: true }.bytes_per_change() - @bytes_per_change()) * @size
+}
+
+fn bytes_per_policy(letters: Size) -> Int {
+  bytes_each((admin, url) => {
+    brokers = List.filled_by(32, i => new_broker(admin, url, "Broker {i}"))
+    tasks
+      .map_index(brokers.size, max_tasks: brokers.size, i => {
+        var count = 0
+        while try_post(brokers[i], "/policies", policy("P{count}".pad_end(letters, '_')))
+            is not none {
+          count += 1
+        }
+
+        count
+      })
+      .sum()
+  })
 }
 
 // Returns an object that has this JSON under each of `count` names.
@@ -145,13 +170,33 @@ fn is_documented(row: Str, column: Size, measured: Int) -> Bool {
 }
 
 fn main() {
-  unaccepted = Quotes { kind: "add", is_accepted: false, size: 1_000, letters: 64 }
-  single = Quotes { kind: "add", is_accepted: true, size: 1, letters: 8 }
-  results = [
-    is_documented("KB of a rate table's JSON", 1, bytes_per_table_kb(25)),
-    is_documented("Unaccepted addition or removal", 2, unaccepted.bytes_per_change()),
-    is_documented("Keyed one-change quote and its acceptance", 1, single.key_bytes_per_change()),
-  ]
+  var results = [25, 1].map(territories => {
+    row = if territories > 1 { "KB of a rate table's JSON" } else { "KB of a sparse table's JSON" }
+    is_documented(row, 1, bytes_per_table_kb(territories))
+  })
+
+  for (column, letters) in [(1, 8), (2, 64)] {
+    rows = [
+      ("Accepted addition or removal", "add", true),
+      ("Accepted move", "move", true),
+      ("Unaccepted addition or removal", "add", false),
+      ("Unaccepted move", "move", false),
+    ]
+
+    for (row, kind, is_accepted) in rows {
+      measured = Quotes { kind, is_accepted, letters }.most_bytes_per_change()
+      results.push(is_documented(row, column, measured))
+    }
+
+    results.push(is_documented("Policy", column, bytes_per_policy(letters)))
+
+    // A key is kept with its reply, and a move's is the longest.
+    moves = Quotes { kind: "move", is_accepted: true, letters }
+    first = moves.key_bytes()
+    further = [5, 520].map(size => (Quotes { ..moves, size }.key_bytes() - first) / (size - 1))
+    results.push(is_documented("Keyed one-change quote and its acceptance", column, first))
+    results.push(is_documented("Further change on those", column, further.max() else never))
+  }
 
   check(results.all(is_fair => is_fair), "README.md's figures are fair")
 }
