@@ -65,6 +65,23 @@ as_broker -X POST $url/policies/CA-1/quotes/$quote/accept
 as_broker $url/policies/CA-1/endorsements.csv
 ```
 
+## Undoing a move
+A move that's dated the same day as the vehicle's latest move replaces it. A removal undoes every move that's
+dated on or after it, so a booked move doesn't block an earlier sale. Either way, the endorsements and their
+rows stay as they were, and the new line's amount settles the difference.
+
+**A move that an earlier release priced can't be replaced or undone,** even if it's accepted after the upgrade.
+It keeps the minimum that it gave. A removal that's dated before it gets `before_last_change`, and a removal or a
+move on its date goes on from it. Moves that are quoted since then can be undone, back to that one.
+
+## What it doesn't prevent
+- **An addition to a term that ended over 60 days ago can't be taken back.** It's accepted and charged, but
+  removing it gets `too_far_back`.
+- **One vehicle can be charged on two policies for the same days,** with no warning, since a VIN is only
+  compared within a policy.
+- **A broker can take a rate cut mid-term,** by moving a vehicle away and back, since every move is rated
+  afresh. That reaches up to 60 days back, even after the term has ended.
+
 ## Replacing an admin
 Restart with an `ADMIN_NAME` that has never been used here, and its `ADMIN_PASSWORD`. That adds the new admin,
 disables every earlier one and ends their sessions, all in one write. Their names can't be used again.
@@ -144,23 +161,26 @@ vehicles from before the flat amount have none.
 
 The numbers below are those of the rules in NOTES.md.
 
-**Proved of premiums (1, 2, 4, 8 and 12)**
+**Proved of premiums (1, 2, 4, 8, 12, 14 and 15)**
 - An added vehicle's premium is its full-term premium prorated by the days left, to the nearest cent,
   and never exceeds the full-term premium.
 - An added vehicle's minimum is the greater of its percentage and its flat amount, but no more than its
   premium.
 - A term ends its number of months after it starts, as NOTES.md says.
-- A removal returns the latest full-term premium prorated by the days left, cut back if need be to
-  leave exactly the minimum. The return is never negative, and leaving later never returns more.
+- A removal is priced from the vehicle as it was before its moves from that date on. That vehicle earns its
+  premium less the days left, or exactly its minimum if that's more. The return is what was paid less that,
+  and is never negative. Leaving later never returns more, unless there's a move between the two dates.
 - A move's premium, minimum and amount are as NOTES.md says, by the percentage and the flat amount that
   the vehicle joined under. It never brings the premium above both the pro rata premium and the minimum
   that it goes on from.
+- A move that replaces another is priced from the vehicle as it was before that one. No line is priced from a
+  move that would cover no day, unless an earlier release priced that move.
 - With no flat amount, a minimum comes from the percentage alone, on joining and after a move.
 - Each line of a quote prices the change that was posted at its place, with that VIN and date, on that
   policy. An addition or a move has the class and territory that were posted, and a move keeps one that's
   left out. That's the quote which is saved and put in the reply.
 - No move is quoted that keeps both the class and the territory, and no removal that gives a class or a
-  territory other than the vehicle's latest.
+  territory other than the one that its line shows.
 - The lines' amounts add up exactly to the total, both as it's saved and in the reply.
 - Every field of a line that a broker is shown is the saved line's, and rules 1 and 2 hold of the
   figures as they're shown. A row of the spreadsheet has the figures of the line and quote that it's
@@ -170,17 +190,20 @@ The numbers below are those of the rules in NOTES.md.
 - Valid changes are always priced, unless the request is too large, the broker is over its daily limit
   or the server is full.
 
-**Proved of a vehicle's changes taken together (5, 10 and 11)**
+**Proved of a vehicle's changes taken together (5, 10, 11, 14 and 15)**
 - No day is covered twice or canceled twice, and a vehicle never gets back more than it paid.
-- However often it moves, the days before each move keep their rate, its minimum never falls, and it
-  keeps the percentage and the flat amount that it joined under.
-- From joining to leaving, it pays no more than its highest full-term premium in that time. One that
-  rejoins starts afresh, so it can pay more than that over the term.
-- From joining to leaving, it pays at least its minimum. That's at least its flat amount, or its first
-  charge if that's less.
+- The changes that still count each go on from the one before, and never from a move that covers no day,
+  apart from an earlier release's.
+- The days before each move that counts keep their rate, and none of those moves lowers the minimum.
+- However often it moves, it keeps the percentage and the flat amount that it joined under.
+- From joining to leaving, it pays no more than the highest full-term premium of the changes that count. One
+  that rejoins starts afresh, so it can pay more than that over the term.
+- From joining to leaving, it pays at least the minimum of each change that counts, and always the one that it
+  joined with. That's at least its flat amount, or its first charge if that's less.
 
 These are proved of any series of changes that follows the rule on joining, moving and leaving, below.
 Each write is held to that rule, but no proof reads the whole series back from a policy's saved history.
+So it's only tested that going back through a vehicle's saved rows finds what that history would.
 
 **Proved of ratings (3)**
 - A rating that's worked out is the class's base rate times each factor in turn, rounded as NOTES.md
@@ -199,8 +222,10 @@ Each write is held to that rule, but no proof reads the whole series back from a
   for that place in its history, under the version that's in force when it's accepted.
 - The fleet changes only by an endorsement, and each line of one changes its vehicle exactly once.
 - The rule on joining, moving and leaving: a vehicle joins a policy only once its earlier cover there has
-  ended, and a removal ends just the cover that was paid for. A move goes on from just that cover, never
-  lowers its minimum, and keeps the percentage and the flat amount that the vehicle joined under.
+  ended. A removal or a move goes on from the cover that the vehicle had before its moves from that date on,
+  and from all that it has paid. A move is never dated before the latest one, never lowers that cover's minimum,
+  and keeps the percentage and the flat amount that the vehicle joined under.
+- What a vehicle was before a move is saved by accepting that move, and by nothing else.
 - No removal or move is accepted more than 60 days after its date, by the server's clock.
 - No quote takes its broker's count of unaccepted changes past 200,000, or further past it.
 - Those counts, added up over all brokers, rise and fall by just the changes on unaccepted quotes. No

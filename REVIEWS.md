@@ -82,3 +82,7 @@ None breaks SPEC.md or NOTES.md, but each could hurt a user. The rates are as ab
     acceptances took about 340 MB, against 80 MB without, and a 512 MB server refused keyed writes from
     206,000. Long codes cost more too: with 64 letters, a broker's unaccepted additions took 86 MB, where
     README.md says up to about 60.
+
+## What the owner decided
+Items 1, 3, 6, 8, 9 and 10 are fixed. Item 2 stays as built, and is NOTES.md's open question. Items 4, 5 and 7
+stay as built, and README.md gives them as limits.
