@@ -99,12 +99,30 @@ Actuaries and brokers' keys go on working, including any that the old admin made
 
 ## Memory
 Everything is kept in memory, up to `STET_MEMORY` (such as `512M`), or else the machine's limit.
+To size a server, add up what it will hold by these figures, and **give it twice that.** They were measured by
+filling a server, and rounded up. A code is a class, a territory or a policy number.
 
-- **Accepted changes** are kept forever, at roughly 430 bytes each, or 700 for a move. A 512 MB server
-  that has nothing else is full at about 900,000, or 550,000 moves.
-- **Unaccepted quotes** take up to about 60 MB for each broker, or twice that if they're all moves, since
-  its oldest are dropped past 200,000 changes.
-- **Idempotency keys** are kept with their replies for a day.
+| Bytes for each | With 8-letter codes | With 64-letter codes |
+|-|-:|-:|
+| Accepted addition or removal | 550 | 900 |
+| Accepted move | 950 | 1,500 |
+| Unaccepted addition or removal | 400 | 600 |
+| Unaccepted move | 850 | 1,200 |
+| Policy | 100 | 100 |
+| KB of a rate table's JSON | 11,000 | |
+| KB of a sparse table's JSON | 18,000 | |
+| Keyed one-change quote and its acceptance | 2,400 | 3,200 |
+| Further change on those | 1,100 | 1,100 |
+
+- **Accepted changes and policies** are kept forever.
+- **Unaccepted quotes** stop growing at 200,000 changes for each broker. That's up to 120 MB of additions, or
+  240 MB of moves.
+- **Rate tables** are kept forever, in every version, at 6 to 11 times the size of their JSON. A sparse one,
+  which gives each class a factor for just one territory, takes more. So a 273 KB table takes up to 3 MB each
+  time it's published, and 130 to 220 versions fill a 512 MB server by themselves.
+- **Idempotency keys** are kept with their replies for a day. The last two rows are what they add to the
+  others, so 40,000 one-change quotes a day need up to 96 MB more with short codes. Keyed writes may be refused
+  from 70% of the limit.
 
 The log warns once half of the memory is used. At three quarters, a write that adds data gets 507,
 whichever broker sends it, and saves nothing. Small reads still work, but a large request, such as a
@@ -114,9 +132,9 @@ The first start on the first release's data lists its unaccepted quotes. For eac
 about 6 s and 40 MB, so raise `STET_MEMORY` first if there are that many. Take a backup too, since the
 first release can't open the data afterwards.
 
-Take one before upgrading from any release that had no flat amount. Its data opens as it is, but that
-release can't open what this one saves. The data takes about 3% more memory, or 11% if that release had no
-moves.
+Take one before upgrading from any release that couldn't undo a move. Its data opens as it is, but that
+release can't open what this one saves. If it had no flat amount, its data takes about 3% more memory, or 11%
+if it had no moves.
 
 ## Routes
 | Who | Route | What it does |
@@ -258,5 +276,5 @@ MB server room for another's; following a list's `next`; the other fields of rep
 do only its job; that a new admin replaces the earlier ones (13); and that crashes, retries and simultaneous requests lose nothing and charge nothing
 twice.
 
-slow/busiest_day.stet makes every write that one broker is allowed in a day. The gate doesn't run it,
-and its first lines say how to.
+slow/busiest_day.stet makes every write that one broker is allowed in a day, and slow/memory.stet checks the
+figures for memory. The gate doesn't run them, and their first lines say how to.
