@@ -239,6 +239,8 @@ pub fn Book.accept(
   @unlist(broker.id, number, id)
   prove if (old self).is_valid() { (old self).fits(broker.id, number, issued.quote.lines) }
   prove if (old self).is_valid() { @has_valid_endorsements() }
+
+  // Other policies' open quotes still fit, since their stints haven't changed.
   prove every o: Text, n: Text, vehicle: Vehicle, on: Date {
     if (o, n) != (broker.id, number) {
       rewound(@stints, o, n, vehicle, on) == rewound(old @stints, o, n, vehicle, on)
@@ -260,11 +262,7 @@ fn apply(
 ) {
   claim has_applied(vehicles, old vehicles, owner, number, lines)
 
-  for at, line in lines {
-    invariant has_applied(vehicles, old vehicles, owner, number, lines[..at])
-
-    vehicles.put((owner, number, line.vin()), line)
-  }
+  for line in lines { vehicles.put((owner, number, line.vin()), line) }
 }
 
 spec fn has_applied(

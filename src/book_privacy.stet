@@ -112,18 +112,11 @@ pub fn sees_no_other_broker(
   first = one.outcome(broker, number, call)
   second = other.outcome(broker, number, call)
 
-  // Taking the calls one at a time keeps the search short.
+  // Taking the harder calls one at a time keeps the search short.
   prove if call is :policy | :last_change(_) | :quote(_) { identical(first, second) }
   prove if call is :basis(_, _) { identical(first, second) }
   prove if call is :status(_, _, _) { identical(first, second) }
-  prove if call is :history { identical(first, second) }
-  prove if call is :unaccepted_changes { identical(first, second) }
-  prove if call is :oldest_unaccepted { identical(first, second) }
-  prove if call is :add_policy(_) { identical(first, second) }
-  prove if call is :issue(_, _, _) { identical(first, second) }
   prove if call is :accept(_, _, _) { identical(first, second) }
-  prove if call is :add_policy(_) { agree_on(broker.id, one, other) }
-  prove if call is :issue(_, _, _) { agree_on(broker.id, one, other) }
   prove if call is :drop_quote(_) { agree_on(broker.id, one, other) }
   prove if call is :accept(_, _, _) { agree_on(broker.id, one, other) }
   proof_only(identical(first, second) and agree_on(broker.id, one, other))

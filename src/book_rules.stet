@@ -193,7 +193,7 @@ spec fn Book.has_valid_fleets(self) -> Bool {
   }
 }
 
-// So was each stint.
+// Each stint was priced for its policy's term.
 spec fn Book.has_valid_stints(self) -> Bool {
   every owner: Text, number: Text, vin: Text, nth: Int {
     if @stints.row((owner, number, vin, nth)) is some(stint) {

@@ -171,6 +171,8 @@ pub fn price(
           (Vehicle.after(last), basis) else fail about_change(at, refused(:not_on_policy))
         risk = move.new_risk(vehicle.risk) else fail about_change(at, refused(:no_change))
         rated = ratings.in_force(state, risk, known) catch e { fail about_change(at, unrated(e)) }
+
+        // This keeps the search short for the claim that a valid move succeeds.
         prove if change.is_valid(state, term, last, basis, today) {
           days(vehicle.cover.from, move.effective) >= 0
             and days(move.effective, vehicle.cover.term.ends) > 0
