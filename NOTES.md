@@ -53,8 +53,9 @@ It has the answer that the service gives today.
 - After a move, the premium is the greater of the pro rata premium and the minimum. The move's amount is
   that less the premium before it, so it may be a charge, a return or zero.
 - A move that's dated the same day as the vehicle's latest move replaces it, so its minimum and premium are
-  as if no earlier move had that date. Its amount, `no_change`, what it leaves out, and its previous class and
-  territory still go by the latest move. The replaced move no longer counts, though its endorsement and row stay.
+  as if no earlier move had that date. Its amount, `no_change`, what it leaves out, and its previous class
+  and territory still go by the latest move. The replaced move no longer counts, though its endorsement and
+  row stay.
 - Every move is rated afresh, even one that takes a vehicle straight back.
 - A move is refused with the first that applies of `not_on_policy`, 409 `no_change`, an addition's errors
   for a vehicle that can't be rated, `outside_term`, `before_last_change` and `too_far_back`. It gets
@@ -74,7 +75,7 @@ It has the answer that the service gives today.
 - A policy's starting fleet is added by a quote that takes effect on the term's first day.
 - The minimum applies even to a vehicle that comes straight back. So at 25%, a $3,650 van that's removed
   and added again on its second day pays $4,552.50 for the year.
-- An accepted addition or removal can't be corrected.
+- An accepted change can't be corrected, except that a move can be replaced or undone.
 - A change takes effect at the start of its day. So an addition pays for that day and a removal gets it
   back, and a policy's `ends` is the first day after its term.
 - A removal or a move may be dated at most 60 calendar days, in UTC, before the day that it's quoted, even
@@ -99,7 +100,8 @@ It has the answer that the service gives today.
 - A quote changes each vehicle at most once. A move counts as one change toward every limit.
 - A move or an addition can't be dated before the vehicle's last change on that policy, nor a removal before
   its joining. Those get `before_last_change`.
-- A vehicle that rejoins is rated afresh, and has a new minimum, from the percentage and the flat amount that are then in force.
+- A vehicle that rejoins is rated afresh, and has a new minimum, from the percentage and the flat amount
+  that are then in force.
 - The fleet is listed as all its endorsements leave it, including those with dates still to come. A
   vehicle that has moved is listed once, by its latest move's line.
 - A VIN is 1 to 17 capital letters or digits. It's only compared within one policy.

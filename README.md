@@ -70,9 +70,10 @@ A move that's dated the same day as the vehicle's latest move replaces it. A rem
 dated on or after it, so a booked move doesn't block an earlier sale. Either way, the endorsements and their
 rows stay as they were, and the new line's amount settles the difference.
 
-**A move that an earlier release priced can't be replaced or undone,** even if it's accepted after the upgrade.
-It keeps the minimum that it gave. A removal that's dated before it gets `before_last_change`, and a removal or a
-move on its date goes on from it. Moves that are quoted since then can be undone, back to that one.
+**A move that an earlier release priced can't be replaced or undone,** even if it's accepted after the
+upgrade. It keeps the minimum that it gave. A removal that's dated before it gets `before_last_change`, and
+a removal or a move on its date goes on from it. Moves that are quoted since then can be undone, back to
+that one.
 
 ## What it doesn't prevent
 - **An addition to a term that ended over 60 days ago can't be taken back.** It's accepted and charged, but
@@ -121,8 +122,8 @@ filling a server, and rounded up. A code is a class, a territory or a policy num
   which gives each class a factor for just one territory, takes more. So a 273 KB table takes up to 3 MB each
   time it's published, and 130 to 220 versions fill a 512 MB server by themselves.
 - **Idempotency keys** are kept with their replies for a day. The last two rows are what they add to the
-  others, so 40,000 one-change quotes a day need up to 96 MB more with short codes. Keyed writes may be refused
-  from 70% of the limit.
+  others, so 40,000 one-change quotes a day need up to 96 MB more with short codes. Keyed writes may be
+  refused from 70% of the limit.
 
 The log warns once half of the memory is used. At three quarters, a write that adds data gets 507,
 whichever broker sends it, and saves nothing. Small reads still work, but a large request, such as a
@@ -187,7 +188,9 @@ The numbers below are those of the rules in NOTES.md.
 - A term ends its number of months after it starts, as NOTES.md says.
 - A removal is priced from the vehicle as it was before its moves from that date on. That vehicle earns its
   premium less the days left, or exactly its minimum if that's more. The return is what was paid less that,
-  and is never negative. Leaving later never returns more, unless there's a move between the two dates.
+  and is never negative. Leaving later never returns more, unless there's a move between the two dates. The
+  earlier vehicle is read from rows that its moves saved, and it's only tested that those agree with its
+  history.
 - A move's premium, minimum and amount are as NOTES.md says, by the percentage and the flat amount that
   the vehicle joined under. It never brings the premium above both the pro rata premium and the minimum
   that it goes on from.
@@ -241,8 +244,8 @@ So it's only tested that going back through a vehicle's saved rows finds what th
 - The fleet changes only by an endorsement, and each line of one changes its vehicle exactly once.
 - The rule on joining, moving and leaving: a vehicle joins a policy only once its earlier cover there has
   ended. A removal or a move goes on from the cover that the vehicle had before its moves from that date on,
-  and from all that it has paid. A move is never dated before the latest one, never lowers that cover's minimum,
-  and keeps the percentage and the flat amount that the vehicle joined under.
+  and from all that it has paid. A move is never dated before the latest one, never lowers that cover's
+  minimum, and keeps the percentage and the flat amount that the vehicle joined under.
 - What a vehicle was before a move is saved by accepting that move, and by nothing else.
 - No removal or move is accepted more than 60 days after its date, by the server's clock.
 - No quote takes its broker's count of unaccepted changes past 200,000, or further past it.
@@ -270,11 +273,11 @@ a key stands for the right broker, and that whole replies, with their pages, giv
 isn't covered: brokers share the cache, so a quick quote can hint that someone had that class and
 territory rated before.
 
-**Also only tested:** when ratings are reused; which error a refused change gets; when a quote is shown
-as lapsed; that the fleet's list leaves no vehicle out; that one broker's unaccepted quotes leave a 512
-MB server room for another's; following a list's `next`; the other fields of replies; that each role can
-do only its job; that a new admin replaces the earlier ones (13); and that crashes, retries and simultaneous requests lose nothing and charge nothing
-twice.
+**Also only tested:** when ratings are reused; which error a refused change gets; when a quote is shown as
+lapsed; that the fleet's list leaves no vehicle out; that one broker's unaccepted quotes leave a 512 MB
+server room for another's; following a list's `next`; the other fields of replies; that each role can do
+only its job; that a new admin replaces the earlier ones (13); and that crashes, retries and simultaneous
+requests lose nothing and charge nothing twice.
 
 slow/busiest_day.stet makes every write that one broker is allowed in a day, and slow/memory.stet checks the
 figures for memory. The gate doesn't run them, and their first lines say how to.
