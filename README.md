@@ -113,7 +113,7 @@ filling a server, and rounded up. A code is a class, a territory or a policy num
 | KB of a rate table's JSON | 11,000 | |
 | KB of a sparse table's JSON | 18,000 | |
 | Keyed one-change quote and its acceptance | 2,400 | 3,200 |
-| Further change on those | 1,100 | 1,100 |
+| Further change on those | 1,200 | 1,200 |
 
 - **Accepted changes and policies** are kept forever.
 - **Unaccepted quotes** stop growing at 200,000 changes for each broker. That's up to 120 MB of additions, or
