@@ -39,8 +39,7 @@ key=$(as_admin $url/brokers/$broker/keys --json '{"label": "office"}' | field ke
 That table's minimum earned premium is "25% or $250, whichever is greater". `minimum_earned_flat_cents` is
 a whole number from 0 to 10,000,000,000, and 0 if it's left out. To change it, publish a new table. That
 affects only the vehicles that join afterwards, since each keeps the amount that it joined under. A vehicle
-that's charged less than the flat amount has its whole premium as its minimum (see the open question in
-NOTES.md).
+that's charged less than the flat amount has its whole premium as its minimum.
 
 Then, as the broker's system, add a van in March for $3,060, and see what dropping it in May returns.
 That's $2,295 and not $2,450, because the van has to earn its minimum of $765. Then keep it, and
@@ -70,11 +69,6 @@ A move that's dated the same day as the vehicle's latest move replaces it. A rem
 dated on or after it, so a booked move doesn't block an earlier sale. Either way, the endorsements and their
 rows stay as they were, and the new line's amount settles the difference.
 
-**A move that an earlier release priced can't be replaced or undone,** even if it's accepted after the
-upgrade. It keeps the minimum that it gave. A removal that's dated before it gets `before_last_change`, and
-a removal or a move on its date goes on from it. Moves that are quoted since then can be undone, back to
-that one.
-
 ## What it doesn't prevent
 - **An addition to a term that ended over 60 days ago can't be taken back.** It's accepted and charged, but
   removing it gets `too_far_back`.
@@ -89,8 +83,7 @@ disables every earlier one and ends their sessions, all in one write. Their name
 
 A start that adds nobody changes nothing, so **check that the new admin can log in.** Nobody is added if
 the name is missing or taken, or the password is too short. **A new `ADMIN_PASSWORD` alone does nothing:**
-an admin changes their password by `POST /password`. If an earlier release left several admins, they all
-stay until a start adds a new one.
+an admin changes their password by `POST /password`.
 
 Actuaries and brokers' keys go on working, including any that the old admin made and kept. So afterwards:
 - List each broker's keys, and revoke every one that the old admin could have seen. Give the broker a new
@@ -129,13 +122,22 @@ The log warns once half of the memory is used. At three quarters, a write that a
 whichever broker sends it, and saves nothing. Small reads still work, but a large request, such as a
 long spreadsheet, may get 503. Nothing that was saved is lost, so restart with a higher `STET_MEMORY`.
 
-The first start on the first release's data lists its unaccepted quotes. For each million, that takes
-about 6 s and 40 MB, so raise `STET_MEMORY` first if there are that many. Take a backup too, since the
-first release can't open the data afterwards.
+## Upgrading
+**Take a backup first.** This release opens the data of every earlier one, but a release that couldn't undo a
+move can't open what this one saves. What an earlier release accepted stands, and its open quotes keep their figures.
 
-Take one before upgrading from any release that couldn't undo a move. Its data opens as it is, but that
-release can't open what this one saves. If it had no flat amount, its data takes about 3% more memory, or 11%
-if it had no moves.
+- **A move that was priced before moves could be undone can't be replaced or undone,** even if it's accepted
+  after the upgrade. It keeps the minimum that it gave even if it covers no day, which is the one exception to
+  rule 10 in NOTES.md. A removal that's dated before it gets `before_last_change`, and a removal or a move on
+  its date goes on from it. Moves that are quoted since then can be undone, back to that one.
+- **Tables and vehicles from before the flat amount have none.** Their data takes about 3% more memory, or 11%
+  if it's from before moves.
+- **If an earlier release left several admins,** they all stay until a start adds a new one.
+- **The first release's unaccepted quotes count toward each broker's 200,000 changes.** The first start lists
+  them. For each million, that takes about 6 s and 40 MB, so raise `STET_MEMORY` first if there are that many.
+- **A broker that's over that limit is cut back at its next quote,** so an upgrade deletes nothing by itself, and
+  a full server stays full until then. That quote spends at most 8 s on it, which is enough for about 600,000
+  quotes. If there are more, or the server stops meanwhile, the broker's next quote carries on.
 
 ## Routes
 | Who | Route | What it does |
@@ -180,7 +182,7 @@ vehicles from before the flat amount have none.
 
 The numbers below are those of the rules in NOTES.md.
 
-**Proved of premiums (1, 2, 4, 8, 12, 14 and 15)**
+**Proved of premiums (1, 2, 4, 8, 10 and 11)**
 - An added vehicle's premium is its full-term premium prorated by the days left, to the nearest cent,
   and never exceeds the full-term premium.
 - An added vehicle's minimum is the greater of its percentage and its flat amount, but no more than its
@@ -211,7 +213,7 @@ The numbers below are those of the rules in NOTES.md.
 - Valid changes are always priced, unless the request is too large, the broker is over its daily limit
   or the server is full.
 
-**Proved of a vehicle's changes taken together (5, 10, 11, 14 and 15)**
+**Proved of a vehicle's changes taken together (2, 5, 10 and 11)**
 - No day is covered twice or canceled twice, and a vehicle never gets back more than it paid.
 - The changes that still count each go on from the one before, and never from a move that covers no day,
   apart from an earlier release's.
@@ -276,7 +278,7 @@ territory rated before.
 **Also only tested:** when ratings are reused; which error a refused change gets; when a quote is shown as
 lapsed; that the fleet's list leaves no vehicle out; that one broker's unaccepted quotes leave a 512 MB
 server room for another's; following a list's `next`; the other fields of replies; that each role can do
-only its job; that a new admin replaces the earlier ones (13); and that crashes, retries and simultaneous
+only its job; that a new admin replaces the earlier ones (12); and that crashes, retries and simultaneous
 requests lose nothing and charge nothing twice.
 
 slow/busiest_day.stet makes every write that one broker is allowed in a day, and slow/memory.stet checks the
