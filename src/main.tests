@@ -1068,6 +1068,118 @@ test "a vehicle that rejoins has none of its earlier moves to go back to" {
   })
 }
 
+test "a quote that has lapsed names a late removal first, then a late move, and then the rates" {
+  with_towns(ann => {
+    _ = endorse(ann, [add("A", "2027-01-01"), add("B", "2027-01-01")])
+    set_clock("2027-06-01")
+    quotes = [
+      ask(ann, [to_rural("2027-06-01"), remove("B", "2027-06-01")]),
+      ask(ann, [to_rural("2027-06-01")]),
+      ask(ann, [add("C", "2027-06-01")]),
+    ]
+
+    publish_flat(25_000)
+    set_clock("2027-08-01")
+    replies = quotes.map(quoted => accept(ann, quoted))
+    expect replies.all(reply => reply.status() == 409 and reply.text_at("error") == "lapsed")
+    expect replies.map(reply => reply.text_at("message")) == [
+      "A removal on that quote is now over 60 days back.",
+      "A move on that quote is now over 60 days back.",
+      "The policy or the rates have changed since that quote.",
+    ]
+  })
+}
+
+test "one quote can undo a move, replace another and add a vehicle" {
+  with_towns(ann => {
+    _ = endorse(ann, [add("A", "2027-01-01"), add("T", "2027-01-01", "trailer")])
+    _ = endorse(ann, [to_rural("2027-12-01"), move("T", "2027-03-01", "truck")])
+    mixed = endorse(ann, [
+      remove("A", "2027-07-01"),
+      move("T", "2027-03-01", "van"),
+      add("B", "2027-07-01", "truck"),
+    ])
+
+    expect [0, 1, 2].map(i => mixed.int_at("lines.{i}.amount_cents"))
+      == [-168_500, -306_000, 368_000]
+    expect mixed.int_at("total_cents") == -106_500
+
+    fleet = ann.get("/policies/CA-1/vehicles")
+    expect fleet.int_at("vehicles.size") == 2
+    expect [0, 1].map(i => fleet.text_at("vehicles.{i}.vin")) == ["B", "T"]
+    expect [0, 1].map(i => fleet.text_at("vehicles.{i}.class")) == ["truck", "van"]
+  })
+}
+
+test "a removal goes back to the move that replaced another, or past both, even after a restart" {
+  with_towns(ann => {
+    _ = endorse(ann, [add("T", "2027-01-01", "trailer")])
+    _ = endorse(ann, [move("T", "2027-03-01", "truck")])
+    _ = endorse(ann, [move("T", "2027-03-01", "van")])
+    expect endorse(ann, [move("T", "2027-09-01", "truck")]).int_at("lines.0.premium_cents")
+      == 433_900
+
+    start([])
+    august = ask(ann, [remove("T", "2027-08-01")])
+    expect settled(august) == (-275_000, 158_900, false)
+    expect shown(august) == ("van", "city", 365_000, 77_975)
+
+    march = ask(ann, [remove("T", "2027-03-01")])
+    expect settled(march) == (-408_900, 25_000, true)
+    expect shown(march) == ("trailer", "city", 36_500, 25_000)
+  })
+}
+
+test "a removal can go back to a class that's no longer rated, and a move can't" {
+  with_towns(ann => {
+    _ = endorse(ann, [add("A", "2027-01-01")])
+    expect endorse(ann, [move("A", "2027-07-01", "truck")]).int_at("total_cents") == 184_000
+    only_trailers = trailer_rates.replace(`,"van":365000,"truck":730000`, "")
+    version = log_in("root").post("/rate-tables", only_trailers).int_at("version")
+
+    left = ask(ann, [remove("A", "2027-06-01")])
+    expect settled(left) == (-398_000, 151_000, false)
+    expect shown(left) == ("van", "city", 365_000, 91_250)
+    expect left.int_at("rate_version") == version
+    expect refusal(ask(ann, [move("A", "2027-07-01", "van")])) == "422 unknown_class changes[0]"
+  })
+}
+
+test "a move on a leap day of a short term can be undone as of that day" {
+  with_towns(ann => {
+    _ = ann.post("/policies", `{"number":"CA-2","starts":"2028-01-01","term_months":6}`)
+    expect endorse(ann, [add("A", "2028-01-01")], "CA-2").int_at("total_cents") == 182_500
+    expect figures(endorse(ann, [move("A", "2028-02-29", "truck")], "CA-2"))
+      == (123_338, 305_838, 76_460, false)
+
+    left = ask(ann, [remove("A", "2028-02-29")], "CA-2")
+    expect settled(left) == (-246_676, 59_162, false)
+    expect shown(left) == ("van", "city", 182_500, 45_625)
+  })
+}
+
+test "an addition or a move that a factor table can't rate is refused, with the reason" {
+  with_towns(ann => {
+    _ = endorse(ann, [add("A", "2027-01-01")])
+    rates = `{"annual_base_cents":{"trailer":36500,"van":365000,"truck":10000000000},`
+      + `"territories":["city"],"minimum_earned_percent":25,`
+      + `"factor_tables":[{"name":"use","factors":{"by_class":{"van":1,"truck":1.0001}}}]}`
+    expect log_in("root").post("/rate-tables", rates).status() == 201
+    cases = [
+      ("trailer", "no_factor", "The class isn't rated in that territory."),
+      ("truck", "premium_too_large", "The premium is too large to quote."),
+    ]
+
+    for (class, code, message) in cases {
+      for change in [add("C", "2027-02-01", class), move("A", "2027-02-01", class)] {
+        refused = ask(ann, [add("B", "2027-02-01"), change])
+        expect refusal(refused) == "422 {code} changes[1]"
+        expect refused.text_at("message") == "changes[1]: {message}"
+      }
+    }
+  })
+}
+
 // Returns additions of this many vans, whose VINs begin with `prefix`.
 fn many_vans(count: Size, prefix: Str = "V") -> List<Text> {
   List.filled_by(count, i => add("{prefix}{i}", "2027-03-01"))
