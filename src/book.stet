@@ -8,7 +8,7 @@ import server/store
 import ./access { Broker }
 import ./paging { Paging }
 import ./premium { days, Term }
-import ./quote { Line, Quote, Stint, Vehicle }
+import ./quote { Line, OnPolicy, Quote, Standing, Stint, Vehicle }
 import ./rating { Code }
 
 const max_policies_per_broker = 100_000
@@ -48,10 +48,6 @@ pub fn Book.new() -> Book { Book {} }
 // Other modules' claims read the tables by these.
 pub spec fn Book.saved_policy(self, owner: Text, number: Text) -> Policy? {
   @policies.row((owner, number))
-}
-
-pub spec fn Book.saved_vehicle(self, owner: Text, number: Text, vin: Text) -> Line? {
-  @vehicles.row((owner, number, vin))
 }
 
 pub spec fn Book.saved_quote(self, owner: Text, number: Text, id: Text) -> Issued? {

@@ -14,15 +14,18 @@ fn joining(vins: [quote.Vin], month: Int, version: Int = 2) -> Quote {
   risk = Risk { class: "van", territory: "city" }
   rated = Rating { version, risk, annual_cents: 365_000, minimum_earned_percent: 25 }
   var priced = Quote(version)
-  for vin in vins { priced.add_vehicle(term(12), none, vin, rated, day(month)) }
+  for vin in vins {
+    priced.add_vehicle(term(12), :never_joined, vin, rated, day(month))
+  }
+
   priced
 }
 
 // Returns a quote for V1 to leave in December, if it joined in this month.
 fn leaving(month: Int) -> Quote {
-  vehicle = quote.Vehicle.after(joining(["V1"], month).lines[0]) else panic("V1 has joined")
+  :on_policy(vehicle) = Standing.after(joining(["V1"], month).lines[0]) else panic("V1 has joined")
   var priced = Quote(2)
-  priced.remove_vehicle(vehicle, vehicle, day(12), today: day(12))
+  priced.remove_vehicle(vehicle, day(12), today: day(12))
   priced
 }
 
@@ -30,9 +33,9 @@ fn leaving(month: Int) -> Quote {
 fn moving(month: Int) -> Quote {
   risk = Risk { class: "van", territory: "rural" }
   rated = Rating { version: 2, risk, annual_cents: 262_800, minimum_earned_percent: 25 }
-  vehicle = quote.Vehicle.after(joining(["V1"], month).lines[0]) else panic("V1 has joined")
+  :on_policy(vehicle) = Standing.after(joining(["V1"], month).lines[0]) else panic("V1 has joined")
   var priced = Quote(2)
-  priced.move_vehicle(vehicle, vehicle, rated, day(12), today: day(12))
+  priced.move_vehicle(vehicle, rated, day(12), today: day(12))
   priced
 }
 

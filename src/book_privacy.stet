@@ -7,7 +7,7 @@ part of book
 pub type Call =
   | policy
   | last_change(vin: Text)
-  | basis(last: Line?, on: Date)
+  | standing(vin: Text, on: Date)
   | quote(id: Text)
   | status(id: Text, rate_version: Int, today: Date)
   | history
@@ -21,7 +21,7 @@ pub type Call =
 type Outcome =
   | policy(Policy)
   | line(Line?)
-  | vehicle(Vehicle?)
+  | standing(Standing)
   | issued(Issued)
   | status(Status)
   | history(List<Endorsement>)
@@ -36,7 +36,7 @@ fn Book.answer(edit self, broker: Broker, number: Code, call: Call) -> Outcome {
   match call {
     :policy => :policy(@policy(broker, number))
     :last_change(vin) => :line(@last_change(broker, number, vin))
-    :basis(last, on) => :vehicle(@basis(broker, number, last, on))
+    :standing(vin, on) => :standing(@standing(broker, number, vin, on))
     :quote(id) => :issued(@quote(broker, number, id))
     :status(id, rate_version, today) => :status(@status(broker, number, id, rate_version, today))
     :history => :history(@history(broker, number))
@@ -114,7 +114,7 @@ pub fn sees_no_other_broker(
 
   // Taking the harder calls one at a time keeps the search short.
   prove if call is :policy | :last_change(_) | :quote(_) { identical(first, second) }
-  prove if call is :basis(_, _) { identical(first, second) }
+  prove if call is :standing(_, _) { identical(first, second) }
   prove if call is :status(_, _, _) { identical(first, second) }
   prove if call is :accept(_, _, _) { identical(first, second) }
   prove if call is :drop_quote(_) { agree_on(broker.id, one, other) }

@@ -37,7 +37,7 @@ fn Book.lets_follow(self, owner: Str, number: Str, last: Line?, line: Line) -> B
     result == @may_be_next(owner, number, line)
   }
 
-  line.may_follow(last, find_basis(@stints, owner, number, last, line.effective()))
+  line.may_follow(find_standing(@stints, owner, number, last, line.effective()))
 }
 
 // Whether a change saved just the stints that its moves ended.
@@ -236,7 +236,7 @@ pub spec fn Book.fits(self, owner: Text, number: Text, lines: [Line]) -> Bool {
 
 pub spec fn Book.may_be_next(self, owner: Text, number: Text, line: Line) -> Bool {
   last = @vehicles.row((owner, number, line.vin()))
-  line.may_follow(last, basis_in(@stints, owner, number, last, line.effective()))
+  line.may_follow(standing_in(@stints, owner, number, last, line.effective()))
 }
 
 // Whether each vehicle is as it was, or has had one change that could be its next.

@@ -6,40 +6,45 @@ part of book
 // Keyed by the broker's id, the policy's number, the VIN and the number of the move that ended it.
 type Stints = store.Table<(Text, Text, Text, Int), Stint>
 
-// Returns the vehicle whose latest change is `last`, as if it had no move dated `on` or later.
-// That's none if it isn't on the policy.
-pub fn Book.basis(self, broker: Broker, number: Str, last: Line?, on: Date) -> Vehicle? {
-  find_basis(@stints, broker.id, number, last, on)
+// Returns where a vehicle stands for a change that's dated `on`.
+pub fn Book.standing(self, broker: Broker, number: Str, vin: Str, on: Date) -> Standing {
+  find_standing(@stints, broker.id, number, @last_change(broker, number, vin), on)
 }
 
-fn find_basis(stints: Stints, owner: Str, number: Str, last: Line?, on: Date) -> Vehicle? {
-  claim result == basis_in(stints, owner, number, last, on)
+// `last` is the vehicle's latest change on the policy.
+fn find_standing(stints: Stints, owner: Str, number: Str, last: Line?, on: Date) -> Standing {
+  claim result == standing_in(stints, owner, number, last, on)
 
   // Nothing is priced from a move that would cover no day, unless an earlier release priced it.
-  claim if result is some(kept) { kept.undoable_moves == 0 or days(kept.cover.from, on) > 0 }
-
-  var vehicle = try Vehicle.after(last)
-  while vehicle.has_move_to_undo(on) {
-    invariant rewound(stints, owner, number, vehicle, on)
-      == basis_in(stints, owner, number, last, on)
-
-    stint = stints.get((owner, number, vehicle.vin, vehicle.undoable_moves))
-      else panic("each undoable move has the stint that it ended")
-    vehicle = vehicle.back_in(stint)
+  claim if result is :on_policy(OnPolicy { basis, .. }) {
+    basis.undoable_moves == 0 or days(basis.cover.from, on) > 0
   }
 
-  vehicle
+  latest = Vehicle.after(last) else return Standing.after(last)
+  var basis = copy latest
+  while basis.has_move_to_undo(on) {
+    invariant rewound(stints, owner, number, basis, on)
+      == rewound(stints, owner, number, latest, on)
+
+    stint = stints.get((owner, number, basis.vin, basis.undoable_moves))
+      else panic("each undoable move has the stint that it ended")
+    basis = basis.back_in(stint)
+  }
+
+  :on_policy(OnPolicy { latest, basis })
 }
 
-pub spec fn Book.saved_basis(self, owner: Text, number: Text, last: Line?, on: Date) -> Vehicle? {
-  basis_in(@stints, owner, number, last, on)
+pub spec fn Book.saved_standing(self, owner: Text, number: Text, vin: Text, on: Date) -> Standing {
+  standing_in(@stints, owner, number, @vehicles.row((owner, number, vin)), on)
 }
 
-spec fn basis_in(stints: Stints, owner: Text, number: Text, last: Line?, on: Date) -> Vehicle? {
-  vehicle = Vehicle.after(last) else return none
-  rewound(stints, owner, number, vehicle, on)
+spec fn standing_in(stints: Stints, owner: Text, number: Text, last: Line?, on: Date) -> Standing {
+  line = last else return :never_joined
+  latest = Vehicle.after(line) else return :left(line.effective())
+  :on_policy(OnPolicy { latest, basis: rewound(stints, owner, number, latest, on) })
 }
 
+// The vehicle without its moves that are dated `on` or later, as far as those can be undone.
 spec fn rewound(stints: Stints, owner: Text, number: Text, vehicle: Vehicle, on: Date) -> Vehicle {
   claim if have_term(stints, owner, number, vehicle.cover.term) {
     result.cover.term == vehicle.cover.term

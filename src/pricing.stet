@@ -5,7 +5,7 @@ import time { Date }
 import ./access { Broker }
 import ./book { Book }
 import ./premium { days, Cover, Term }
-import ./quote { Line, Quote, Refusal, Vehicle, Vin }
+import ./quote { Line, OnPolicy, Quote, Refusal, Standing, Vehicle, Vin }
 import ./rating { Code, Rating, Risk, Unrated }
 import ./ratings
 import ./state { State }
@@ -129,15 +129,14 @@ pub fn price(
     }
 
     seen.add(change.vin())
-    last = state.book.last_change(broker, number, change.vin())
-    basis = state.book.basis(broker, number, last, change.effective())
-    prove if state.book.is_valid() and last is some(line) {
-      line.vin() == change.posted_vin() and line.term() == term
+    standing = state.book.standing(broker, number, change.vin(), change.effective())
+    prove if state.book.is_valid() and standing is :on_policy(vehicle) {
+      vehicle.latest.vin == change.posted_vin() and vehicle.latest.cover.term == term
     }
 
     // This keeps the search short for the claim that a valid request succeeds.
     prove if are_valid(changes, state, broker.id, number, today) {
-      change.is_valid(state, term, last, basis, today)
+      change.is_valid(state, term, standing, today)
     }
 
     match change {
@@ -146,40 +145,38 @@ pub fn price(
           fail about_change(at, unrated(e))
         }
 
-        priced.add_vehicle(term, last, add.vin, rated, add.effective) catch e {
+        priced.add_vehicle(term, standing, add.vin, rated, add.effective) catch e {
           fail about_change(at, refused(e))
         }
       }
       :remove(remove) => {
-        (some(vehicle), some(kept)) =
-          (Vehicle.after(last), basis) else fail about_change(at, refused(:not_on_policy))
+        :on_policy(vehicle) = standing else fail about_change(at, refused(:not_on_policy))
 
         // The broker may have sent the wrong VIN, and an accepted removal can't be undone.
-        if remove.contradicts(kept.risk) {
+        if remove.contradicts(vehicle.basis.risk) {
           fail about_change(
             at,
             error.conflict("The vehicle has another class or territory.", code: "vehicle_differs"),
           )
         }
 
-        priced.remove_vehicle(vehicle, kept, remove.effective, today) catch e {
+        priced.remove_vehicle(vehicle, remove.effective, today) catch e {
           fail about_change(at, refused(e))
         }
       }
       :move(move) => {
-        (some(vehicle), some(kept)) =
-          (Vehicle.after(last), basis) else fail about_change(at, refused(:not_on_policy))
-        risk = move.new_risk(vehicle.risk) else fail about_change(at, refused(:no_change))
+        :on_policy(vehicle) = standing else fail about_change(at, refused(:not_on_policy))
+        risk = move.new_risk(vehicle.latest.risk) else fail about_change(at, refused(:no_change))
         rated = ratings.in_force(state, risk, known) catch e { fail about_change(at, unrated(e)) }
 
         // This keeps the search short for the claim that a valid move succeeds.
-        prove if change.is_valid(state, term, last, basis, today) {
-          days(vehicle.cover.from, move.effective) >= 0
-            and days(move.effective, vehicle.cover.term.ends) > 0
+        prove if change.is_valid(state, term, standing, today) {
+          days(vehicle.latest.cover.from, move.effective) >= 0
+            and days(move.effective, vehicle.latest.cover.term.ends) > 0
             and days(move.effective, today) <= 60
         }
 
-        priced.move_vehicle(vehicle, kept, rated, move.effective, today) catch e {
+        priced.move_vehicle(vehicle, rated, move.effective, today) catch e {
           fail about_change(at, refused(e, subject: "A move"))
         }
       }
@@ -249,9 +246,8 @@ spec fn Move.destination(self, vehicle: Vehicle) -> Risk {
   }
 }
 
-// Whether a line is the price of this change. `last` is the vehicle's latest change on the policy,
-// and `basis` is the vehicle without its moves from this change's date on.
-spec fn Change.is_priced_as(self, line: Line, term: Term, last: Line?, basis: Vehicle?) -> Bool {
+// Whether a line is the price of this change.
+spec fn Change.is_priced_as(self, line: Line, term: Term, standing: Standing) -> Bool {
   match self {
     :add(add) => line is :add(added)
       and added.vin == add.vin
@@ -260,43 +256,33 @@ spec fn Change.is_priced_as(self, line: Line, term: Term, last: Line?, basis: Ve
       and Cover.starting(term, add.effective, added.rating.annual_cents, added.rating.minimum())
         == added.cover
     :remove(remove) => line is :remove(left)
-      and Vehicle.after(last) is some(vehicle)
-      and basis is some(kept)
+      and standing is :on_policy(vehicle)
       and remove.is_true_of(left.risk)
-      and left.is_price_of(vehicle, kept, remove.effective)
+      and left.is_price_of(vehicle, remove.effective)
     :move(move) => line is :move(moved)
-      and Vehicle.after(last) is some(vehicle)
-      and moved.rating.risk == move.destination(vehicle)
-      and moved.rating.risk != vehicle.risk
-      and basis is some(kept)
-      and moved.is_price_of(vehicle, kept, move.effective)
+      and standing is :on_policy(vehicle)
+      and moved.rating.risk == move.destination(vehicle.latest)
+      and moved.rating.risk != vehicle.latest.risk
+      and moved.is_price_of(vehicle, move.effective)
   }
 }
 
 // Whether the service has to quote this change.
-spec fn Change.is_valid(
-  self,
-  state: State,
-  term: Term,
-  last: Line?,
-  basis: Vehicle?,
-  today: Date,
-) -> Bool {
+spec fn Change.is_valid(self, state: State, term: Term, standing: Standing, today: Date) -> Bool {
   match self {
     :add(add) => ratings.is_rated(Risk { class: add.class, territory: add.territory }, state)
       and is_during(term, add.effective)
-      and (last is none
-        or (last is some(:remove(left)) and days(left.cancellation.on, add.effective) >= 0))
-    :remove(remove) => basis is some(kept)
-      and remove.is_true_of(kept.risk)
-      and is_during(kept.cover.term, remove.effective)
-      and days(kept.cover.from, remove.effective) >= 0
+      and (standing is :never_joined or (standing is :left(on) and days(on, add.effective) >= 0))
+    :remove(remove) => standing is :on_policy(vehicle)
+      and remove.is_true_of(vehicle.basis.risk)
+      and is_during(vehicle.basis.cover.term, remove.effective)
+      and days(vehicle.basis.cover.from, remove.effective) >= 0
       and days(remove.effective, today) <= 60
-    :move(move) => Vehicle.after(last) is some(vehicle)
-      and move.destination(vehicle) != vehicle.risk
-      and ratings.is_rated(move.destination(vehicle), state)
-      and is_during(vehicle.cover.term, move.effective)
-      and days(vehicle.cover.from, move.effective) >= 0
+    :move(move) => standing is :on_policy(vehicle)
+      and move.destination(vehicle.latest) != vehicle.latest.risk
+      and ratings.is_rated(move.destination(vehicle.latest), state)
+      and is_during(vehicle.latest.cover.term, move.effective)
+      and days(vehicle.latest.cover.from, move.effective) >= 0
       and days(move.effective, today) <= 60
   }
 }
@@ -316,9 +302,8 @@ pub spec fn are_priced(
   book.saved_policy(owner, number) is some(policy)
     and lines.size == changes.size
     and every at, change in changes {
-      last = book.saved_vehicle(owner, number, change.posted_vin())
-      basis = book.saved_basis(owner, number, last, change.posted_date())
-      change.is_priced_as(lines[at], policy.term, last, basis)
+      standing = book.saved_standing(owner, number, change.posted_vin(), change.posted_date())
+      change.is_priced_as(lines[at], policy.term, standing)
     }
 }
 
@@ -354,9 +339,8 @@ pub spec fn are_valid(
   state.rate_version != 0
     and state.book.saved_policy(owner, number) is some(policy)
     and every at, change in changes {
-      last = state.book.saved_vehicle(owner, number, change.posted_vin())
-      basis = state.book.saved_basis(owner, number, last, change.posted_date())
-      change.is_valid(state, policy.term, last, basis, today)
+      standing = state.book.saved_standing(owner, number, change.posted_vin(), change.posted_date())
+      change.is_valid(state, policy.term, standing, today)
         and every earlier in 0..at { changes[earlier].posted_vin() != change.posted_vin() }
     }
 }

@@ -1,5 +1,5 @@
 // A quote, which prices some changes to one policy's fleet.
-part quote_proofs
+part quote_proofs, quote_standing
 
 import time { Date }
 import server/store
@@ -30,10 +30,12 @@ pub data Move {
   previous_risk: Risk,
   previous_premium_cents: Cents,
 
-  // Its place among the vehicle's moves that can be undone, from 1. It's 0 if an earlier release
-  // priced it, since those kept nothing to go back to.
+  // Its place among the vehicle's moves that can be undone, from 1, or 0 if it can't be undone.
   nth: Size = 0,
 }
+
+// Earlier releases didn't number their moves, and kept nothing to go back to.
+fn Move.is_from_earlier_release(self) -> Bool { @nth == 0 }
 
 pub fn Move.joined_under(self) -> Minimum {
   claim result.percent == @joined_percent and result.flat_cents == @joined_flat_cents
@@ -43,61 +45,6 @@ pub fn Move.joined_under(self) -> Minimum {
 
 // One vehicle's change. Every line takes the room of the largest case, so a move is boxed.
 pub type Line = add(Addition) | remove(Removal) | move(Box<Move>)
-
-// A vehicle that's on a policy.
-pub data Vehicle { vin: Vin, risk: Risk, cover: Cover, joined_under: Minimum, undoable_moves: Size }
-
-// What a vehicle was until one of its moves.
-pub data Stint { risk: Risk, cover: Cover }
-
-pub fn Vehicle.has_move_to_undo(self, on: Date) -> Bool {
-  @undoable_moves > 0 and time.days_between(on, @cover.from) >= 0
-}
-
-// Undoes the latest move, which ended this stint.
-pub fn Vehicle.back_in(self, stint: Stint) -> Vehicle {
-  require @undoable_moves > 0
-
-  Vehicle { ..self, risk: stint.risk, cover: stint.cover, undoable_moves: @undoable_moves - 1 }
-}
-
-// Returns the vehicle as its latest change left it, or none if it isn't on the policy.
-pub fn Vehicle.after(last: Line?) -> Vehicle? {
-  claim (result is not none) == (last is some(:add(_) | :move(_)))
-  claim if result is some(vehicle) and last is some(:add(joined)) {
-    vehicle.vin == joined.vin
-      and vehicle.risk == joined.rating.risk
-      and vehicle.cover == joined.cover
-      and vehicle.joined_under == joined.rating.minimum()
-      and vehicle.undoable_moves == 0
-  }
-
-  claim if result is some(vehicle) and last is some(:move(moved)) {
-    vehicle.vin == moved.vin
-      and vehicle.risk == moved.rating.risk
-      and vehicle.cover == moved.cover
-      and vehicle.joined_under == moved.joined_under()
-      and vehicle.undoable_moves == moved.nth
-  }
-
-  match try last {
-    :add(joined) => Vehicle {
-      vin: joined.vin,
-      risk: joined.rating.risk,
-      cover: joined.cover,
-      joined_under: joined.rating.minimum(),
-      undoable_moves: 0,
-    }
-    :move(moved) => Vehicle {
-      vin: moved.vin,
-      risk: moved.rating.risk,
-      cover: moved.cover,
-      joined_under: moved.joined_under(),
-      undoable_moves: moved.nth,
-    }
-    :remove(_) => none
-  }
-}
 
 pub fn Line.vin(self) -> Str {
   match self {
@@ -135,55 +82,25 @@ pub fn Line.amount_cents(self) -> Int {
   }
 }
 
-// Whether this may be a vehicle's next change, if `last` was its latest on the policy, and `basis`
-// is the vehicle without its moves from this one's date on. A vehicle joins only once its earlier
-// cover has ended, and a move or a removal goes on from just what was paid for.
-pub fn Line.may_follow(self, last: Line?, basis: Vehicle?) -> Bool {
-  match self {
-    :add(joined) => last is none
-      or (last is some(:remove(left))
-        and time.days_between(left.cancellation.on, joined.cover.from) >= 0)
-    :remove(left) => Vehicle.after(last) is some(vehicle)
-      and basis is some(kept)
-      and left.cancellation.cover == kept.cover
-      and left.cancellation.paid_cents() == vehicle.cover.premium_cents
-      and time.days_between(kept.cover.from, left.cancellation.on) >= 0
-    :move(moved) => Vehicle.after(last) is some(vehicle)
-      and basis is some(kept)
-      and moved.cover.continues(kept.cover)
-      and time.days_between(vehicle.cover.from, moved.cover.from) >= 0
-      and moved.joined_under() == vehicle.joined_under
-      and moved.previous_risk == vehicle.risk
-      and moved.previous_premium_cents == vehicle.cover.premium_cents
-      and (moved.nth - 1 == kept.undoable_moves or moved.nth == vehicle.undoable_moves == 0)
-  }
+// Whether a removal is the price of ending the vehicle's basis on the day `on`, after all that it
+// has paid.
+pub spec fn Removal.is_price_of(self, vehicle: OnPolicy, on: Date) -> Bool {
+  @vin == vehicle.latest.vin
+    and @risk == vehicle.basis.risk
+    and vehicle.basis.cover.cancel(on) is some(as_if)
+    and @cancellation.settles(as_if, vehicle.latest.cover.premium_cents)
 }
 
-// If this move ends the stint that `last` began, returns the move's number and that stint. One that
-// replaces `last` ends none.
-pub fn Line.ended_stint(self, last: Line?) -> (Size, Stint)? {
-  :move(moved) = self else return none
-  Vehicle { risk, cover, undoable_moves, .. } = try Vehicle.after(last)
-  if moved.nth > undoable_moves { (moved.nth, Stint { risk, cover }) } else { none }
-}
-
-// Whether a removal is the price of ending `basis` on the day `on`, after all that `vehicle` paid.
-pub spec fn Removal.is_price_of(self, vehicle: Vehicle, basis: Vehicle, on: Date) -> Bool {
-  @vin == vehicle.vin
-    and @risk == basis.risk
-    and basis.cover.cancel(on) is some(as_if)
-    and @cancellation.settles(as_if, vehicle.cover.premium_cents)
-}
-
-// Whether a move is the price of giving `basis` that move's rating from the day `on`, after all
-// that `vehicle` paid.
-pub spec fn Move.is_price_of(self, vehicle: Vehicle, basis: Vehicle, on: Date) -> Bool {
-  @vin == vehicle.vin
-    and days(vehicle.cover.from, on) >= 0
-    and basis.cover.move(on, @rating.annual_cents, vehicle.joined_under) == @cover
-    and @joined_under() == vehicle.joined_under
-    and @previous_risk == vehicle.risk
-    and @previous_premium_cents == vehicle.cover.premium_cents
+// Whether a move is the price of giving the vehicle's basis that move's rating from the day `on`,
+// after all that it has paid.
+pub spec fn Move.is_price_of(self, vehicle: OnPolicy, on: Date) -> Bool {
+  OnPolicy { latest, basis } = vehicle
+  @vin == latest.vin
+    and days(latest.cover.from, on) >= 0
+    and basis.cover.move(on, @rating.annual_cents, latest.joined_under) == @cover
+    and @joined_under() == latest.joined_under
+    and @previous_risk == latest.risk
+    and @previous_premium_cents == latest.cover.premium_cents
     and @nth == basis.undoable_moves + 1
 }
 
@@ -264,62 +181,59 @@ pub fn Quote.has_late_removal(self, today: Date) -> Bool {
   @lines.any(line => line is :remove(left) and is_too_far_back(left.cancellation.on, today))
 }
 
-// Prices a vehicle that joins on the day `from`. `last` is its latest change on the policy.
-pub fn Quote.add_vehicle(edit self, term: Term, last: Line?, vin: Vin, rating: Rating, from: Date) {
+// Prices a vehicle that joins on the day `from`.
+pub fn Quote.add_vehicle(
+  edit self,
+  term: Term,
+  standing: Standing,
+  vin: Vin,
+  rating: Rating,
+  from: Date,
+) {
   proved require rating.version == @rate_version
   claim @rate_version == old @rate_version
   claim if succeeds {
     @lines.last() is some(line)
       and @lines == old @lines + [line]
-      and line.may_follow(last, none)
+      and line.may_follow(standing)
       and line is :add(added)
       and added.vin == vin
       and added.rating == rating
       and Cover.starting(term, from, rating.annual_cents, rating.minimum()) == added.cover
   }
 
-  if last is some(:add(_) | :move(_)) { fail Refusal.already_on_policy }
+  if standing is :on_policy(_) { fail Refusal.already_on_policy }
   cover =
     Cover.starting(term, from, rating.annual_cents, rating.minimum()) else fail Refusal.outside_term
-  if last is some(:remove(left)) and time.days_between(left.cancellation.on, from) < 0 {
-    fail Refusal.before_last_change
-  }
+  if standing is :left(on) and time.days_between(on, from) < 0 { fail Refusal.before_last_change }
 
   @lines.push(:add(Addition { vin, rating, cover }))
   @total_cents += cover.premium_cents
 }
 
-// Prices a vehicle whose first day without cover is `on`. `basis` is the vehicle without its moves
-// from that day on.
-pub fn Quote.remove_vehicle(edit self, vehicle: Vehicle, basis: Vehicle, on: Date, today: Date) {
+// Prices a vehicle whose first day without cover is `on`.
+pub fn Quote.remove_vehicle(edit self, vehicle: OnPolicy, on: Date, today: Date) {
   claim @rate_version == old @rate_version
   claim if succeeds {
     @lines.last() is some(line)
       and @lines == old @lines + [line]
       and line is :remove(left)
-      and left.is_price_of(vehicle, basis, on)
+      and left.is_price_of(vehicle, on)
   }
 
-  claim succeeds == (basis.cover.cancel(on) is not none and days(on, today) <= 60)
+  claim succeeds == (vehicle.basis.cover.cancel(on) is not none and days(on, today) <= 60)
 
+  OnPolicy { latest, basis } = vehicle
   if not basis.cover.term.has(on) { fail Refusal.outside_term }
   as_if = basis.cover.cancel(on) else fail Refusal.before_last_change
   if is_too_far_back(on, today) { fail Refusal.too_far_back }
-  cancellation = as_if.settled(vehicle.cover.premium_cents)
+  cancellation = as_if.settled(latest.cover.premium_cents)
   @total_cents -= cancellation.return_cents
-  @lines.push(:remove(Removal { vin: vehicle.vin, risk: basis.risk, cancellation }))
+  @lines.push(:remove(Removal { vin: latest.vin, risk: basis.risk, cancellation }))
 }
 
-// Prices a vehicle whose first day under a new rating is `on`. `basis` is the vehicle without any
-// move of that day, which this one replaces.
-pub fn Quote.move_vehicle(
-  edit self,
-  vehicle: Vehicle,
-  basis: Vehicle,
-  rating: Rating,
-  on: Date,
-  today: Date,
-) {
+// Prices a vehicle whose first day under a new rating is `on`.
+pub fn Quote.move_vehicle(edit self, vehicle: OnPolicy, rating: Rating, on: Date, today: Date) {
   proved require rating.version == @rate_version
   claim @rate_version == old @rate_version
   claim if succeeds {
@@ -327,28 +241,29 @@ pub fn Quote.move_vehicle(
       and @lines == old @lines + [line]
       and line is :move(moved)
       and moved.rating == rating
-      and moved.is_price_of(vehicle, basis, on)
+      and moved.is_price_of(vehicle, on)
   }
 
   claim succeeds
-    == (days(vehicle.cover.from, on) >= 0
-      and days(on, vehicle.cover.term.ends) > 0
+    == (days(vehicle.latest.cover.from, on) >= 0
+      and days(on, vehicle.latest.cover.term.ends) > 0
       and days(on, today) <= 60)
 
-  if not vehicle.cover.term.has(on) { fail Refusal.outside_term }
-  if time.days_between(vehicle.cover.from, on) < 0 { fail Refusal.before_last_change }
+  OnPolicy { latest, basis } = vehicle
+  if not latest.cover.term.has(on) { fail Refusal.outside_term }
+  if time.days_between(latest.cover.from, on) < 0 { fail Refusal.before_last_change }
   if is_too_far_back(on, today) { fail Refusal.too_far_back }
-  cover = basis.cover.move(on, rating.annual_cents, vehicle.joined_under)
+  cover = basis.cover.move(on, rating.annual_cents, latest.joined_under)
     else panic("an earlier cover has every day that a later one has")
-  @total_cents += cover.premium_cents - vehicle.cover.premium_cents
+  @total_cents += cover.premium_cents - latest.cover.premium_cents
   @lines.push(:move(Box.of(Move {
-    vin: vehicle.vin,
+    vin: latest.vin,
     rating,
     cover,
-    joined_percent: vehicle.joined_under.percent,
-    joined_flat_cents: vehicle.joined_under.flat_cents,
-    previous_risk: vehicle.risk,
-    previous_premium_cents: vehicle.cover.premium_cents,
+    joined_percent: latest.joined_under.percent,
+    joined_flat_cents: latest.joined_under.flat_cents,
+    previous_risk: latest.risk,
+    previous_premium_cents: latest.cover.premium_cents,
     nth: basis.undoable_moves + 1,
   })))
 }

@@ -16,21 +16,29 @@ fn van(minimum_earned_flat_cents: Cents = 0) -> Rating {
 
 fn join(last: Line?, from: Str, flat_cents: Cents = 0) -> Line {
   var quote = Quote(1)
-  quote.add_vehicle(year(), last, "V1", van(flat_cents), day(from))
+  quote.add_vehicle(year(), Standing.after(last), "V1", van(flat_cents), day(from))
   quote.lines[0]
 }
 
-fn van_after(last: Line) -> Vehicle { Vehicle.after(last) else panic("it isn't on the policy") }
+// `back_to` is the change that gives the basis, if any moves are undone.
+fn van_after(last: Line, back_to: Line? = none) -> OnPolicy {
+  (some(latest), some(basis)) =
+    (Vehicle.after(last), Vehicle.after(back_to else last)) else panic("it isn't on the policy")
+  OnPolicy { latest, basis }
+}
 
-// `kept` is the change to go back to, if this undoes any moves.
-fn leave(last: Line, on: Str, kept: Line? = none) -> Line {
+fn leave(last: Line, on: Str, back_to: Line? = none) -> Line {
   var quote = Quote(1)
-  quote.remove_vehicle(van_after(last), van_after(kept else last), day(on), today: day(on))
+  quote.remove_vehicle(van_after(last, back_to), day(on), today: day(on))
   quote.lines[0]
 }
 
-fn Line.is_after(self, last: Line?, kept: Line? = none) -> Bool {
-  @may_follow(last, Vehicle.after(kept else last))
+fn Line.is_after(self, last: Line?, back_to: Line? = none) -> Bool {
+  if last is some(moved) and back_to is not none {
+    return @may_follow(:on_policy(van_after(moved, back_to)))
+  }
+
+  @may_follow(Standing.after(last))
 }
 
 // Moves the van to another territory, under rates whose minimum is 50% or $2,000.
@@ -39,7 +47,7 @@ fn move(
   on: Str,
   today: Str = "2027-01-01",
   daily_cents: Cents = 720,
-  kept: Line? = none,
+  back_to: Line? = none,
 ) -> Line {
   risk = Risk { class: "van", territory: "rural" }
   rural = Rating {
@@ -51,15 +59,15 @@ fn move(
   }
 
   var quote = Quote(2)
-  quote.move_vehicle(van_after(last), van_after(kept else last), rural, day(on), day(today))
+  quote.move_vehicle(van_after(last, back_to), rural, day(on), day(today))
   quote.lines[0]
 }
 
 test "a total is the charges less the returns" {
   var quote = Quote(1)
-  quote.add_vehicle(year(), none, "V2", van(), day("2027-03-01"))
+  quote.add_vehicle(year(), :never_joined, "V2", van(), day("2027-03-01"))
   sold = van_after(join(none, "2027-01-01"))
-  quote.remove_vehicle(sold, sold, day("2027-05-01"), today: day("2027-05-01"))
+  quote.remove_vehicle(sold, day("2027-05-01"), today: day("2027-05-01"))
   expect quote.lines.map(line => line.amount_cents()) == [306_000, -245_000]
   expect quote.total_cents == 61_000
 }
@@ -96,7 +104,7 @@ test "a vehicle that has moved is still on the policy, under the percentage that
   expect leave(moved, "2027-02-02").amount_cents() == -180_230
   expect leave(move(moved, "2027-02-02"), "2027-02-03").amount_cents() == -180_230
   expect join(moved, "2027-03-01") fails Refusal.already_on_policy
-  expect leave(moved, "2027-01-31", kept: joined).amount_cents() == -180_230
+  expect leave(moved, "2027-01-31", back_to: joined).amount_cents() == -180_230
 }
 
 test "a vehicle keeps the flat amount that it joined under, however often it moves" {
@@ -132,18 +140,18 @@ test "a move follows only the change that it was priced from, and so does a remo
 test "a removal that undoes a move follows just that move, and ends the cover before it" {
   joined = join(none, "2027-03-01")
   (moved, dearer) = (move(joined, "2027-05-01"), move(joined, "2027-05-01", daily_cents: 2_000))
-  left = leave(moved, "2027-04-01", kept: joined)
-  expect left.is_after(moved, kept: joined)
+  left = leave(moved, "2027-04-01", back_to: joined)
+  expect left.is_after(moved, back_to: joined)
   expect not left.is_after(moved) and not left.is_after(joined)
-  expect not left.is_after(dearer, kept: joined)
+  expect not left.is_after(dearer, back_to: joined)
 }
 
 test "a move that replaces another follows just that one, and goes on from the cover before it" {
   joined = join(none, "2027-03-01")
   dearer = move(joined, "2027-05-01", daily_cents: 2_000)
-  corrected = move(dearer, "2027-05-01", kept: joined)
-  expect corrected.is_after(dearer, kept: joined) and corrected.ended_stint(dearer) is none
+  corrected = move(dearer, "2027-05-01", back_to: joined)
+  expect corrected.is_after(dearer, back_to: joined) and corrected.ended_stint(dearer) is none
   expect not corrected.is_after(dearer) and not corrected.is_after(joined)
-  expect not move(dearer, "2027-05-01").is_after(dearer, kept: joined)
-  expect move(dearer, "2027-04-30", kept: joined) fails Refusal.before_last_change
+  expect not move(dearer, "2027-05-01").is_after(dearer, back_to: joined)
+  expect move(dearer, "2027-04-30", back_to: joined) fails Refusal.before_last_change
 }

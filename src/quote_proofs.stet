@@ -28,8 +28,8 @@ proof fn no_change_is_before_the_joining(history: [Line], on: Date) {
   require is_in_order(history)
   claim if Vehicle.after(history.last()) is some(vehicle) {
     vehicle.cover.from.day_number() >= joining_day(history)
-      and Vehicle.after(without_moves(history, on).last()) is some(kept)
-      and kept.cover.from.day_number() >= joining_day(history)
+      and Vehicle.after(without_moves(history, on).last()) is some(basis)
+      and basis.cover.from.day_number() >= joining_day(history)
   }
 
   if history.size > 0 {
@@ -102,9 +102,9 @@ pub proof fn what_counts_is_a_chain(stay: [Line]) {
 proof fn undoing_leaves_a_stay(stay: [Line], on: Date) {
   require is_one_stay(stay)
 
-  spec kept = without_moves(stay, on)
-  claim is_one_stay(kept) and kept.first() == stay.first()
-  claim kept.last() is some(line) and line.lasts_until(on)
+  spec rest = without_moves(stay, on)
+  claim is_one_stay(rest) and rest.first() == stay.first()
+  claim rest.last() is some(line) and line.lasts_until(on)
 
   if stay.size > 1 { undoing_leaves_a_stay(stay[..stay.size - 1], on) }
 }
@@ -212,7 +212,9 @@ spec fn is_one_stay(stay: [Line]) -> Bool {
 }
 
 spec fn follows(line: Line, earlier: [Line]) -> Bool {
-  line.may_follow(earlier.last(), Vehicle.after(without_moves(earlier, line.effective()).last()))
+  latest = Vehicle.after(earlier.last()) else return line.may_follow(Standing.after(earlier.last()))
+  Vehicle.after(without_moves(earlier, line.effective()).last()) is some(basis)
+    and line.may_follow(:on_policy(OnPolicy { latest, basis }))
 }
 
 // The history as if its moves dated `on` or later had never been accepted.

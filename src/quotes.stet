@@ -90,7 +90,12 @@ fn drop_backlog(broker: Broker) {
   while database.state().book.unaccepted_changes(broker) > max_unaccepted_changes
       and Clock.monotonic() < deadline {
     database.change(broker.caller, (state, tx) => {
-      drop_down_to(edit state.book, broker, next_limit(state.book, broker), kept: tx.new_id())
+      drop_down_to(
+        edit state.book,
+        broker,
+        next_limit(state.book, broker),
+        keep_from_id: tx.new_id(),
+      )
     })
   }
 }
@@ -126,13 +131,13 @@ fn make(
   priced = pricing.price(state, broker, number, changes, known, time.date(now))
   limit = next_limit(state.book, broker)
   issued = state.book.issue(broker, number, id, priced, now)
-  drop_down_to(edit state.book, broker, limit, kept: id)
+  drop_down_to(edit state.book, broker, limit, keep_from_id: id)
   view(id, issued, :open)
 }
 
 // Drops the broker's oldest unaccepted quotes until they have at most `limit` changes. The quote
-// `kept` and any later ones have to be within that.
-fn drop_down_to(edit book: Book, broker: Broker, limit: Int, kept: Str) {
+// `keep_from_id` and any later ones have to be within that.
+fn drop_down_to(edit book: Book, broker: Broker, limit: Int, keep_from_id: Str) {
   proved require limit >= 200_000
   claim book.unaccepted_changes(broker) <= limit
   claim leaves_others_alone(broker.id, book, old book)
@@ -140,8 +145,8 @@ fn drop_down_to(edit book: Book, broker: Broker, limit: Int, kept: Str) {
   claim book.has_only_dropped(old book)
   claim every number: Text {
     identical(
-      book.saved_quote(broker.id, number, kept),
-      (old book).saved_quote(broker.id, number, kept),
+      book.saved_quote(broker.id, number, keep_from_id),
+      (old book).saved_quote(broker.id, number, keep_from_id),
     )
   }
 
@@ -154,7 +159,7 @@ fn drop_down_to(edit book: Book, broker: Broker, limit: Int, kept: Str) {
     invariant book.has_totals_in_step(old book) and book.has_only_dropped(old book)
 
     (id, number) = book.oldest_unaccepted(broker) else panic("the total is of listed quotes")
-    if id >= kept { panic("the quotes to keep are within the limit") }
+    if id >= keep_from_id { panic("the quotes to keep are within the limit") }
     book.drop_quote(broker, number, id)
   }
 }
