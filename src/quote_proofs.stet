@@ -1,10 +1,76 @@
 // Proves that `Line.may_follow`, which the rules on the saved data hold each vehicle to, really
 // does stop anyone from being charged or refunded twice. That's about days and not amounts, so a
-// vehicle that leaves and rejoins may still pay a minimum on top of its new premium. It
-// also bounds what a vehicle pays, however often it moves.
+// vehicle that leaves and rejoins may still pay a minimum on top of its new premium. It also bounds
+// what a vehicle pays, however often it moves.
+//
+// The proofs are about three kinds of list, which are defined first:
+// - A *history* is all of one vehicle's changes on one policy, oldest first.
+// - A *stay* is the part of a history from one joining through any removal.
+// - A *chain* is the changes of a stay that still *count*, as no later one undid or replaced them.
 part of quote
 
-// `history` is one vehicle's changes on one policy, oldest first.
+// Whether each change of a history could follow the ones before it.
+spec fn is_in_order(history: [Line]) -> Bool {
+  last = history.last() else return true
+  earlier = history[..history.size - 1]
+  is_in_order(earlier) and follows(last, earlier)
+}
+
+spec fn follows(line: Line, earlier: [Line]) -> Bool {
+  latest = Vehicle.after(earlier.last()) else return line.may_follow(Standing.after(earlier.last()))
+  Vehicle.after(without_moves(earlier, line.effective()).last()) is some(basis)
+    and line.may_follow(:on_policy(OnPolicy { latest, basis }))
+}
+
+// The history as if its moves dated `on` or later had never been accepted.
+spec fn without_moves(history: [Line], on: Date) -> [Line] {
+  claim result.size <= history.size
+
+  last = history.last() else return history
+  if last.lasts_until(on) { history } else { without_moves(history[..history.size - 1], on) }
+}
+
+// Whether this still counts after a change that's dated `on`. A move numbered 0 always does, since
+// an earlier release priced it.
+spec fn Line.lasts_until(self, on: Date) -> Bool {
+  self is not :move(moved) or moved.nth == 0 or days(moved.cover.from, on) > 0
+}
+
+// Whether these are one vehicle's changes from a joining onward, with no rejoining.
+spec fn is_one_stay(stay: [Line]) -> Bool {
+  claim if result { stay.size > 0 }
+
+  last = stay.last() else return false
+  earlier = stay[..stay.size - 1]
+  if earlier.size == 0 { return last is :add(_) }
+  is_one_stay(earlier) and last is not :add(_) and follows(last, earlier)
+}
+
+// The stay without the moves that a later change has undone or replaced.
+spec fn counting(stay: [Line]) -> [Line] {
+  decreases stay.size
+
+  last = stay.last() else return []
+  counting(without_moves(stay[..stay.size - 1], last.effective())) + [last]
+}
+
+// Whether these are a joining, and then changes that each go on from the cover before them.
+spec fn is_chain(chain: [Line]) -> Bool {
+  claim if result {
+    chain.last() is some(line) and first_day(chain) <= line.cover().from.day_number()
+  }
+
+  last = chain.last() else return false
+  earlier = chain[..chain.size - 1]
+  previous = earlier.last() else return last is :add(_)
+  is_chain(earlier) and previous.lasts_until(last.effective()) and match last {
+    :add(_) => false
+    :remove(left) => left.cancellation.cover == previous.cover()
+    :move(moved) => moved.cover.continues(previous.cover())
+  }
+}
+
+// No day is charged for twice, and none is given back twice.
 pub proof fn no_day_is_paid_for_twice(history: [Line], day: Date) {
   require is_in_order(history)
   claim 0 <= times_paid(history, day) <= 1
@@ -201,59 +267,6 @@ spec fn full_term_on(chain: [Line], day: Int) -> Int {
   full_term_on(chain[..chain.size - 1], day)
 }
 
-// Whether these are one vehicle's changes from a joining onward, with no rejoining.
-spec fn is_one_stay(stay: [Line]) -> Bool {
-  claim if result { stay.size > 0 }
-
-  last = stay.last() else return false
-  earlier = stay[..stay.size - 1]
-  if earlier.size == 0 { return last is :add(_) }
-  is_one_stay(earlier) and last is not :add(_) and follows(last, earlier)
-}
-
-spec fn follows(line: Line, earlier: [Line]) -> Bool {
-  latest = Vehicle.after(earlier.last()) else return line.may_follow(Standing.after(earlier.last()))
-  Vehicle.after(without_moves(earlier, line.effective()).last()) is some(basis)
-    and line.may_follow(:on_policy(OnPolicy { latest, basis }))
-}
-
-// The history as if its moves dated `on` or later had never been accepted.
-spec fn without_moves(history: [Line], on: Date) -> [Line] {
-  claim result.size <= history.size
-
-  last = history.last() else return history
-  if last.lasts_until(on) { history } else { without_moves(history[..history.size - 1], on) }
-}
-
-// Whether this still counts after a change that's dated `on`.
-spec fn Line.lasts_until(self, on: Date) -> Bool {
-  self is not :move(moved) or moved.nth == 0 or days(moved.cover.from, on) > 0
-}
-
-// The stay without the moves that a later change has undone or replaced.
-spec fn counting(stay: [Line]) -> [Line] {
-  decreases stay.size
-
-  last = stay.last() else return []
-  counting(without_moves(stay[..stay.size - 1], last.effective())) + [last]
-}
-
-// Whether these are a joining, and then changes that each go on from the cover before them.
-spec fn is_chain(chain: [Line]) -> Bool {
-  claim if result {
-    chain.last() is some(line) and first_day(chain) <= line.cover().from.day_number()
-  }
-
-  last = chain.last() else return false
-  earlier = chain[..chain.size - 1]
-  previous = earlier.last() else return last is :add(_)
-  is_chain(earlier) and previous.lasts_until(last.effective()) and match last {
-    :add(_) => false
-    :remove(left) => left.cancellation.cover == previous.cover()
-    :move(moved) => moved.cover.continues(previous.cover())
-  }
-}
-
 spec fn highest_full_term(chain: [Line]) -> Int {
   last = chain.last() else return 0
   max(highest_full_term(chain[..chain.size - 1]), last.cover().full_term_cents)
@@ -264,12 +277,6 @@ spec fn joining_day(history: [Line]) -> Int {
   last = history.last() else return 0
   if last is :add(joined) { return joined.cover.from.day_number() }
   joining_day(history[..history.size - 1])
-}
-
-spec fn is_in_order(history: [Line]) -> Bool {
-  last = history.last() else return true
-  earlier = history[..history.size - 1]
-  is_in_order(earlier) and follows(last, earlier)
 }
 
 // How often this day was charged for, less how often it was given back. An addition is charged from
