@@ -8,7 +8,7 @@ import server/store
 import ./access { Broker }
 import ./paging { Paging }
 import ./premium { days, Term }
-import ./quote { Line, OnPolicy, Quote, Standing, Stint, Vehicle }
+import ./quote { Line, OnPolicy, Quote, Standing, Stint, TimeLimited, Vehicle }
 import ./rating { Code }
 
 const max_policies_per_broker = 100_000
@@ -26,7 +26,10 @@ pub data Issued { quote: Quote, at: Moment, endorsement: Int }
 // A quote that the broker accepted.
 pub data Endorsement { quote_id: Text, at: Moment }
 
-pub type Status = open | accepted | lapsed
+pub type Status = open | accepted | lapsed(Lapse)
+
+// A quote is `outdated` once the policy gets another endorsement, or new rates are published.
+pub type Lapse = too_far_back(TimeLimited) | outdated
 
 // Every key begins with the broker's id. In the first five tables, the policy's number is next.
 pub type Book {
@@ -130,8 +133,7 @@ pub fn Book.issue(
   issued
 }
 
-// A quote lapses when the policy gets another endorsement, new rates are published, or one of its
-// removals or moves is too far back.
+// A quote that has lapsed for both reasons is said to be too far back.
 pub fn Book.status(
   self,
   broker: Broker,
@@ -141,12 +143,11 @@ pub fn Book.status(
   today: Date,
 ) -> Status {
   issued = @quote(broker, number, id)
-  if @endorsements.get((broker.id, number, issued.endorsement)) is some(endorsement) {
-    return if endorsement.quote_id == id { :accepted } else { :lapsed }
-  }
-
-  if issued.quote.rate_version != rate_version or issued.quote.has_late_change(today) {
-    return :lapsed
+  in_its_place = @endorsements.get((broker.id, number, issued.endorsement))
+  if in_its_place is some(endorsement) and endorsement.quote_id == id { return :accepted }
+  if issued.quote.late_change(today) is some(kind) { return :lapsed(:too_far_back(kind)) }
+  if in_its_place is not none or issued.quote.rate_version != rate_version {
+    return :lapsed(:outdated)
   }
 
   :open
@@ -209,15 +210,12 @@ pub fn Book.accept(
   claim if succeeds and quote.are_distinct(result.quote.lines) { @has_stints_since(old self) }
 
   issued = @quote(broker, number, id)
-  today = time.date(at)
-  match @status(broker, number, id, rate_version, today) {
+  match @status(broker, number, id, rate_version, time.date(at)) {
     :open => {}
     :accepted => fail error.conflict("That quote was already accepted.", code: "already_accepted")
-    :lapsed if issued.quote.has_late_removal(today) =>
-      fail error.conflict("A removal on that quote is now over 60 days back.", code: "lapsed")
-    :lapsed if issued.quote.has_late_change(today) =>
-      fail error.conflict("A move on that quote is now over 60 days back.", code: "lapsed")
-    :lapsed =>
+    :lapsed(:too_far_back(kind)) =>
+      fail error.conflict("A {kind} on that quote is now over 60 days back.", code: "lapsed")
+    :lapsed(:outdated) =>
       fail error.conflict("The policy or the rates have changed since that quote.", code: "lapsed")
   }
 

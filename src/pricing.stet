@@ -177,7 +177,7 @@ pub fn price(
         }
 
         priced.move_vehicle(vehicle, rated, move.effective, today) catch e {
-          fail about_change(at, refused(e, subject: "A move"))
+          fail about_change(at, refused(e))
         }
       }
     }
@@ -196,15 +196,18 @@ fn about_change(at: Int, take e: error.Error) -> error.Error {
   error.with_field(e, "changes[{at}]")
 }
 
-fn refused(why: Refusal, subject: Literal = "A removal") -> error.Error {
+fn refused(why: Refusal) -> error.Error {
   match why {
-    :outside_term => error.new(422, "The date isn't in the policy's term.", code: "{why}")
-    :already_on_policy => error.conflict("The vehicle is already on the policy.", code: "{why}")
-    :not_on_policy => error.conflict("The vehicle isn't on the policy.", code: "{why}")
-    :no_change => error.conflict("The vehicle already has that class and territory.", code: "{why}")
+    :outside_term => error.new(422, "The date isn't in the policy's term.", code: "outside_term")
+    :already_on_policy =>
+      error.conflict("The vehicle is already on the policy.", code: "already_on_policy")
+    :not_on_policy => error.conflict("The vehicle isn't on the policy.", code: "not_on_policy")
+    :no_change =>
+      error.conflict("The vehicle already has that class and territory.", code: "no_change")
     :before_last_change =>
-      error.conflict("The date is before the vehicle's last change.", code: "{why}")
-    :too_far_back => error.new(422, "{subject} can be dated at most 60 days back.", code: "{why}")
+      error.conflict("The date is before the vehicle's last change.", code: "before_last_change")
+    :too_far_back(kind) =>
+      error.new(422, "A {kind} can be dated at most 60 days back.", code: "too_far_back")
   }
 }
 

@@ -128,6 +128,9 @@ pub fn has_distinct_vins(lines: [Line]) -> Bool {
   true
 }
 
+// The changes that can be dated at most 60 days back. Messages print these names.
+pub type TimeLimited = removal | move
+
 // Whether it's too late to leave or move as of `on`, since that premium was earned long ago.
 fn is_too_far_back(on: Date, today: Date) -> Bool { time.days_between(on, today) > 60 }
 
@@ -148,7 +151,7 @@ pub type Refusal =
   | not_on_policy
   | no_change
   | before_last_change
-  | too_far_back
+  | too_far_back(TimeLimited)
 
 pub type Quote {
   pub readonly rate_version: Int,
@@ -170,15 +173,20 @@ pub Quote is store.Row
 
 pub fn Quote.new(rate_version: Int) -> Quote { Quote { rate_version } }
 
-pub fn Quote.has_late_change(self, today: Date) -> Bool {
-  claim result == not are_timely(@lines, today)
+// Returns what on this quote is now too far back. If a removal and a move both are, it's the
+// removal.
+pub fn Quote.late_change(self, today: Date) -> TimeLimited? {
+  claim (result is none) == are_timely(@lines, today)
 
-  @has_late_removal(today)
-    or @lines.any(line => line is :move(moved) and is_too_far_back(moved.cover.from, today))
-}
+  if @lines.any(line => line is :remove(left) and is_too_far_back(left.cancellation.on, today)) {
+    return :removal
+  }
 
-pub fn Quote.has_late_removal(self, today: Date) -> Bool {
-  @lines.any(line => line is :remove(left) and is_too_far_back(left.cancellation.on, today))
+  if @lines.any(line => line is :move(moved) and is_too_far_back(moved.cover.from, today)) {
+    return :move
+  }
+
+  none
 }
 
 // Prices a vehicle that joins on the day `from`.
@@ -226,7 +234,7 @@ pub fn Quote.remove_vehicle(edit self, vehicle: OnPolicy, on: Date, today: Date)
   OnPolicy { latest, basis } = vehicle
   if not basis.cover.term.has(on) { fail Refusal.outside_term }
   as_if = basis.cover.cancel(on) else fail Refusal.before_last_change
-  if is_too_far_back(on, today) { fail Refusal.too_far_back }
+  if is_too_far_back(on, today) { fail Refusal.too_far_back(:removal) }
   cancellation = as_if.settled(latest.cover.premium_cents)
   @total_cents -= cancellation.return_cents
   @lines.push(:remove(Removal { vin: latest.vin, risk: basis.risk, cancellation }))
@@ -252,7 +260,7 @@ pub fn Quote.move_vehicle(edit self, vehicle: OnPolicy, rating: Rating, on: Date
   OnPolicy { latest, basis } = vehicle
   if not latest.cover.term.has(on) { fail Refusal.outside_term }
   if time.days_between(latest.cover.from, on) < 0 { fail Refusal.before_last_change }
-  if is_too_far_back(on, today) { fail Refusal.too_far_back }
+  if is_too_far_back(on, today) { fail Refusal.too_far_back(:move) }
   cover = basis.cover.move(on, rating.annual_cents, latest.joined_under)
     else panic("an earlier cover has every day that a later one has")
   @total_cents += cover.premium_cents - latest.cover.premium_cents

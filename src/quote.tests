@@ -123,7 +123,7 @@ test "a move has to be in the term, in order, and at most 60 days back" {
   joined = join(none, "2027-03-01")
   expect move(joined, "2026-12-31", today: "2027-07-01") fails Refusal.outside_term
   expect move(joined, "2027-02-28", today: "2027-07-01") fails Refusal.before_last_change
-  expect move(joined, "2027-05-01", today: "2027-07-01") fails Refusal.too_far_back
+  expect move(joined, "2027-05-01", today: "2027-07-01") fails Refusal.too_far_back(:move)
   expect move(joined, "2027-05-02", today: "2027-07-01").amount_cents() == -68_320
 }
 

@@ -24,7 +24,7 @@ pub fn add_routes(edit router: http.Router<Text>) {
 
 data QuoteView {
   id: Text,
-  status: Status,
+  status: Text,
   endorsement: Int?,  // Its number, once the quote is accepted.
   quoted_at: Moment,
   rate_version: Int,
@@ -45,7 +45,11 @@ fn view(id: Str, issued: Issued, status: Status) -> QuoteView {
 
   QuoteView {
     id,
-    status,
+    status: match status {
+      :open => "open"
+      :accepted => "accepted"
+      :lapsed(_) => "lapsed"
+    },
     endorsement: if status is :accepted { issued.endorsement } else { none },
     quoted_at: issued.at,
     rate_version: issued.quote.rate_version,
