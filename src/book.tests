@@ -2,6 +2,7 @@
 import time { Date }
 import server/saved_state
 import ./premium
+import ./quote { Addition, Move, Removal }
 import ./rating { Rating, Risk }
 import ./state { State }
 
@@ -14,9 +15,7 @@ fn joining(vins: [quote.Vin], month: Int, version: Int = 2) -> Quote {
   risk = Risk { class: "van", territory: "city" }
   rated = Rating { version, risk, annual_cents: 365_000, minimum_earned_percent: 25 }
   var priced = Quote(version)
-  for vin in vins {
-    priced.add_vehicle(term(12), :never_joined, vin, rated, day(month))
-  }
+  for vin in vins { priced.add(:add(Addition(vin, rated, term(12), day(month)))) }
 
   priced
 }
@@ -25,7 +24,7 @@ fn joining(vins: [quote.Vin], month: Int, version: Int = 2) -> Quote {
 fn leaving(month: Int) -> Quote {
   :on_policy(vehicle) = Standing.after(joining(["V1"], month).lines[0]) else panic("V1 has joined")
   var priced = Quote(2)
-  priced.remove_vehicle(vehicle, day(12), today: day(12))
+  priced.add(:remove(Removal(vehicle, day(12))))
   priced
 }
 
@@ -35,7 +34,7 @@ fn moving(month: Int) -> Quote {
   rated = Rating { version: 2, risk, annual_cents: 262_800, minimum_earned_percent: 25 }
   :on_policy(vehicle) = Standing.after(joining(["V1"], month).lines[0]) else panic("V1 has joined")
   var priced = Quote(2)
-  priced.move_vehicle(vehicle, rated, day(12), today: day(12))
+  priced.add(:move(Box.of(Move(vehicle, rated, day(12)))))
   priced
 }
 

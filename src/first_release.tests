@@ -78,10 +78,10 @@ fn fill(edit state: OldState, count: Size, at: Moment) {
   risk = Risk { class: "van", territory: "city" }
   van = Rating { version: 1, risk, annual_cents: 365_000, minimum_earned_percent: 25 }
   var joined = Quote(1), leaving = Quote(1), many = Quote(1)
-  joined.add_vehicle(term, :never_joined, "V0", van, starts)
+  joined.add(:add(quote.Addition("V0", van, term, starts)))
   :on_policy(vehicle) = quote.Standing.after(joined.lines[0]) else panic("V0 has joined")
-  leaving.remove_vehicle(vehicle, starts, today: starts)
-  for i in 0..1_000 { many.add_vehicle(term, :never_joined, "W{i}", van, starts) }
+  leaving.add(:remove(quote.Removal(vehicle, starts)))
+  for i in 0..1_000 { many.add(:add(quote.Addition("W{i}", van, term, starts))) }
 
   edit saved = state.book
   saved.policies.insert(("ann", "CA-1"), Policy { term, endorsements: 1, changes: 1 })

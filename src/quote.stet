@@ -17,7 +17,38 @@ pub type Addition { pub readonly vin: Vin, pub readonly rating: Rating, pub read
 
 pub Addition is store.Row
 
+// Prices a vehicle that joins on the day `from`.
+pub fn Addition.new(vin: Vin, take rating: Rating, term: Term, from: Date) -> Addition {
+  require term.has(from)
+
+  cover = Cover.starting(term, from, rating.annual_cents, rating.minimum()) else never
+  Addition { vin, rating, cover }
+}
+
 pub data Removal { vin: Vin, risk: Risk, cancellation: Cancellation }
+
+// Prices a vehicle whose first day without cover is `on`.
+pub fn Removal.new(vehicle: OnPolicy, on: Date) -> Removal {
+  require vehicle.basis.cover.term.has(on) and time.days_between(vehicle.basis.cover.from, on) >= 0
+  claim result.is_price_of(vehicle, on)
+
+  OnPolicy { latest, basis } = vehicle
+  as_if = basis.cover.cancel(on) else never
+  Removal {
+    vin: latest.vin,
+    risk: basis.risk,
+    cancellation: as_if.settled(latest.cover.premium_cents),
+  }
+}
+
+// Whether a removal is the price of ending the vehicle's basis on the day `on`, after all that it
+// has paid.
+pub spec fn Removal.is_price_of(self, vehicle: OnPolicy, on: Date) -> Bool {
+  @vin == vehicle.latest.vin
+    and @risk == vehicle.basis.risk
+    and vehicle.basis.cover.cancel(on) is some(as_if)
+    and @cancellation.settles(as_if, vehicle.latest.cover.premium_cents)
+}
 
 // `rating` and `cover` are as the move leaves them. The rating's minimum isn't used, since the
 // vehicle keeps the one that it joined under.
@@ -32,6 +63,39 @@ pub data Move {
 
   // Its place among the vehicle's moves that can be undone, from 1, or 0 if it can't be undone.
   nth: Size = 0,
+}
+
+// Prices a vehicle whose first day under a new rating is `on`.
+pub fn Move.new(vehicle: OnPolicy, take rating: Rating, on: Date) -> Move {
+  require time.days_between(vehicle.latest.cover.from, on) >= 0
+  claim result.rating == old rating and result.is_price_of(vehicle, on)
+
+  OnPolicy { latest, basis } = vehicle
+  cover = basis.cover.move(on, rating.annual_cents, latest.joined_under)
+    else panic("an earlier cover has every day that a later one has")
+  Move {
+    vin: latest.vin,
+    rating,
+    cover,
+    joined_percent: latest.joined_under.percent,
+    joined_flat_cents: latest.joined_under.flat_cents,
+    previous_risk: latest.risk,
+    previous_premium_cents: latest.cover.premium_cents,
+    nth: basis.undoable_moves + 1,
+  }
+}
+
+// Whether a move is the price of giving the vehicle's basis that move's rating from the day `on`,
+// after all that it has paid.
+pub spec fn Move.is_price_of(self, vehicle: OnPolicy, on: Date) -> Bool {
+  OnPolicy { latest, basis } = vehicle
+  @vin == latest.vin
+    and days(latest.cover.from, on) >= 0
+    and basis.cover.move(on, @rating.annual_cents, latest.joined_under) == @cover
+    and @joined_under() == latest.joined_under
+    and @previous_risk == latest.risk
+    and @previous_premium_cents == latest.cover.premium_cents
+    and @nth == basis.undoable_moves + 1
 }
 
 // Earlier releases didn't number their moves, and kept nothing to go back to.
@@ -82,26 +146,12 @@ pub fn Line.amount_cents(self) -> Int {
   }
 }
 
-// Whether a removal is the price of ending the vehicle's basis on the day `on`, after all that it
-// has paid.
-pub spec fn Removal.is_price_of(self, vehicle: OnPolicy, on: Date) -> Bool {
-  @vin == vehicle.latest.vin
-    and @risk == vehicle.basis.risk
-    and vehicle.basis.cover.cancel(on) is some(as_if)
-    and @cancellation.settles(as_if, vehicle.latest.cover.premium_cents)
-}
-
-// Whether a move is the price of giving the vehicle's basis that move's rating from the day `on`,
-// after all that it has paid.
-pub spec fn Move.is_price_of(self, vehicle: OnPolicy, on: Date) -> Bool {
-  OnPolicy { latest, basis } = vehicle
-  @vin == latest.vin
-    and days(latest.cover.from, on) >= 0
-    and basis.cover.move(on, @rating.annual_cents, latest.joined_under) == @cover
-    and @joined_under() == latest.joined_under
-    and @previous_risk == latest.risk
-    and @previous_premium_cents == latest.cover.premium_cents
-    and @nth == basis.undoable_moves + 1
+pub spec fn Line.is_rated_under(self, version: Int) -> Bool {
+  match self {
+    :add(addition) => addition.rating.version == version
+    :move(move) => move.rating.version == version
+    :remove(_) => true
+  }
 }
 
 pub spec fn are_distinct(lines: [Line]) -> Bool {
@@ -132,26 +182,20 @@ pub fn has_distinct_vins(lines: [Line]) -> Bool {
 pub type TimeLimited = removal | move
 
 // Whether it's too late to leave or move as of `on`, since that premium was earned long ago.
-fn is_too_far_back(on: Date, today: Date) -> Bool { time.days_between(on, today) > 60 }
+pub fn is_too_far_back(on: Date, today: Date) -> Bool { time.days_between(on, today) > 60 }
 
-// Whether no removal or move among these is dated more than 60 days before `today`.
-pub spec fn are_timely(lines: [Line], today: Date) -> Bool {
-  every line in lines {
-    match line {
-      :add(_) => true
-      :remove(left) => days(left.cancellation.on, today) <= 60
-      :move(moved) => days(moved.cover.from, today) <= 60
-    }
+// Whether this isn't a removal or a move that's dated more than 60 days before `today`.
+pub spec fn Line.is_timely(self, today: Date) -> Bool {
+  match self {
+    :add(_) => true
+    :remove(left) => days(left.cancellation.on, today) <= 60
+    :move(moved) => days(moved.cover.from, today) <= 60
   }
 }
 
-pub type Refusal =
-  | outside_term
-  | already_on_policy
-  | not_on_policy
-  | no_change
-  | before_last_change
-  | too_far_back(TimeLimited)
+pub spec fn are_timely(lines: [Line], today: Date) -> Bool {
+  every line in lines { line.is_timely(today) }
+}
 
 pub type Quote {
   pub readonly rate_version: Int,
@@ -189,89 +233,10 @@ pub fn Quote.late_change(self, today: Date) -> TimeLimited? {
   none
 }
 
-// Prices a vehicle that joins on the day `from`.
-pub fn Quote.add_vehicle(
-  edit self,
-  term: Term,
-  standing: Standing,
-  vin: Vin,
-  rating: Rating,
-  from: Date,
-) {
-  proved require rating.version == @rate_version
-  claim @rate_version == old @rate_version
-  claim if succeeds {
-    @lines.last() is some(line)
-      and @lines == old @lines + [line]
-      and line.may_follow(standing)
-      and line is :add(added)
-      and added.vin == vin
-      and added.rating == rating
-      and Cover.starting(term, from, rating.annual_cents, rating.minimum()) == added.cover
-  }
+pub fn Quote.add(edit self, take line: Line) {
+  proved require line.is_rated_under(@rate_version)
+  claim @rate_version == old @rate_version and @lines == old @lines + [old line]
 
-  if standing is :on_policy(_) { fail Refusal.already_on_policy }
-  cover =
-    Cover.starting(term, from, rating.annual_cents, rating.minimum()) else fail Refusal.outside_term
-  if standing is :left(on) and time.days_between(on, from) < 0 { fail Refusal.before_last_change }
-
-  @lines.push(:add(Addition { vin, rating, cover }))
-  @total_cents += cover.premium_cents
-}
-
-// Prices a vehicle whose first day without cover is `on`.
-pub fn Quote.remove_vehicle(edit self, vehicle: OnPolicy, on: Date, today: Date) {
-  claim @rate_version == old @rate_version
-  claim if succeeds {
-    @lines.last() is some(line)
-      and @lines == old @lines + [line]
-      and line is :remove(left)
-      and left.is_price_of(vehicle, on)
-  }
-
-  claim succeeds == (vehicle.basis.cover.cancel(on) is not none and days(on, today) <= 60)
-
-  OnPolicy { latest, basis } = vehicle
-  if not basis.cover.term.has(on) { fail Refusal.outside_term }
-  as_if = basis.cover.cancel(on) else fail Refusal.before_last_change
-  if is_too_far_back(on, today) { fail Refusal.too_far_back(:removal) }
-  cancellation = as_if.settled(latest.cover.premium_cents)
-  @total_cents -= cancellation.return_cents
-  @lines.push(:remove(Removal { vin: latest.vin, risk: basis.risk, cancellation }))
-}
-
-// Prices a vehicle whose first day under a new rating is `on`.
-pub fn Quote.move_vehicle(edit self, vehicle: OnPolicy, rating: Rating, on: Date, today: Date) {
-  proved require rating.version == @rate_version
-  claim @rate_version == old @rate_version
-  claim if succeeds {
-    @lines.last() is some(line)
-      and @lines == old @lines + [line]
-      and line is :move(moved)
-      and moved.rating == rating
-      and moved.is_price_of(vehicle, on)
-  }
-
-  claim succeeds
-    == (days(vehicle.latest.cover.from, on) >= 0
-      and days(on, vehicle.latest.cover.term.ends) > 0
-      and days(on, today) <= 60)
-
-  OnPolicy { latest, basis } = vehicle
-  if not latest.cover.term.has(on) { fail Refusal.outside_term }
-  if time.days_between(latest.cover.from, on) < 0 { fail Refusal.before_last_change }
-  if is_too_far_back(on, today) { fail Refusal.too_far_back(:move) }
-  cover = basis.cover.move(on, rating.annual_cents, latest.joined_under)
-    else panic("an earlier cover has every day that a later one has")
-  @total_cents += cover.premium_cents - latest.cover.premium_cents
-  @lines.push(:move(Box.of(Move {
-    vin: latest.vin,
-    rating,
-    cover,
-    joined_percent: latest.joined_under.percent,
-    joined_flat_cents: latest.joined_under.flat_cents,
-    previous_risk: latest.risk,
-    previous_premium_cents: latest.cover.premium_cents,
-    nth: basis.undoable_moves + 1,
-  })))
+  @total_cents += line.amount_cents()
+  @lines.push(line)
 }

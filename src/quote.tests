@@ -14,10 +14,8 @@ fn van(minimum_earned_flat_cents: Cents = 0) -> Rating {
   }
 }
 
-fn join(last: Line?, from: Str, flat_cents: Cents = 0) -> Line {
-  var quote = Quote(1)
-  quote.add_vehicle(year(), Standing.after(last), "V1", van(flat_cents), day(from))
-  quote.lines[0]
+fn join(from: Str, flat_cents: Cents = 0) -> Line {
+  :add(Addition("V1", van(flat_cents), year(), day(from)))
 }
 
 // `back_to` is the change that gives the basis, if any moves are undone.
@@ -28,9 +26,7 @@ fn van_after(last: Line, back_to: Line? = none) -> OnPolicy {
 }
 
 fn leave(last: Line, on: Str, back_to: Line? = none) -> Line {
-  var quote = Quote(1)
-  quote.remove_vehicle(van_after(last, back_to), day(on), today: day(on))
-  quote.lines[0]
+  :remove(Removal(van_after(last, back_to), day(on)))
 }
 
 fn Line.is_after(self, last: Line?, back_to: Line? = none) -> Bool {
@@ -42,13 +38,7 @@ fn Line.is_after(self, last: Line?, back_to: Line? = none) -> Bool {
 }
 
 // Moves the van to another territory, under rates whose minimum is 50% or $2,000.
-fn move(
-  last: Line,
-  on: Str,
-  today: Str = "2027-01-01",
-  daily_cents: Cents = 720,
-  back_to: Line? = none,
-) -> Line {
+fn move(last: Line, on: Str, daily_cents: Cents = 720, back_to: Line? = none) -> Line {
   risk = Risk { class: "van", territory: "rural" }
   rural = Rating {
     version: 2,
@@ -58,39 +48,19 @@ fn move(
     minimum_earned_flat_cents: 200_000,
   }
 
-  var quote = Quote(2)
-  quote.move_vehicle(van_after(last, back_to), rural, day(on), day(today))
-  quote.lines[0]
+  :move(Box.of(Move(van_after(last, back_to), rural, day(on))))
 }
 
 test "a total is the charges less the returns" {
   var quote = Quote(1)
-  quote.add_vehicle(year(), :never_joined, "V2", van(), day("2027-03-01"))
-  sold = van_after(join(none, "2027-01-01"))
-  quote.remove_vehicle(sold, day("2027-05-01"), today: day("2027-05-01"))
+  quote.add(:add(Addition("V2", van(), year(), day("2027-03-01"))))
+  quote.add(leave(join("2027-01-01"), "2027-05-01"))
   expect quote.lines.map(line => line.amount_cents()) == [306_000, -245_000]
   expect quote.total_cents == 61_000
 }
 
-test "a vehicle can't join twice, or leave twice" {
-  joined = join(none, "2027-03-01")
-  expect join(joined, "2027-04-01") fails Refusal.already_on_policy
-  expect Vehicle.after(none) is none and Vehicle.after(leave(joined, "2027-04-01")) is none
-}
-
-test "a vehicle's changes go in order, within the term" {
-  joined = join(none, "2027-03-01")
-  expect join(none, "2028-01-01") fails Refusal.outside_term
-  expect leave(joined, "2028-01-01") fails Refusal.outside_term
-  expect leave(joined, "2027-02-28") fails Refusal.before_last_change
-
-  left = leave(joined, "2027-06-01")
-  expect join(left, "2027-05-31") fails Refusal.before_last_change
-  expect join(left, "2027-06-01").amount_cents() == -left.amount_cents()
-}
-
 test "a change can't follow one that it wasn't priced from" {
-  (march, april) = (join(none, "2027-03-01"), join(none, "2027-04-01"))
+  (march, april) = (join("2027-03-01"), join("2027-04-01"))
   left = leave(march, "2027-06-01")
   expect march.is_after(none) and left.is_after(march)
   expect not april.is_after(march) and not april.is_after(left)
@@ -98,37 +68,29 @@ test "a change can't follow one that it wasn't priced from" {
 }
 
 test "a vehicle that has moved is still on the policy, under the percentage that it joined with" {
-  joined = join(none, "2027-01-01")
+  joined = join("2027-01-01")
   moved = move(joined, "2027-02-01")
   expect moved.amount_cents() == -93_520
   expect leave(moved, "2027-02-02").amount_cents() == -180_230
   expect leave(move(moved, "2027-02-02"), "2027-02-03").amount_cents() == -180_230
-  expect join(moved, "2027-03-01") fails Refusal.already_on_policy
+  expect Standing.after(moved) is :on_policy(_)
   expect leave(moved, "2027-01-31", back_to: joined).amount_cents() == -180_230
 }
 
 test "a vehicle keeps the flat amount that it joined under, however often it moves" {
   // It's charged $920, so its minimum reaches the flat amount only once it moves somewhere dearer.
-  joined = join(none, "2027-10-01", flat_cents: 100_000)
+  joined = join("2027-10-01", flat_cents: 100_000)
   expect move(joined, "2027-10-11").amount_cents() == 0
   moved = move(joined, "2027-10-11", daily_cents: 2_000)
   expect moved.amount_cents() == 82_000
   expect move(moved, "2027-10-21").amount_cents() == -74_000
 
   // The covers are the same, and only the flat amounts differ.
-  expect not moved.is_after(join(none, "2027-10-01", flat_cents: 100_001))
-}
-
-test "a move has to be in the term, in order, and at most 60 days back" {
-  joined = join(none, "2027-03-01")
-  expect move(joined, "2026-12-31", today: "2027-07-01") fails Refusal.outside_term
-  expect move(joined, "2027-02-28", today: "2027-07-01") fails Refusal.before_last_change
-  expect move(joined, "2027-05-01", today: "2027-07-01") fails Refusal.too_far_back(:move)
-  expect move(joined, "2027-05-02", today: "2027-07-01").amount_cents() == -68_320
+  expect not moved.is_after(join("2027-10-01", flat_cents: 100_001))
 }
 
 test "a move follows only the change that it was priced from, and so does a removal after it" {
-  (march, april) = (join(none, "2027-03-01"), join(none, "2027-04-01"))
+  (march, april) = (join("2027-03-01"), join("2027-04-01"))
   moved = move(march, "2027-05-01")
   expect moved.is_after(march)
   expect not moved.is_after(none) and not moved.is_after(april) and not moved.is_after(moved)
@@ -138,7 +100,7 @@ test "a move follows only the change that it was priced from, and so does a remo
 }
 
 test "a removal that undoes a move follows just that move, and ends the cover before it" {
-  joined = join(none, "2027-03-01")
+  joined = join("2027-03-01")
   (moved, dearer) = (move(joined, "2027-05-01"), move(joined, "2027-05-01", daily_cents: 2_000))
   left = leave(moved, "2027-04-01", back_to: joined)
   expect left.is_after(moved, back_to: joined)
@@ -147,11 +109,10 @@ test "a removal that undoes a move follows just that move, and ends the cover be
 }
 
 test "a move that replaces another follows just that one, and goes on from the cover before it" {
-  joined = join(none, "2027-03-01")
+  joined = join("2027-03-01")
   dearer = move(joined, "2027-05-01", daily_cents: 2_000)
   corrected = move(dearer, "2027-05-01", back_to: joined)
   expect corrected.is_after(dearer, back_to: joined) and corrected.ended_stint(dearer) is none
   expect not corrected.is_after(dearer) and not corrected.is_after(joined)
   expect not move(dearer, "2027-05-01").is_after(dearer, back_to: joined)
-  expect move(dearer, "2027-04-30", back_to: joined) fails Refusal.before_last_change
 }

@@ -6,8 +6,9 @@ import server/rate
 import server/verbs { Verbs }
 import ./access { Broker }
 import ./book { leaves_others_alone, Book, Issued, Status }
+import ./change { Change }
 import ./line_view { LineView }
-import ./pricing { Change }
+import ./pricing
 import ./quote
 import ./rating { Rating, Risk }
 import ./ratings
