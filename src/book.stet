@@ -126,6 +126,11 @@ pub fn Book.issue(
   at: Moment,
 ) -> Issued {
   claim leaves_others_alone(broker.id, self, old self)
+  claim if succeeds
+      and (old self).is_valid()
+      and (old self).fits(broker.id, number, (old priced).lines) {
+    @is_valid()
+  }
 
   issued = Issued { quote: priced, at, endorsement: @policy(broker, number).endorsements + 1 }
   @quotes.insert((broker.id, number, id), issued)

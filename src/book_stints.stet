@@ -8,6 +8,13 @@ type Stints = store.Table<(Text, Text, Text, Int), Stint>
 
 // Returns where a vehicle stands for a change that's dated `on`.
 pub fn Book.standing(self, broker: Broker, number: Str, vin: Str, on: Date) -> Standing {
+  claim result == @saved_standing(broker.id, number, vin, on)
+  claim if @is_valid() and result is :on_policy(OnPolicy { latest, basis }) {
+    @saved_policy(broker.id, number) is some(policy)
+      and latest.vin == vin
+      and basis.cover.term == policy.term
+  }
+
   find_standing(@stints, broker.id, number, @last_change(broker, number, vin), on)
 }
 

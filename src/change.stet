@@ -67,15 +67,19 @@ pub fn Change.price(
   known: Map<Risk, Rating>,
   today: Date,
 ) -> Line {
+  // The line is the price of what was posted, and could be the vehicle's next change.
   claim if succeeds {
     @is_priced_as(result, term, standing) and result.may_follow(standing)
   }
 
+  // It's rated from the table in force, and isn't too far back.
   claim if succeeds {
     result.is_rated_under(state.rate_version) and result.is_timely(today)
   }
 
   claim if succeeds and ratings.are_published(known, state) { is_rated_in_force(result, state) }
+
+  // Nothing is refused without a reason.
   claim if @is_valid(state, term, standing, today) { succeeds }
 
   match self {

@@ -85,6 +85,13 @@ pub fn price(
       })
     }
 
+    // This keeps the search short for the invariant that the lines fit the fleet.
+    prove if state.book.is_valid() {
+      line.vin() == change.posted_vin()
+        and line.term() == term
+        and state.book.may_be_next(broker.id, number, line)
+    }
+
     priced.add(line)
   }
 

@@ -148,6 +148,7 @@ fn drop_down_to(edit book: Book, broker: Broker, limit: Int, keep_from_id: Str) 
   claim leaves_others_alone(broker.id, book, old book)
   claim book.has_totals_in_step(old book)
   claim book.has_only_dropped(old book)
+  claim if (old book).is_valid() { book.is_valid() }
   claim every number: Text {
     identical(
       book.saved_quote(broker.id, number, keep_from_id),
