@@ -9,19 +9,24 @@ import server/two_worlds
 import ./earlier_moves
 import ./first_release { old_path }
 import ./premium
+import ./test_helpers/broker {
+  accept, add, ask, endorse, many_vans, move, path_of, policy, remove, to_rural,
+}
+import ./test_helpers/replies {
+  charged, figures, is_dropped, refusal, settled, sheet_amounts, shown, times_rated,
+}
+import ./test_helpers/scene_clock { set_clock }
+import ./test_helpers/staff {
+  add_actuary, add_broker, is_admin, log_in, new_broker, restart_with_admin, try_login, with_key,
+}
 import server/scenarios {
   Reply, TestClient, anonymous, as_user, checkpoint, day, kill, move_clock, start, wait,
 }
 
 with scenarios
 
-fn with_server(scene: fn()) {
+pub fn with_server(scene: fn()) {
   scenarios.run(main, settings: ["ADMIN_NAME=root", "ADMIN_PASSWORD=root password"], scene)
-}
-
-fn log_in(name: Str) -> TestClient {
-  as_user(name)
-    .with_login(anonymous().post("/login", "name={name}&password={name}+password", :form))
 }
 
 // In the city, a van's rating is `van_cents` and a truck's is $7,300. In the country they're half.
@@ -106,11 +111,6 @@ test "a rate table with a bad flat amount isn't published" {
   })
 }
 
-fn add_actuary(admin: TestClient, name: Str) -> Text {
-  body = json.object().put("name", name).put("password", "{name} password").finish()
-  admin.post("/actuaries", body).text_at("id")
-}
-
 test "an actuary can publish rates and nothing else, until they're disabled" {
   with_server(() => {
     admin = log_in("root")
@@ -133,13 +133,9 @@ test "a new password replaces the old one" {
     _ = add_actuary(log_in("root"), "ada")
     body = `{"password":"ada password","new_password":"only ada knows"}`
     expect log_in("ada").post("/password", body).status() == 200
-    expect anonymous().post("/login", "name=ada&password=ada+password", :form).status() == 401
+    expect try_login("ada").status() == 401
     expect anonymous().post("/login", "name=ada&password=only+ada+knows", :form).status() == 200
   })
-}
-
-fn add_broker(admin: TestClient, name: Str) -> Text {
-  admin.post("/brokers", json.object().put("name", name).finish()).text_at("id")
 }
 
 test "a key is shown once, and can be listed and revoked" {
@@ -166,29 +162,6 @@ test "an old session needs the password to create a key" {
     expect admin.post(path, `{"label":"office"}`).status() == 403
     expect admin.post(path, `{"label":"office","password":"root password"}`).status() == 201
   })
-}
-
-fn with_key(name: Str, created: Reply) -> TestClient {
-  as_user(name).with_header("authorization", "Bearer {created.text_at("key")}")
-}
-
-// Adds a broker, and returns its system.
-fn new_broker(admin: TestClient, name: Str) -> TestClient {
-  with_key(name, admin.post("/brokers/{add_broker(admin, name)}/keys", `{"label":"office"}`))
-}
-
-const policy = `{"number":"CA-1","starts":"2027-01-01"}`
-
-fn restart_with_admin(name: Str) {
-  start(["ADMIN_NAME={name}", "ADMIN_PASSWORD={name} password"])
-}
-
-fn try_login(name: Str) -> Reply {
-  anonymous().post("/login", "name={name}&password={name}+password", :form)
-}
-
-fn is_admin(client: TestClient) -> Bool {
-  client.post("/brokers", `{"name":"Bo & Co"}`).status() == 201
 }
 
 test "a new admin shuts out the old one for good, and nobody else" {
@@ -319,24 +292,6 @@ fn set_up() -> (TestClient, TestClient) {
   (admin, ann)
 }
 
-fn add(vin: Str, effective: Str, class: Str = "van", territory: Str = "city") -> Text {
-  json.object()
-    .put("type", "add")
-    .put("vin", vin)
-    .put("class", class)
-    .put("territory", territory)
-    .put("effective", effective)
-    .finish()
-}
-
-fn remove(vin: Str, effective: Str) -> Text {
-  json.object().put("type", "remove").put("vin", vin).put("effective", effective).finish()
-}
-
-fn ask(broker: TestClient, changes: List<Text>, number: Str = "CA-1") -> Reply {
-  broker.post("/policies/{number}/quotes", `{"changes":[` + changes.join(",") + "]}")
-}
-
 test "a quote prorates each vehicle, and can be read again after a crash" {
   with_server(() => {
     (_, ann) = set_up()
@@ -385,20 +340,6 @@ test "nothing is quoted without a policy and a rate table" {
     _ = ann.post("/policies", policy)
     expect ask(ann, [add("V1", "2027-03-01")]).text_at("error") == "no_rates"
   })
-}
-
-fn path_of(quoted: Reply, number: Str = "CA-1") -> Text {
-  "/policies/{number}/quotes/{quoted.text_at("id")}"
-}
-
-fn accept(broker: TestClient, quoted: Reply, number: Str = "CA-1") -> Reply {
-  broker.post("{path_of(quoted, number)}/accept", "")
-}
-
-fn endorse(broker: TestClient, changes: List<Text>, number: Str = "CA-1") -> Reply {
-  accepted = accept(broker, ask(broker, changes, number), number)
-  expect accepted.text_at("status") == "accepted"
-  accepted
 }
 
 test "a firm adds two vans in March, and drops a truck and one of the vans in May" {
@@ -487,25 +428,13 @@ test "a quote is accepted once, and lapses when the policy or the rates change" 
   })
 }
 
-// Sets the server's clock to this time in UTC.
-fn set_clock(date: Str, time_of_day: Str = "09:00") {
-  wanted = time.parse("{date}T{time_of_day}:00Z") else panic("not a time")
-  move_clock(wanted - Moment.from_ms(checkpoint().at))
-}
-
-fn is_too_far_back(reply: Reply, field: Str = "changes[0]") -> Bool {
-  reply.status() == 422
-    and reply.text_at("error") == "too_far_back"
-    and reply.text_at("field") == field
-}
-
 test "premium that was earned long ago can't be taken back" {
   with_server(() => {
     (_, ann) = set_up()
     set_clock("2027-01-07")
     _ = ann.post("/policies", `{"number":"OLD","starts":"2025-01-01"}`)
     _ = endorse(ann, [add("A", "2025-01-01")], "OLD")
-    expect is_too_far_back(ask(ann, [remove("A", "2025-01-01")], "OLD"))
+    expect refusal(ask(ann, [remove("A", "2025-01-01")], "OLD")) == "422 too_far_back changes[0]"
   })
 }
 
@@ -520,7 +449,7 @@ test "a removal may be dated 60 days back, and no more" {
   with_server(() => {
     ann = set_up_van()
     set_clock("2027-07-01")
-    expect is_too_far_back(ask(ann, [remove("A", "2027-05-01")]))
+    expect refusal(ask(ann, [remove("A", "2027-05-01")])) == "422 too_far_back changes[0]"
     expect endorse(ann, [remove("A", "2027-05-02")]).int_at("total_cents") == -244_000
   })
 }
@@ -531,7 +460,7 @@ test "a removal may be dated 60 days back even after the term has ended" {
     set_clock("2028-02-29")
     expect ask(ann, [remove("A", "2027-12-31")]).int_at("total_cents") == -1_000
     set_clock("2028-03-01")
-    expect is_too_far_back(ask(ann, [remove("A", "2027-12-31")]))
+    expect refusal(ask(ann, [remove("A", "2027-12-31")])) == "422 too_far_back changes[0]"
   })
 }
 
@@ -549,7 +478,8 @@ test "a removal that's too far back keeps any other error that it has" {
     expect ask(ann, twice).text_at("error") == "repeated_vin"
 
     // Of two changes that are refused, it's the first that's named.
-    expect is_too_far_back(ask(ann, [remove("A", "2027-02-01"), remove("C", "2027-07-01")]))
+    expect refusal(ask(ann, [remove("A", "2027-02-01"), remove("C", "2027-07-01")]))
+      == "422 too_far_back changes[0]"
   })
 }
 
@@ -560,7 +490,7 @@ test "an addition may be dated to any day of the term, and time alone doesn't la
     quoted = ask(ann, [add("B", "2027-01-01")])
     expect quoted.int_at("total_cents") == 365_000
     swap = ask(ann, [add("B", "2027-01-01"), remove("A", "2027-05-01")])
-    expect is_too_far_back(swap, "changes[1]")
+    expect refusal(swap) == "422 too_far_back changes[1]"
 
     set_clock("2027-12-01")
     expect ann.get(path_of(quoted)).text_at("status") == "open"
@@ -591,13 +521,6 @@ test "a quote lapses once its removal is over 60 days back, unless it was accept
   })
 }
 
-fn move(vin: Str, effective: Str, class: Str? = none, territory: Str? = none) -> Text {
-  var change = json.object().put("type", "move").put("vin", vin).put("effective", effective)
-  if class is some(name) { change = change.put("class", name) }
-  if territory is some(name) { change = change.put("territory", name) }
-  change.finish()
-}
-
 // For a year, a van is $3,650, or $2,628 in rural, and a car is $1,000, or $900 in rural.
 const depot_rates =
   `{"annual_base_cents":{"van":365000,"truck":730000,"trailer":36500,"car":100000},`
@@ -614,22 +537,6 @@ fn with_depots(scene: fn(TestClient)) {
     _ = endorse(ann, [add("A", "2027-01-01")])
     scene(ann)
   })
-}
-
-fn to_rural(effective: Str = "2027-02-01") -> Text { move("A", effective, territory: "rural") }
-
-// Returns a move's amount, premium and minimum, and whether that's applied.
-fn figures(quoted: Reply) -> (Int, Int, Int, Bool) {
-  (
-    quoted.int_at("lines.0.amount_cents"),
-    quoted.int_at("lines.0.premium_cents"),
-    quoted.int_at("lines.0.minimum_earned_cents"),
-    quoted.json_at("lines.0.minimum_applied") == "true",
-  )
-}
-
-fn refusal(reply: Reply) -> Text {
-  "{reply.status()} {reply.text_at("error")} {reply.text_at("field")}"
 }
 
 test "a moved vehicle is listed by its move, even after a crash" {
@@ -724,7 +631,7 @@ test "a move may be dated 60 days back and no more, and then its quote lapses" {
   with_depots(ann => {
     set_clock("2027-07-01")
     late = ask(ann, [each(to_rural("2027-05-01"), move("A", "2027-05-01", "truck"))])
-    expect is_too_far_back(late)
+    expect refusal(late) == "422 too_far_back changes[0]"
     expect late.text_at("message") == "changes[0]: A move can be dated at most 60 days back."
     expect ask(ann, [remove("A", "2027-05-01")]).text_at("message")
       == "changes[0]: A removal can be dated at most 60 days back."
@@ -801,20 +708,6 @@ fn with_flat_minimum(scene: fn(TestClient)) {
     publish_flat(25_000)
     scene(ann)
   })
-}
-
-// Returns an addition's amount and minimum.
-fn charged(quoted: Reply, at: Int = 0) -> (Int, Int) {
-  (quoted.int_at("lines.{at}.amount_cents"), quoted.int_at("lines.{at}.minimum_earned_cents"))
-}
-
-// Returns a removal's amount, what's earned, and whether the minimum is applied.
-fn settled(quoted: Reply) -> (Int, Int, Bool) {
-  (
-    quoted.int_at("lines.0.amount_cents"),
-    quoted.int_at("lines.0.earned_cents"),
-    quoted.json_at("lines.0.minimum_applied") == "true",
-  )
 }
 
 test "a trailer that soon leaves earns the flat amount, even after a crash" {
@@ -923,22 +816,6 @@ test "a late joiner pays for a move only if its rate goes up" {
 
     for (change, expected) in cases { expect figures(ask(ann, [change])) == expected }
   })
-}
-
-// Returns the class, territory, full-term premium and minimum on a quote's first line.
-fn shown(quoted: Reply) -> (Text, Text, Int, Int) {
-  (
-    quoted.text_at("lines.0.class"),
-    quoted.text_at("lines.0.territory"),
-    quoted.int_at("lines.0.full_term_cents"),
-    quoted.int_at("lines.0.minimum_earned_cents"),
-  )
-}
-
-// Returns the amount of each row of CA-1's spreadsheet, in cents.
-fn sheet_amounts(broker: TestClient) -> List<Int> {
-  rows = csv.rows(broker.get("/policies/CA-1/endorsements.csv").body, ',')
-  rows[1..].map(cells => cells[13].replace(".", "").to_int() else panic("no amount"))
 }
 
 test "a van can be sold before a move that was booked for it" {
@@ -1180,22 +1057,10 @@ test "an addition or a move that a factor table can't rate is refused, with the 
   })
 }
 
-// Returns additions of this many vans, whose VINs begin with `prefix`.
-fn many_vans(count: Size, prefix: Str = "V") -> List<Text> {
-  List.filled_by(count, i => add("{prefix}{i}", "2027-03-01"))
-}
-
 // Spends a day's allowance on 200 quotes of 1,000 additions, and returns their paths.
 fn spend_allowance(broker: TestClient) -> List<Text> {
   changes = many_vans(1_000)
   List.filled_by(200, _ => path_of(ask(broker, changes)))
-}
-
-fn is_dropped(broker: TestClient, path: Str) -> Bool {
-  unknown = broker.get("/policies/CA-1/quotes/unknown")
-  [broker.get(path), broker.post("{path}/accept", "")].all(reply => {
-    reply.status() == 404 and reply.body == unknown.body
-  })
 }
 
 test "past 200,000 unaccepted changes, a broker's oldest quotes are dropped, and no more" {
@@ -1520,10 +1385,6 @@ test "a move that races with an endorsement is priced wholly from before it, or 
   })
 }
 
-fn times_rated(since: scenarios.Checkpoint) -> Int {
-  since.log_lines().count(line => line.contains("rating a class"))
-}
-
 test "a class is rated once for each territory and version, whoever asks" {
   with_server(() => {
     (admin, ann) = set_up()
@@ -1667,12 +1528,10 @@ fn set_up_customer(name: Str) -> Customer {
   spare = admin.post(keys, `{"label":"spare"}`)
   _ = system.post("/policies", policy.replace("CA-1", name))
 
-  quotes = "/policies/{name}/quotes"
   vin = name.upper_ascii()
-  joined = system.post(quotes, `{"changes":[` + add(vin, "2027-03-01") + "]}")
-  expect system.post("{quotes}/{joined.text_at("id")}/accept", "").status() == 200
+  _ = endorse(system, [add(vin, "2027-03-01")], name)
   _ = endorse(system, [move(vin, "2027-03-01", "truck", "rural")], name)
-  expect system.post(quotes, `{"changes":[` + remove(vin, "2027-04-01") + "]}").status() == 201
+  expect ask(system, [remove(vin, "2027-04-01")], name).status() == 201
 
   // A new password ends its owner's sessions, so an actuary changes theirs and not the admin.
   _ = add_actuary(admin, "{name}-actuary")
@@ -1857,7 +1716,7 @@ test "the server agrees with a model that counts days" (steps: Steps) {
 
           quoted = ask(ann, [change])
           if today - n > 60 {
-            expect is_too_far_back(quoted)
+            expect refusal(quoted) == "422 too_far_back changes[0]"
             continue
           }
 
