@@ -15,7 +15,9 @@ import ./test_helpers/broker {
 import ./test_helpers/replies {
   charged, figures, is_dropped, refusal, settled, sheet_amounts, shown, times_rated,
 }
+import ./test_helpers/rates { publish, Rates }
 import ./test_helpers/scene_clock { set_clock }
+import ./test_helpers/set_up { set_up, with_policy, with_van }
 import ./test_helpers/staff {
   add_actuary, add_broker, is_admin, log_in, new_broker, restart_with_admin, try_login, with_key,
 }
@@ -27,18 +29,6 @@ with scenarios
 
 pub fn with_server(scene: fn()) {
   scenarios.run(main, settings: ["ADMIN_NAME=root", "ADMIN_PASSWORD=root password"], scene)
-}
-
-// In the city, a van's rating is `van_cents` and a truck's is $7,300. In the country they're half.
-fn rate_table(van_cents: Int = 365_000, minimum_percent: Int = 25) -> Text {
-  `{"annual_base_cents":{"van":VAN,"truck":730000},"territories":["city","rural"],`.replace(
-    "VAN",
-    "{van_cents}",
-  )
-    + `"factor_tables":[{"name":"area","factors":{"by_territory":{"rural":0.5}},"otherwise":1},`
-    + `{"name":"use","factors":{"by_class":{"van":1,"truck":1}}},`
-    + `{"name":"theft","factors":{"by_class_and_territory":{"van":{"city":1}}},"otherwise":1}],`
-    + `"minimum_earned_percent":MIN}`.replace("MIN", "{minimum_percent}")
 }
 
 test "only an admin who is logged in can add a broker" {
@@ -57,9 +47,9 @@ test "each rate table gets the next version, and they all survive a crash" {
   with_server(() => {
     admin = log_in("root")
     expect admin.get("/rate-tables/current").status() == 404
-    expect anonymous().post("/rate-tables", rate_table()).status() == 401
-    expect admin.post("/rate-tables", rate_table(100)).int_at("version") == 1
-    expect admin.post("/rate-tables", rate_table(200)).int_at("version") == 2
+    expect anonymous().post("/rate-tables", Rates {}.json()).status() == 401
+    expect admin.post("/rate-tables", Rates { van_cents: 100 }.json()).int_at("version") == 1
+    expect admin.post("/rate-tables", Rates { van_cents: 200 }.json()).int_at("version") == 2
 
     kill()
     start([])
@@ -72,23 +62,23 @@ test "each rate table gets the next version, and they all survive a crash" {
 test "a rate table with a misspelled territory isn't published" {
   with_server(() => {
     admin = log_in("root")
-    refused = admin.post("/rate-tables", rate_table().replace(`"rural":`, `"rurl":`))
+    refused = admin.post("/rate-tables", Rates { territories: ["city", "rurl"] }.json())
     expect refused.status() == 400 and refused.text_at("field") == "factor_tables[0].factors"
     expect admin.get("/rate-tables/current").status() == 404
   })
 }
 
-// Adds a flat amount, which is any JSON, to a rate table.
-fn with_flat(rates: Str, flat: Str) -> Text {
-  `{"minimum_earned_flat_cents":` + flat + "," + rates[1..]
+// Returns a rate table whose flat amount is any JSON.
+fn with_flat(flat: Str) -> Text {
+  `{"minimum_earned_flat_cents":` + flat + "," + Rates {}.json()[1..]
 }
 
 test "a rate table is shown with its flat amount, which is 0 if it was left out" {
   with_server(() => {
     admin = log_in("root")
-    expect admin.post("/rate-tables", rate_table()).status() == 201
+    expect admin.post("/rate-tables", Rates {}.json()).status() == 201
     for flat in ["25000", "0", "10000000000"] {
-      expect admin.post("/rate-tables", with_flat(rate_table(), flat)).status() == 201
+      expect admin.post("/rate-tables", with_flat(flat)).status() == 201
     }
 
     kill()
@@ -102,9 +92,9 @@ test "a rate table is shown with its flat amount, which is 0 if it was left out"
 test "a rate table with a bad flat amount isn't published" {
   with_server(() => {
     admin = log_in("root")
-    expect admin.post("/rate-tables", rate_table()).status() == 201
+    expect admin.post("/rate-tables", Rates {}.json()).status() == 201
     for flat in ["-1", "12.5", "10000000001", `"250"`, "99999999999999999999", "1e999", "null"] {
-      refused = admin.post("/rate-tables", with_flat(rate_table(), flat))
+      refused = admin.post("/rate-tables", with_flat(flat))
       expect refused.status() == 400 and refused.text_at("field") == "minimum_earned_flat_cents"
       expect admin.get("/rate-tables/current").int_at("version") == 1
     }
@@ -116,13 +106,13 @@ test "an actuary can publish rates and nothing else, until they're disabled" {
     admin = log_in("root")
     id = add_actuary(admin, "ada")
     ada = log_in("ada")
-    expect ada.post("/rate-tables", rate_table()).status() == 201
+    expect ada.post("/rate-tables", Rates {}.json()).status() == 201
     expect ada.get("/rate-tables/1").text_at("published_by") == id
     expect ada.post("/brokers", `{"name":"Ada & Co"}`).status() == 403
     expect ada.post("/actuaries", `{"name":"al","password":"al password"}`).status() == 403
 
     expect admin.delete("/actuaries/{id}").status() == 204
-    expect ada.post("/rate-tables", rate_table()).status() == 401
+    expect ada.post("/rate-tables", Rates {}.json()).status() == 401
     listed = admin.get("/actuaries")
     expect listed.int_at("actuaries.size") == 1 and listed.json_at("actuaries.0.disabled") == "true"
   })
@@ -174,7 +164,7 @@ test "a new admin shuts out the old one for good, and nobody else" {
       expect root.get("/brokers").status() == 401
       expect try_login("root").status() == 403
       expect is_admin(log_in("second"))
-      expect ada.post("/rate-tables", rate_table()).status() == 201
+      expect ada.post("/rate-tables", Rates {}.json()).status() == 201
       expect ann.get("/policies").status() == 200
     }
   })
@@ -243,7 +233,7 @@ test "whatever fails as an admin is replaced, just one of the two is the admin" 
 test "the admin can't disable themselves" {
   with_server(() => {
     root = log_in("root")
-    expect root.post("/rate-tables", rate_table()).status() == 201
+    expect root.post("/rate-tables", Rates {}.json()).status() == 201
     id = root.get("/rate-tables/1").text_at("published_by")
     expect root.delete("/actuaries/{id}").status() == 403 and is_admin(root)
   })
@@ -273,7 +263,7 @@ test "a key works only on a broker's routes, and only until it's revoked" {
     (first, second) = (admin.post(keys, `{"label":"a"}`), admin.post(keys, `{"label":"b"}`))
     ann = with_key("ann", first)
     expect ann.post("/policies", policy).status() == 201
-    expect ann.post("/rate-tables", rate_table()).status() == 401
+    expect ann.post("/rate-tables", Rates {}.json()).status() == 401
     expect ann.post(keys, `{"label":"c"}`).status() == 401
     expect admin.get("/policies").status() == 401
 
@@ -283,18 +273,9 @@ test "a key works only on a broker's routes, and only until it's revoked" {
   })
 }
 
-// Publishes the usual rates, and returns an admin and a broker who has the policy CA-1 for 2027.
-fn set_up() -> (TestClient, TestClient) {
-  admin = log_in("root")
-  expect admin.post("/rate-tables", rate_table()).status() == 201
-  ann = new_broker(admin, "ann")
-  expect ann.post("/policies", policy).status() == 201
-  (admin, ann)
-}
-
 test "a quote prorates each vehicle, and can be read again after a crash" {
   with_server(() => {
-    (_, ann) = set_up()
+    (_, ann) = set_up(Rates {})
     quoted = ask(ann, [add("V1", "2027-03-01"), add("T1", "2027-12-02", "truck", "rural")])
     expect quoted.status() == 201 and quoted.int_at("rate_version") == 1
     expect quoted.json_at("lines.0")
@@ -312,7 +293,7 @@ test "a quote prorates each vehicle, and can be read again after a crash" {
 
 test "a refusal says which change is wrong, and why" {
   with_server(() => {
-    (_, ann) = set_up()
+    (_, ann) = set_up(Rates {})
     cases = [
       (add("V2", "2028-01-01"), 422, "outside_term"),
       (add("V2", "2027-03-01", "tank"), 422, "unknown_class"),
@@ -344,7 +325,7 @@ test "nothing is quoted without a policy and a rate table" {
 
 test "a firm adds two vans in March, and drops a truck and one of the vans in May" {
   with_server(() => {
-    (_, ann) = set_up()
+    (_, ann) = set_up(Rates {})
     expect endorse(ann, [add("T1", "2027-01-01", "truck")]).int_at("total_cents") == 730_000
     march = endorse(ann, [add("V1", "2027-03-01"), add("V2", "2027-03-01")])
     expect march.int_at("total_cents") == 612_000 and march.int_at("endorsement") == 2
@@ -374,7 +355,7 @@ test "a firm adds two vans in March, and drops a truck and one of the vans in Ma
 
 test "a removal can be posted with the vehicle's class and territory, as an addition is" {
   with_server(() => {
-    (_, ann) = set_up()
+    (_, ann) = set_up(Rates {})
     _ = endorse(ann, [add("T1", "2027-01-01", "truck")])
     sold =
       `{"type":"remove","vin":"T1","class":"truck","territory":"city","effective":"2027-05-01"}`
@@ -392,7 +373,7 @@ test "a removal is quoted just if what it says of the vehicle is true" (
   territory: Territory?,
 ) {
   with_server(() => {
-    (_, ann) = set_up()
+    (_, ann) = set_up(Rates {})
     _ = endorse(ann, [add("V1", "2027-01-01", vehicle.0.name, vehicle.1.name)])
     var posted = json.object().put("type", "remove").put("vin", "V1").put("effective", "2027-05-01")
     if class is some(said) { posted = posted.put("class", said.name) }
@@ -411,7 +392,7 @@ test "a removal is quoted just if what it says of the vehicle is true" (
 
 test "a quote is accepted once, and lapses when the policy or the rates change" {
   with_server(() => {
-    (admin, ann) = set_up()
+    (_, ann) = set_up(Rates {})
     (first, second) = (ask(ann, [add("V1", "2027-03-01")]), ask(ann, [add("V1", "2027-04-01")]))
     expect ann.get("/policies/CA-1/vehicles").int_at("vehicles.size") == 0
     expect accept(ann, first).status() == 200
@@ -420,7 +401,7 @@ test "a quote is accepted once, and lapses when the policy or the rates change" 
 
     third = ask(ann, [add("V2", "2027-04-01")])
     expect ann.get(path_of(third)).text_at("status") == "open"
-    _ = admin.post("/rate-tables", rate_table(730_000))
+    publish(Rates { van_cents: 730_000 })
     expect accept(ann, third).text_at("error") == "lapsed"
     statuses = [first, second, third].map(quoted => ann.get(path_of(quoted)).text_at("status"))
     expect statuses == ["accepted", "lapsed", "lapsed"]
@@ -430,7 +411,7 @@ test "a quote is accepted once, and lapses when the policy or the rates change" 
 
 test "premium that was earned long ago can't be taken back" {
   with_server(() => {
-    (_, ann) = set_up()
+    (_, ann) = set_up(Rates {})
     set_clock("2027-01-07")
     _ = ann.post("/policies", `{"number":"OLD","starts":"2025-01-01"}`)
     _ = endorse(ann, [add("A", "2025-01-01")], "OLD")
@@ -438,16 +419,8 @@ test "premium that was earned long ago can't be taken back" {
   })
 }
 
-// Returns a broker whose van A joined CA-1 on its first day.
-fn set_up_van() -> TestClient {
-  (_, ann) = set_up()
-  _ = endorse(ann, [add("A", "2027-01-01")])
-  ann
-}
-
 test "a removal may be dated 60 days back, and no more" {
-  with_server(() => {
-    ann = set_up_van()
+  with_van(Rates {}, ann => {
     set_clock("2027-07-01")
     expect refusal(ask(ann, [remove("A", "2027-05-01")])) == "422 too_far_back changes[0]"
     expect endorse(ann, [remove("A", "2027-05-02")]).int_at("total_cents") == -244_000
@@ -455,8 +428,7 @@ test "a removal may be dated 60 days back, and no more" {
 }
 
 test "a removal may be dated 60 days back even after the term has ended" {
-  with_server(() => {
-    ann = set_up_van()
+  with_van(Rates {}, ann => {
     set_clock("2028-02-29")
     expect ask(ann, [remove("A", "2027-12-31")]).int_at("total_cents") == -1_000
     set_clock("2028-03-01")
@@ -465,8 +437,7 @@ test "a removal may be dated 60 days back even after the term has ended" {
 }
 
 test "a removal that's too far back keeps any other error that it has" {
-  with_server(() => {
-    ann = set_up_van()
+  with_van(Rates {}, ann => {
     _ = endorse(ann, [add("B", "2027-03-01")])
     set_clock("2027-07-01")
     as_truck = `{"type":"remove","vin":"A","class":"truck","effective":"2027-02-01"}`
@@ -484,8 +455,7 @@ test "a removal that's too far back keeps any other error that it has" {
 }
 
 test "an addition may be dated to any day of the term, and time alone doesn't lapse it" {
-  with_server(() => {
-    ann = set_up_van()
+  with_van(Rates {}, ann => {
     set_clock("2027-07-01")
     quoted = ask(ann, [add("B", "2027-01-01")])
     expect quoted.int_at("total_cents") == 365_000
@@ -500,8 +470,7 @@ test "an addition may be dated to any day of the term, and time alone doesn't la
 
 test "a quote lapses once its removal is over 60 days back, unless it was accepted" {
   is_accepted = each(false, true)
-  with_server(() => {
-    ann = set_up_van()
+  with_van(Rates {}, ann => {
     set_clock("2027-06-01")
     quoted = ask(ann, [remove("A", "2027-06-01")])
     expect quoted.int_at("total_cents") == -214_000
@@ -521,26 +490,8 @@ test "a quote lapses once its removal is over 60 days back, unless it was accept
   })
 }
 
-// For a year, a van is $3,650, or $2,628 in rural, and a car is $1,000, or $900 in rural.
-const depot_rates =
-  `{"annual_base_cents":{"van":365000,"truck":730000,"trailer":36500,"car":100000},`
-    + `"territories":["city","port","rural"],"factor_tables":[{"name":"area","factors":`
-    + `{"by_class_and_territory":{"van":{"rural":0.72},"car":{"rural":0.9}}},"otherwise":1}],`
-    + `"minimum_earned_percent":25}`
-
-// It's February 1, and the broker's van A joined CA-1 in the city on its first day.
-fn with_depots(scene: fn(TestClient)) {
-  with_server(() => {
-    set_clock("2027-02-01")
-    (admin, ann) = set_up()
-    expect admin.post("/rate-tables", depot_rates).status() == 201
-    _ = endorse(ann, [add("A", "2027-01-01")])
-    scene(ann)
-  })
-}
-
 test "a moved vehicle is listed by its move, even after a crash" {
-  with_depots(ann => {
+  with_van(Rates { rural_factor: 0.72 }, ann => {
     line = `{"type":"move","vin":"A","class":"van","territory":"rural","previous_class":"van",`
       + `"previous_territory":"city","effective":"2027-02-01","days_left":334,`
       + `"full_term_cents":262800,"minimum_earned_cents":91250,"premium_cents":271480,`
@@ -560,7 +511,7 @@ test "a moved vehicle is listed by its move, even after a crash" {
 }
 
 test "a removal goes on from the vehicle's latest move, and rejoining starts afresh" {
-  with_depots(ann => {
+  with_van(Rates { rural_factor: 0.72 }, ann => {
     _ = endorse(ann, [to_rural()])
     expect ask(ann, [remove("A", "2027-07-01")]).json_at("lines.0")
       == `{"type":"remove","vin":"A","class":"van","territory":"rural","effective":"2027-07-01",`
@@ -583,10 +534,10 @@ test "a removal goes on from the vehicle's latest move, and rejoining starts afr
 }
 
 test "what a move leaves out stays as it is, and a dearer class raises the minimum" {
-  with_depots(ann => {
-    expect endorse(ann, [move("A", "2027-01-02", territory: "port")]).int_at("total_cents") == 0
+  with_van(Rates { rural_factor: 0.72 }, ann => {
+    expect endorse(ann, [move("A", "2027-01-02", territory: "town")]).int_at("total_cents") == 0
     truck = endorse(ann, [move("A", "2027-02-01", "truck")])
-    expect truck.text_at("lines.0.territory") == "port"
+    expect truck.text_at("lines.0.territory") == "town"
     expect figures(truck) == (334_000, 699_000, 174_750, false)
 
     left = ask(ann, [remove("A", "2027-03-01")])
@@ -595,7 +546,7 @@ test "what a move leaves out stays as it is, and a dearer class raises the minim
 }
 
 test "a move to a cheap class returns only what's over the minimum" {
-  with_depots(ann => {
+  with_van(Rates { rural_factor: 0.72 }, ann => {
     trailer = endorse(ann, [move("A", "2027-01-11", "trailer")])
     expect figures(trailer) == (-273_750, 91_250, 91_250, true)
     expect ask(ann, [remove("A", "2027-01-21")]).int_at("total_cents") == 0
@@ -604,12 +555,9 @@ test "a move to a cheap class returns only what's over the minimum" {
 }
 
 test "a move is rated from the version in force, and keeps the percentage that it joined under" {
-  with_depots(ann => {
+  with_van(Rates { rural_factor: 0.72 }, ann => {
     held = ask(ann, [to_rural()])
-    new_rates = `{"annual_base_cents":{"van":100000},"territories":["city","rural"],`
-      + `"factor_tables":[{"name":"area","factors":{"by_territory":{"city":3,"rural":2.92}}}],`
-      + `"minimum_earned_percent":50}`
-    expect log_in("root").post("/rate-tables", new_rates).status() == 201
+    publish(Rates { van_cents: 584_000, minimum_percent: 50 })  // That's $2,920 in rural.
     expect ann.get(path_of(held)).text_at("status") == "lapsed"
     expect figures(ask(ann, [to_rural()])) == (-66_800, 298_200, 91_250, false)
 
@@ -620,15 +568,14 @@ test "a move is rated from the version in force, and keeps the percentage that i
 }
 
 test "a moved vehicle's premium is rounded once" {
-  with_depots(ann => {
-    expect endorse(ann, [add("C", "2027-01-01", "car")]).int_at("total_cents") == 100_000
-    quoted = ask(ann, [move("C", "2027-01-07", territory: "rural")])
-    expect figures(quoted) == (-9_836, 90_164, 25_000, false)
+  with_policy(Rates { van_cents: 100_000, rural_factor: 0.9 }, ann => {
+    expect endorse(ann, [add("A", "2027-01-01")]).int_at("total_cents") == 100_000
+    expect figures(ask(ann, [to_rural("2027-01-07")])) == (-9_836, 90_164, 25_000, false)
   })
 }
 
 test "a move may be dated 60 days back and no more, and then its quote lapses" {
-  with_depots(ann => {
+  with_van(Rates { rural_factor: 0.72 }, ann => {
     set_clock("2027-07-01")
     late = ask(ann, [each(to_rural("2027-05-01"), move("A", "2027-05-01", "truck"))])
     expect refusal(late) == "422 too_far_back changes[0]"
@@ -648,7 +595,7 @@ test "a move may be dated 60 days back and no more, and then its quote lapses" {
 }
 
 test "a move mixes with other vehicles' changes, and not with its own" {
-  with_depots(ann => {
+  with_van(Rates { rural_factor: 0.72 }, ann => {
     quoted = ask(ann, [to_rural(), add("B", "2027-03-01")])
     expect [0, 1].map(i => quoted.int_at("lines.{i}.amount_cents")) == [-93_520, 306_000]
     expect quoted.int_at("total_cents") == 212_480
@@ -660,14 +607,14 @@ test "a move mixes with other vehicles' changes, and not with its own" {
 }
 
 test "a move is refused with the first error that applies" {
-  with_depots(ann => {
-    _ = endorse(ann, [add("B", "2027-03-01", "car")])
-    expect log_in("root").post("/rate-tables", depot_rates.replace("car", "bus")).status() == 201
+  with_van(Rates { rural_factor: 0.72 }, ann => {
+    _ = endorse(ann, [add("B", "2027-03-01", "trailer")])
+    publish(Rates { trailer_cents: none })
     set_clock("2027-07-01")
     cases = [
       (move("C", "2028-01-01"), "409 not_on_policy"),
-      (move("B", "2028-01-01", "car"), "409 no_change"),
-      (move("B", "2028-01-01", territory: "port"), "422 unknown_class"),
+      (move("B", "2028-01-01", "trailer"), "409 no_change"),
+      (move("B", "2028-01-01", territory: "town"), "422 unknown_class"),
       (move("A", "2028-01-01", territory: "moon"), "422 unknown_territory"),
       (to_rural("2028-01-01"), "422 outside_term"),
       (to_rural("2026-12-31"), "422 outside_term"),
@@ -682,7 +629,7 @@ test "a move is refused with the first error that applies" {
 }
 
 test "a move reuses ratings as an addition does" {
-  with_depots(ann => {
+  with_van(Rates { rural_factor: 0.72 }, ann => {
     since = checkpoint()
     for change in [to_rural(), to_rural(), add("B", "2027-03-01", "van", "rural")] {
       expect ask(ann, [change]).int_at("lines.0.full_term_cents") == 262_800
@@ -692,26 +639,8 @@ test "a move reuses ratings as an addition does" {
   })
 }
 
-// For a year, a trailer is $365, a van $3,650 and a truck $7,300, wherever it's kept.
-const trailer_rates = `{"annual_base_cents":{"trailer":36500,"van":365000,"truck":730000},`
-  + `"territories":["city","rural"],"factor_tables":[],"minimum_earned_percent":25}`
-
-fn publish_flat(cents: Int) {
-  expect log_in("root").post("/rate-tables", with_flat(trailer_rates, "{cents}")).status() == 201
-}
-
-// It's January 1, the minimum is 25% or $250, and the broker's policy CA-1 is empty.
-fn with_flat_minimum(scene: fn(TestClient)) {
-  with_server(() => {
-    set_clock("2027-01-01")
-    (_, ann) = set_up()
-    publish_flat(25_000)
-    scene(ann)
-  })
-}
-
 test "a trailer that soon leaves earns the flat amount, even after a crash" {
-  with_flat_minimum(ann => {
+  with_policy(Rates { flat_cents: 25_000 }, ann => {
     line = `{"type":"add","vin":"T","class":"trailer","territory":"city","effective":"2027-01-01",`
       + `"days_left":365,"full_term_cents":36500,"minimum_earned_cents":25000,"amount_cents":36500}`
     expect endorse(ann, [add("T", "2027-01-01", "trailer")]).json_at("lines.0") == line
@@ -730,7 +659,7 @@ test "a trailer that soon leaves earns the flat amount, even after a crash" {
 }
 
 test "the flat amount is for each vehicle, and isn't scaled by the days left" {
-  with_flat_minimum(ann => {
+  with_policy(Rates { flat_cents: 25_000 }, ann => {
     vans = endorse(ann, [add("A", "2027-01-01"), add("B", "2027-10-01")])
     expect charged(vans, 0) == (365_000, 91_250) and charged(vans, 1) == (92_000, 25_000)
     expect vans.int_at("total_cents") == 457_000
@@ -739,14 +668,14 @@ test "the flat amount is for each vehicle, and isn't scaled by the days left" {
 }
 
 test "the flat amount isn't scaled by the term's length" {
-  with_flat_minimum(ann => {
+  with_policy(Rates { flat_cents: 25_000 }, ann => {
     _ = ann.post("/policies", `{"number":"CA-2","starts":"2027-01-01","term_months":6}`)
     expect charged(ask(ann, [add("A", "2027-05-01")], "CA-2")) == (61_506, 25_000)
   })
 }
 
 test "a move can raise the minimum past the flat amount, or be held to it" {
-  with_flat_minimum(ann => {
+  with_policy(Rates { flat_cents: 25_000 }, ann => {
     _ = endorse(ann, [add("B", "2027-10-01")])
     expect figures(ask(ann, [move("B", "2027-10-11", "truck")])) == (82_000, 174_000, 43_500, false)
     expect figures(ask(ann, [move("B", "2027-10-11", "trailer")]))
@@ -755,11 +684,11 @@ test "a move can raise the minimum past the flat amount, or be held to it" {
 }
 
 test "a vehicle keeps its flat amount until it leaves, and rejoins under the new one" {
-  with_flat_minimum(ann => {
+  with_policy(Rates { flat_cents: 25_000 }, ann => {
     _ = endorse(ann, [add("T", "2027-01-01", "trailer")])
-    publish_flat(30_000)
+    publish(Rates { flat_cents: 30_000 })
     expect charged(ask(ann, [add("U", "2027-01-01", "trailer")])) == (36_500, 30_000)
-    expect figures(ask(ann, [move("T", "2027-02-01", territory: "rural")]))
+    expect figures(ask(ann, [move("T", "2027-02-01", territory: "town")]))
       == (0, 36_500, 25_000, false)
     expect endorse(ann, [remove("T", "2027-02-01")]).int_at("total_cents") == -11_500
     expect charged(ask(ann, [add("T", "2027-02-01", "trailer")])) == (33_400, 30_000)
@@ -767,43 +696,31 @@ test "a vehicle keeps its flat amount until it leaves, and rejoins under the new
 }
 
 test "a vehicle that joined with no flat amount doesn't get one by moving" {
-  with_flat_minimum(ann => {
-    expect log_in("root").post("/rate-tables", trailer_rates).status() == 201
+  with_policy(Rates {}, ann => {
     _ = endorse(ann, [add("T", "2027-01-01", "trailer")])
-    publish_flat(25_000)
-    expect figures(endorse(ann, [move("T", "2027-02-01", territory: "rural")]))
+    publish(Rates { flat_cents: 25_000 })
+    expect figures(endorse(ann, [move("T", "2027-02-01", territory: "town")]))
       == (0, 36_500, 9_125, false)
     expect settled(ask(ann, [remove("T", "2027-02-01")])) == (-27_375, 9_125, true)
   })
 }
 
 test "a flat amount that's above a vehicle's premium is kept for its moves, and never charged to leave" {
-  with_flat_minimum(ann => {
+  with_policy(Rates { flat_cents: 25_000 }, ann => {
     expect charged(endorse(ann, [add("T", "2027-10-01", "trailer")])) == (9_200, 9_200)
     expect settled(ask(ann, [remove("T", "2027-10-11")])) == (0, 9_200, true)
 
-    publish_flat(each(0, 30_000))
+    publish(Rates { flat_cents: each(0, 30_000) })
     kill()
     start([])
     expect figures(ask(ann, [move("T", "2027-10-11", "van")])) == (73_800, 83_000, 25_000, false)
-    expect figures(ask(ann, [move("T", "2027-10-11", territory: "rural")]))
+    expect figures(ask(ann, [move("T", "2027-10-11", territory: "town")]))
       == (0, 9_200, 9_200, false)
   })
 }
 
-// As `with_flat_minimum`, but a vehicle is rated the same in city and town, and half that in rural.
-fn with_towns(scene: fn(TestClient)) {
-  with_flat_minimum(ann => {
-    rates = trailer_rates
-      .replace(`"rural"`, `"town","rural"`)
-      .replace("[]", `[{"name":"area","factors":{"by_territory":{"rural":0.5}},"otherwise":1}]`)
-    expect log_in("root").post("/rate-tables", with_flat(rates, "25000")).status() == 201
-    scene(ann)
-  })
-}
-
 test "a late joiner pays for a move only if its rate goes up" {
-  with_towns(ann => {
+  with_policy(Rates { flat_cents: 25_000 }, ann => {
     joined = endorse(ann, [add("A", "2027-12-22"), add("T", "2027-10-01", "trailer")])
     expect charged(joined, 0) == (10_000, 10_000) and charged(joined, 1) == (9_200, 9_200)
     cases = [
@@ -819,7 +736,7 @@ test "a late joiner pays for a move only if its rate goes up" {
 }
 
 test "a van can be sold before a move that was booked for it" {
-  with_towns(ann => {
+  with_policy(Rates { flat_cents: 25_000 }, ann => {
     _ = endorse(ann, [add("A", "2027-01-01")])
     booked = endorse(ann, [move("A", "2027-12-01", territory: "town")])
     expect refusal(ask(ann, [to_rural("2027-02-01")])) == "409 before_last_change changes[0]"
@@ -837,7 +754,7 @@ test "a van can be sold before a move that was booked for it" {
 }
 
 test "a removal keeps just the moves that are dated before it, even after a crash" {
-  with_towns(ann => {
+  with_policy(Rates { flat_cents: 25_000 }, ann => {
     _ = endorse(ann, [add("A", "2027-01-01")])
     moves = [
       to_rural("2027-03-01"),
@@ -864,7 +781,7 @@ test "a removal keeps just the moves that are dated before it, even after a cras
 }
 
 test "a removal takes back what an undone move returned, and can't be before the joining" {
-  with_towns(ann => {
+  with_policy(Rates { flat_cents: 25_000 }, ann => {
     expect endorse(ann, [add("A", "2027-03-01")]).int_at("total_cents") == 306_000
     expect endorse(ann, [to_rural("2027-12-01")]).int_at("total_cents") == -15_500
     expect settled(ask(ann, [remove("A", "2027-11-30")])) == (-16_500, 274_000, false)
@@ -873,18 +790,18 @@ test "a removal takes back what an undone move returned, and can't be before the
 }
 
 test "a removal doesn't charge the cent that rounding leaves short" {
-  with_flat_minimum(ann => {
-    publish_van(100_000)
-    expect endorse(ann, [add("A", "2027-01-20", "van", "t0")]).int_at("total_cents") == 94_795
+  with_policy(Rates { van_cents: 100_000, flat_cents: 25_000 }, ann => {
+    expect endorse(ann, [add("A", "2027-01-20")]).int_at("total_cents") == 94_795
     expect settled(ask(ann, [remove("A", "2027-11-01")])) == (-16_712, 78_083, false)
-    publish_van(1)
-    expect endorse(ann, [move("A", "2027-11-01", territory: "t1")]).int_at("total_cents") == -16_713
+    publish(Rates { van_cents: 1, flat_cents: 25_000 })
+    expect endorse(ann, [move("A", "2027-11-01", territory: "town")]).int_at("total_cents")
+      == -16_713
     expect settled(endorse(ann, [remove("A", "2027-11-01")])) == (0, 78_082, false)
   })
 }
 
 test "a mistaken move costs nothing once it's corrected or undone as of its own date" {
-  with_towns(ann => {
+  with_policy(Rates { flat_cents: 25_000 }, ann => {
     _ = endorse(ann, [add("T", "2027-01-01", "trailer")])
     expect endorse(ann, [move("T", "2027-01-01", "truck")]).int_at("total_cents") == 693_500
     expect settled(ask(ann, [remove("T", "2027-01-01")])) == (-705_000, 25_000, true)
@@ -899,7 +816,7 @@ test "a mistaken move costs nothing once it's corrected or undone as of its own 
 }
 
 test "each move of one date replaces the one before it" {
-  with_towns(ann => {
+  with_policy(Rates { flat_cents: 25_000 }, ann => {
     _ = endorse(ann, [add("T", "2027-01-01", "trailer")])
     cases = [
       ("truck", (581_400, 617_900, 154_475, false)),
@@ -914,7 +831,7 @@ test "each move of one date replaces the one before it" {
 }
 
 test "a move that replaces another is rated afresh, and changes what that one left" {
-  with_towns(ann => {
+  with_policy(Rates { flat_cents: 25_000 }, ann => {
     _ = endorse(ann, [add("T", "2027-01-01", "trailer")])
     _ = endorse(ann, [move("T", "2027-01-01", "truck", "rural")])
     expect refusal(ask(ann, [move("T", "2027-01-01", "truck")])) == "409 no_change changes[0]"
@@ -922,15 +839,14 @@ test "a move that replaces another is rated afresh, and changes what that one le
     expect shown(van) == ("van", "rural", 182_500, 45_625)
     expect van.text_at("lines.0.previous_territory") == "rural"
 
-    expect log_in("root").post("/rate-tables", trailer_rates.replace("36500,", "73000,")).status()
-      == 201
+    publish(Rates { trailer_cents: 73_000 })
     expect figures(ask(ann, [move("T", "2027-01-01", "trailer", "city")]))
       == (-292_000, 73_000, 25_000, false)
   })
 }
 
 test "a vehicle that rejoins has none of its earlier moves to go back to" {
-  with_towns(ann => {
+  with_policy(Rates { flat_cents: 25_000 }, ann => {
     _ = endorse(ann, [add("A", "2027-01-01", "truck")])
     _ = endorse(ann, [to_rural("2027-06-01")])
     _ = endorse(ann, [move("A", "2027-09-01", "trailer")])
@@ -946,7 +862,7 @@ test "a vehicle that rejoins has none of its earlier moves to go back to" {
 }
 
 test "a quote that has lapsed names a late removal first, then a late move, and then the rates" {
-  with_towns(ann => {
+  with_policy(Rates { flat_cents: 25_000 }, ann => {
     _ = endorse(ann, [add("A", "2027-01-01"), add("B", "2027-01-01")])
     set_clock("2027-06-01")
     quotes = [
@@ -955,7 +871,7 @@ test "a quote that has lapsed names a late removal first, then a late move, and 
       ask(ann, [add("C", "2027-06-01")]),
     ]
 
-    publish_flat(25_000)
+    publish(Rates { flat_cents: 25_000 })
     set_clock("2027-08-01")
     replies = quotes.map(quoted => accept(ann, quoted))
     expect replies.all(reply => reply.status() == 409 and reply.text_at("error") == "lapsed")
@@ -968,7 +884,7 @@ test "a quote that has lapsed names a late removal first, then a late move, and 
 }
 
 test "one quote can undo a move, replace another and add a vehicle" {
-  with_towns(ann => {
+  with_policy(Rates { flat_cents: 25_000 }, ann => {
     _ = endorse(ann, [add("A", "2027-01-01"), add("T", "2027-01-01", "trailer")])
     _ = endorse(ann, [to_rural("2027-12-01"), move("T", "2027-03-01", "truck")])
     mixed = endorse(ann, [
@@ -989,7 +905,7 @@ test "one quote can undo a move, replace another and add a vehicle" {
 }
 
 test "a removal goes back to the move that replaced another, or past both, even after a restart" {
-  with_towns(ann => {
+  with_policy(Rates { flat_cents: 25_000 }, ann => {
     _ = endorse(ann, [add("T", "2027-01-01", "trailer")])
     _ = endorse(ann, [move("T", "2027-03-01", "truck")])
     _ = endorse(ann, [move("T", "2027-03-01", "van")])
@@ -1008,22 +924,21 @@ test "a removal goes back to the move that replaced another, or past both, even 
 }
 
 test "a removal can go back to a class that's no longer rated, and a move can't" {
-  with_towns(ann => {
+  with_policy(Rates { flat_cents: 25_000 }, ann => {
     _ = endorse(ann, [add("A", "2027-01-01")])
     expect endorse(ann, [move("A", "2027-07-01", "truck")]).int_at("total_cents") == 184_000
-    only_trailers = trailer_rates.replace(`,"van":365000,"truck":730000`, "")
-    version = log_in("root").post("/rate-tables", only_trailers).int_at("version")
+    publish(Rates { van_cents: none, truck_cents: none })
 
     left = ask(ann, [remove("A", "2027-06-01")])
     expect settled(left) == (-398_000, 151_000, false)
     expect shown(left) == ("van", "city", 365_000, 91_250)
-    expect left.int_at("rate_version") == version
+    expect left.int_at("rate_version") == 2
     expect refusal(ask(ann, [move("A", "2027-07-01", "van")])) == "422 unknown_class changes[0]"
   })
 }
 
 test "a move on a leap day of a short term can be undone as of that day" {
-  with_towns(ann => {
+  with_policy(Rates { flat_cents: 25_000 }, ann => {
     _ = ann.post("/policies", `{"number":"CA-2","starts":"2028-01-01","term_months":6}`)
     expect endorse(ann, [add("A", "2028-01-01")], "CA-2").int_at("total_cents") == 182_500
     expect figures(endorse(ann, [move("A", "2028-02-29", "truck")], "CA-2"))
@@ -1036,7 +951,7 @@ test "a move on a leap day of a short term can be undone as of that day" {
 }
 
 test "an addition or a move that a factor table can't rate is refused, with the reason" {
-  with_towns(ann => {
+  with_policy(Rates { flat_cents: 25_000 }, ann => {
     _ = endorse(ann, [add("A", "2027-01-01")])
     rates = `{"annual_base_cents":{"trailer":36500,"van":365000,"truck":10000000000},`
       + `"territories":["city"],"minimum_earned_percent":25,`
@@ -1066,7 +981,7 @@ fn spend_allowance(broker: TestClient) -> List<Text> {
 test "past 200,000 unaccepted changes, a broker's oldest quotes are dropped, and no more" {
   set_time_limit(5m)
   with_server(() => {
-    (_, ann) = set_up()
+    (_, ann) = set_up(Rates {})
     _ = ann.post("/policies", policy.replace("CA-1", "CA-2"))
     paths = spend_allowance(ann)
     expect paths.all(path => ann.get(path).status() == 200)
@@ -1096,7 +1011,7 @@ test "past 200,000 unaccepted changes, a broker's oldest quotes are dropped, and
 test "an accepted quote doesn't count toward the limit, and isn't dropped" {
   set_time_limit(5m)
   with_server(() => {
-    (_, ann) = set_up()
+    (_, ann) = set_up(Rates {})
     paths = spend_allowance(ann)
     expect ann.post("{paths[0]}/accept", "").status() == 200
 
@@ -1194,7 +1109,7 @@ test "a quote that the first release saved can lapse with time, or be accepted" 
 
 test "a vehicle that the first release saved can move" {
   with_old_data(1, ann => {
-    expect log_in("root").post("/rate-tables", depot_rates).status() == 201
+    publish(Rates { rural_factor: 0.72 })
     moved = endorse(ann, [move("V0", "2027-02-01", territory: "rural")])
     expect figures(moved) == (-93_520, 271_480, 91_250, false)
   })
@@ -1202,9 +1117,9 @@ test "a vehicle that the first release saved can move" {
 
 test "a table and a vehicle that were saved earlier have no flat amount" {
   with_old_data(1, ann => {
-    publish_flat(100_000)
+    publish(Rates { flat_cents: 100_000 })
     expect log_in("root").get("/rate-tables/1").int_at("rates.minimum_earned_flat_cents") == 0
-    expect figures(endorse(ann, [move("V0", "2027-02-01", territory: "rural")]))
+    expect figures(endorse(ann, [move("V0", "2027-02-01", territory: "town")]))
       == (0, 365_000, 91_250, false)
     expect settled(ask(ann, [remove("V0", "2027-02-01")])) == (-273_750, 91_250, true)
   })
@@ -1260,7 +1175,7 @@ fn pages_of(broker: TestClient, number: Str) -> List<Text> {
 test "an endorsement on one policy leaves the broker's other policy as it was" {
   with_server(() => {
     // One number begins with the other, so that a search by prefix would mix them up.
-    (_, ann) = set_up()
+    (_, ann) = set_up(Rates {})
     half_year = `{"number":"CA-10","starts":"2027-07-01","term_months":6}`
     expect ann.post("/policies", half_year).status() == 201
     _ = endorse(ann, [add("V1", "2027-03-01")])
@@ -1300,7 +1215,7 @@ fn read_pages(client: TestClient, path: Str, list: Str, field: Str, limit: Int) 
 
 test "following `next` lists each broker, policy and vehicle once" {
   with_server(() => {
-    (admin, ann) = set_up()
+    (admin, ann) = set_up(Rates {})
     bo = new_broker(admin, "bo")
     _ = add_broker(admin, "cy")
     expect read_pages(admin, "/brokers", "brokers", "name", 2) == ["ann bo", "cy"]
@@ -1325,7 +1240,7 @@ test "following `next` lists each broker, policy and vehicle once" {
 
 test "a `next` from someone else's list shows nothing of it" {
   with_server(() => {
-    (admin, ann) = set_up()
+    (admin, ann) = set_up(Rates {})
     bo = new_broker(admin, "bo")
     for number in ["CA-2", "CA-3"] { _ = ann.post("/policies", policy.replace("CA-1", number)) }
     _ = bo.post("/policies", policy)
@@ -1340,9 +1255,9 @@ test "a `next` from someone else's list shows nothing of it" {
 
 test "new rates don't change what a vehicle gets back" {
   with_server(() => {
-    (admin, ann) = set_up()
+    (_, ann) = set_up(Rates {})
     _ = endorse(ann, [add("V1", "2027-03-01")])
-    _ = admin.post("/rate-tables", rate_table(730_000, minimum_percent: 100))
+    publish(Rates { van_cents: 730_000, minimum_percent: 100 })
     swap = ask(ann, [remove("V1", "2027-12-01"), add("V2", "2027-12-01")])
     expect swap.int_at("lines.0.amount_cents") == -31_000
     expect swap.int_at("lines.1.amount_cents") == 62_000
@@ -1351,7 +1266,7 @@ test "new rates don't change what a vehicle gets back" {
 
 test "when several requests accept quotes for the same van, only one does" {
   with_server(() => {
-    (_, ann) = set_up()
+    (_, ann) = set_up(Rates {})
     both = [ask(ann, [add("V1", "2027-03-01")]), ask(ann, [add("V1", "2027-04-01")])]
     statuses = simulate(only: [], () => tasks.map_index(4, i => accept(ann, both[i % 2]).status()))
     expect statuses.sorted() == [200, 409, 409, 409]
@@ -1360,7 +1275,7 @@ test "when several requests accept quotes for the same van, only one does" {
 }
 
 test "when several requests accept a van's moves and its removal, only one does" {
-  with_depots(ann => {
+  with_van(Rates { rural_factor: 0.72 }, ann => {
     changes = [to_rural(), move("A", "2027-02-01", "truck"), remove("A", "2027-02-01")]
     quotes = changes.map(change => ask(ann, [change]))
     statuses = simulate(only: [], () => tasks.map_index(3, i => accept(ann, quotes[i]).status()))
@@ -1371,7 +1286,7 @@ test "when several requests accept a van's moves and its removal, only one does"
 
 // The vehicle is read once to find its rating, and again to price it.
 test "a move that races with an endorsement is priced wholly from before it, or after" {
-  with_depots(ann => {
+  with_van(Rates { rural_factor: 0.72 }, ann => {
     truck = ask(ann, [move("A", "2027-02-01", "truck")])
     replies = simulate(only: [], () => tasks.map_index(3, i => {
       if i == 1 { accept(ann, truck) } else { ask(ann, [to_rural()]) }
@@ -1380,14 +1295,14 @@ test "a move that races with an endorsement is priced wholly from before it, or 
     for quoted in [replies[0], replies[2]] {
       status = ann.get(path_of(quoted)).text_at("status")
       seen = "{quoted.text_at("lines.0.class")} {quoted.int_at("total_cents")} {status}"
-      expect seen == "van -93520 lapsed" or seen == "truck 0 open"
+      expect seen == "van -93520 lapsed" or seen == "truck -187040 open"
     }
   })
 }
 
 test "a class is rated once for each territory and version, whoever asks" {
   with_server(() => {
-    (admin, ann) = set_up()
+    (admin, ann) = set_up(Rates {})
     bo = new_broker(admin, "bo")
     _ = bo.post("/policies", policy)
     vans = [
@@ -1401,7 +1316,7 @@ test "a class is rated once for each territory and version, whoever asks" {
     expect ask(bo, vans).int_at("total_cents") == 912_500
     expect times_rated(since) == 2
 
-    _ = admin.post("/rate-tables", rate_table(100_000))
+    publish(Rates { van_cents: 100_000 })
     for broker in [ann, bo] { expect ask(broker, vans).int_at("total_cents") == 250_000 }
     expect times_rated(since) == 4
   })
@@ -1409,14 +1324,14 @@ test "a class is rated once for each territory and version, whoever asks" {
 
 test "a cached rating has its own version's figures for its own class and territory" {
   with_server(() => {
-    (admin, ann) = set_up()
+    (_, ann) = set_up(Rates {})
     risks = [("van", "city"), ("van", "rural"), ("truck", "city"), ("truck", "rural")]
     changes = List.filled_by(4, i => add("V{i}", "2027-01-01", risks[i].0, risks[i].1))
 
     // The third version changes only the minimum, and the fourth brings back the first's rates.
     versions = [(100_000, 10), (200_000, 10), (200_000, 40), (100_000, 10)]
     for at, (van_cents, percent) in versions {
-      _ = admin.post("/rate-tables", rate_table(van_cents, percent))
+      publish(Rates { van_cents, minimum_percent: percent })
       since = checkpoint()
 
       // The first quote works out one rating, the second the rest, and the third none.
@@ -1436,11 +1351,15 @@ test "a cached rating has its own version's figures for its own class and territ
 
 test "a quote that races with new rates is priced wholly from the version that it names" {
   with_server(() => {
-    (admin, ann) = set_up()
+    (admin, ann) = set_up(Rates {})
     vans = [add("V1", "2027-01-01"), add("V2", "2027-01-01", "van", "rural")]
     _ = ask(ann, [vans[0]])
     replies = simulate(only: [], () => tasks.map_index(4, i => {
-      if i == 1 { admin.post("/rate-tables", rate_table(100_000)) } else { ask(ann, vans) }
+      if i == 1 {
+        admin.post("/rate-tables", Rates { van_cents: 100_000 }.json())
+      } else {
+        ask(ann, vans)
+      }
     }))
 
     for quoted in [replies[0], replies[2], replies[3]] {
@@ -1454,7 +1373,7 @@ test "a quote that races with new rates is priced wholly from the version that i
 
 test "the spreadsheet has each accepted change, in order, and no other quote" {
   with_server(() => {
-    (_, ann) = set_up()
+    (_, ann) = set_up(Rates {})
     expect ann.get("/policies/CA-2/endorsements.csv").status() == 404
     expect ann.get("/policies/CA-1/endorsements.csv").body.lines().size == 1
 
@@ -1482,7 +1401,7 @@ test "the spreadsheet has each accepted change, in order, and no other quote" {
 // sync, at each write and sync in turn.
 test "whatever fails, an accepted quote is kept and a retry doesn't charge twice" {
   with_server(() => {
-    (_, ann) = set_up()
+    (_, ann) = set_up(Rates {})
     quoted = ask(ann, [add("V1", "2027-03-01"), add("V2", "2027-03-01")])
     retrying = ann.with_header("idempotency-key", "k")
     first = simulate(() => accept(retrying, quoted))
@@ -1498,10 +1417,10 @@ test "whatever fails, an accepted quote is kept and a retry doesn't charge twice
 
 test "a repeated request gets its first quote, even if its class has since been dropped" {
   with_server(() => {
-    (admin, ann) = set_up()
+    (_, ann) = set_up(Rates {})
     retrying = ann.with_header("idempotency-key", "k")
     first = ask(retrying, [add("V1", "2027-03-01")])
-    expect admin.post("/rate-tables", rate_table().replace("van", "bus")).status() == 201
+    publish(Rates { van_cents: none })
     expect ask(retrying, [add("V1", "2027-03-01")]).body == first.body
     expect ask(ann, [add("V1", "2027-03-01")]).text_at("error") == "unknown_class"
   })
@@ -1522,7 +1441,7 @@ fn set_up_customer(name: Str) -> Customer {
   admin = log_in("root")
 
   // The tests publish tables of their own, which may have no vans.
-  expect admin.post("/rate-tables", with_flat(rate_table(), "25000")).status() == 201
+  expect admin.post("/rate-tables", Rates { flat_cents: 25_000 }.json()).status() == 201
   keys = "/brokers/{add_broker(admin, name)}/keys"
   system = with_key(name, admin.post(keys, `{"label":"office"}`))
   spare = admin.post(keys, `{"label":"spare"}`)
@@ -1562,7 +1481,7 @@ test "each route keeps brokers apart" {
 test "nobody else can tell what a broker has registered, quoted or accepted" {
   set_time_limit(5m)
   two_worlds.run(with_server, worlds => {
-    (admin, ann) = set_up()
+    (admin, ann) = set_up(Rates {})
     bo = new_broker(admin, "bo")
     for number in ["CA-1", "CA-2"] { _ = bo.post("/policies", policy.replace("CA-1", number)) }
     _ = endorse(bo, [add("V1", "2027-03-01"), add("V2", "2027-03-01")])
@@ -1593,7 +1512,7 @@ test "nobody else can tell what a broker has registered, quoted or accepted" {
 
 test "two brokers who send the same idempotency key get their own quotes" {
   with_server(() => {
-    (admin, ann) = set_up()
+    (admin, ann) = set_up(Rates {})
     bo = new_broker(admin, "bo")
     _ = bo.post("/policies", policy)
     quotes = [ann, bo].map(broker => ask(broker.with_header("idempotency-key", "k"), [
@@ -1670,7 +1589,7 @@ fn nth_day(n: Int) -> Text {
 test "the server agrees with a model that counts days" (steps: Steps) {
   set_time_limit(120s)
   with_server(() => {
-    (_, ann) = set_up()
+    (_, ann) = set_up(Rates {})
     var vans = [Van {}, Van {}], daily = 1_000, percent = 25, flat = 0, balance = 0
     var today = 59  // A scene begins on 1 March.
     for step in steps {
@@ -1683,10 +1602,7 @@ test "the server agrees with a model that counts days" (steps: Steps) {
           daily += 7
           percent = minimum
           flat = amount else 0
-          var rates = rate_table(daily * 365, minimum)
-          if amount is some(cents) { rates = with_flat(rates, "{cents}") }
-          admin = log_in("root")  // An earlier session may have expired.
-          expect admin.post("/rate-tables", rates).status() == 201
+          publish(Rates { van_cents: daily * 365, minimum_percent: minimum, flat_cents: amount })
         }
         :join(i, n) => {
           change = add("V{i}", nth_day(n))
@@ -1759,18 +1675,6 @@ type Quarter = Int where 0 <= it <= 4
 // Each move has an annual rating, and is dated as the change before it is, or 90 days later.
 type Moves = List<(Annual, Gap)> where it.size <= 4
 
-// Publishes a table in which a van has this rating in every territory from t0 to t9.
-fn publish_van(annual: Int) {
-  rates = json
-    .object()
-    .object("annual_base_cents", json.object().put("van", annual))
-    .put("territories", List.filled_by(10, i => "t{i}"))
-    .put("factor_tables", List<Text>())
-    .put("minimum_earned_percent", 25)
-    .put("minimum_earned_flat_cents", 25_000)
-  expect log_in("root").post("/rate-tables", rates.finish()).status() == 201
-}
-
 // A gets every move, and its twin B gets just those that end up covering a day.
 test "a move that covers no day makes no difference to what a vehicle earns" (
   first: Annual,
@@ -1779,14 +1683,15 @@ test "a move that covers no day makes no difference to what a vehicle earns" (
 ) {
   set_time_limit(120s)
   sold = 90 * sale.0 + sale.1  // So it's often the day of a move, or the next.
-  with_flat_minimum(ann => {
-    publish_van(first)
-    joined = endorse(ann, ["A", "B"].map(vin => add(vin, nth_day(0), "van", "t0")))
+  territories = Rates {}.territories + ["t1", "t2", "t3", "t4"]  // Each move needs a new one.
+  rates = Rates { van_cents: first, territories, flat_cents: 25_000 }
+  with_policy(rates, ann => {
+    joined = endorse(ann, ["A", "B"].map(vin => add(vin, nth_day(0))))
     var (paid, joined_minimum) = charged(joined)
     var on = 0
     for at, (annual, gap) in moves {
       on += 90 * gap
-      publish_van(annual)
+      publish(Rates { ..rates, van_cents: annual })
       is_replaced = moves.get(at + 1) is some((_, 0))
       vins: List<Text> = if on < sold and not is_replaced { ["A", "B"] } else { ["A"] }
       moved = endorse(ann, vins.map(vin => move(vin, nth_day(on), territory: "t{at + 1}")))
