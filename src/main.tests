@@ -13,7 +13,8 @@ import ./test_helpers/broker {
   accept, add, ask, endorse, many_vans, move, path_of, policy, remove, to_rural,
 }
 import ./test_helpers/replies {
-  charged, figures, is_dropped, refusal, settled, sheet_amounts, shown, times_rated,
+  added, is_dropped, moved, rated, refusal, removed, sheet_amounts, times_rated, Added, Moved,
+  Rated, Removed,
 }
 import ./test_helpers/rates { publish, Rates }
 import ./test_helpers/scene_clock { set_clock }
@@ -520,7 +521,8 @@ test "a removal goes on from the vehicle's latest move, and rejoining starts afr
 
     from_city = `{"type":"remove","vin":"A","territory":"city","effective":"2027-02-02"}`
     expect refusal(ask(ann, [from_city])) == "409 vehicle_differs changes[0]"
-    expect settled(ask(ann, [remove("A", "2027-01-31")])) == (-180_230, 91_250, true)
+    expect removed(ask(ann, [remove("A", "2027-01-31")]))
+      == Removed { amount: -180_230, earned: 91_250, minimum_applied: true }
     expect refusal(ask(ann, [add("A", "2027-03-01")])) == "409 already_on_policy changes[0]"
 
     left = endorse(ann, [from_city.replace("city", "rural")])
@@ -529,7 +531,8 @@ test "a removal goes on from the vehicle's latest move, and rejoining starts afr
     expect refusal(ask(ann, [to_rural()])) == "409 not_on_policy changes[0]"
 
     _ = endorse(ann, [add("A", "2027-12-02")])
-    expect figures(ask(ann, [to_rural("2027-12-22")])) == (-2_800, 27_200, 7_500, false)
+    expect moved(ask(ann, [to_rural("2027-12-22")]))
+      == Moved { amount: -2_800, premium: 27_200, minimum: 7_500 }
   })
 }
 
@@ -538,7 +541,7 @@ test "what a move leaves out stays as it is, and a dearer class raises the minim
     expect endorse(ann, [move("A", "2027-01-02", territory: "town")]).int_at("total_cents") == 0
     truck = endorse(ann, [move("A", "2027-02-01", "truck")])
     expect truck.text_at("lines.0.territory") == "town"
-    expect figures(truck) == (334_000, 699_000, 174_750, false)
+    expect moved(truck) == Moved { amount: 334_000, premium: 699_000, minimum: 174_750 }
 
     left = ask(ann, [remove("A", "2027-03-01")])
     expect left.int_at("total_cents") == -524_250 and left.int_at("lines.0.earned_cents") == 174_750
@@ -548,9 +551,11 @@ test "what a move leaves out stays as it is, and a dearer class raises the minim
 test "a move to a cheap class returns only what's over the minimum" {
   with_van(Rates { rural_factor: 0.72 }, ann => {
     trailer = endorse(ann, [move("A", "2027-01-11", "trailer")])
-    expect figures(trailer) == (-273_750, 91_250, 91_250, true)
+    expect moved(trailer)
+      == Moved { amount: -273_750, premium: 91_250, minimum: 91_250, minimum_applied: true }
     expect ask(ann, [remove("A", "2027-01-21")]).int_at("total_cents") == 0
-    expect figures(ask(ann, [move("A", "2027-01-21", "van")])) == (264_750, 356_000, 91_250, false)
+    expect moved(ask(ann, [move("A", "2027-01-21", "van")]))
+      == Moved { amount: 264_750, premium: 356_000, minimum: 91_250 }
   })
 }
 
@@ -559,7 +564,8 @@ test "a move is rated from the version in force, and keeps the percentage that i
     held = ask(ann, [to_rural()])
     publish(Rates { van_cents: 584_000, minimum_percent: 50 })  // That's $2,920 in rural.
     expect ann.get(path_of(held)).text_at("status") == "lapsed"
-    expect figures(ask(ann, [to_rural()])) == (-66_800, 298_200, 91_250, false)
+    expect moved(ask(ann, [to_rural()]))
+      == Moved { amount: -66_800, premium: 298_200, minimum: 91_250 }
 
     for stay in [move("A", "2027-02-01", territory: "city"), move("A", "2027-02-01")] {
       expect refusal(ask(ann, [stay])) == "409 no_change changes[0]"
@@ -570,7 +576,8 @@ test "a move is rated from the version in force, and keeps the percentage that i
 test "a moved vehicle's premium is rounded once" {
   with_policy(Rates { van_cents: 100_000, rural_factor: 0.9 }, ann => {
     expect endorse(ann, [add("A", "2027-01-01")]).int_at("total_cents") == 100_000
-    expect figures(ask(ann, [to_rural("2027-01-07")])) == (-9_836, 90_164, 25_000, false)
+    expect moved(ask(ann, [to_rural("2027-01-07")]))
+      == Moved { amount: -9_836, premium: 90_164, minimum: 25_000 }
   })
 }
 
@@ -653,33 +660,39 @@ test "a trailer that soon leaves earns the flat amount, even after a crash" {
     expect ann.get("/policies/CA-1/vehicles").json_at("vehicles") == "[{line}]"
     rows = csv.rows(ann.get("/policies/CA-1/endorsements.csv").body, ',')
     expect rows[1][4..].join(",") == "add,T,trailer,city,2027-01-01,365,365.00,250.00,,365.00"
-    expect settled(ask(ann, [remove("T", "2027-02-01")])) == (-11_500, 25_000, true)
-    expect settled(ask(ann, [remove("T", "2027-10-01")])) == (-9_200, 27_300, false)
+    expect removed(ask(ann, [remove("T", "2027-02-01")]))
+      == Removed { amount: -11_500, earned: 25_000, minimum_applied: true }
+    expect removed(ask(ann, [remove("T", "2027-10-01")]))
+      == Removed { amount: -9_200, earned: 27_300 }
   })
 }
 
 test "the flat amount is for each vehicle, and isn't scaled by the days left" {
   with_policy(Rates { flat_cents: 25_000 }, ann => {
     vans = endorse(ann, [add("A", "2027-01-01"), add("B", "2027-10-01")])
-    expect charged(vans, 0) == (365_000, 91_250) and charged(vans, 1) == (92_000, 25_000)
+    expect added(vans, 0) == Added { amount: 365_000, minimum: 91_250 }
+    expect added(vans, 1) == Added { amount: 92_000, minimum: 25_000 }
     expect vans.int_at("total_cents") == 457_000
-    expect settled(ask(ann, [remove("B", "2027-10-11")])) == (-67_000, 25_000, true)
+    expect removed(ask(ann, [remove("B", "2027-10-11")]))
+      == Removed { amount: -67_000, earned: 25_000, minimum_applied: true }
   })
 }
 
 test "the flat amount isn't scaled by the term's length" {
   with_policy(Rates { flat_cents: 25_000 }, ann => {
     _ = ann.post("/policies", `{"number":"CA-2","starts":"2027-01-01","term_months":6}`)
-    expect charged(ask(ann, [add("A", "2027-05-01")], "CA-2")) == (61_506, 25_000)
+    expect added(ask(ann, [add("A", "2027-05-01")], "CA-2"))
+      == Added { amount: 61_506, minimum: 25_000 }
   })
 }
 
 test "a move can raise the minimum past the flat amount, or be held to it" {
   with_policy(Rates { flat_cents: 25_000 }, ann => {
     _ = endorse(ann, [add("B", "2027-10-01")])
-    expect figures(ask(ann, [move("B", "2027-10-11", "truck")])) == (82_000, 174_000, 43_500, false)
-    expect figures(ask(ann, [move("B", "2027-10-11", "trailer")]))
-      == (-67_000, 25_000, 25_000, true)
+    expect moved(ask(ann, [move("B", "2027-10-11", "truck")]))
+      == Moved { amount: 82_000, premium: 174_000, minimum: 43_500 }
+    expect moved(ask(ann, [move("B", "2027-10-11", "trailer")]))
+      == Moved { amount: -67_000, premium: 25_000, minimum: 25_000, minimum_applied: true }
   })
 }
 
@@ -687,11 +700,13 @@ test "a vehicle keeps its flat amount until it leaves, and rejoins under the new
   with_policy(Rates { flat_cents: 25_000 }, ann => {
     _ = endorse(ann, [add("T", "2027-01-01", "trailer")])
     publish(Rates { flat_cents: 30_000 })
-    expect charged(ask(ann, [add("U", "2027-01-01", "trailer")])) == (36_500, 30_000)
-    expect figures(ask(ann, [move("T", "2027-02-01", territory: "town")]))
-      == (0, 36_500, 25_000, false)
+    expect added(ask(ann, [add("U", "2027-01-01", "trailer")]))
+      == Added { amount: 36_500, minimum: 30_000 }
+    expect moved(ask(ann, [move("T", "2027-02-01", territory: "town")]))
+      == Moved { amount: 0, premium: 36_500, minimum: 25_000 }
     expect endorse(ann, [remove("T", "2027-02-01")]).int_at("total_cents") == -11_500
-    expect charged(ask(ann, [add("T", "2027-02-01", "trailer")])) == (33_400, 30_000)
+    expect added(ask(ann, [add("T", "2027-02-01", "trailer")]))
+      == Added { amount: 33_400, minimum: 30_000 }
   })
 }
 
@@ -699,39 +714,53 @@ test "a vehicle that joined with no flat amount doesn't get one by moving" {
   with_policy(Rates {}, ann => {
     _ = endorse(ann, [add("T", "2027-01-01", "trailer")])
     publish(Rates { flat_cents: 25_000 })
-    expect figures(endorse(ann, [move("T", "2027-02-01", territory: "town")]))
-      == (0, 36_500, 9_125, false)
-    expect settled(ask(ann, [remove("T", "2027-02-01")])) == (-27_375, 9_125, true)
+    expect moved(endorse(ann, [move("T", "2027-02-01", territory: "town")]))
+      == Moved { amount: 0, premium: 36_500, minimum: 9_125 }
+    expect removed(ask(ann, [remove("T", "2027-02-01")]))
+      == Removed { amount: -27_375, earned: 9_125, minimum_applied: true }
   })
 }
 
 test "a flat amount that's above a vehicle's premium is kept for its moves, and never charged to leave" {
   with_policy(Rates { flat_cents: 25_000 }, ann => {
-    expect charged(endorse(ann, [add("T", "2027-10-01", "trailer")])) == (9_200, 9_200)
-    expect settled(ask(ann, [remove("T", "2027-10-11")])) == (0, 9_200, true)
+    expect added(endorse(ann, [add("T", "2027-10-01", "trailer")]))
+      == Added { amount: 9_200, minimum: 9_200 }
+    expect removed(ask(ann, [remove("T", "2027-10-11")]))
+      == Removed { amount: 0, earned: 9_200, minimum_applied: true }
 
     publish(Rates { flat_cents: each(0, 30_000) })
     kill()
     start([])
-    expect figures(ask(ann, [move("T", "2027-10-11", "van")])) == (73_800, 83_000, 25_000, false)
-    expect figures(ask(ann, [move("T", "2027-10-11", territory: "town")]))
-      == (0, 9_200, 9_200, false)
+    expect moved(ask(ann, [move("T", "2027-10-11", "van")]))
+      == Moved { amount: 73_800, premium: 83_000, minimum: 25_000 }
+    expect moved(ask(ann, [move("T", "2027-10-11", territory: "town")]))
+      == Moved { amount: 0, premium: 9_200, minimum: 9_200 }
   })
 }
 
 test "a late joiner pays for a move only if its rate goes up" {
   with_policy(Rates { flat_cents: 25_000 }, ann => {
     joined = endorse(ann, [add("A", "2027-12-22"), add("T", "2027-10-01", "trailer")])
-    expect charged(joined, 0) == (10_000, 10_000) and charged(joined, 1) == (9_200, 9_200)
+    expect added(joined, 0) == Added { amount: 10_000, minimum: 10_000 }
+    expect added(joined, 1) == Added { amount: 9_200, minimum: 9_200 }
     cases = [
-      (move("A", "2027-12-27", territory: "rural"), (0, 10_000, 10_000, true)),
-      (move("A", "2027-12-27", territory: "town"), (0, 10_000, 10_000, false)),
-      (move("A", "2027-12-27", "truck"), (5_000, 15_000, 15_000, false)),
-      (move("T", "2027-10-11", territory: "town"), (0, 9_200, 9_200, false)),
-      (move("T", "2027-10-11", "van"), (73_800, 83_000, 25_000, false)),
+      (
+        move("A", "2027-12-27", territory: "rural"),
+        Moved { amount: 0, premium: 10_000, minimum: 10_000, minimum_applied: true },
+      ),
+      (
+        move("A", "2027-12-27", territory: "town"),
+        Moved { amount: 0, premium: 10_000, minimum: 10_000 },
+      ),
+      (move("A", "2027-12-27", "truck"), Moved { amount: 5_000, premium: 15_000, minimum: 15_000 }),
+      (
+        move("T", "2027-10-11", territory: "town"),
+        Moved { amount: 0, premium: 9_200, minimum: 9_200 },
+      ),
+      (move("T", "2027-10-11", "van"), Moved { amount: 73_800, premium: 83_000, minimum: 25_000 }),
     ]
 
-    for (change, expected) in cases { expect figures(ask(ann, [change])) == expected }
+    for (change, expected) in cases { expect moved(ask(ann, [change])) == expected }
   })
 }
 
@@ -744,7 +773,8 @@ test "a van can be sold before a move that was booked for it" {
     from_town = `{"type":"remove","vin":"A","territory":"town","effective":"2027-02-01"}`
     expect refusal(ask(ann, [from_town])) == "409 vehicle_differs changes[0]"
     sale = each(from_town.replace("town", "city"), remove("A", "2027-02-01"))
-    expect settled(endorse(ann, [sale])) == (-273_750, 91_250, true)
+    expect removed(endorse(ann, [sale]))
+      == Removed { amount: -273_750, earned: 91_250, minimum_applied: true }
 
     expect ann.get("/policies/CA-1/vehicles").int_at("vehicles.size") == 0
     expect sheet_amounts(ann) == [365_000, 0, -273_750]
@@ -768,14 +798,26 @@ test "a removal keeps just the moves that are dated before it, even after a cras
     kill()
     start([])
     cases = [
-      ("2027-06-01", (-324_100, 105_000, false), ("van", "rural", 182_500, 91_250)),
-      ("2027-07-01", (-309_100, 120_000, false), ("van", "rural", 182_500, 91_250)),
-      ("2027-07-02", (-307_100, 122_000, false), ("truck", "city", 730_000, 122_000)),
+      (
+        "2027-06-01",
+        Removed { amount: -324_100, earned: 105_000 },
+        Rated { class: "van", territory: "rural", full_term: 182_500, minimum: 91_250 },
+      ),
+      (
+        "2027-07-01",
+        Removed { amount: -309_100, earned: 120_000 },
+        Rated { class: "van", territory: "rural", full_term: 182_500, minimum: 91_250 },
+      ),
+      (
+        "2027-07-02",
+        Removed { amount: -307_100, earned: 122_000 },
+        Rated { class: "truck", territory: "city", full_term: 730_000, minimum: 122_000 },
+      ),
     ]
 
     for (date, amounts, vehicle) in cases {
       left = ask(ann, [remove("A", date)])
-      expect settled(left) == amounts and shown(left) == vehicle
+      expect removed(left) == amounts and rated(left) == vehicle
     }
   })
 }
@@ -784,7 +826,8 @@ test "a removal takes back what an undone move returned, and can't be before the
   with_policy(Rates { flat_cents: 25_000 }, ann => {
     expect endorse(ann, [add("A", "2027-03-01")]).int_at("total_cents") == 306_000
     expect endorse(ann, [to_rural("2027-12-01")]).int_at("total_cents") == -15_500
-    expect settled(ask(ann, [remove("A", "2027-11-30")])) == (-16_500, 274_000, false)
+    expect removed(ask(ann, [remove("A", "2027-11-30")]))
+      == Removed { amount: -16_500, earned: 274_000 }
     expect refusal(ask(ann, [remove("A", "2027-02-28")])) == "409 before_last_change changes[0]"
   })
 }
@@ -792,11 +835,13 @@ test "a removal takes back what an undone move returned, and can't be before the
 test "a removal doesn't charge the cent that rounding leaves short" {
   with_policy(Rates { van_cents: 100_000, flat_cents: 25_000 }, ann => {
     expect endorse(ann, [add("A", "2027-01-20")]).int_at("total_cents") == 94_795
-    expect settled(ask(ann, [remove("A", "2027-11-01")])) == (-16_712, 78_083, false)
+    expect removed(ask(ann, [remove("A", "2027-11-01")]))
+      == Removed { amount: -16_712, earned: 78_083 }
     publish(Rates { van_cents: 1, flat_cents: 25_000 })
     expect endorse(ann, [move("A", "2027-11-01", territory: "town")]).int_at("total_cents")
       == -16_713
-    expect settled(endorse(ann, [remove("A", "2027-11-01")])) == (0, 78_082, false)
+    expect removed(endorse(ann, [remove("A", "2027-11-01")]))
+      == Removed { amount: 0, earned: 78_082 }
   })
 }
 
@@ -804,12 +849,13 @@ test "a mistaken move costs nothing once it's corrected or undone as of its own 
   with_policy(Rates { flat_cents: 25_000 }, ann => {
     _ = endorse(ann, [add("T", "2027-01-01", "trailer")])
     expect endorse(ann, [move("T", "2027-01-01", "truck")]).int_at("total_cents") == 693_500
-    expect settled(ask(ann, [remove("T", "2027-01-01")])) == (-705_000, 25_000, true)
-    expect figures(ask(ann, [move("T", "2027-01-02", "trailer")]))
-      == (-547_500, 182_500, 182_500, true)
+    expect removed(ask(ann, [remove("T", "2027-01-01")]))
+      == Removed { amount: -705_000, earned: 25_000, minimum_applied: true }
+    expect moved(ask(ann, [move("T", "2027-01-02", "trailer")]))
+      == Moved { amount: -547_500, premium: 182_500, minimum: 182_500, minimum_applied: true }
 
     back = endorse(ann, [move("T", "2027-01-01", "trailer")])
-    expect figures(back) == (-693_500, 36_500, 25_000, false)
+    expect moved(back) == Moved { amount: -693_500, premium: 36_500, minimum: 25_000 }
     expect back.text_at("lines.0.previous_class") == "truck"
     expect sheet_amounts(ann) == [36_500, 693_500, -693_500]
   })
@@ -819,13 +865,13 @@ test "each move of one date replaces the one before it" {
   with_policy(Rates { flat_cents: 25_000 }, ann => {
     _ = endorse(ann, [add("T", "2027-01-01", "trailer")])
     cases = [
-      ("truck", (581_400, 617_900, 154_475, false)),
-      ("van", (-306_000, 311_900, 77_975, false)),
-      ("trailer", (-275_400, 36_500, 25_000, false)),
+      ("truck", Moved { amount: 581_400, premium: 617_900, minimum: 154_475 }),
+      ("van", Moved { amount: -306_000, premium: 311_900, minimum: 77_975 }),
+      ("trailer", Moved { amount: -275_400, premium: 36_500, minimum: 25_000 }),
     ]
 
     for (class, expected) in cases {
-      expect figures(endorse(ann, [move("T", "2027-03-01", class)])) == expected
+      expect moved(endorse(ann, [move("T", "2027-03-01", class)])) == expected
     }
   })
 }
@@ -836,12 +882,13 @@ test "a move that replaces another is rated afresh, and changes what that one le
     _ = endorse(ann, [move("T", "2027-01-01", "truck", "rural")])
     expect refusal(ask(ann, [move("T", "2027-01-01", "truck")])) == "409 no_change changes[0]"
     van = ask(ann, [move("T", "2027-01-01", "van")])
-    expect shown(van) == ("van", "rural", 182_500, 45_625)
+    expect rated(van)
+      == Rated { class: "van", territory: "rural", full_term: 182_500, minimum: 45_625 }
     expect van.text_at("lines.0.previous_territory") == "rural"
 
     publish(Rates { trailer_cents: 73_000 })
-    expect figures(ask(ann, [move("T", "2027-01-01", "trailer", "city")]))
-      == (-292_000, 73_000, 25_000, false)
+    expect moved(ask(ann, [move("T", "2027-01-01", "trailer", "city")]))
+      == Moved { amount: -292_000, premium: 73_000, minimum: 25_000 }
   })
 }
 
@@ -856,8 +903,9 @@ test "a vehicle that rejoins has none of its earlier moves to go back to" {
 
     _ = endorse(ann, [move("A", "2027-07-01", territory: "town")])
     left = endorse(ann, [remove("A", "2027-06-01")])
-    expect settled(left) == (-214_000, 92_000, false)
-    expect shown(left) == ("van", "city", 365_000, 76_500)
+    expect removed(left) == Removed { amount: -214_000, earned: 92_000 }
+    expect rated(left)
+      == Rated { class: "van", territory: "city", full_term: 365_000, minimum: 76_500 }
   })
 }
 
@@ -914,12 +962,14 @@ test "a removal goes back to the move that replaced another, or past both, even 
 
     start([])
     august = ask(ann, [remove("T", "2027-08-01")])
-    expect settled(august) == (-275_000, 158_900, false)
-    expect shown(august) == ("van", "city", 365_000, 77_975)
+    expect removed(august) == Removed { amount: -275_000, earned: 158_900 }
+    expect rated(august)
+      == Rated { class: "van", territory: "city", full_term: 365_000, minimum: 77_975 }
 
     march = ask(ann, [remove("T", "2027-03-01")])
-    expect settled(march) == (-408_900, 25_000, true)
-    expect shown(march) == ("trailer", "city", 36_500, 25_000)
+    expect removed(march) == Removed { amount: -408_900, earned: 25_000, minimum_applied: true }
+    expect rated(march)
+      == Rated { class: "trailer", territory: "city", full_term: 36_500, minimum: 25_000 }
   })
 }
 
@@ -930,8 +980,9 @@ test "a removal can go back to a class that's no longer rated, and a move can't"
     publish(Rates { van_cents: none, truck_cents: none })
 
     left = ask(ann, [remove("A", "2027-06-01")])
-    expect settled(left) == (-398_000, 151_000, false)
-    expect shown(left) == ("van", "city", 365_000, 91_250)
+    expect removed(left) == Removed { amount: -398_000, earned: 151_000 }
+    expect rated(left)
+      == Rated { class: "van", territory: "city", full_term: 365_000, minimum: 91_250 }
     expect left.int_at("rate_version") == 2
     expect refusal(ask(ann, [move("A", "2027-07-01", "van")])) == "422 unknown_class changes[0]"
   })
@@ -941,12 +992,13 @@ test "a move on a leap day of a short term can be undone as of that day" {
   with_policy(Rates { flat_cents: 25_000 }, ann => {
     _ = ann.post("/policies", `{"number":"CA-2","starts":"2028-01-01","term_months":6}`)
     expect endorse(ann, [add("A", "2028-01-01")], "CA-2").int_at("total_cents") == 182_500
-    expect figures(endorse(ann, [move("A", "2028-02-29", "truck")], "CA-2"))
-      == (123_338, 305_838, 76_460, false)
+    expect moved(endorse(ann, [move("A", "2028-02-29", "truck")], "CA-2"))
+      == Moved { amount: 123_338, premium: 305_838, minimum: 76_460 }
 
     left = ask(ann, [remove("A", "2028-02-29")], "CA-2")
-    expect settled(left) == (-246_676, 59_162, false)
-    expect shown(left) == ("van", "city", 182_500, 45_625)
+    expect removed(left) == Removed { amount: -246_676, earned: 59_162 }
+    expect rated(left)
+      == Rated { class: "van", territory: "city", full_term: 182_500, minimum: 45_625 }
   })
 }
 
@@ -1059,11 +1111,14 @@ fn with_old_data(count: Size, scene: fn(TestClient)) { with_saved("OLD_QUOTES", 
 test "a quote that an earlier release priced keeps its figures, and can still be accepted" {
   with_saved("OLD_MOVES", "yes", ann => {
     quotes = "/policies/CA-1/quotes"
-    expect figures(ann.get("{quotes}/moved")) == (15_000, 25_000, 25_000, true)
+    expect moved(ann.get("{quotes}/moved"))
+      == Moved { amount: 15_000, premium: 25_000, minimum: 25_000, minimum_applied: true }
     if each(false, true) {
-      expect figures(ann.post("{quotes}/move/accept", "")) == (0, 25_000, 25_000, true)
+      expect moved(ann.post("{quotes}/move/accept", ""))
+        == Moved { amount: 0, premium: 25_000, minimum: 25_000, minimum_applied: true }
     } else {
-      expect settled(ann.post("{quotes}/remove/accept", "")) == (0, 25_000, true)
+      expect removed(ann.post("{quotes}/remove/accept", ""))
+        == Removed { amount: 0, earned: 25_000, minimum_applied: true }
     }
 
     expect sheet_amounts(ann) == [10_000, 15_000, 0]
@@ -1073,14 +1128,16 @@ test "a quote that an earlier release priced keeps its figures, and can still be
 test "a move that an earlier release priced can't be undone, and one after it can" {
   with_saved("OLD_MOVES", "yes", ann => {
     expect refusal(ask(ann, [remove("A", "2027-12-26")])) == "409 before_last_change changes[0]"
-    expect figures(endorse(ann, [move("A", "2027-12-27", "truck")]))
-      == (80_000, 105_000, 26_250, false)
-    expect figures(ask(ann, [move("A", "2027-12-27", "van")])) == (-80_000, 25_000, 25_000, true)
+    expect moved(endorse(ann, [move("A", "2027-12-27", "truck")]))
+      == Moved { amount: 80_000, premium: 105_000, minimum: 26_250 }
+    expect moved(ask(ann, [move("A", "2027-12-27", "van")]))
+      == Moved { amount: -80_000, premium: 25_000, minimum: 25_000, minimum_applied: true }
 
     expect refusal(ask(ann, [remove("A", "2027-12-26")])) == "409 before_last_change changes[0]"
     left = endorse(ann, [remove("A", "2027-12-27")])
-    expect settled(left) == (-80_000, 25_000, true)
-    expect shown(left) == ("van", "town", 365_000, 25_000)
+    expect removed(left) == Removed { amount: -80_000, earned: 25_000, minimum_applied: true }
+    expect rated(left)
+      == Rated { class: "van", territory: "town", full_term: 365_000, minimum: 25_000 }
   })
 }
 
@@ -1110,8 +1167,8 @@ test "a quote that the first release saved can lapse with time, or be accepted" 
 test "a vehicle that the first release saved can move" {
   with_old_data(1, ann => {
     publish(Rates { rural_factor: 0.72 })
-    moved = endorse(ann, [move("V0", "2027-02-01", territory: "rural")])
-    expect figures(moved) == (-93_520, 271_480, 91_250, false)
+    expect moved(endorse(ann, [move("V0", "2027-02-01", territory: "rural")]))
+      == Moved { amount: -93_520, premium: 271_480, minimum: 91_250 }
   })
 }
 
@@ -1119,9 +1176,10 @@ test "a table and a vehicle that were saved earlier have no flat amount" {
   with_old_data(1, ann => {
     publish(Rates { flat_cents: 100_000 })
     expect log_in("root").get("/rate-tables/1").int_at("rates.minimum_earned_flat_cents") == 0
-    expect figures(endorse(ann, [move("V0", "2027-02-01", territory: "town")]))
-      == (0, 365_000, 91_250, false)
-    expect settled(ask(ann, [remove("V0", "2027-02-01")])) == (-273_750, 91_250, true)
+    expect moved(endorse(ann, [move("V0", "2027-02-01", territory: "town")]))
+      == Moved { amount: 0, premium: 365_000, minimum: 91_250 }
+    expect removed(ask(ann, [remove("V0", "2027-02-01")]))
+      == Removed { amount: -273_750, earned: 91_250, minimum_applied: true }
   })
 }
 
@@ -1687,28 +1745,27 @@ test "a move that covers no day makes no difference to what a vehicle earns" (
   rates = Rates { van_cents: first, territories, flat_cents: 25_000 }
   with_policy(rates, ann => {
     joined = endorse(ann, ["A", "B"].map(vin => add(vin, nth_day(0))))
-    var (paid, joined_minimum) = charged(joined)
-    var on = 0
+    var paid = added(joined).amount, on = 0
     for at, (annual, gap) in moves {
       on += 90 * gap
       publish(Rates { ..rates, van_cents: annual })
       is_replaced = moves.get(at + 1) is some((_, 0))
       vins: List<Text> = if on < sold and not is_replaced { ["A", "B"] } else { ["A"] }
-      moved = endorse(ann, vins.map(vin => move(vin, nth_day(on), territory: "t{at + 1}")))
-      paid += moved.int_at("lines.0.amount_cents")
-      expect moved.int_at("lines.0.premium_cents") == paid
+      quoted = endorse(ann, vins.map(vin => move(vin, nth_day(on), territory: "t{at + 1}")))
+      paid += quoted.int_at("lines.0.amount_cents")
+      expect quoted.int_at("lines.0.premium_cents") == paid
       if vins.size == 2 {
         for field in ["premium_cents", "minimum_earned_cents"] {
-          expect moved.int_at("lines.0.{field}") == moved.int_at("lines.1.{field}")
+          expect quoted.int_at("lines.0.{field}") == quoted.int_at("lines.1.{field}")
         }
       }
     }
 
     twin = ask(ann, [remove("B", nth_day(sold))])
     left = endorse(ann, [remove("A", nth_day(sold))])
-    (_, twin_earned, is_applied) = settled(twin)
-    earned = min(twin_earned, paid)
-    expect shown(left) == shown(twin) and settled(left) == (earned - paid, earned, is_applied)
-    expect earned >= joined_minimum and twin_earned - earned <= 1
+    earned = min(removed(twin).earned, paid)
+    expect rated(left) == rated(twin)
+    expect removed(left) == Removed { ..removed(twin), amount: earned - paid, earned }
+    expect earned >= added(joined).minimum and removed(twin).earned - earned <= 1
   })
 }

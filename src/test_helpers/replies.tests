@@ -7,38 +7,44 @@ pub fn refusal(reply: Reply) -> Text {
   "{reply.status()} {reply.text_at("error")} {reply.text_at("field")}"
 }
 
-// Returns an addition's amount and minimum.
-pub fn charged(quoted: Reply, at: Int = 0) -> (Int, Int) {
-  (quoted.int_at("lines.{at}.amount_cents"), quoted.int_at("lines.{at}.minimum_earned_cents"))
+// These four are what a line says, with amounts in cents. A return is a negative amount.
+pub data Added { amount: Int, minimum: Int }
+pub data Moved { amount: Int, premium: Int, minimum: Int, minimum_applied: Bool = false }
+pub data Removed { amount: Int, earned: Int, minimum_applied: Bool = false }
+pub data Rated { class: Text, territory: Text, full_term: Int, minimum: Int }
+
+// Each of these reads a quote's first line, unless it's given another's place.
+pub fn added(quoted: Reply, at: Int = 0) -> Added {
+  Added {
+    amount: quoted.int_at("lines.{at}.amount_cents"),
+    minimum: quoted.int_at("lines.{at}.minimum_earned_cents"),
+  }
 }
 
-// Returns a move's amount, premium and minimum, and whether that's applied.
-pub fn figures(quoted: Reply) -> (Int, Int, Int, Bool) {
-  (
-    quoted.int_at("lines.0.amount_cents"),
-    quoted.int_at("lines.0.premium_cents"),
-    quoted.int_at("lines.0.minimum_earned_cents"),
-    quoted.json_at("lines.0.minimum_applied") == "true",
-  )
+pub fn moved(quoted: Reply) -> Moved {
+  Moved {
+    amount: quoted.int_at("lines.0.amount_cents"),
+    premium: quoted.int_at("lines.0.premium_cents"),
+    minimum: quoted.int_at("lines.0.minimum_earned_cents"),
+    minimum_applied: quoted.json_at("lines.0.minimum_applied") == "true",
+  }
 }
 
-// Returns a removal's amount, what's earned, and whether the minimum is applied.
-pub fn settled(quoted: Reply) -> (Int, Int, Bool) {
-  (
-    quoted.int_at("lines.0.amount_cents"),
-    quoted.int_at("lines.0.earned_cents"),
-    quoted.json_at("lines.0.minimum_applied") == "true",
-  )
+pub fn removed(quoted: Reply) -> Removed {
+  Removed {
+    amount: quoted.int_at("lines.0.amount_cents"),
+    earned: quoted.int_at("lines.0.earned_cents"),
+    minimum_applied: quoted.json_at("lines.0.minimum_applied") == "true",
+  }
 }
 
-// Returns the class, territory, full-term premium and minimum on a quote's first line.
-pub fn shown(quoted: Reply) -> (Text, Text, Int, Int) {
-  (
-    quoted.text_at("lines.0.class"),
-    quoted.text_at("lines.0.territory"),
-    quoted.int_at("lines.0.full_term_cents"),
-    quoted.int_at("lines.0.minimum_earned_cents"),
-  )
+pub fn rated(quoted: Reply) -> Rated {
+  Rated {
+    class: quoted.text_at("lines.0.class"),
+    territory: quoted.text_at("lines.0.territory"),
+    full_term: quoted.int_at("lines.0.full_term_cents"),
+    minimum: quoted.int_at("lines.0.minimum_earned_cents"),
+  }
 }
 
 // Returns the amount of each row of CA-1's spreadsheet, in cents.
