@@ -5,6 +5,7 @@ import tasks
 import time
 import server/access_test { Customer }
 import server/request_search
+import server/scenarios { anonymous, checkpoint, day, kill, start, wait, Reply, TestClient }
 import server/two_worlds
 import ./earlier_moves
 import ./first_release { old_path }
@@ -12,233 +13,18 @@ import ./premium
 import ./test_helpers/broker {
   accept, add, ask, endorse, many_vans, move, path_of, policy, remove, to_rural,
 }
+import ./test_helpers/rates { publish, Rates }
 import ./test_helpers/replies {
   added, is_dropped, moved, rated, refusal, removed, sheet_amounts, times_rated, Added, Moved,
   Rated, Removed,
 }
-import ./test_helpers/rates { publish, Rates }
 import ./test_helpers/scene_clock { set_clock }
-import ./test_helpers/set_up { set_up, with_policy, with_van }
+import ./test_helpers/set_up { set_up, with_policy, with_server, with_van }
 import ./test_helpers/staff {
   add_actuary, add_broker, is_admin, log_in, new_broker, restart_with_admin, try_login, with_key,
 }
-import server/scenarios {
-  Reply, TestClient, anonymous, as_user, checkpoint, day, kill, move_clock, start, wait,
-}
 
 with scenarios
-
-pub fn with_server(scene: fn()) {
-  scenarios.run(main, settings: ["ADMIN_NAME=root", "ADMIN_PASSWORD=root password"], scene)
-}
-
-test "only an admin who is logged in can add a broker" {
-  with_server(() => {
-    body = `{"name":"Ann & Co"}`
-    expect anonymous().post("/brokers", body).status() == 401
-    admin = log_in("root")
-    expect admin.post("/brokers", body).text_at("name") == "Ann & Co"
-    expect admin.post("/brokers", `{"name":""}`).status() == 400
-    expect admin.post("/logout", "").status() == 204
-    expect admin.post("/brokers", body).status() == 401
-  })
-}
-
-test "each rate table gets the next version, and they all survive a crash" {
-  with_server(() => {
-    admin = log_in("root")
-    expect admin.get("/rate-tables/current").status() == 404
-    expect anonymous().post("/rate-tables", Rates {}.json()).status() == 401
-    expect admin.post("/rate-tables", Rates { van_cents: 100 }.json()).int_at("version") == 1
-    expect admin.post("/rate-tables", Rates { van_cents: 200 }.json()).int_at("version") == 2
-
-    kill()
-    start([])
-    expect admin.get("/rate-tables/current").int_at("rates.annual_base_cents.van") == 200
-    expect admin.get("/rate-tables/1").int_at("rates.annual_base_cents.van") == 100
-    expect admin.get("/rate-tables/3").status() == 404
-  })
-}
-
-test "a rate table with a misspelled territory isn't published" {
-  with_server(() => {
-    admin = log_in("root")
-    refused = admin.post("/rate-tables", Rates { territories: ["city", "rurl"] }.json())
-    expect refused.status() == 400 and refused.text_at("field") == "factor_tables[0].factors"
-    expect admin.get("/rate-tables/current").status() == 404
-  })
-}
-
-// Returns a rate table whose flat amount is any JSON.
-fn with_flat(flat: Str) -> Text {
-  `{"minimum_earned_flat_cents":` + flat + "," + Rates {}.json()[1..]
-}
-
-test "a rate table is shown with its flat amount, which is 0 if it was left out" {
-  with_server(() => {
-    admin = log_in("root")
-    expect admin.post("/rate-tables", Rates {}.json()).status() == 201
-    for flat in ["25000", "0", "10000000000"] {
-      expect admin.post("/rate-tables", with_flat(flat)).status() == 201
-    }
-
-    kill()
-    start([])
-    for at, flat in [0, 25_000, 0, 10_000_000_000] {
-      expect admin.get("/rate-tables/{at + 1}").int_at("rates.minimum_earned_flat_cents") == flat
-    }
-  })
-}
-
-test "a rate table with a bad flat amount isn't published" {
-  with_server(() => {
-    admin = log_in("root")
-    expect admin.post("/rate-tables", Rates {}.json()).status() == 201
-    for flat in ["-1", "12.5", "10000000001", `"250"`, "99999999999999999999", "1e999", "null"] {
-      refused = admin.post("/rate-tables", with_flat(flat))
-      expect refused.status() == 400 and refused.text_at("field") == "minimum_earned_flat_cents"
-      expect admin.get("/rate-tables/current").int_at("version") == 1
-    }
-  })
-}
-
-test "an actuary can publish rates and nothing else, until they're disabled" {
-  with_server(() => {
-    admin = log_in("root")
-    id = add_actuary(admin, "ada")
-    ada = log_in("ada")
-    expect ada.post("/rate-tables", Rates {}.json()).status() == 201
-    expect ada.get("/rate-tables/1").text_at("published_by") == id
-    expect ada.post("/brokers", `{"name":"Ada & Co"}`).status() == 403
-    expect ada.post("/actuaries", `{"name":"al","password":"al password"}`).status() == 403
-
-    expect admin.delete("/actuaries/{id}").status() == 204
-    expect ada.post("/rate-tables", Rates {}.json()).status() == 401
-    listed = admin.get("/actuaries")
-    expect listed.int_at("actuaries.size") == 1 and listed.json_at("actuaries.0.disabled") == "true"
-  })
-}
-
-test "a new password replaces the old one" {
-  with_server(() => {
-    _ = add_actuary(log_in("root"), "ada")
-    body = `{"password":"ada password","new_password":"only ada knows"}`
-    expect log_in("ada").post("/password", body).status() == 200
-    expect try_login("ada").status() == 401
-    expect anonymous().post("/login", "name=ada&password=only+ada+knows", :form).status() == 200
-  })
-}
-
-test "a key is shown once, and can be listed and revoked" {
-  with_server(() => {
-    admin = log_in("root")
-    (ann, bo) = (add_broker(admin, "ann"), add_broker(admin, "bo"))
-    expect admin.get("/brokers").int_at("brokers.size") == 2
-    expect admin.post("/brokers/nobody/keys", `{"label":"office"}`).status() == 404
-
-    key = admin.post("/brokers/{ann}/keys", `{"label":"office"}`)
-    listed = admin.get("/brokers/{ann}/keys")
-    expect listed.text_at("keys.0.label") == "office" and not listed.contains(key.text_at("key"))
-    expect admin.delete("/brokers/{bo}/keys/{key.text_at("id")}").status() == 404
-    expect admin.delete("/brokers/{ann}/keys/{key.text_at("id")}").status() == 204
-    expect admin.get("/brokers/{ann}/keys").int_at("keys.size") == 0
-  })
-}
-
-test "an old session needs the password to create a key" {
-  with_server(() => {
-    admin = log_in("root")
-    path = "/brokers/{add_broker(admin, "ann")}/keys"
-    wait(1h)
-    expect admin.post(path, `{"label":"office"}`).status() == 403
-    expect admin.post(path, `{"label":"office","password":"root password"}`).status() == 201
-  })
-}
-
-test "a new admin shuts out the old one for good, and nobody else" {
-  with_server(() => {
-    root = log_in("root")
-    _ = add_actuary(root, "ada")
-    (ada, ann) = (log_in("ada"), new_broker(root, "ann"))
-    for name in ["second", "root"] {
-      restart_with_admin(name)
-      expect root.get("/brokers").status() == 401
-      expect try_login("root").status() == 403
-      expect is_admin(log_in("second"))
-      expect ada.post("/rate-tables", Rates {}.json()).status() == 201
-      expect ann.get("/policies").status() == 200
-    }
-  })
-}
-
-test "a start that adds nobody leaves the admin as they were" {
-  with_server(() => {
-    root = log_in("root")
-    _ = add_actuary(root, "ada")
-    starts = [
-      ("second", "short"),
-      ("", "second password"),
-      ("root", "another password"),
-      ("ada", "ada password"),
-    ]
-
-    for (name, password) in starts {
-      start(["ADMIN_NAME={name}", "ADMIN_PASSWORD={password}"])
-      expect is_admin(root) and is_admin(log_in("root")) and not is_admin(log_in("ada"))
-    }
-  })
-}
-
-type AdminName = root | second | third | fourth
-type AdminStart = with_admin(AdminName) | with_short_password(AdminName) | with_nobody
-type AdminStarts = List<AdminStart> where it.size <= 8
-
-test "whatever the starts and crashes, the admin is just whoever was added last" (
-  starts: AdminStarts,
-) {
-  with_server(() => {
-    var added: List<(AdminName, TestClient)> = [(:root, log_in("root"))]
-    for how in starts {
-      match how {
-        :with_admin(admin) => restart_with_admin(admin.name)
-        :with_short_password(admin) => start(["ADMIN_NAME={admin.name}", "ADMIN_PASSWORD=short"])
-        :with_nobody => start(["ADMIN_NAME="])
-      }
-
-      kill()
-      start(["ADMIN_NAME="])
-      if how is :with_admin(admin) and not added.any(((known, _)) => known == admin) {
-        added.push((admin, log_in(admin.name)))
-      }
-
-      for at, (admin, session) in added {
-        is_latest = at == added.size - 1
-        expect is_admin(session) == is_latest
-        expect try_login(admin.name).status() == if is_latest { 200 } else { 403 }
-      }
-    }
-  })
-}
-
-test "whatever fails as an admin is replaced, just one of the two is the admin" {
-  with_server(() => {
-    root = log_in("root")
-    simulate(() => restart_with_admin("second"))
-    start(["ADMIN_NAME="])
-    is_replaced = try_login("second").status() == 200
-    expect is_admin(root) == not is_replaced
-    expect try_login("root").status() == if is_replaced { 403 } else { 200 }
-  })
-}
-
-test "the admin can't disable themselves" {
-  with_server(() => {
-    root = log_in("root")
-    expect root.post("/rate-tables", Rates {}.json()).status() == 201
-    id = root.get("/rate-tables/1").text_at("published_by")
-    expect root.delete("/actuaries/{id}").status() == 403 and is_admin(root)
-  })
-}
 
 test "each broker has its own policies" {
   with_server(() => {
@@ -254,23 +40,6 @@ test "each broker has its own policies" {
       == 201
     expect bo.get("/policies/CA-1").text_at("ends") == "2027-08-01"
     expect ann.get("/policies").text_at("policies.0.ends") == "2028-01-01"
-  })
-}
-
-test "a key works only on a broker's routes, and only until it's revoked" {
-  with_server(() => {
-    admin = log_in("root")
-    keys = "/brokers/{add_broker(admin, "ann")}/keys"
-    (first, second) = (admin.post(keys, `{"label":"a"}`), admin.post(keys, `{"label":"b"}`))
-    ann = with_key("ann", first)
-    expect ann.post("/policies", policy).status() == 201
-    expect ann.post("/rate-tables", Rates {}.json()).status() == 401
-    expect ann.post(keys, `{"label":"c"}`).status() == 401
-    expect admin.get("/policies").status() == 401
-
-    _ = admin.delete("{keys}/{first.text_at("id")}")
-    expect ann.get("/policies/CA-1").status() == 401
-    expect with_key("ann", second).get("/policies/CA-1").status() == 200
   })
 }
 

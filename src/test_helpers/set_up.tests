@@ -1,12 +1,18 @@
-// How scenes begin. The broker is Ann, and her policy is CA-1, for 2027.
+// How scenes begin. A scene runs the real server on a simulated network, disk and clock.
+// The broker is Ann, and her policy is CA-1, for 2027.
 import server/scenarios { TestClient }
-import ../main { with_server }
+import ../main
 import ./broker { add, endorse, policy }
 import ./rates { Rates }
 import ./scene_clock { set_clock }
 import ./staff { log_in, new_broker }
 
-// Publishes these rates, and returns the admin and the broker. A scene begins on March 1.
+// It's March 1, 2027, and the server has nothing but its admin, root.
+pub fn with_server(scene: fn()) {
+  scenarios.run(main.main, settings: ["ADMIN_NAME=root", "ADMIN_PASSWORD=root password"], scene)
+}
+
+// Publishes these rates, and returns the admin and the broker.
 pub fn set_up(rates: Rates) -> (TestClient, TestClient) {
   admin = log_in("root")
   expect admin.post("/rate-tables", rates.json()).status() == 201
