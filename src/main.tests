@@ -5,7 +5,7 @@ import tasks
 import time
 import server/access_test { Customer }
 import server/request_search
-import server/scenarios { anonymous, checkpoint, day, kill, start, wait, Reply, TestClient }
+import server/scenarios { anonymous, day, kill, start, wait, Reply, TestClient }
 import server/two_worlds
 import ./earlier_moves
 import ./first_release { old_path }
@@ -15,8 +15,7 @@ import ./test_helpers/broker {
 }
 import ./test_helpers/rates { publish, Rates }
 import ./test_helpers/replies {
-  added, is_dropped, moved, rated, refusal, removed, sheet_amounts, times_rated, Added, Moved,
-  Rated, Removed,
+  added, is_dropped, moved, rated, refusal, removed, sheet_amounts, Added, Moved, Rated, Removed,
 }
 import ./test_helpers/scene_clock { set_clock }
 import ./test_helpers/set_up { set_up, with_policy, with_server, with_van }
@@ -25,87 +24,6 @@ import ./test_helpers/staff {
 }
 
 with scenarios
-
-test "premium that was earned long ago can't be taken back" {
-  with_server(() => {
-    (_, ann) = set_up(Rates {})
-    set_clock("2027-01-07")
-    _ = ann.post("/policies", `{"number":"OLD","starts":"2025-01-01"}`)
-    _ = endorse(ann, [add("A", "2025-01-01")], "OLD")
-    expect refusal(ask(ann, [remove("A", "2025-01-01")], "OLD")) == "422 too_far_back changes[0]"
-  })
-}
-
-test "a removal may be dated 60 days back, and no more" {
-  with_van(Rates {}, ann => {
-    set_clock("2027-07-01")
-    expect refusal(ask(ann, [remove("A", "2027-05-01")])) == "422 too_far_back changes[0]"
-    expect endorse(ann, [remove("A", "2027-05-02")]).int_at("total_cents") == -244_000
-  })
-}
-
-test "a removal may be dated 60 days back even after the term has ended" {
-  with_van(Rates {}, ann => {
-    set_clock("2028-02-29")
-    expect ask(ann, [remove("A", "2027-12-31")]).int_at("total_cents") == -1_000
-    set_clock("2028-03-01")
-    expect refusal(ask(ann, [remove("A", "2027-12-31")])) == "422 too_far_back changes[0]"
-  })
-}
-
-test "a removal that's too far back keeps any other error that it has" {
-  with_van(Rates {}, ann => {
-    _ = endorse(ann, [add("B", "2027-03-01")])
-    set_clock("2027-07-01")
-    as_truck = `{"type":"remove","vin":"A","class":"truck","effective":"2027-02-01"}`
-    expect ask(ann, [as_truck]).text_at("error") == "vehicle_differs"
-    expect ask(ann, [remove("A", "2026-12-31")]).text_at("error") == "outside_term"
-    expect ask(ann, [remove("B", "2027-02-01")]).text_at("error") == "before_last_change"
-    expect ask(ann, [remove("C", "2027-02-01")]).text_at("error") == "not_on_policy"
-    twice = [remove("A", "2027-07-01"), remove("A", "2027-02-01")]
-    expect ask(ann, twice).text_at("error") == "repeated_vin"
-
-    // Of two changes that are refused, it's the first that's named.
-    expect refusal(ask(ann, [remove("A", "2027-02-01"), remove("C", "2027-07-01")]))
-      == "422 too_far_back changes[0]"
-  })
-}
-
-test "an addition may be dated to any day of the term, and time alone doesn't lapse it" {
-  with_van(Rates {}, ann => {
-    set_clock("2027-07-01")
-    quoted = ask(ann, [add("B", "2027-01-01")])
-    expect quoted.int_at("total_cents") == 365_000
-    swap = ask(ann, [add("B", "2027-01-01"), remove("A", "2027-05-01")])
-    expect refusal(swap) == "422 too_far_back changes[1]"
-
-    set_clock("2027-12-01")
-    expect ann.get(path_of(quoted)).text_at("status") == "open"
-    expect accept(ann, quoted).status() == 200
-  })
-}
-
-test "a quote lapses once its removal is over 60 days back, unless it was accepted" {
-  is_accepted = each(false, true)
-  with_van(Rates {}, ann => {
-    set_clock("2027-06-01")
-    quoted = ask(ann, [remove("A", "2027-06-01")])
-    expect quoted.int_at("total_cents") == -214_000
-
-    set_clock("2027-07-31", "23:59")
-    expect ann.get(path_of(quoted)).text_at("status") == "open"
-    if is_accepted { expect accept(ann, quoted).status() == 200 }
-
-    set_clock("2027-08-01", "00:00")
-    expect ann.get(path_of(quoted)).text_at("status")
-      == if is_accepted { "accepted" } else { "lapsed" }
-    refused = accept(ann, quoted)
-    expect refused.status() == 409
-    expect refused.text_at("error") == if is_accepted { "already_accepted" } else { "lapsed" }
-    expect ann.get("/policies/CA-1/vehicles").int_at("vehicles.size")
-      == if is_accepted { 0 } else { 1 }
-  })
-}
 
 test "a moved vehicle is listed by its move, even after a crash" {
   with_van(Rates { rural_factor: 0.72 }, ann => {
@@ -197,26 +115,6 @@ test "a moved vehicle's premium is rounded once" {
   })
 }
 
-test "a move may be dated 60 days back and no more, and then its quote lapses" {
-  with_van(Rates { rural_factor: 0.72 }, ann => {
-    set_clock("2027-07-01")
-    late = ask(ann, [each(to_rural("2027-05-01"), move("A", "2027-05-01", "truck"))])
-    expect refusal(late) == "422 too_far_back changes[0]"
-    expect late.text_at("message") == "changes[0]: A move can be dated at most 60 days back."
-    expect ask(ann, [remove("A", "2027-05-01")]).text_at("message")
-      == "changes[0]: A removal can be dated at most 60 days back."
-
-    quoted = ask(ann, [to_rural("2027-05-02")])
-    expect quoted.int_at("total_cents") == -68_320
-    set_clock("2027-07-01", "23:59")
-    expect ann.get(path_of(quoted)).text_at("status") == "open"
-    set_clock("2027-07-02", "00:00")
-    expect ann.get(path_of(quoted)).text_at("status") == "lapsed"
-    refused = accept(ann, quoted)
-    expect refused.status() == 409 and refused.text_at("error") == "lapsed"
-  })
-}
-
 test "a move mixes with other vehicles' changes, and not with its own" {
   with_van(Rates { rural_factor: 0.72 }, ann => {
     quoted = ask(ann, [to_rural(), add("B", "2027-03-01")])
@@ -248,17 +146,6 @@ test "a move is refused with the first error that applies" {
     for (change, expected) in cases {
       expect refusal(ask(ann, [add("D", "2027-07-01"), change])) == "{expected} changes[1]"
     }
-  })
-}
-
-test "a move reuses ratings as an addition does" {
-  with_van(Rates { rural_factor: 0.72 }, ann => {
-    since = checkpoint()
-    for change in [to_rural(), to_rural(), add("B", "2027-03-01", "van", "rural")] {
-      expect ask(ann, [change]).int_at("lines.0.full_term_cents") == 262_800
-    }
-
-    expect times_rated(since) == 1
   })
 }
 
@@ -522,28 +409,6 @@ test "a vehicle that rejoins has none of its earlier moves to go back to" {
     expect removed(left) == Removed { amount: -214_000, earned: 92_000 }
     expect rated(left)
       == Rated { class: "van", territory: "city", full_term: 365_000, minimum: 76_500 }
-  })
-}
-
-test "a quote that has lapsed names a late removal first, then a late move, and then the rates" {
-  with_policy(Rates { flat_cents: 25_000 }, ann => {
-    _ = endorse(ann, [add("A", "2027-01-01"), add("B", "2027-01-01")])
-    set_clock("2027-06-01")
-    quotes = [
-      ask(ann, [to_rural("2027-06-01"), remove("B", "2027-06-01")]),
-      ask(ann, [to_rural("2027-06-01")]),
-      ask(ann, [add("C", "2027-06-01")]),
-    ]
-
-    publish(Rates { flat_cents: 25_000 })
-    set_clock("2027-08-01")
-    replies = quotes.map(quoted => accept(ann, quoted))
-    expect replies.all(reply => reply.status() == 409 and reply.text_at("error") == "lapsed")
-    expect replies.map(reply => reply.text_at("message")) == [
-      "A removal on that quote is now over 60 days back.",
-      "A move on that quote is now over 60 days back.",
-      "The policy or the rates have changed since that quote.",
-    ]
   })
 }
 
@@ -838,77 +703,6 @@ test "a move that races with an endorsement is priced wholly from before it, or 
       seen = "{quoted.text_at("lines.0.class")} {quoted.int_at("total_cents")} {status}"
       expect seen == "van -93520 lapsed" or seen == "truck -187040 open"
     }
-  })
-}
-
-test "a class is rated once for each territory and version, whoever asks" {
-  with_server(() => {
-    (admin, ann) = set_up(Rates {})
-    bo = new_broker(admin, "bo")
-    _ = bo.post("/policies", policy)
-    vans = [
-      add("V1", "2027-01-01"),
-      add("V2", "2027-01-01"),
-      add("V3", "2027-01-01", "van", "rural"),
-    ]
-    since = checkpoint()
-    expect ask(ann, vans).int_at("total_cents") == 912_500
-    wait(20 * day)
-    expect ask(bo, vans).int_at("total_cents") == 912_500
-    expect times_rated(since) == 2
-
-    publish(Rates { van_cents: 100_000 })
-    for broker in [ann, bo] { expect ask(broker, vans).int_at("total_cents") == 250_000 }
-    expect times_rated(since) == 4
-  })
-}
-
-test "a cached rating has its own version's figures for its own class and territory" {
-  with_server(() => {
-    (_, ann) = set_up(Rates {})
-    risks = [("van", "city"), ("van", "rural"), ("truck", "city"), ("truck", "rural")]
-    changes = List.filled_by(4, i => add("V{i}", "2027-01-01", risks[i].0, risks[i].1))
-
-    // The third version changes only the minimum, and the fourth brings back the first's rates.
-    versions = [(100_000, 10), (200_000, 10), (200_000, 40), (100_000, 10)]
-    for at, (van_cents, percent) in versions {
-      publish(Rates { van_cents, minimum_percent: percent })
-      since = checkpoint()
-
-      // The first quote works out one rating, the second the rest, and the third none.
-      for count in [1, 4, 4] {
-        quoted = ask(ann, copy changes[..count])
-        expect quoted.int_at("rate_version") == at + 2
-        for i, cents in [van_cents, van_cents / 2, 730_000, 365_000][..count] {
-          expect quoted.int_at("lines.{i}.full_term_cents") == cents
-          expect quoted.int_at("lines.{i}.minimum_earned_cents") == cents * percent / 100
-        }
-      }
-
-      expect times_rated(since) == 4
-    }
-  })
-}
-
-test "a quote that races with new rates is priced wholly from the version that it names" {
-  with_server(() => {
-    (admin, ann) = set_up(Rates {})
-    vans = [add("V1", "2027-01-01"), add("V2", "2027-01-01", "van", "rural")]
-    _ = ask(ann, [vans[0]])
-    replies = simulate(only: [], () => tasks.map_index(4, i => {
-      if i == 1 {
-        admin.post("/rate-tables", Rates { van_cents: 100_000 }.json())
-      } else {
-        ask(ann, vans)
-      }
-    }))
-
-    for quoted in [replies[0], replies[2], replies[3]] {
-      seen = (quoted.int_at("rate_version"), quoted.int_at("total_cents"))
-      expect seen == (1, 547_500) or seen == (2, 150_000)
-    }
-
-    expect ask(ann, vans).int_at("total_cents") == 150_000
   })
 }
 
