@@ -1,50 +1,20 @@
 // The server starts on data that earlier releases saved.
 import tasks
-import server/scenarios { start, wait, TestClient }
-import ../earlier_moves
-import ../first_release { old_path }
-import ../main
+import server/scenarios { start, wait }
 import ../test_helpers/broker { accept, add, ask, endorse, many_vans, move, remove }
+import ../test_helpers/old_data { old_path, with_first_release_data, with_old_moves }
+import ../test_helpers/old_store { add_old_admin, with_old_build }
 import ../test_helpers/rates { publish, Rates }
 import ../test_helpers/replies {
   is_dropped, moved, rated, refusal, removed, sheet_amounts, Moved, Rated, Removed,
 }
 import ../test_helpers/scene_clock { set_clock }
-import ../test_helpers/staff { is_admin, log_in, restart_with_admin, try_login, with_key }
+import ../test_helpers/staff { is_admin, log_in, restart_with_admin, try_login }
 
 with scenarios
 
-fn either_build() -> u8 {
-  if Env.get("OLD_ADMIN") == "yes" {
-    first_release.add_admin() catch e { panic("couldn't add the old admin: {e}") }
-    return 0
-  }
-
-  if Env.get("OLD_MOVES") == "yes" {
-    earlier_moves.save() catch e { panic("couldn't save the old moves: {e}") }
-    return 0
-  }
-
-  count = Env.get("OLD_QUOTES")?.to_int() else return main.main()
-  first_release.save(count) catch e { panic("couldn't save the old data: {e}") }
-  0
-}
-
-// Starts the server on what `either_build` saved with this variable, and gives the scene the system
-// of the broker in that data.
-fn with_saved(variable: Str, value: Str, scene: fn(TestClient)) {
-  settings = ["ADMIN_NAME=root", "ADMIN_PASSWORD=root password"]
-  scenarios.run(either_build, autostart: false, settings, () => {
-    start(["{variable}={value}"])
-    start(["{variable}="])
-    scene(with_key("ann", log_in("root").post("/brokers/ann/keys", `{"label":"office"}`)))
-  })
-}
-
-fn with_old_data(count: Size, scene: fn(TestClient)) { with_saved("OLD_QUOTES", "{count}", scene) }
-
 test "a quote that the first release saved can lapse with time, or be accepted" {
-  with_old_data(1, ann => {
+  with_first_release_data(1, ann => {
     expect ann.get(old_path(1)).text_at("status") == "open"
     set_clock("2027-03-03")
     expect ann.post("{old_path(1)}/accept", "").text_at("error") == "lapsed"
@@ -53,7 +23,7 @@ test "a quote that the first release saved can lapse with time, or be accepted" 
 }
 
 test "a vehicle that the first release saved can move" {
-  with_old_data(1, ann => {
+  with_first_release_data(1, ann => {
     publish(Rates { rural_factor: 0.72 })
     expect moved(endorse(ann, [move("V0", "2027-02-01", territory: "rural")]))
       == Moved { amount: -93_520, premium: 271_480, minimum: 91_250 }
@@ -61,7 +31,7 @@ test "a vehicle that the first release saved can move" {
 }
 
 test "a table and a vehicle that were saved earlier have no flat amount" {
-  with_old_data(1, ann => {
+  with_first_release_data(1, ann => {
     publish(Rates { flat_cents: 100_000 })
     expect log_in("root").get("/rate-tables/1").int_at("rates.minimum_earned_flat_cents") == 0
     expect moved(endorse(ann, [move("V0", "2027-02-01", territory: "town")]))
@@ -76,7 +46,7 @@ test "saved quotes count, and one that's accepted as new ones push it out is kep
   delay = each(0ms, 1s)
 
   // With quote 1, which is the oldest, that's 199,001 changes.
-  with_old_data(199, ann => {
+  with_first_release_data(199, ann => {
     replies = tasks.map_index(3, i => {
       if i > 0 { return ask(ann, many_vans(1_000, "X")) }
       wait(delay)
@@ -96,7 +66,7 @@ test "saved quotes count, and one that's accepted as new ones push it out is kep
 
 test "a broker that the first release left far over the limit is brought within it by its next quote" {
   set_time_limit(5m)
-  with_old_data(235, ann => {
+  with_first_release_data(235, ann => {
     expect ask(ann, [add("V1", "2028-01-01")]).status() == 422
     expect ann.get(old_path(1)).status() == 200
 
@@ -110,7 +80,7 @@ test "a broker that the first release left far over the limit is brought within 
 }
 
 test "a quote that an earlier release priced keeps its figures, and can still be accepted" {
-  with_saved("OLD_MOVES", "yes", ann => {
+  with_old_moves(ann => {
     quotes = "/policies/CA-1/quotes"
     expect moved(ann.get("{quotes}/moved"))
       == Moved { amount: 15_000, premium: 25_000, minimum: 25_000, minimum_applied: true }
@@ -127,7 +97,7 @@ test "a quote that an earlier release priced keeps its figures, and can still be
 }
 
 test "a move that an earlier release priced can't be undone, and one after it can" {
-  with_saved("OLD_MOVES", "yes", ann => {
+  with_old_moves(ann => {
     expect refusal(ask(ann, [remove("A", "2027-12-26")])) == "409 before_last_change changes[0]"
     expect moved(endorse(ann, [move("A", "2027-12-27", "truck")]))
       == Moved { amount: 80_000, premium: 105_000, minimum: 26_250 }
@@ -143,13 +113,13 @@ test "a move that an earlier release priced can't be undone, and one after it ca
 }
 
 test "admins whom an earlier release left side by side stay until a new one replaces them all" {
-  scenarios.run(either_build, autostart: false, () => {
+  with_old_build(add_old_admin, () => {
     earlier = ["root", "second"]
     for name in earlier {
-      start(["OLD_ADMIN=yes", "ADMIN_NAME={name}", "ADMIN_PASSWORD={name} password"])
+      start(["BUILD=old", "ADMIN_NAME={name}", "ADMIN_PASSWORD={name} password"])
     }
 
-    start(["OLD_ADMIN="])
+    start(["BUILD=new"])
     expect earlier.all(name => is_admin(log_in(name)))
     restart_with_admin("third")
     expect earlier.all(name => try_login(name).status() == 403) and is_admin(log_in("third"))
