@@ -1,40 +1,37 @@
 // These tests break the book's rules on purpose, as state.tests does the others.
-import time { Date }
 import server/saved_state
-import ./premium
 import ./quote { Addition, Move, Removal }
 import ./rating { Rating, Risk }
 import ./state { State }
+import ./test_helpers/dates { date, term }
 
-fn day(month: Int) -> Date { Date.of(2027, month, 1) else panic("not a date") }
-
-fn term(months: premium.Months) -> Term { Term.of(day(1), months) else panic("not a term") }
-
-// Returns a quote for these vans to join on the first day of this month.
-fn joining(vins: [quote.Vin], month: Int, version: Int = 2) -> Quote {
+// Returns a quote for these vans to join on this day.
+fn joining(vins: [quote.Vin], on: Str, version: Int = 2) -> Quote {
   risk = Risk { class: "van", territory: "city" }
   rated = Rating { version, risk, annual_cents: 365_000, minimum_earned_percent: 25 }
   var priced = Quote(version)
-  for vin in vins { priced.add(:add(Addition(vin, rated, term(12), day(month)))) }
+  for vin in vins {
+    priced.add(:add(Addition(vin, rated, term("2027-01-01"), date(on))))
+  }
 
   priced
 }
 
-// Returns a quote for V1 to leave in December, if it joined in this month.
-fn leaving(month: Int) -> Quote {
-  :on_policy(vehicle) = Standing.after(joining(["V1"], month).lines[0]) else panic("V1 has joined")
+// Returns a quote for V1 to leave in December, if it joined on this day.
+fn leaving(joined: Str) -> Quote {
+  :on_policy(vehicle) = Standing.after(joining(["V1"], joined).lines[0]) else panic("V1 has joined")
   var priced = Quote(2)
-  priced.add(:remove(Removal(vehicle, day(12))))
+  priced.add(:remove(Removal(vehicle, date("2027-12-01"))))
   priced
 }
 
-// Returns a quote for V1 to move in December, if it joined in this month.
-fn moving(month: Int) -> Quote {
+// Returns a quote for V1 to move in December, if it joined on this day.
+fn moving(joined: Str) -> Quote {
   risk = Risk { class: "van", territory: "rural" }
   rated = Rating { version: 2, risk, annual_cents: 262_800, minimum_earned_percent: 25 }
-  :on_policy(vehicle) = Standing.after(joining(["V1"], month).lines[0]) else panic("V1 has joined")
+  :on_policy(vehicle) = Standing.after(joining(["V1"], joined).lines[0]) else panic("V1 has joined")
   var priced = Quote(2)
-  priced.add(:move(Box.of(Move(vehicle, rated, day(12)))))
+  priced.add(:move(Box.of(Move(vehicle, rated, date("2027-12-01")))))
   priced
 }
 
@@ -65,20 +62,20 @@ fn endorse(edit book: Book, id: Str, nth: Size = 2) {
 fn sample() -> State {
   var state = State { rate_version: 2 }
   for number in ["CA-1", "CA-2"] {
-    state.book.policies.insert(("ann", number), Policy { term: term(12) })
+    state.book.policies.insert(("ann", number), Policy { term: term("2027-01-01") })
   }
 
   quotes = [
-    ("q1", issued(joining(["V1"], 3, version: 1), endorsement: 1)),
-    ("add", issued(joining(["V2", "V3"], 4))),
-    ("remove", issued(leaving(3))),
-    ("move", issued(moving(3))),
-    ("old rates", issued(joining(["V2"], 4, version: 1))),
-    ("old fleet", issued(joining(["V2"], 4), endorsement: 1)),
-    ("add again", issued(joining(["V1"], 3, version: 2))),
-    ("add twice", issued(joining(["V2", "V2"], 4))),
-    ("other cover", issued(leaving(1))),
-    ("move other cover", issued(moving(1))),
+    ("q1", issued(joining(["V1"], "2027-03-01", version: 1), endorsement: 1)),
+    ("add", issued(joining(["V2", "V3"], "2027-04-01"))),
+    ("remove", issued(leaving("2027-03-01"))),
+    ("move", issued(moving("2027-03-01"))),
+    ("old rates", issued(joining(["V2"], "2027-04-01", version: 1))),
+    ("old fleet", issued(joining(["V2"], "2027-04-01"), endorsement: 1)),
+    ("add again", issued(joining(["V1"], "2027-03-01", version: 2))),
+    ("add twice", issued(joining(["V2", "V2"], "2027-04-01"))),
+    ("other cover", issued(leaving("2027-01-01"))),
+    ("move other cover", issued(moving("2027-01-01"))),
   ]
 
   for (id, saved) in quotes { give(edit state.book, id, saved) }
@@ -100,8 +97,9 @@ fn broken_by(
 
 test "a policy is never removed, and its term never changes" {
   rule = "a policy is never removed, and its term never changes"
-  expect broken_by(book => book.policies.insert(("ann", "CA-3"), Policy { term: term(6) })) is none
-  expect broken_by(book => book.policies.put(("ann", "CA-2"), Policy { term: term(6) })) == rule
+  half_year = Policy { term: term("2027-01-01", 6) }
+  expect broken_by(book => book.policies.insert(("ann", "CA-3"), half_year)) is none
+  expect broken_by(book => book.policies.put(("ann", "CA-2"), half_year)) == rule
   expect broken_by(book => book.policies.remove(("ann", "CA-2"))) == rule
 }
 
@@ -133,8 +131,9 @@ test "an endorsement is never altered" {
 test "no vehicle is charged or refunded twice for the same days" {
   rule = "no vehicle is charged or refunded twice for the same days"
   expect broken_by(book => endorse(edit book, "remove")) is none
-  expect broken_by(book => book.vehicles.put(("ann", "CA-1", "V1"), joining(["V1"], 4).lines[0]))
-    == rule
+  expect broken_by(
+    book => book.vehicles.put(("ann", "CA-1", "V1"), joining(["V1"], "2027-04-01").lines[0])
+  ) == rule
   expect broken_by(book => endorse(edit book, "other cover")) == rule
   expect broken_by(book => endorse(edit book, "move")) is none
   expect broken_by(book => endorse(edit book, "move other cover")) == rule
@@ -143,8 +142,10 @@ test "no vehicle is charged or refunded twice for the same days" {
 
 test "what a vehicle was before a move is saved as it was" {
   rule = "what a vehicle was before a move is saved as it was"
-  (_, right) = moving(3).lines[0].ended_stint(joining(["V1"], 3).lines[0]) else panic("it moved")
-  (_, wrong) = moving(1).lines[0].ended_stint(joining(["V1"], 1).lines[0]) else panic("it moved")
+  (_, right) = moving("2027-03-01").lines[0].ended_stint(joining(["V1"], "2027-03-01").lines[0])
+    else panic("it moved")
+  (_, wrong) = moving("2027-01-01").lines[0].ended_stint(joining(["V1"], "2027-01-01").lines[0])
+    else panic("it moved")
   expect broken_by(book => book.stints.put(("ann", "CA-1", "V1", 1), right)) == rule
   for (nth, stint) in [(1, wrong), (2, right)] {
     expect broken_by(book => {
@@ -164,7 +165,7 @@ test "a policy's endorsements are numbered in order" {
   expect broken_by(book => endorse(edit book, "add", nth: 3)) == rule
   expect broken_by(book => book.endorsements.insert(("ann", "CA-1", 2), endorsement("add"))) == rule
   expect broken_by(book => book.endorsements.insert(("ann", "CA-3", 1), endorsement("add"))) == rule
-  recounted = Policy { term: term(12), endorsements: each(0, 2) }
+  recounted = Policy { term: term("2027-01-01"), endorsements: each(0, 2) }
   expect broken_by(book => book.policies.put(("ann", "CA-1"), recounted)) == rule
 }
 
@@ -192,7 +193,7 @@ test "each line of an endorsement changes its vehicle once" {
 
   expect broken_by(book => {
     endorse(edit book, "add")
-    book.vehicles.put(("ann", "CA-1", "V3"), joining(["V3"], 5).lines[0])
+    book.vehicles.put(("ann", "CA-1", "V3"), joining(["V3"], "2027-05-01").lines[0])
   }) == rule
 
   // This charges for V1 again, and leaves its row in the fleet just as it was.
@@ -205,19 +206,20 @@ test "each line of an endorsement changes its vehicle once" {
 
 test "the fleet changes only by an endorsement" {
   rule = "the fleet changes only by an endorsement"
-  expect broken_by(book => book.vehicles.put(("ann", "CA-1", "V1"), leaving(3).lines[0])) == rule
+  expect broken_by(book => book.vehicles.put(("ann", "CA-1", "V1"), leaving("2027-03-01").lines[0]))
+    == rule
 
   // An endorsement doesn't excuse another vehicle, or the same one on another policy.
   (number, vin) = each(("CA-1", "V4"), ("CA-2", "V2"))
   expect broken_by(book => {
     endorse(edit book, "add")
-    book.vehicles.put(("ann", number, vin), joining([vin], 4).lines[0])
+    book.vehicles.put(("ann", number, vin), joining([vin], "2027-04-01").lines[0])
   }) == rule
 }
 
 test "just the unaccepted quotes are listed" {
   rule = "just the unaccepted quotes are listed"
-  one_van = issued(joining(["V2"], 4))
+  one_van = issued(joining(["V2"], "2027-04-01"))
   expect broken_by(book => book.quotes.insert(("ann", "CA-1", "q2"), one_van)) == rule
   expect broken_by(book => book.quotes.remove(("ann", "CA-1", "add"))) == rule
   expect broken_by(book => book.unlist("ann", "CA-1", "add")) == rule
@@ -247,7 +249,8 @@ test "no quote takes a broker past 200,000 unaccepted changes" {
   (had, is_allowed) = each((199_999, true), (200_000, false), (300_000, false))
   var before = sample()
   before.book.unaccepted_totals.put("ann", had)
-  broken = broken_by(book => give(edit book, "q2", issued(joining(["V2"], 4))), before: before)
+  broken =
+    broken_by(book => give(edit book, "q2", issued(joining(["V2"], "2027-04-01"))), before: before)
   expect broken
     == if is_allowed { none } else { "no quote takes a broker past 200,000 unaccepted changes" }
 }

@@ -1,6 +1,5 @@
 import ./quote { OnPolicy }
-
-fn day(text: Str) -> Date { Date.parse(text) else panic("not a date") }
+import ./test_helpers/dates { date, term }
 
 // Prices a change to a policy for 2027. A van is $10 a day in the city, and $7.20 in rural.
 fn priced(change: Change, standing: Standing, today: Str) -> Line {
@@ -9,22 +8,21 @@ fn priced(change: Change, standing: Standing, today: Str) -> Line {
     (copy risk, Rating { version: 1, risk, annual_cents, minimum_earned_percent: 25 })
   })
 
-  year = Term.of(day("2027-01-01"), 12) else panic("not a term")
-  change.price(standing, year, State { rate_version: 1 }, known, day(today))
+  change.price(standing, term("2027-01-01"), State { rate_version: 1 }, known, date(today))
 }
 
 fn join(last: Line?, on: Str) -> Line {
-  posted = PostedAddition { vin: "V1", class: "van", territory: "city", effective: day(on) }
+  posted = PostedAddition { vin: "V1", class: "van", territory: "city", effective: date(on) }
   priced(:add(posted), Standing.after(last), today: on)
 }
 
 fn leave(last: Line?, on: Str) -> Line {
-  posted = PostedRemoval { vin: "V1", class: none, territory: none, effective: day(on) }
+  posted = PostedRemoval { vin: "V1", class: none, territory: none, effective: date(on) }
   priced(:remove(posted), Standing.after(last), today: on)
 }
 
 fn move_to(territory: Code, on: Str) -> Change {
-  :move(PostedMove { vin: "V1", class: none, territory, effective: day(on) })
+  :move(PostedMove { vin: "V1", class: none, territory, effective: date(on) })
 }
 
 fn move(last: Line, on: Str, today: Str = "2027-01-01") -> Line {

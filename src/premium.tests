@@ -1,18 +1,14 @@
-fn day(text: Str) -> Date { Date.parse(text) else panic("not a date") }
-
-fn term(starts: Str, months: Months = 12) -> Term {
-  Term.of(day(starts), months) else panic("not a term")
-}
+import ./test_helpers/dates { date, term }
 
 fn just(percent: Percent) -> Minimum { Minimum { percent, flat_cents: 0 } }
 
 // $3,650 a year is $10 a day in 2027.
 fn van(from: Str, minimum: Percent = 25) -> Cover {
-  Cover.starting(term("2027-01-01"), day(from), 365_000, just(minimum))
+  Cover.starting(term("2027-01-01"), date(from), 365_000, just(minimum))
     else panic("not in the term")
 }
 
-fn returned(cover: Cover, on: Str) -> Int? { cover.cancel(day(on))?.return_cents }
+fn returned(cover: Cover, on: Str) -> Int? { cover.cancel(date(on))?.return_cents }
 
 test "an addition pays for the days left, counting its first" {
   expect van("2027-01-01").premium_cents == 365_000
@@ -21,26 +17,26 @@ test "an addition pays for the days left, counting its first" {
 }
 
 test "an addition has to be in the term" {
-  outside = day(each("2026-12-31", "2028-01-01", "9999-12-31"))
+  outside = date(each("2026-12-31", "2028-01-01", "9999-12-31"))
   expect Cover.starting(term("2027-01-01"), outside, 365_000, just(25)) is none
 }
 
 test "a leap year has more days, and costs no more" {
   leap = term("2028-01-01")
-  expect Cover.starting(leap, day("2028-01-01"), 366_000, just(0))?.premium_cents == 366_000
-  expect Cover.starting(leap, day("2028-02-29"), 366_000, just(0))?.premium_cents == 307_000
+  expect Cover.starting(leap, date("2028-01-01"), 366_000, just(0))?.premium_cents == 366_000
+  expect Cover.starting(leap, date("2028-02-29"), 366_000, just(0))?.premium_cents == 307_000
 }
 
 test "a short term pays for its months, and half a cent rounds up" {
   half = term("2027-01-01", 6)
-  expect half.ends == day("2027-07-01")
+  expect half.ends == date("2027-07-01")
   expect Cover.starting(half, half.starts, 100_001, just(0))?.full_term_cents == 50_001
 }
 
 test "a term ends on the last day of a month that's too short" {
-  expect term("2027-01-31", 1).ends == day("2027-02-28")
-  expect term("2028-02-29").ends == day("2029-02-28")
-  expect Term.of(day("9999-06-01"), 12) is none
+  expect term("2027-01-31", 1).ends == date("2027-02-28")
+  expect term("2028-02-29").ends == date("2029-02-28")
+  expect Term.of(date("9999-06-01"), 12) is none
 }
 
 test "a vehicle that leaves soon earns the minimum" {
@@ -63,7 +59,7 @@ test "a removal has to be during the cover" {
 }
 
 fn moved(cover: Cover, on: Str, annual_cents: Cents, minimum: Minimum = just(25)) -> Cover {
-  cover.move(day(on), annual_cents, minimum) else panic("not during the cover")
+  cover.move(date(on), annual_cents, minimum) else panic("not during the cover")
 }
 
 // Returns the premium, the minimum and whether that's applied.
@@ -98,19 +94,19 @@ test "a minimum that only equals the pro rata premium isn't applied" {
 
 test "a move in a short term counts the days since joining, and half a cent rounds up" {
   april = term("2027-04-01", 1)
-  joined = Cover.starting(april, day("2027-04-11"), 36_000, just(25)) else panic("not in the term")
+  joined = Cover.starting(april, date("2027-04-11"), 36_000, just(25)) else panic("not in the term")
   expect figures(moved(joined, "2027-04-16", 36_012)) == (2_001, 501, false)
 }
 
 test "a move has to be during the cover, and not before the last" {
   rural = moved(van("2027-03-01"), "2027-04-01", 262_800)
-  expect rural.move(day(each("2027-02-28", "2027-03-31", "2028-01-01")), 365_000, just(25)) is none
+  expect rural.move(date(each("2027-02-28", "2027-03-31", "2028-01-01")), 365_000, just(25)) is none
 }
 
 const or_250 = Minimum { percent: 25, flat_cents: 25_000 }
 
 fn joined_under_250(from: Str, annual_cents: Cents) -> Cover {
-  Cover.starting(term("2027-01-01"), day(from), annual_cents, or_250) else panic("not in the term")
+  Cover.starting(term("2027-01-01"), date(from), annual_cents, or_250) else panic("not in the term")
 }
 
 test "a minimum is the greater of the percentage and the flat amount" {

@@ -1,6 +1,4 @@
-fn day(text: Str) -> Date { Date.parse(text) else panic("not a date") }
-
-fn year() -> Term { Term.of(day("2027-01-01"), 12) else panic("not a term") }
+import ./test_helpers/dates { date, term }
 
 // $10 a day.
 fn van(minimum_earned_flat_cents: Cents = 0) -> Rating {
@@ -15,7 +13,7 @@ fn van(minimum_earned_flat_cents: Cents = 0) -> Rating {
 }
 
 fn join(from: Str, flat_cents: Cents = 0) -> Line {
-  :add(Addition("V1", van(flat_cents), year(), day(from)))
+  :add(Addition("V1", van(flat_cents), term("2027-01-01"), date(from)))
 }
 
 // `back_to` is the change that gives the basis, if any moves are undone.
@@ -26,7 +24,7 @@ fn van_after(last: Line, back_to: Line? = none) -> OnPolicy {
 }
 
 fn leave(last: Line, on: Str, back_to: Line? = none) -> Line {
-  :remove(Removal(van_after(last, back_to), day(on)))
+  :remove(Removal(van_after(last, back_to), date(on)))
 }
 
 fn Line.is_after(self, last: Line?, back_to: Line? = none) -> Bool {
@@ -48,12 +46,12 @@ fn move(last: Line, on: Str, daily_cents: Cents = 720, back_to: Line? = none) ->
     minimum_earned_flat_cents: 200_000,
   }
 
-  :move(Box.of(Move(van_after(last, back_to), rural, day(on))))
+  :move(Box.of(Move(van_after(last, back_to), rural, date(on))))
 }
 
 test "a total is the charges less the returns" {
   var quote = Quote(1)
-  quote.add(:add(Addition("V2", van(), year(), day("2027-03-01"))))
+  quote.add(:add(Addition("V2", van(), term("2027-01-01"), date("2027-03-01"))))
   quote.add(leave(join("2027-01-01"), "2027-05-01"))
   expect quote.lines.map(line => line.amount_cents()) == [306_000, -245_000]
   expect quote.total_cents == 61_000
