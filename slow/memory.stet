@@ -12,21 +12,24 @@ import tasks
 import time { Date }
 import uuid
 import web
-import /test/support/built_server { check, log_in, new_broker, post, start }
+import /test/support/bodies { policy_body, quote_body, Change }
+import /test/support/built_server { check, json_of, log_in, new_broker, post, send, start }
 
 // Writes are refused at three quarters of the limit.
 const limit = "128M"
 const room_bytes = (128 << 20) * 3 / 4
 
 // Returns the reply, or none if the server is full.
-fn try_post(client: web.Client, path: Url, body: Str, is_keyed: Bool = false) -> json.Doc? {
+fn post_if_room(
+  client: web.Client,
+  path: Url,
+  body: Str,
+  status: Int,
+  is_keyed: Bool = false,
+) -> json.Doc? {
   key = "{uuid.v4(Random.bytes(16))}"
-  headers: List<(Str, Str)> = if is_keyed { [("idempotency-key", key[..])] } else { [] }
-  request = web.Request { method: "POST", headers, body: :bytes("application/json", body.bytes) }
-  :response(reply) = client.send(path, request) else panic("there was no reply")
-  if reply.status is 503 | 507 { return none }
-  check(reply.status < 300, "{reply.status} {reply.lossy_text().first_bytes(200)} is a success")
-  reply.json()
+  reply = send(client, path, body, if is_keyed { key[..] } else { none })
+  if reply.status is 503 | 507 { none } else { json_of(reply, status) }
 }
 
 // Returns the bytes taken by each of the items that `fill` counts as it fills an empty server.
@@ -40,10 +43,6 @@ fn bytes_each<E>(fill: fn(web.Client, Url) -> Int fails E) -> Int {
   room_bytes.ceil_div(count)
 }
 
-fn policy(number: Str) -> Text {
-  json.object().put("number", number).put("starts", "2999-01-01").finish()
-}
-
 // `size` is the number of changes on each quote, and `letters` the length of each code.
 data Quotes { kind: Text, is_accepted: Bool, letters: Size, size: Size = 1, is_keyed: Bool = false }
 
@@ -52,17 +51,13 @@ fn Quotes.code(self, name: Str) -> Text { name.pad_end(@letters, '_') }
 fn Quotes.body(self, kind: Str, vins: [Text], round: Int) -> Text {
   territory = if round == 0 or (@is_accepted and round % 2 == 0) { "city" } else { "town" }
   on = Date.of(2999, 1, 1)?.plus_days(round) else panic("not a date")
-  changes = vins.map(vin => {
-    json.object()
-      .put("type", kind)
-      .put("vin", vin)
-      .put("class", @code("van"))
-      .put("territory", @code(territory))
-      .put("effective", "{on}")
-      .finish()
-  })
-
-  `{"changes":[` + changes.join(",") + "]}"
+  quote_body(vins.map(vin => Change {
+    kind,
+    vin,
+    class: @code("van"),
+    territory: @code(territory),
+    effective: "{on}",
+  }))
 }
 
 // Posts 100 quotes to each of a broker's policies, until its allowance or the server's room runs
@@ -71,18 +66,23 @@ fn Quotes.post_all(self, broker: web.Client) -> Int {
   var count = 0, vins = List<Text>(), rng = random.new(1)
   for nth in 0..2_000 / @size {
     number = @code("P{nth}")
-    _ = try_post(broker, "/policies", policy(number)) else return count
+    _ = post_if_room(broker, "/policies", policy_body(number, "2999-01-01"), 201) else return count
     for round in 0..100 {
       kind = if round == 0 { "add" } else { @kind[..] }
       if kind == "add" {
         vins = List.filled_by(@size, _ => rng.below(1 << 56).zero_pad(17))
       }
 
-      quote = try_post(broker, "/policies/{number}/quotes", @body(kind, vins, round), @is_keyed)
-        else return count
+      quote = post_if_room(
+        broker,
+        "/policies/{number}/quotes",
+        @body(kind, vins, round),
+        201,
+        @is_keyed,
+      ) else return count
       if @is_accepted or round == 0 {
         path: Url = "/policies/{number}/quotes/{quote.at("id").text()}/accept"
-        _ = try_post(broker, path, "", @is_keyed) else return count
+        _ = post_if_room(broker, path, "", 200, @is_keyed) else return count
       }
 
       count += @size
@@ -123,12 +123,11 @@ fn bytes_per_policy(letters: Size) -> Int {
     tasks
       .map_index(brokers.size, max_tasks: brokers.size, i => {
         var count = 0
-        while try_post(brokers[i], "/policies", policy("P{count}".pad_end(letters, '_')))
-            is not none {
+        loop {
+          policy = policy_body("P{count}".pad_end(letters, '_'), "2999-01-01")
+          _ = post_if_room(brokers[i], "/policies", policy, 201) else return count
           count += 1
         }
-
-        count
       })
       .sum()
   })
@@ -154,7 +153,7 @@ fn bytes_per_table_kb(territories: Size) -> Int {
 
   bytes_each((admin, _) => {
     var versions = 0
-    while try_post(admin, "/rate-tables", table) is not none { versions += 1 }
+    while post_if_room(admin, "/rate-tables", table, 201) is not none { versions += 1 }
     versions * table.size / 1_000
   })
 }

@@ -5,6 +5,7 @@ import json { Json }
 import settings
 import time { Date }
 import web
+import ./support/bodies { policy_body, quote_body, Change }
 import ./support/built_server { check, log_in, new_broker, post, start }
 
 const classes = 40
@@ -37,63 +38,43 @@ fn largest_table() -> Text {
 
 // Adds 1,000 vehicles, each with a class and territory of its own.
 fn largest_quote(batch: Int) -> Text {
-  changes = List.filled_by(changes_per_quote, i => {
-    json.object()
-      .put("type", "add")
-      .put("vin", "V{(batch * changes_per_quote + i).zero_pad(16)}")
-      .put("class", "c{i % classes}")
-      .put("territory", "t{i / classes % territories}")
-      .put("effective", "2027-03-01")
-      .finish()
-  })
-
-  `{"changes":[` + changes.join(",") + "]}"
+  quote_body(List.filled_by(changes_per_quote, i => Change {
+    vin: "V{(batch * changes_per_quote + i).zero_pad(16)}",
+    class: "c{i % classes}",
+    territory: "t{i / classes % territories}",
+  }))
 }
 
 // Adds or moves the same 1,000 vehicles, to territories that no other round has had rated. It's
 // dated far ahead, so that a move is never too far back.
 fn fleet_quote(kind: Str, round: Int, days_later: Int = 0) -> Text {
   on = Date.of(2999, 3, 1)?.plus_days(days_later) else panic("not a date")
-  changes = List.filled_by(changes_per_quote, i => {
-    json.object()
-      .put("type", kind)
-      .put("vin", "V{i.zero_pad(16)}")
-      .put("class", "c{(i + round) % classes}")
-      .put("territory", "t{(round + 1) * territories + i / classes}")
-      .put("effective", "{on}")
-      .finish()
-  })
-
-  `{"changes":[` + changes.join(",") + "]}"
+  quote_body(List.filled_by(changes_per_quote, i => Change {
+    kind,
+    vin: "V{i.zero_pad(16)}",
+    class: "c{(i + round) % classes}",
+    territory: "t{(round + 1) * territories + i / classes}",
+    effective: "{on}",
+  }))
 }
 
-// Moves fill a policy's 100,000 changes as additions do. Each of these replaces the one before it.
-fn fill_with_moves(broker: web.Client) {
-  _ = post(broker, "/policies", `{"number":"CA-2","starts":"2999-01-01"}`, 201)
-  for round in 0..=100 {
-    (kind, cents) = if round == 0 { ("add", 306_000) } else { ("move", 0) }
-    quote = post(broker, "/policies/CA-2/quotes", fleet_quote(kind, round), 201)
-    check(quote.at("total_cents").int() == cents * changes_per_quote, "the total is right")
-    minimum = quote.at("lines").item(0).at("minimum_earned_cents").int()
-    check(minimum == 100_000, "the minimum is the flat amount")
-    path: Url = "/policies/CA-2/quotes/{quote.at("id").text()}/accept"
-    _ = post(broker, path, "", if round < 100 { 200 } else { 409 })
-  }
+// Gets a quote on which each change comes to `cents`, and tries to accept it. A policy takes
+// 100,000 changes and no more, so that's refused unless it `has_room`.
+fn endorse(broker: web.Client, number: Str, body: Str, cents: Int, has_room: Bool = true) {
+  quote = post(broker, "/policies/{number}/quotes", body, 201)
+  check(quote.at("total_cents").int() == cents * changes_per_quote, "the total is right")
+  minimum = quote.at("lines").item(0).at("minimum_earned_cents").int()
+  check(minimum == 100_000, "the minimum is the flat amount")
+  path: Url = "/policies/{number}/quotes/{quote.at("id").text()}/accept"
+  _ = post(broker, path, "", if has_room { 200 } else { 409 })
 }
 
-// One removal undoes as many moves as a policy has room for.
-fn undo_moves(broker: web.Client) {
-  _ = post(broker, "/policies", `{"number":"CA-2","starts":"2999-01-01"}`, 201)
-  for round in 0..100 {
-    (changes, cents) = match round {
-      0 => (fleet_quote("add", 0), 306_000)
-      99 => (fleet_quote("remove", 0), -206_000)
-      else => (fleet_quote("move", round, days_later: round), 0)
-    }
-
-    quote = post(broker, "/policies/CA-2/quotes", changes, 201)
-    check(quote.at("total_cents").int() == cents * changes_per_quote, "the total is right")
-    _ = post(broker, "/policies/CA-2/quotes/{quote.at("id").text()}/accept", "", 200)
+// Registers CA-2, adds a fleet to it, and moves that fleet this many times.
+fn move_fleet(broker: web.Client, times: Int, days_apart: Int) {
+  _ = post(broker, "/policies", policy_body("CA-2", "2999-01-01"), 201)
+  endorse(broker, "CA-2", fleet_quote("add", 0), 306_000)
+  for round in 1..=times {
+    endorse(broker, "CA-2", fleet_quote("move", round, days_later: round * days_apart), 0)
   }
 }
 
@@ -105,13 +86,8 @@ fn main() {
   _ = admin.get("/rate-tables/current")
 
   broker = new_broker(admin, url, "Ann & Co")
-
-  // A policy takes 100,000 changes, and no more.
   for batch in 0..=100 {
-    quote = post(broker, "/policies/CA-1/quotes", largest_quote(batch), 201)
-    check(quote.at("total_cents").int() == 306_000 * changes_per_quote, "the total is right")
-    path: Url = "/policies/CA-1/quotes/{quote.at("id").text()}/accept"
-    _ = post(broker, path, "", if batch < 100 { 200 } else { 409 })
+    endorse(broker, "CA-1", largest_quote(batch), 306_000, has_room: batch < 100)
   }
 
   // A broker can have 200,000 changes quoted in a day, and no more.
@@ -127,8 +103,15 @@ fn main() {
   // That leaves another broker's allowance alone.
   other = new_broker(admin, url, "Bo & Co")
   _ = post(other, "/policies/CA-1/quotes", largest_quote(0), 201)
-  fill_with_moves(other)
-  undo_moves(new_broker(admin, url, "Cy & Co"))
+
+  // Moves fill a policy as additions do. Each of these replaces the one before it.
+  move_fleet(other, times: 99, days_apart: 0)
+  endorse(other, "CA-2", fleet_quote("move", 100), 0, has_room: false)
+
+  // One removal undoes as many moves as a policy has room for.
+  third = new_broker(admin, url, "Cy & Co")
+  move_fleet(third, times: 98, days_apart: 1)
+  endorse(third, "CA-2", fleet_quote("remove", 0), -206_000)
 
   // The history is really on the disk.
   _ = exec.stop(server, :kill, 0s)

@@ -3,12 +3,9 @@ import exec
 import json
 import settings
 import web
+import ./bodies { policy_body }
 
 const admin_password = "a long password"
-
-pub const van_rates =
-  `{"annual_base_cents":{"van":365000},"territories":["city"],"factor_tables":[],`
-    + `"minimum_earned_percent":25}`
 
 // `memory` is the server's limit, such as "512M". Without one, it may use the whole machine's.
 pub fn start(memory: Setting? = none) -> exec.Child {
@@ -38,17 +35,22 @@ pub fn check(holds: Bool, what: Str) {
   if not holds { panic("expected that {what}") }
 }
 
-pub fn post(
-  client: web.Client,
-  path: Url,
-  body: Str,
-  status: Int,
-  headers: [(Str, Str)] = [],
-) -> json.Doc {
+// Posts JSON, under an idempotency key if there is one, and returns the reply whatever its status.
+pub fn send(client: web.Client, path: Url, body: Str, key: Str? = none) -> web.Response {
+  headers: List<(Str, Str)> = if key is some(text) { [("idempotency-key", text)] } else { [] }
   request = web.Request { method: "POST", headers, body: :bytes("application/json", body.bytes) }
   :response(reply) = client.send(path, request) else panic("there was no reply")
+  reply
+}
+
+// Returns the JSON of a reply that has to have this status.
+pub fn json_of(reply: web.Response, status: Int) -> json.Doc {
   check(reply.status == status, "{reply.status} {reply.lossy_text().first_bytes(200)} is {status}")
   reply.json()
+}
+
+pub fn post(client: web.Client, path: Url, body: Str, status: Int, key: Str? = none) -> json.Doc {
+  json_of(send(client, path, body, key), status)
 }
 
 // Returns the first admin's client.
@@ -63,6 +65,6 @@ pub fn new_broker(admin: web.Client, url: Url, name: Str) -> web.Client {
   id = post(admin, "/brokers", json.object().put("name", name).finish(), 201).at("id").text()
   key = post(admin, "/brokers/{id}/keys", `{"label":"office"}`, 201).at("key").text()
   broker = web.Client { site: web.site(url), auth: web.bearer_from_secret(key, url) }
-  _ = post(broker, "/policies", `{"number":"CA-1","starts":"2027-01-01"}`, 201)
+  _ = post(broker, "/policies", policy_body("CA-1", "2027-01-01"), 201)
   broker
 }
