@@ -12,9 +12,15 @@ trap "kill $!" EXIT
 exec 3< ready
 read -r <&3  # It prints a line once it's listening.
 
-sed -n '/^```sh$/,/^```$/p' "$(dirname "$0")/../README.md" |
-  sed -e '/^```/d' -e "s|http://127.0.0.1:8080|$URL|" > example.sh
+# Prints README.md's blocks in this language.
+blocks() { sed -n "/^\`\`\`$1\$/,/^\`\`\`\$/p" "$(dirname "$0")/../README.md" | sed '/^```/d'; }
+
+blocks sh | sed "s|http://127.0.0.1:8080|$URL|" > example.sh
 bash -e example.sh | tee replies
+
+# The reply that it shows is the real one, apart from the quote's id, time and year.
+quote_fields() { grep '^  ' | sed -E -e 's/("id"|"quoted_at"): .*/\1/' -e 's/"[0-9]{4}-/"/'; }
+diff <(blocks json | quote_fields) <(quote_fields < replies)
 
 grep -q '"status":"accepted".*"total_cents":306000}' replies
 grep -q '"earned_cents":76500,"minimum_applied":true,"amount_cents":-229500}' replies
