@@ -20,7 +20,8 @@
    whole, until it's within the limit. No more are dropped than that takes.
 10. However often a vehicle moves, its amounts from joining onward, through any removal, add up to no
     more than its highest full-term premium in that time, and no less than its minimum, which never falls.
-    A move that's undone or replaced covers no day, so it counts toward neither bound.
+    A move that's undone or replaced covers no day, so it counts toward neither bound. README.md has the one
+    exception under Upgrading, which is for moves that an earlier release priced.
 11. A vehicle keeps the percentage and the flat amount that it joined under, whatever is published later.
     One that joined with no flat amount never gets one, even by moving.
 12. A replaced admin can't log in, and one admin always remains.

@@ -178,8 +178,8 @@ routes. They don't cover a request that panics or runs out of time. The numbers 
 - A key stands for the right broker, whole replies give nothing away, each role can do only its job, and a new
   admin replaces the earlier ones (12).
 - Crashes, retries and simultaneous requests lose nothing and charge nothing twice.
-- Earlier releases' data behaves as Upgrading says, and one broker's unaccepted quotes leave a 512 MB server
-  room for another's.
+- Earlier releases' data opens, and its quotes and vehicles go on working under today's limits.
+- One broker's unaccepted quotes leave a 512 MB server room for another's.
 
 Neither covers timing. Brokers share the cache, so a quick quote can hint that someone had that class and
 territory rated before, though not who.
@@ -220,7 +220,7 @@ filling a server, and rounded up. A code is a class, a territory or a policy num
 
 - **Accepted changes and policies** are kept forever.
 - **Unaccepted quotes** stop growing at 200,000 changes for each broker. That's up to 120 MB of additions, or
-  240 MB of moves. There's no limit on all brokers' together.
+  240 MB of moves. There's no limit on the total across brokers.
 - **Rate tables** are kept forever, in every version, at 6 to 11 times the size of their JSON. A sparse one,
   which gives each class a factor for just one territory, takes more. So a 273 KB table takes up to 3 MB each
   time it's published, and 130 to 220 versions fill a 512 MB server by themselves.
@@ -234,7 +234,8 @@ long spreadsheet, may get 503. Nothing that was saved is lost, so restart with a
 
 ## Upgrading
 **Take a backup first.** This release opens the data of every earlier one, but a release that couldn't undo a
-move can't open what this one saves. What an earlier release accepted stands, and its open quotes keep their figures.
+move can't open what this one saves. What an earlier release accepted stands, and its open quotes keep
+their figures.
 
 - **A move that was priced before moves could be undone can't be replaced or undone,** even if it's accepted
   after the upgrade. It keeps the minimum that it gave even if it covers no day, which is the one exception to
